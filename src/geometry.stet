@@ -1,0 +1,36 @@
+// Points and boxes in the game's world. As on the screen, x grows to the right and y downward.
+
+pub data Vec { x: F64, y: F64 }
+
+pub type Axis = x | y
+
+pub fn Vec.along(self, axis: Axis) -> F64 {
+  match axis {
+    :x => @x
+    :y => @y
+  }
+}
+
+// An upright box, from its top left corner to its bottom right one.
+pub data Bounds { min: Vec, max: Vec }
+
+pub fn Bounds.at(point: Vec) -> Bounds { Bounds { min: point, max: point } }
+
+// Returns the smallest box that has all the points.
+pub fn Bounds.around(points: [Vec]) -> Bounds {
+  require not points.is_empty()
+
+  var bounds = Bounds.at(points[0])
+  for point in points { bounds = bounds.union(Bounds.at(point)) }
+  bounds
+}
+
+pub fn Bounds.union(self, other: Bounds) -> Bounds {
+  Bounds {
+    min: Vec { x: min(@min.x, other.min.x), y: min(@min.y, other.min.y) },
+    max: Vec { x: max(@max.x, other.max.x), y: max(@max.y, other.max.y) },
+  }
+}
+
+pub fn Bounds.width(self) -> F64 { @max.x - @min.x }
+pub fn Bounds.height(self) -> F64 { @max.y - @min.y }
