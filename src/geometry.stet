@@ -34,3 +34,7 @@ pub fn Bounds.union(self, other: Bounds) -> Bounds {
 
 pub fn Bounds.width(self) -> F64 { @max.x - @min.x }
 pub fn Bounds.height(self) -> F64 { @max.y - @min.y }
+
+pub fn Bounds.center(self) -> Vec {
+  Vec { x: (@min.x + @max.x) / 2.0, y: (@min.y + @max.y) / 2.0 }
+}

@@ -1,0 +1,130 @@
+// Decides which players share a view. Players are known here by their places in a list.
+
+import ./geometry { Axis, Bounds, Vec }
+import ./tiling { Rect, cover_exactly, tile, widest_axis }
+
+// What limits how far apart the players of one view can be.
+pub data Reach { min_zoom: F64, margin: F64 }
+
+// How far apart players can be along a pane's side. The margins never take more than half of it,
+// so that players who stand together fit in any pane.
+fn Reach.across(self, pixels: Int) -> F64 {
+  seen = F64(pixels) / @min_zoom
+  max(seen - 2.0 * @margin, seen / 2.0)
+}
+
+pub fn Reach.holds(self, pane: Rect, points: [Vec]) -> Bool {
+  if points.size < 2 { return true }
+
+  bounds = Bounds.around(points)
+  bounds.width() <= @across(pane.width) and bounds.height() <= @across(pane.height)
+}
+
+// Each player's view, and each view's pane. With no players, there's one view.
+pub type Grouping {
+  pub readonly screen: Rect,
+  pub readonly view_of: List<Size>,
+  pub readonly panes: List<Rect>,
+}
+  claim cover_exactly(@panes, @screen)
+  claim @panes.size >= 1 and every view in @view_of { view < @panes.size }
+  claim @view_of.is_empty() or every view in 0..@panes.size { @view_of.has(view) }
+
+// Lays out a view for each different label, with the players that have it.
+pub fn arrange(screen: Rect, labels: [Size], positions: [Vec]) -> Grouping {
+  require labels.size == positions.size <= screen.most_panes()
+
+  claim result.screen == screen and result.view_of.size == labels.size
+  claim every a in 0..labels.size, b in 0..labels.size {
+    (result.view_of[a] == result.view_of[b]) == (labels[a] == labels[b])
+  }
+
+  if labels.is_empty() { return Grouping { screen, view_of: [], panes: [screen] } }
+
+  var distinct = List<Size>(), view_of = List<Size>()
+  for done, label in labels {
+    invariant view_of.size == done and distinct.size <= done
+    invariant every a in 0..done { distinct.find(labels[a]) == view_of[a] }
+    invariant every view in 0..distinct.size { view_of.has(view) }
+
+    view_of.push(distinct.find(label) else distinct.size)
+    distinct.push_unique(label)
+  }
+
+  centers = List.filled_by(distinct.size, view => {
+    Bounds.around(in_view(positions, view_of, view)).center()
+  })
+
+  Grouping { screen, view_of, panes: tile(screen, centers) }
+}
+
+// Of one item for each player, returns those of a view's players.
+pub fn Grouping.select<T: Copy>(self, items: [T], view: Int) -> List<T> {
+  require items.size == @view_of.size
+
+  in_view(items, @view_of, view)
+}
+
+fn in_view<T: Copy>(items: [T], view_of: [Size], view: Int) -> List<T> {
+  require items.size == view_of.size
+
+  var chosen = List<T>()
+  for player, item in items {
+    if view_of[player] == view { chosen.push(item) }
+  }
+
+  chosen
+}
+
+// Returns the first view that can't hold its players.
+fn Grouping.crowded_view(self, positions: [Vec], reach: Reach) -> Int? {
+  require positions.size == @view_of.size
+
+  for view, pane in @panes {
+    if not reach.holds(pane, @select(positions, view)) { return view }
+  }
+
+  none
+}
+
+// Splits views until each one holds its players. A split shrinks every pane, so it may cause more.
+pub fn Grouping.split_to_fit(self, positions: [Vec], reach: Reach) -> Grouping {
+  require positions.size == @view_of.size <= @screen.most_panes()
+
+  claim result.screen == @screen and result.view_of.size == @view_of.size
+
+  // It never brings players together.
+  claim every a in 0..positions.size, b in 0..positions.size {
+    if result.view_of[a] == result.view_of[b] { @view_of[a] == @view_of[b] }
+  }
+
+  var grouping = self
+  loop {
+    crowded = grouping.crowded_view(positions, reach) else return grouping
+    points = grouping.select(positions, crowded)
+    axis = widest_axis(grouping.panes[crowded], points)
+    border = best_border(points, axis)
+    labels: List<Size> = List.filled_by(positions.size, player => {
+      view = grouping.view_of[player]
+      is_beyond = view == crowded and positions[player].along(axis) > border
+      if is_beyond { grouping.panes.size } else { view }
+    })
+
+    grouping = arrange(@screen, labels, positions)
+  }
+}
+
+// Finds the gap at which to part some players, and returns where it starts. A gap counts once for
+// each pair that it lies between, so that an evenly spread line is halved and not peeled.
+fn best_border(points: [Vec], axis: Axis) -> F64 {
+  require not points.is_empty()
+
+  stops = points.map(point => point.along(axis)).sorted_by(stop => stop)
+  var border = stops[0], best_score = 0.0
+  for at in 1..stops.size {
+    score = (stops[at] - stops[at - 1]) * F64(at) * F64(stops.size - at)
+    if score > best_score { (border, best_score) = (stops[at - 1], score) }
+  }
+
+  border
+}

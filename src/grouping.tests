@@ -1,0 +1,43 @@
+const hd = Rect { x: 0, y: 0, width: 1920, height: 1080 }
+
+// The whole screen holds players who are 1720 apart across it, and half of it 760.
+const reach = Reach { min_zoom: 1.0, margin: 100.0 }
+
+fn split(positions: [Vec]) -> Grouping {
+  arrange(hd, positions.map(_ => 0), positions).split_to_fit(positions, reach)
+}
+
+fn views_in_a_row(xs: [F64]) -> List<Size> { split(xs.map(x => Vec { x, y: 0.0 })).view_of }
+
+test views_in_a_row {
+  []                           => []
+  [0.0, 1720.0]                => [0, 0]
+  [0.0, 1721.0]                => [0, 1]
+  [0.0, 5000.0, 760.0]         => [0, 1, 0]
+  [0.0, 5000.0, 761.0]         => [0, 1, 2]
+  [0.0, 600.0, 1210.0, 1830.0] => [0, 0, 1, 1]
+  [0.0, 900.0, 920.0, 1830.0]  => [0, 1, 1, 2]
+}
+
+test "players are parted along the axis that doesn't fit" {
+  grouping = split([Vec { x: 0.0, y: 0.0 }, Vec { x: 1500.0, y: 0.0 }, Vec { x: 0.0, y: 1000.0 }])
+  expect grouping.view_of == [0, 0, 1]
+}
+
+test "players who stand together fit, however wide the margin" {
+  points = [Vec { x: 3.0, y: 4.0 }, Vec { x: 3.0, y: 4.0 }]
+  expect Reach { min_zoom: 1.0, margin: 1e6 }.holds(hd, points)
+}
+
+test "with no players, one view has the screen" { expect split([]).panes == [hd] }
+
+test "each pair that shares a pane fits in it" (spots: List<(i16, i16)>) {
+  positions = spots.first_items(40).map(((x, y)) => Vec { x: F64(x) / 8.0, y: F64(y) / 8.0 })
+  grouping = split(positions)
+  for a, first in positions {
+    pane = grouping.panes[grouping.view_of[a]]
+    for second in grouping.select(positions, grouping.view_of[a]) {
+      expect first.x - second.x <= F64(pane.width) and first.y - second.y <= F64(pane.height)
+    }
+  }
+}
