@@ -38,3 +38,5 @@ pub fn Bounds.height(self) -> F64 { @max.y - @min.y }
 pub fn Bounds.center(self) -> Vec {
   Vec { x: (@min.x + @max.x) / 2.0, y: (@min.y + @max.y) / 2.0 }
 }
+
+pub fn Vec.distance_to(self, other: Vec) -> F64 { (@x - other.x).hypot(@y - other.y) }

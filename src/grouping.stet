@@ -58,6 +58,25 @@ pub fn arrange(screen: Rect, labels: [Size], positions: [Vec]) -> Grouping {
   Grouping { screen, view_of, panes: tile(screen, centers) }
 }
 
+// Puts each player in the view that their label names. The panes stay where they are, unless a view
+// is left with nobody or the screen has changed.
+pub fn Grouping.reseat(self, screen: Rect, labels: [Size], positions: [Vec]) -> Grouping {
+  require labels.size == positions.size <= screen.most_panes()
+  require labels.all(label => label < @panes.size)
+
+  claim result.screen == screen and result.view_of.size == labels.size
+  claim every a in 0..labels.size, b in 0..labels.size {
+    (result.view_of[a] == result.view_of[b]) == (labels[a] == labels[b])
+  }
+
+  if screen != @screen { return arrange(screen, labels, positions) }
+  for view in 0..@panes.size {
+    if not labels.has(view) { return arrange(screen, labels, positions) }
+  }
+
+  Grouping { screen, view_of: labels, panes: @panes }
+}
+
 // Of one item for each player, returns those of a view's players.
 pub fn Grouping.select<T: Copy>(self, items: [T], view: Int) -> List<T> {
   require items.size == @view_of.size
@@ -77,7 +96,7 @@ fn in_view<T: Copy>(items: [T], view_of: [Size], view: Int) -> List<T> {
 }
 
 // Returns the first view that can't hold its players.
-fn Grouping.crowded_view(self, positions: [Vec], reach: Reach) -> Int? {
+pub fn Grouping.crowded_view(self, positions: [Vec], reach: Reach) -> Int? {
   require positions.size == @view_of.size
 
   for view, pane in @panes {

@@ -1,0 +1,77 @@
+const hd = Rect { x: 0, y: 0, width: 1920, height: 1080 }
+const reach = Reach { min_zoom: 1.0, margin: 100.0 }
+const delay = 1s
+
+fn player(id: PlayerId, x: F64, y: F64 = 0.0) -> Player { Player { id, position: Vec { x, y } } }
+
+// Plays some ticks of 100 ms, and returns each player's view.
+fn Seating.play(edit self, players: [Player], ticks: Int = 1) -> List<Size> {
+  for _ in 0..ticks { self = @next(hd, players, 100ms, reach, delay) }
+  @grouping.view_of
+}
+
+fn row(xs: [F64]) -> List<Player> { List.filled_by(xs.size, id => player(id, xs[id])) }
+
+fn seated(players: [Player]) -> Seating { Seating.empty(hd).next(hd, players, 0s, reach, delay) }
+
+test "views merge when the delay is over, and not a tick before" {
+  var seating = seated(row([0.0, 5000.0]))
+  expect seating.play(row([0.0, 10.0]), 10) == [0, 1]
+  expect seating.play(row([0.0, 10.0])) == [0, 0]
+}
+
+test "one tick apart starts the wait again" {
+  var seating = seated(row([0.0, 5000.0]))
+  _ = seating.play(row([0.0, 10.0]), 10)
+  _ = seating.play(row([0.0, 5000.0]))
+  expect seating.play(row([0.0, 10.0]), 10) == [0, 1]
+  expect seating.play(row([0.0, 10.0])) == [0, 0]
+}
+
+test "a long tick in which players first fit doesn't count" {
+  seating = seated(row([0.0, 5000.0])).next(hd, row([0.0, 10.0]), 1h, reach, delay)
+  expect seating.grouping.view_of == [0, 1]
+}
+
+test "players who only just fit neither split nor merge" {
+  var together = seated(row([0.0, 10.0])), apart = seated(row([0.0, 5000.0]))
+  expect together.play(row([0.0, 1700.0]), 50) == [0, 0]
+  expect apart.play(row([0.0, 1700.0]), 50) == [0, 1]
+}
+
+test "two views merge while a third stays away" {
+  var seating = seated(row([0.0, 5000.0, 9000.0]))
+  expect seating.play(row([0.0, 8900.0, 9000.0]), 11) == [0, 1, 1]
+}
+
+test "three views merge at once, though no two would fit in half the screen" {
+  var seating = seated(row([0.0, 5000.0, 9000.0]))
+  expect seating.play(row([0.0, 750.0, 1500.0]), 10) == [0, 1, 2]
+  expect seating.play(row([0.0, 750.0, 1500.0])) == [0, 0, 0]
+}
+
+test "a latecomer doesn't ride on the others' wait" {
+  var seating = seated(row([0.0, 5000.0, 9000.0]))
+  _ = seating.play(row([0.0, 10.0, 9000.0]), 5)
+  expect seating.play(row([0.0, 10.0, 20.0]), 6) == [0, 0, 1]
+  expect seating.play(row([0.0, 10.0, 20.0]), 5) == [0, 0, 0]
+}
+
+test "a wait follows the ids, in whatever order the players come" {
+  var seating = seated([player(7, 0.0), player(3, 5000.0), player(5, 9000.0)])
+  _ = seating.play([player(7, 0.0), player(3, 10.0), player(5, 9000.0)], 10)
+  expect seating.play([player(5, 9000.0), player(3, 10.0), player(7, 0.0)]) == [0, 1, 1]
+}
+
+test "a newcomer joins the nearest view, and a view ends with its last player" {
+  var seating = seated(row([0.0, 5000.0]))
+  expect seating.play(row([0.0, 5000.0, 5100.0])) == [0, 1, 1]
+  expect seating.play([player(2, 5100.0)]) == [0] and seating.grouping.panes == [hd]
+}
+
+test "panes don't swap when their players pass each other" {
+  var seating = seated(row([0.0, 5000.0]))
+  panes = seating.grouping.panes
+  _ = seating.play(row([5000.0, 0.0]))
+  expect seating.grouping.panes == panes
+}
