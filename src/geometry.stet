@@ -40,3 +40,17 @@ pub fn Bounds.center(self) -> Vec {
 }
 
 pub fn Vec.distance_to(self, other: Vec) -> F64 { (@x - other.x).hypot(@y - other.y) }
+
+// This far out, a float still places a point to well within a pixel at the closest zoom.
+pub const max_distance = 1e9
+
+// These two are false of a NaN.
+pub fn is_length(length: F64) -> Bool { 0.0 <= length <= max_distance }
+pub fn Vec.is_in_world(self) -> Bool { @x.abs() <= max_distance and @y.abs() <= max_distance }
+
+pub fn Bounds.padded(self, by: F64) -> Bounds {
+  Bounds {
+    min: Vec { x: @min.x - by, y: @min.y - by },
+    max: Vec { x: @max.x + by, y: @max.y + by },
+  }
+}

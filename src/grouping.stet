@@ -74,7 +74,7 @@ pub fn Grouping.reseat(self, screen: Rect, labels: [Size], positions: [Vec]) -> 
     if not labels.has(view) { return arrange(screen, labels, positions) }
   }
 
-  Grouping { screen, view_of: labels, panes: @panes }
+  Grouping { screen, view_of: labels, panes: copy @panes }
 }
 
 // Of one item for each player, returns those of a view's players.

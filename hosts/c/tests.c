@@ -1,0 +1,83 @@
+// Calls the built library as a game would. The Stet tests cover the behavior in detail.
+#include <math.h>
+#include <stdio.h>
+#include <stdlib.h>
+#include "camera.h"
+
+#define EXPECT(condition) \
+  do { \
+    if (!(condition)) { \
+      printf("%s:%d: failed: %s\n", __FILE__, __LINE__, #condition); \
+      exit(1); \
+    } \
+  } while (0)
+
+enum { FRAME_MICROS = 20000 };
+
+static camera_Camera new_camera(void) {
+  camera_Settings settings = camera_default_settings();
+  camera_CameraOrBadSetting made = camera_Camera_new(&settings);
+  EXPECT(made.kind == camera_CameraOrBadSetting_ok);
+  return made.ok;
+}
+
+static camera_Scene on_hd(const camera_Player *players, size_t count) {
+  return (camera_Scene){.width = 1920, .height = 1080, .players = {players, count}};
+}
+
+static camera_ViewList tick(camera_Camera *camera, const camera_Scene *scene) {
+  camera_ViewListOrBadTick views = camera_Camera_tick(camera, scene, FRAME_MICROS);
+  EXPECT(views.kind == camera_ViewListOrBadTick_ok);
+  return views.ok;
+}
+
+static size_t count_views(camera_Camera *camera, const camera_Scene *scene) {
+  camera_ViewList views = tick(camera, scene);
+  size_t count = views.size;
+  camera_drop_ViewList(&views);
+  return count;
+}
+
+static void test_split_and_merge(void) {
+  camera_Camera camera = new_camera();
+  camera_Player players[] = {{.id = 7, .position = {5000, 0}}, {.id = 3, .position = {0, 0}}};
+  camera_Scene scene = on_hd(players, 2);
+
+  camera_ViewList views = tick(&camera, &scene);
+  EXPECT(views.size == 2);
+  camera_View right = views.data[0];
+  EXPECT(right.players.size == 1 && right.players.data[0] == 7);
+  EXPECT(right.rect.x == 960 && right.rect.y == 0);
+  EXPECT(right.rect.width == 960 && right.rect.height == 1080);
+  EXPECT(right.center.x == 5000 && right.center.y == 0 && right.zoom == 1.5);
+  camera_drop_ViewList(&views);
+
+  players[0].position.x = 100;
+  for (int frame = 0; frame < 50; frame++) EXPECT(count_views(&camera, &scene) == 2);
+  EXPECT(count_views(&camera, &scene) == 1);
+  camera_drop_Camera(&camera);
+}
+
+static void test_bad_input_is_refused(void) {
+  camera_Settings zeroed = {0};
+  camera_CameraOrBadSetting made = camera_Camera_new(&zeroed);
+  EXPECT(made.kind == camera_CameraOrBadSetting_failed);
+  EXPECT(made.failed == camera_BadSetting_min_zoom);
+
+  camera_Camera camera = new_camera();
+  camera_Player players[] = {{.id = 1}, {.id = 2, .position = {NAN, 0}}};
+  camera_Scene scene = on_hd(players, 2);
+  camera_ViewListOrBadTick views = camera_Camera_tick(&camera, &scene, FRAME_MICROS);
+  EXPECT(views.kind == camera_ViewListOrBadTick_failed);
+  EXPECT(views.failed.kind == camera_BadTick_bad_player && views.failed.bad_player == 1);
+
+  scene = on_hd(NULL, 0);
+  EXPECT(count_views(&camera, &scene) == 1);
+  camera_drop_Camera(&camera);
+}
+
+int main(void) {
+  test_split_and_merge();
+  test_bad_input_is_refused();
+  puts("The C tests passed.");
+}

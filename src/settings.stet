@@ -1,0 +1,29 @@
+// What a game can tune.
+
+import ./geometry { is_length }
+import ./grouping { Reach }
+
+// Lengths are in the world's units, from 0 to 1e9, and a zoom is in pixels for each unit.
+pub data Settings {
+  // The farthest that a view zooms out before it splits. At least 0.001.
+  min_zoom: F64 = 1.0,
+  // The closest that a view zooms in. From min_zoom to 10,000.
+  max_zoom: F64 = 1.5,
+  // The space that's kept between the players and the edges of their view.
+  margin: F64 = 120.0,
+  // How long the players of separate views have to fit together before those merge.
+  merge_delay: Duration = 1s,
+}
+
+// Names the setting that's out of range.
+pub type BadSetting = min_zoom | max_zoom | margin | merge_delay
+
+pub fn Settings.problem(self) -> BadSetting? {
+  if not 0.001 <= @min_zoom <= 10_000.0 { return :min_zoom }
+  if not @min_zoom <= @max_zoom <= 10_000.0 { return :max_zoom }
+  if not is_length(@margin) { return :margin }
+  if @merge_delay < 0s { return :merge_delay }
+  none
+}
+
+pub fn Settings.reach(self) -> Reach { Reach { min_zoom: @min_zoom, margin: @margin } }

@@ -1,0 +1,12 @@
+#!/bin/sh
+set -e
+# Builds the library for C, and runs its callers. It starts in the project's folder.
+
+stet build --lib c camera.stet -o dist/c
+
+build() {
+  cc -O2 -Wall -Wextra -Werror -iquote dist/c "hosts/c/$1.c" dist/c/libcamera.a -pthread -lm -o "dist/$1"
+}
+
+build tests
+dist/tests
