@@ -42,7 +42,7 @@ fn Camera.views(self) -> List<View> {
   grouping = @rig.seating.grouping
   ids = @rig.seating.players.map(player => player.id)
   List.filled_by(grouping.panes.size, view => {
-    shot = @rig.shots[view]
+    shot = @rig.glides[view].shot
 
     // Inverting the scale can round it to just outside the limits.
     zoom = (1.0 / shot.scale).clamp(@rig.settings.min_zoom, @rig.settings.max_zoom)

@@ -45,6 +45,7 @@ test "settings that are out of range are refused" {
   expect Camera(Settings { min_zoom: each(0.0, F64.nan()) }) fails :min_zoom
   expect Camera(Settings { max_zoom: each(0.5, F64.infinity()) }) fails :max_zoom
   expect Camera(Settings { margin: -1.0 }) fails :margin
+  expect Camera(Settings { ease_time: -1us }) fails :ease_time
   expect Camera(Settings { merge_delay: -1us }) fails :merge_delay
 }
 
@@ -56,4 +57,87 @@ test "a bad tick is refused" {
   expect camera.tick(Scene { ..on_hd(two), height: 1 }, 0s) fails :too_many_players
   expect camera.tick(on_hd([two[0], two[1], two[0]]), 0s) fails :repeated_id(2)
   expect camera.step([at(0.0, 0.0), at(0.0, each(F64.nan(), -2e9))]) fails :bad_player(1)
+}
+
+// Plays the same scene for a while, and returns the last views.
+fn Camera.hold(edit self, scene: Scene, time: Duration = 20s) -> List<View> {
+  for _ in 1..time / frame_time { _ = @tick(scene, frame_time) }
+  @tick(scene, frame_time)
+}
+
+// Where on the screen a game would draw the point.
+fn View.pixel_of(self, point: Vec) -> Vec {
+  Vec {
+    x: F64(@rect.x) + F64(@rect.width) / 2.0 + (point.x - @center.x) * @zoom,
+    y: F64(@rect.y) + F64(@rect.height) / 2.0 + (point.y - @center.y) * @zoom,
+  }
+}
+
+// Where on the screen each player is drawn, in their own view.
+fn pixels(views: [View], positions: [Vec]) -> List<Vec> {
+  List.filled_by(positions.size, id => {
+    view = views.first_where(each => each.players.has(id)) else panic("every player has a view")
+    view.pixel_of(positions[id])
+  })
+}
+
+test "a pan starts gently, never overshoots, and is nearly over after the ease time" {
+  var camera = Camera(Settings {})
+  _ = camera.step([at(0.0, 0.0)])
+  var path = List<F64>()
+  for _ in 0..200 { path.push(camera.step([at(300.0, 0.0)])[0].center.x) }
+  expect 0.0 < path[0] < path[1] - path[0]
+  expect path.is_sorted_by(x => x) and path[199].is_near(300.0, 1e-6)
+  expect 270.0 < path[24] < 276.0
+}
+
+test "the frame rate doesn't change a pan" {
+  var slow = Camera(Settings {}), fast = Camera(Settings {})
+  _ = slow.step([at(0.0, 0.0)])
+  _ = fast.step([at(0.0, 0.0)])
+  players = players_at([at(300.0, 0.0)])
+  x = slow.tick(on_hd(players), 200ms)[0].center.x
+  expect fast.hold(on_hd(players), 200ms)[0].center.x.is_near(x, 1e-9)
+}
+
+test "with no ease time, the view jumps" {
+  var camera = Camera(Settings { ease_time: 0s })
+  _ = camera.step([at(0.0, 0.0)])
+  expect camera.step([at(300.0, 0.0)])[0].center == at(300.0, 0.0)
+}
+
+test "a player who outruns the easing stays at the view's edge" {
+  var camera = Camera(Settings {})
+  _ = camera.step([at(0.0, 0.0)])
+  expect camera.step([at(1e6, 0.0)])[0].pixel_of(at(1e6, 0.0)).x.is_near(1920.0, 1e-6)
+}
+
+// Walks two players along a line, from one distance apart to another. Returns the farthest that
+// either moved on the screen in one tick, and the last views.
+fn Camera.walk(edit self, direction: Vec, from: F64, to: F64) -> (F64, List<View>) {
+  var views = List<View>(), drawn = List<Vec>(), largest_step = 0.0
+  for tick in 0..=500 {
+    half = direction.times((from + (to - from) * F64(tick) / 500.0) / 2.0)
+    positions = [half.times(-1.0), half]
+    views = @step(positions)
+    now = pixels(views, positions)
+    for id, pixel in drawn { largest_step = max(largest_step, pixel.distance_to(now[id])) }
+    drawn = now
+  }
+
+  (largest_step, views)
+}
+
+test "nobody jumps on the screen when it splits" {
+  var camera = Camera(Settings {})
+  (largest_step, views) = camera.walk(each(at(1.0, 0.0), at(0.0, 1.0), at(0.8, -0.6)), 0.0, 3000.0)
+  expect views.size == 2 and largest_step < 40.0
+}
+
+test "a new screen size keeps each view's center" {
+  var camera = Camera(Settings {})
+  players = players_at([at(0.0, 0.0), at(5000.0, 0.0)])
+  _ = camera.hold(on_hd(players), 1s)
+  views = camera.hold(Scene { ..on_hd(players), width: 1600, height: 900 }, frame_time)
+  expect views.map(view => (view.rect.width, view.center.x)) == [(800, 0.0), (800, 5000.0)]
 }

@@ -2,6 +2,11 @@
 
 pub data Vec { x: F64, y: F64 }
 
+pub fn Vec.plus(self, other: Vec) -> Vec { Vec { x: @x + other.x, y: @y + other.y } }
+pub fn Vec.minus(self, other: Vec) -> Vec { Vec { x: @x - other.x, y: @y - other.y } }
+pub fn Vec.times(self, factor: F64) -> Vec { Vec { x: @x * factor, y: @y * factor } }
+pub fn Vec.distance_to(self, other: Vec) -> F64 { (@x - other.x).hypot(@y - other.y) }
+
 pub type Axis = x | y
 
 pub fn Vec.along(self, axis: Axis) -> F64 {
@@ -39,8 +44,6 @@ pub fn Bounds.center(self) -> Vec {
   Vec { x: (@min.x + @max.x) / 2.0, y: (@min.y + @max.y) / 2.0 }
 }
 
-pub fn Vec.distance_to(self, other: Vec) -> F64 { (@x - other.x).hypot(@y - other.y) }
-
 // This far out, a float still places a point to well within a pixel at the closest zoom.
 pub const max_distance = 1e9
 
@@ -53,4 +56,8 @@ pub fn Bounds.padded(self, by: F64) -> Bounds {
     min: Vec { x: @min.x - by, y: @min.y - by },
     max: Vec { x: @max.x + by, y: @max.y + by },
   }
+}
+
+pub fn Bounds.has(self, point: Vec) -> Bool {
+  @min.x <= point.x <= @max.x and @min.y <= point.y <= @max.y
 }

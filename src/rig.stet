@@ -1,7 +1,8 @@
 // Moves the views from one tick to the next.
 
 import ./framing { frame }
-import ./geometry { Vec }
+import ./geometry { Bounds, Vec }
+import ./glide { Glide, Pace }
 import ./scene { Scene }
 import ./seating { Seating }
 import ./settings { Settings }
@@ -12,8 +13,8 @@ pub type Rig {
   pub readonly settings: Settings,
   pub readonly seating: Seating,
   // One for each view.
-  pub readonly shots: List<Shot>,
-} where settings.problem() is none, shots.size == seating.grouping.panes.size
+  pub readonly glides: List<Glide>,
+} where settings.problem() is none, glides.size == seating.grouping.panes.size
 
 pub fn Rig.new(settings: Settings) -> Rig {
   require settings.problem() is none
@@ -21,7 +22,7 @@ pub fn Rig.new(settings: Settings) -> Rig {
   // The first tick brings the real screen.
   seating = Seating.empty(Rect { x: 0, y: 0, width: 1, height: 1 })
   shot = Shot { center: Vec { x: 0.0, y: 0.0 }, scale: 1.0 / settings.max_zoom }
-  Rig { settings, seating, shots: [shot] }
+  Rig { settings, seating, glides: [Glide.resting(shot)] }
 }
 
 pub fn Rig.next(self, screen: Rect, scene: Scene, elapsed: Duration) -> Rig {
@@ -29,13 +30,43 @@ pub fn Rig.next(self, screen: Rect, scene: Scene, elapsed: Duration) -> Rig {
 
   seating = @seating.next(screen, scene.players, elapsed, @settings.reach(), @settings.merge_delay)
   if scene.players.is_empty() {
-    return Rig { settings: @settings, seating, shots: [@shots[0]] }
+    return Rig { settings: @settings, seating, glides: [@glides[0]] }
   }
 
   grouping = seating.grouping
-  shots = List.filled_by(grouping.panes.size, view => {
-    frame(grouping.select(seating.positions(), view), grouping.panes[view], @settings)
+  places = scene.players.map(player => @seating.find(player.id))
+  positions = seating.positions()
+  pace = Pace.over(elapsed, @settings.ease_time)
+  glides = List.filled_by(grouping.panes.size, view => {
+    pane = grouping.panes[view]
+    members = grouping.select(positions, view)
+    goal = frame(members, pane, @settings)
+    start = @carried_glide(grouping.select(places, view), screen, pane) else Glide.resting(goal)
+    start.toward(goal, pace).showing(Bounds.around(members), pane)
   })
 
-  Rig { settings: @settings, seating, shots }
+  Rig { settings: @settings, seating, glides }
+}
+
+// Returns where a view starts this tick, given its players' places in the last. When panes change,
+// the picture stays still under them, so that a split only adds a line to it. It's none if that
+// wouldn't show any of the players, and then the view has to cut to them.
+fn Rig.carried_glide(self, places: [Size?], screen: Rect, pane: Rect) -> Glide? {
+  before = @seating.grouping
+  stayed = places.filter_map(place => place)
+  var sources = List<Glide>()
+  for view, old_pane in before.panes {
+    members = stayed.filter(place => before.view_of[place] == view)
+    if members.is_empty() { continue }
+
+    if pane == old_pane or screen != before.screen {
+      sources.push(@glides[view])
+    } else {
+      glide = @glides[view].under(old_pane, pane)
+      positions = members.map(place => @seating.players[place].position)
+      if glide.shot.shows(Bounds.around(positions), pane) { sources.push(glide) }
+    }
+  }
+
+  if sources.is_empty() { none } else { Glide.mean(sources) }
 }

@@ -11,17 +11,20 @@ pub data Settings {
   max_zoom: F64 = 1.5,
   // The space that's kept between the players and the edges of their view.
   margin: F64 = 120.0,
+  // How long a view takes to go nine tenths of the way to where it should be. With 0, it jumps.
+  ease_time: Duration = 500ms,
   // How long the players of separate views have to fit together before those merge.
   merge_delay: Duration = 1s,
 }
 
 // Names the setting that's out of range.
-pub type BadSetting = min_zoom | max_zoom | margin | merge_delay
+pub type BadSetting = min_zoom | max_zoom | margin | ease_time | merge_delay
 
 pub fn Settings.problem(self) -> BadSetting? {
   if not 0.001 <= @min_zoom <= 10_000.0 { return :min_zoom }
   if not @min_zoom <= @max_zoom <= 10_000.0 { return :max_zoom }
   if not is_length(@margin) { return :margin }
+  if @ease_time < 0s { return :ease_time }
   if @merge_delay < 0s { return :merge_delay }
   none
 }

@@ -10,3 +10,33 @@ pub data Shot { center: Vec, scale: F64 }
 pub fn scale_to_show(bounds: Bounds, pane: Rect) -> F64 {
   max(bounds.width() / F64(pane.width), bounds.height() / F64(pane.height))
 }
+
+// How far it is from the shot's center to the pane's edges.
+fn Shot.half_size(self, pane: Rect) -> Vec {
+  Vec { x: F64(pane.width) / 2.0 * @scale, y: F64(pane.height) / 2.0 * @scale }
+}
+
+// Whether all of the bounds are in the pane, give or take a pixel.
+pub fn Shot.shows(self, bounds: Bounds, pane: Rect) -> Bool {
+  half = @half_size(pane)
+  seen = Bounds { min: @center.minus(half), max: @center.plus(half) }.padded(@scale)
+  seen.has(bounds.min) and seen.has(bounds.max)
+}
+
+// Zooms out and moves by the least that brings all of the bounds into the pane.
+pub fn Shot.showing(self, bounds: Bounds, pane: Rect) -> Shot {
+  scale = max(@scale, scale_to_show(bounds, pane))
+  half = Shot { ..self, scale }.half_size(pane)
+  x = min(max(@center.x, bounds.max.x - half.x), bounds.min.x + half.x)
+  y = min(max(@center.y, bounds.max.y - half.y), bounds.min.y + half.y)
+  Shot { center: Vec { x, y }, scale }
+}
+
+// The shot for the pane `to` that draws the world on the same pixels as this one does in `from`.
+pub fn Shot.under(self, from: Rect, to: Rect) -> Shot {
+  Shot { ..self, center: @center.plus(middle(to).minus(middle(from)).times(@scale)) }
+}
+
+fn middle(pane: Rect) -> Vec {
+  Vec { x: F64(pane.x) + F64(pane.width) / 2.0, y: F64(pane.y) + F64(pane.height) / 2.0 }
+}

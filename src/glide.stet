@@ -1,0 +1,64 @@
+// Eases a shot toward a goal.
+//
+// A guide closes in on the goal, and the shot closes in on the guide. That's a critically damped
+// spring, so a move starts and ends gently. The shot is always a weighted mean of earlier goals, so
+// if those are all inside a room, it is too. That's why the scale is eased, and not the zoom.
+
+import ./geometry { Bounds, Vec }
+import ./shot { Shot }
+import ./tiling { Rect }
+
+pub data Glide { shot: Shot, guide: Shot }
+
+// How much of a gap to the goal is left after a tick, and how much of the guide's passes to the
+// shot.
+pub data Pace { kept: F64, passed: F64 }
+
+// This is the spring's exact solution, so the frame rate doesn't change how fast it moves.
+pub fn Pace.over(elapsed: Duration, ease_time: Duration) -> Pace {
+  if ease_time == 0s { return Pace { kept: 0.0, passed: 0.0 } }
+
+  // After four of these units of time, the shot has gone 91% of the way.
+  time = 4.0 * elapsed.float_seconds() / ease_time.float_seconds()
+  kept = (-time).exp()
+  Pace { kept, passed: time * kept }
+}
+
+pub fn Glide.resting(shot: Shot) -> Glide { Glide { shot, guide: shot } }
+
+pub fn Glide.toward(self, goal: Shot, pace: Pace) -> Glide {
+  Glide {
+    shot: shifted(shifted(goal, goal, @shot, pace.kept), goal, @guide, pace.passed),
+    guide: shifted(goal, goal, @guide, pace.kept),
+  }
+}
+
+// Moves a shot by a share of the way from one shot to another.
+fn shifted(shot: Shot, from: Shot, to: Shot, share: F64) -> Shot {
+  Shot {
+    center: shot.center.plus(to.center.minus(from.center).times(share)),
+    scale: shot.scale + (to.scale - from.scale) * share,
+  }
+}
+
+// Easing lags, so this drags the shot along with players who would outrun it.
+pub fn Glide.showing(self, bounds: Bounds, pane: Rect) -> Glide {
+  Glide { shot: @shot.showing(bounds, pane), guide: @guide.showing(bounds, pane) }
+}
+
+pub fn Glide.under(self, from: Rect, to: Rect) -> Glide {
+  Glide { shot: @shot.under(from, to), guide: @guide.under(from, to) }
+}
+
+pub fn Glide.mean(glides: [Glide]) -> Glide {
+  require not glides.is_empty()
+
+  var mean = glides[0]
+  for index in 1..glides.size {
+    share = 1.0 / F64(index + 1)
+    mean.shot = shifted(mean.shot, mean.shot, glides[index].shot, share)
+    mean.guide = shifted(mean.guide, mean.guide, glides[index].guide, share)
+  }
+
+  mean
+}
