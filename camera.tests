@@ -134,6 +134,19 @@ test "nobody jumps on the screen when it splits" {
   expect views.size == 2 and largest_step < 40.0
 }
 
+test "nobody jumps on the screen when it merges" {
+  var camera = Camera(Settings {})
+  (largest_step, views) = camera.walk(each(at(1.0, 0.0), at(0.0, 1.0), at(0.8, -0.6)), 3000.0, 0.0)
+  expect views.size == 1 and largest_step < 40.0
+}
+
+test "during a long wait, views stay on their own players until the merge is near" {
+  var camera = Camera(Settings { merge_delay: 60s })
+  _ = camera.step([at(0.0, 0.0), at(5000.0, 0.0)])
+  views = camera.hold(on_hd(players_at([at(0.0, 0.0), at(200.0, 0.0)])))
+  expect views[0].center.x == 0.0 and views[1].center.x.is_near(200.0, 1e-6)
+}
+
 test "a new screen size keeps each view's center" {
   var camera = Camera(Settings {})
   players = players_at([at(0.0, 0.0), at(5000.0, 0.0)])

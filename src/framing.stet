@@ -12,3 +12,21 @@ pub fn frame(positions: [Vec], pane: Rect, settings: Settings) -> Shot {
   scale = scale_to_show(wanted, pane).clamp(1.0 / settings.max_zoom, 1.0 / settings.min_zoom)
   Shot { center: wanted.center(), scale }
 }
+
+// For a view that's about to merge, returns its part of the shot that the merged view will have.
+// The pictures then already line up when the line between them goes. If its own players would be
+// far outside that part, it stays on them, and only matches the zoom.
+pub fn frame_before_merge(
+  own: [Vec],
+  pane: Rect,
+  all: [Vec],
+  merged_pane: Rect,
+  settings: Settings,
+) -> Shot {
+  require not own.is_empty(), not all.is_empty()
+
+  lined_up = frame(all, merged_pane, settings).under(merged_pane, pane)
+  shot = lined_up.showing(Bounds.around(own), pane)
+  if shot.center.distance_to(lined_up.center) <= settings.margin { return shot }
+  Shot { ..frame(own, pane, settings), scale: lined_up.scale }
+}

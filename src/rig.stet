@@ -1,8 +1,9 @@
 // Moves the views from one tick to the next.
 
-import ./framing { frame }
+import ./framing { frame, frame_before_merge }
 import ./geometry { Bounds, Vec }
 import ./glide { Glide, Pace }
+import ./grouping { Grouping }
 import ./scene { Scene }
 import ./seating { Seating }
 import ./settings { Settings }
@@ -37,15 +38,32 @@ pub fn Rig.next(self, screen: Rect, scene: Scene, elapsed: Duration) -> Rig {
   places = scene.players.map(player => @seating.find(player.id))
   positions = seating.positions()
   pace = Pace.over(elapsed, @settings.ease_time)
+
+  // The views that will merge soon, if their players stay together.
+  upcoming = seating.merged(@settings.reach(), @settings.merge_delay - @settings.ease_time * 2)
   glides = List.filled_by(grouping.panes.size, view => {
     pane = grouping.panes[view]
     members = grouping.select(positions, view)
-    goal = frame(members, pane, @settings)
+    goal = @goal(grouping, upcoming, view, positions)
     start = @carried_glide(grouping.select(places, view), screen, pane) else Glide.resting(goal)
     start.toward(goal, pace).showing(Bounds.around(members), pane)
   })
 
   Rig { settings: @settings, seating, glides }
+}
+
+fn Rig.goal(self, grouping: Grouping, upcoming: Grouping?, view: Int, positions: [Vec]) -> Shot {
+  pane = grouping.panes[view]
+  own = grouping.select(positions, view)
+  if upcoming is some(later) {
+    later_view = grouping.select(later.view_of, view)[0]
+    all = later.select(positions, later_view)
+    if all.size > own.size {
+      return frame_before_merge(own, pane, all, later.panes[later_view], @settings)
+    }
+  }
+
+  frame(own, pane, @settings)
 }
 
 // Returns where a view starts this tick, given its players' places in the last. When panes change,
