@@ -2,6 +2,9 @@ import ./src/seating { Player }
 
 const frame_time = 20ms
 
+// Follows the players' exact positions, so that a test can tell where a view should be.
+const exact = Settings { dead_zone: Vec { x: 0.0, y: 0.0 }, look_ahead: 0s }
+
 fn at(x: F64, y: F64) -> Vec { Vec { x, y } }
 
 // Players whose ids count from 0.
@@ -45,6 +48,9 @@ test "settings that are out of range are refused" {
   expect Camera(Settings { min_zoom: each(0.0, F64.nan()) }) fails :min_zoom
   expect Camera(Settings { max_zoom: each(0.5, F64.infinity()) }) fails :max_zoom
   expect Camera(Settings { margin: -1.0 }) fails :margin
+  expect Camera(Settings { dead_zone: each(at(-1.0, 0.0), at(0.0, -1.0)) }) fails :dead_zone
+  expect Camera(Settings { look_ahead: -1us }) fails :look_ahead
+  expect Camera(Settings { max_lead: each(at(2e9, 0.0), at(0.0, 2e9)) }) fails :max_lead
   expect Camera(Settings { ease_time: -1us }) fails :ease_time
   expect Camera(Settings { merge_delay: -1us }) fails :merge_delay
 }
@@ -82,7 +88,7 @@ fn pixels(views: [View], positions: [Vec]) -> List<Vec> {
 }
 
 test "a pan starts gently, never overshoots, and is nearly over after the ease time" {
-  var camera = Camera(Settings {})
+  var camera = Camera(exact)
   _ = camera.step([at(0.0, 0.0)])
   var path = List<F64>()
   for _ in 0..200 { path.push(camera.step([at(300.0, 0.0)])[0].center.x) }
@@ -92,7 +98,7 @@ test "a pan starts gently, never overshoots, and is nearly over after the ease t
 }
 
 test "the frame rate doesn't change a pan" {
-  var slow = Camera(Settings {}), fast = Camera(Settings {})
+  var slow = Camera(exact), fast = Camera(exact)
   _ = slow.step([at(0.0, 0.0)])
   _ = fast.step([at(0.0, 0.0)])
   players = players_at([at(300.0, 0.0)])
@@ -101,7 +107,7 @@ test "the frame rate doesn't change a pan" {
 }
 
 test "with no ease time, the view jumps" {
-  var camera = Camera(Settings { ease_time: 0s })
+  var camera = Camera(Settings { ..exact, ease_time: 0s })
   _ = camera.step([at(0.0, 0.0)])
   expect camera.step([at(300.0, 0.0)])[0].center == at(300.0, 0.0)
 }
@@ -141,7 +147,7 @@ test "nobody jumps on the screen when it merges" {
 }
 
 test "during a long wait, views stay on their own players until the merge is near" {
-  var camera = Camera(Settings { merge_delay: 60s })
+  var camera = Camera(Settings { ..exact, merge_delay: 60s })
   _ = camera.step([at(0.0, 0.0), at(5000.0, 0.0)])
   views = camera.hold(on_hd(players_at([at(0.0, 0.0), at(200.0, 0.0)])))
   expect views[0].center.x == 0.0 and views[1].center.x.is_near(200.0, 1e-6)
@@ -153,4 +159,50 @@ test "a new screen size keeps each view's center" {
   _ = camera.hold(on_hd(players), 1s)
   views = camera.hold(Scene { ..on_hd(players), width: 1600, height: 900 }, frame_time)
   expect views.map(view => (view.rect.width, view.center.x)) == [(800, 0.0), (800, 5000.0)]
+}
+
+test "fidgets inside the dead zone don't move the view at all" (fidgets: List<(i8, i8)>) {
+  var camera = Camera(Settings {})
+  first = camera.step([at(0.0, 0.0), at(1300.0, 0.0)])
+  for (x, y) in fidgets {
+    offset = at(F64(x) / 128.0 * 24.0, F64(y) / 128.0 * 48.0)
+    expect camera.step([offset, at(1300.0, 0.0).minus(offset)]) == first
+  }
+}
+
+test "a step out of the dead zone is followed to its edge" {
+  var camera = Camera(Settings {})
+  _ = camera.step([at(0.0, 0.0)])
+  center = camera.hold(on_hd(players_at([at(100.0, -100.0)])))[0].center
+  expect center.distance_to(at(76.0, -52.0)) < 1e-6
+}
+
+// How far the view's center is ahead of a player who has run at this speed for ten seconds.
+fn lead_at(speed: F64, settings: Settings, rate: Int = 50) -> F64 {
+  var camera = Camera(settings), lead = 0.0
+  for tick in 0..10 * rate {
+    x = speed * F64(tick) / F64(rate)
+    lead = camera.tick(on_hd(players_at([at(x, 0.0)])), 1s / rate)[0].center.x - x
+  }
+
+  lead
+}
+
+test "the view looks ahead of a runner, in either direction" {
+  rate = each(30, 50, 240)
+  expect 80.0 < lead_at(300.0, Settings {}, rate) < 90.0
+  expect -90.0 < lead_at(-300.0, Settings {}, rate) < -80.0
+  expect lead_at(300.0, exact) < 0.0
+}
+
+test "looking ahead stops at the limit, and leaves the player their margin" {
+  far_sighted = Settings { ..exact, look_ahead: 1h, ease_time: 0s }
+  expect lead_at(300.0, far_sighted) == 320.0
+  expect lead_at(300.0, Settings { ..far_sighted, max_lead: at(1e6, 0.0) }) == 960.0 - 120.0
+}
+
+test "a tick of no time leaves the view where it is" {
+  var camera = Camera(Settings {})
+  first = camera.step([at(0.0, 0.0)])
+  expect camera.tick(on_hd(players_at([at(100.0, 0.0)])), 0s) == first
 }

@@ -7,6 +7,20 @@ pub fn Vec.minus(self, other: Vec) -> Vec { Vec { x: @x - other.x, y: @y - other
 pub fn Vec.times(self, factor: F64) -> Vec { Vec { x: @x * factor, y: @y * factor } }
 pub fn Vec.distance_to(self, other: Vec) -> F64 { (@x - other.x).hypot(@y - other.y) }
 
+// Moves the point by the least that brings it within `limit` of the center, on each axis.
+pub fn Vec.kept_near(self, center: Vec, limit: Vec) -> Vec {
+  @kept_between(center.minus(limit), center.plus(limit))
+}
+
+// Clamps each axis. Where the limits have crossed, it splits the difference.
+pub fn Vec.kept_between(self, low: Vec, high: Vec) -> Vec {
+  Vec { x: between(@x, low.x, high.x), y: between(@y, low.y, high.y) }
+}
+
+fn between(value: F64, low: F64, high: F64) -> F64 {
+  if low <= high { min(max(value, low), high) } else { (low + high) / 2.0 }
+}
+
 pub type Axis = x | y
 
 pub fn Vec.along(self, axis: Axis) -> F64 {

@@ -9,13 +9,19 @@ import ./seating { Seating }
 import ./settings { Settings }
 import ./shot { Shot }
 import ./tiling { Rect }
+import ./track { Track }
 
 pub type Rig {
   pub readonly settings: Settings,
   pub readonly seating: Seating,
+  // One for each player.
+  tracks: List<Track>,
   // One for each view.
   pub readonly glides: List<Glide>,
-} where settings.problem() is none, glides.size == seating.grouping.panes.size
+}
+  where settings.problem() is none,
+    tracks.size == seating.players.size,
+    glides.size == seating.grouping.panes.size
 
 pub fn Rig.new(settings: Settings) -> Rig {
   require settings.problem() is none
@@ -23,7 +29,7 @@ pub fn Rig.new(settings: Settings) -> Rig {
   // The first tick brings the real screen.
   seating = Seating.empty(Rect { x: 0, y: 0, width: 1, height: 1 })
   shot = Shot { center: Vec { x: 0.0, y: 0.0 }, scale: 1.0 / settings.max_zoom }
-  Rig { settings, seating, glides: [Glide.resting(shot)] }
+  Rig { settings, seating, tracks: [], glides: [Glide.resting(shot)] }
 }
 
 pub fn Rig.next(self, screen: Rect, scene: Scene, elapsed: Duration) -> Rig {
@@ -31,12 +37,17 @@ pub fn Rig.next(self, screen: Rect, scene: Scene, elapsed: Duration) -> Rig {
 
   seating = @seating.next(screen, scene.players, elapsed, @settings.reach(), @settings.merge_delay)
   if scene.players.is_empty() {
-    return Rig { settings: @settings, seating, glides: [@glides[0]] }
+    return Rig { settings: @settings, seating, tracks: [], glides: [@glides[0]] }
   }
 
   grouping = seating.grouping
   places = scene.players.map(player => @seating.find(player.id))
   positions = seating.positions()
+  tracks = List.filled_by(positions.size, player => {
+    place = places[player] else return Track.starting_at(positions[player])
+    @tracks[place].next(positions[player], elapsed, @settings)
+  })
+
   pace = Pace.over(elapsed, @settings.ease_time)
 
   // The views that will merge soon, if their players stay together.
@@ -44,20 +55,20 @@ pub fn Rig.next(self, screen: Rect, scene: Scene, elapsed: Duration) -> Rig {
   glides = List.filled_by(grouping.panes.size, view => {
     pane = grouping.panes[view]
     members = grouping.select(positions, view)
-    goal = @goal(grouping, upcoming, view, positions)
+    goal = @goal(grouping, upcoming, view, tracks)
     start = @carried_glide(grouping.select(places, view), screen, pane) else Glide.resting(goal)
     start.toward(goal, pace).showing(Bounds.around(members), pane)
   })
 
-  Rig { settings: @settings, seating, glides }
+  Rig { settings: @settings, seating, tracks, glides }
 }
 
-fn Rig.goal(self, grouping: Grouping, upcoming: Grouping?, view: Int, positions: [Vec]) -> Shot {
+fn Rig.goal(self, grouping: Grouping, upcoming: Grouping?, view: Int, tracks: [Track]) -> Shot {
   pane = grouping.panes[view]
-  own = grouping.select(positions, view)
+  own = grouping.select(tracks, view)
   if upcoming is some(later) {
     later_view = grouping.select(later.view_of, view)[0]
-    all = later.select(positions, later_view)
+    all = later.select(tracks, later_view)
     if all.size > own.size {
       return frame_before_merge(own, pane, all, later.panes[later_view], @settings)
     }

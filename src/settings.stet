@@ -1,6 +1,6 @@
 // What a game can tune.
 
-import ./geometry { is_length }
+import ./geometry { Vec, is_length }
 import ./grouping { Reach }
 
 // Lengths are in the world's units, from 0 to 1e9, and a zoom is in pixels for each unit.
@@ -11,6 +11,12 @@ pub data Settings {
   max_zoom: F64 = 1.5,
   // The space that's kept between the players and the edges of their view.
   margin: F64 = 120.0,
+  // How far a player can move to either side, on each axis, before the camera notices.
+  dead_zone: Vec = Vec { x: 24.0, y: 48.0 },
+  // The camera aims at where a moving player will be after this long.
+  look_ahead: Duration = 600ms,
+  // The farthest that it aims ahead, on each axis. A small y keeps jumps from rocking the view.
+  max_lead: Vec = Vec { x: 320.0, y: 60.0 },
   // How long a view takes to go nine tenths of the way to where it should be. With 0, it jumps.
   ease_time: Duration = 500ms,
   // How long the players of separate views have to fit together before those merge.
@@ -18,12 +24,23 @@ pub data Settings {
 }
 
 // Names the setting that's out of range.
-pub type BadSetting = min_zoom | max_zoom | margin | ease_time | merge_delay
+pub type BadSetting =
+  | min_zoom
+  | max_zoom
+  | margin
+  | dead_zone
+  | look_ahead
+  | max_lead
+  | ease_time
+  | merge_delay
 
 pub fn Settings.problem(self) -> BadSetting? {
   if not 0.001 <= @min_zoom <= 10_000.0 { return :min_zoom }
   if not @min_zoom <= @max_zoom <= 10_000.0 { return :max_zoom }
   if not is_length(@margin) { return :margin }
+  if not (is_length(@dead_zone.x) and is_length(@dead_zone.y)) { return :dead_zone }
+  if @look_ahead < 0s { return :look_ahead }
+  if not (is_length(@max_lead.x) and is_length(@max_lead.y)) { return :max_lead }
   if @ease_time < 0s { return :ease_time }
   if @merge_delay < 0s { return :merge_delay }
   none

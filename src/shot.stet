@@ -25,11 +25,13 @@ pub fn Shot.shows(self, bounds: Bounds, pane: Rect) -> Bool {
 
 // Zooms out and moves by the least that brings all of the bounds into the pane.
 pub fn Shot.showing(self, bounds: Bounds, pane: Rect) -> Shot {
-  scale = max(@scale, scale_to_show(bounds, pane))
-  half = Shot { ..self, scale }.half_size(pane)
-  x = min(max(@center.x, bounds.max.x - half.x), bounds.min.x + half.x)
-  y = min(max(@center.y, bounds.max.y - half.y), bounds.min.y + half.y)
-  Shot { center: Vec { x, y }, scale }
+  Shot { ..self, scale: max(@scale, scale_to_show(bounds, pane)) }.panned_to(bounds, pane)
+}
+
+// Moves by the least that brings the bounds into the pane, or centers them if they're too large.
+pub fn Shot.panned_to(self, bounds: Bounds, pane: Rect) -> Shot {
+  half = @half_size(pane)
+  Shot { ..self, center: @center.kept_between(bounds.max.minus(half), bounds.min.plus(half)) }
 }
 
 // The shot for the pane `to` that draws the world on the same pixels as this one does in `from`.
