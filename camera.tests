@@ -1,3 +1,4 @@
+import ./src/geometry { Bounds }
 import ./src/seating { Player }
 
 const frame_time = 20ms
@@ -205,4 +206,94 @@ test "a tick of no time leaves the view where it is" {
   var camera = Camera(Settings {})
   first = camera.step([at(0.0, 0.0)])
   expect camera.tick(on_hd(players_at([at(100.0, 0.0)])), 0s) == first
+}
+
+fn room(left: F64, top: F64, right: F64, bottom: F64) -> Bounds {
+  Bounds { min: at(left, top), max: at(right, bottom) }
+}
+
+// The part of the world that a game would draw.
+fn View.seen(self) -> Bounds {
+  half = at(F64(@rect.width), F64(@rect.height)).times(0.5 / @zoom)
+  Bounds { min: @center.minus(half), max: @center.plus(half) }
+}
+
+fn View.is_inside(self, outline: Bounds) -> Bool {
+  outline.padded(1e-6).has(@seen().min) and outline.padded(1e-6).has(@seen().max)
+}
+
+fn Camera.step_in(edit self, rooms: [Bounds], positions: [Vec]) -> List<View> {
+  @tick(Scene { ..on_hd(players_at(positions)), rooms }, frame_time)
+}
+
+fn first_view_in(rooms: [Bounds], positions: [Vec]) -> View {
+  var camera = Camera(Settings {})
+  camera.step_in(rooms, positions)[0]
+}
+
+test "a view stops at the room's edges" {
+  hall = room(0.0, 0.0, 4000.0, 2000.0)
+  expect first_view_in([hall], [at(10.0, 1990.0)]).seen() == room(0.0, 1280.0, 1280.0, 2000.0)
+}
+
+test "a room that's smaller than the view is centered" {
+  expect first_view_in([room(0.0, 0.0, 400.0, 200.0)], [at(10.0, 10.0)]).center == at(200.0, 100.0)
+}
+
+test "a player is in the smallest room that has them, and outside them all is followed freely" {
+  rooms = [room(0.0, 0.0, 4000.0, 2000.0), room(0.0, 0.0, 400.0, 200.0)]
+  expect first_view_in(rooms, [at(10.0, 10.0)]).center == at(200.0, 100.0)
+  expect first_view_in(rooms, [at(-10.0, 10.0)]).center == at(-10.0, 10.0)
+}
+
+test "players on both sides of a door see both rooms" {
+  rooms = [room(0.0, 0.0, 2000.0, 1000.0), room(2000.0, 0.0, 4000.0, 1000.0)]
+  expect first_view_in(rooms, [at(1900.0, 990.0), at(2100.0, 990.0)]).center == at(2000.0, 640.0)
+}
+
+test "a view zooms out past a low room's edges only as far as its players need" {
+  corridor = room(0.0, 0.0, 9000.0, 720.0)
+  expect first_view_in([corridor], [at(0.0, 700.0), at(1160.0, 700.0)]).is_inside(corridor)
+  view = first_view_in([corridor], [at(0.0, 700.0), at(1416.0, 700.0)])
+  expect view.zoom == 1.25 and view.center == at(768.0, 360.0)
+}
+
+test "however a player runs about a room, the view stays in it" (stops: List<(u8, u8)>) {
+  hall = room(0.0, 0.0, 2550.0, 765.0)
+  var camera = Camera(Settings { max_lead: at(2000.0, 2000.0) })
+  for (x, y) in stops {
+    expect camera.step_in([hall], [at(F64(x) * 10.0, F64(y) * 3.0)])[0].is_inside(hall)
+  }
+}
+
+test "the view eases into the next room" {
+  rooms = [room(0.0, 0.0, 2000.0, 1000.0), room(2000.0, 0.0, 4000.0, 1000.0)]
+  var camera = Camera(Settings {}), views = List<View>()
+  for tick in 0..400 {
+    views.append(camera.step_in(rooms, [at(min(1500.0 + 6.0 * F64(tick), 2300.0), 500.0)]))
+  }
+
+  expect views[..84].all(view => view.is_inside(rooms[0])) and views[399].is_inside(rooms[1])
+  for tick in 1..400 {
+    expect 0.0 <= views[tick].center.x - views[tick - 1].center.x < 80.0
+  }
+}
+
+test "a fidget in a doorway doesn't change rooms" {
+  rooms = [room(0.0, 0.0, 2000.0, 1000.0), room(2000.0, 0.0, 4000.0, 1000.0)]
+  var camera = Camera(Settings {})
+  for x in [1995.0, 2005.0] {
+    scene = Scene { ..on_hd(players_at([at(x, 500.0)])), rooms }
+    expect camera.hold(scene)[0].seen().max.x.is_near(max(x, 2000.0), 1e-6)
+  }
+}
+
+test "a bad room is refused" {
+  var camera = Camera(Settings {})
+  bad = each(
+    room(0.0, 0.0, 0.0, 9.0),
+    room(0.0, 9.0, 9.0, 0.0),
+    room(0.0, 0.0, 9.0, F64.infinity()),
+  )
+  expect camera.step_in([room(0.0, 0.0, 9.0, 9.0), bad], []) fails :bad_room(1)
 }

@@ -51,6 +51,14 @@ pub fn Bounds.union(self, other: Bounds) -> Bounds {
   }
 }
 
+// Moves each edge that's outside the other box onto that box's edge.
+pub fn Bounds.clipped_to(self, other: Bounds) -> Bounds {
+  Bounds {
+    min: @min.kept_between(other.min, other.max),
+    max: @max.kept_between(other.min, other.max),
+  }
+}
+
 pub fn Bounds.width(self) -> F64 { @max.x - @min.x }
 pub fn Bounds.height(self) -> F64 { @max.y - @min.y }
 

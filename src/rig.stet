@@ -55,7 +55,7 @@ pub fn Rig.next(self, screen: Rect, scene: Scene, elapsed: Duration) -> Rig {
   glides = List.filled_by(grouping.panes.size, view => {
     pane = grouping.panes[view]
     members = grouping.select(positions, view)
-    goal = @goal(grouping, upcoming, view, tracks)
+    goal = @goal(grouping, upcoming, view, tracks, scene)
     start = @carried_glide(grouping.select(places, view), screen, pane) else Glide.resting(goal)
     start.toward(goal, pace).showing(Bounds.around(members), pane)
   })
@@ -63,18 +63,25 @@ pub fn Rig.next(self, screen: Rect, scene: Scene, elapsed: Duration) -> Rig {
   Rig { settings: @settings, seating, tracks, glides }
 }
 
-fn Rig.goal(self, grouping: Grouping, upcoming: Grouping?, view: Int, tracks: [Track]) -> Shot {
+fn Rig.goal(
+  self,
+  grouping: Grouping,
+  upcoming: Grouping?,
+  view: Int,
+  tracks: [Track],
+  scene: Scene,
+) -> Shot {
   pane = grouping.panes[view]
   own = grouping.select(tracks, view)
   if upcoming is some(later) {
     later_view = grouping.select(later.view_of, view)[0]
     all = later.select(tracks, later_view)
     if all.size > own.size {
-      return frame_before_merge(own, pane, all, later.panes[later_view], @settings)
+      return frame_before_merge(own, pane, all, later.panes[later_view], scene, @settings)
     }
   }
 
-  frame(own, pane, @settings)
+  frame(own, pane, scene, @settings)
 }
 
 // Returns where a view starts this tick, given its players' places in the last. When panes change,

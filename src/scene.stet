@@ -1,5 +1,6 @@
 // What the game sends each tick.
 
+import ./geometry { Bounds, Vec }
 import ./seating { Player }
 import ./tiling { Rect, max_pixels }
 
@@ -10,6 +11,8 @@ pub data Scene {
   height: Int,
   // Everyone who's playing now, in any order.
   players: [Player],
+  // The rooms' outlines, which may touch or overlap. A player is in the smallest that has them.
+  rooms: [Bounds] = [],
 }
 
 // Why a tick was refused. A number is an index into one of the scene's lists.
@@ -21,6 +24,8 @@ pub type BadTick =
   // This player has the id of an earlier one.
   | repeated_id(Size)
   | bad_player(Size)
+  // A corner is out of range, or `min` isn't above and to the left of `max`.
+  | bad_room(Size)
 
 // Tests everything in the scene, and returns its screen.
 pub fn Scene.check(self) -> Rect fails BadTick {
@@ -33,5 +38,21 @@ pub fn Scene.check(self) -> Rect fails BadTick {
     if @players[..index].any(earlier => earlier.id == player.id) { fail :repeated_id(index) }
   }
 
+  if @rooms.find_where(room => not is_room(room)) is some(index) { fail :bad_room(index) }
   screen
+}
+
+fn is_room(room: Bounds) -> Bool {
+  room.min.is_in_world() and room.max.is_in_world() and room.width() > 0.0 and room.height() > 0.0
+}
+
+// Returns the box around the rooms that the points are in, or none if one is outside them all.
+pub fn Scene.rooms_around(self, points: [Vec]) -> Bounds? {
+  var around: Bounds? = none
+  for point in points {
+    room = try @rooms.filter(each => each.has(point)).min_by(each => each.width() * each.height())
+    around = room.union(around else room)
+  }
+
+  around
 }

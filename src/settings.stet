@@ -47,3 +47,7 @@ pub fn Settings.problem(self) -> BadSetting? {
 }
 
 pub fn Settings.reach(self) -> Reach { Reach { min_zoom: @min_zoom, margin: @margin } }
+
+pub fn Settings.limit_scale(self, scale: F64) -> F64 {
+  min(max(scale, 1.0 / @max_zoom), 1.0 / @min_zoom)
+}

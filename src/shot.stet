@@ -11,6 +11,11 @@ pub fn scale_to_show(bounds: Bounds, pane: Rect) -> F64 {
   max(bounds.width() / F64(pane.width), bounds.height() / F64(pane.height))
 }
 
+// The greatest scale at which the bounds fill the pane.
+pub fn scale_to_fill(bounds: Bounds, pane: Rect) -> F64 {
+  min(bounds.width() / F64(pane.width), bounds.height() / F64(pane.height))
+}
+
 // How far it is from the shot's center to the pane's edges.
 fn Shot.half_size(self, pane: Rect) -> Vec {
   Vec { x: F64(pane.width) / 2.0 * @scale, y: F64(pane.height) / 2.0 * @scale }
@@ -32,6 +37,12 @@ pub fn Shot.showing(self, bounds: Bounds, pane: Rect) -> Shot {
 pub fn Shot.panned_to(self, bounds: Bounds, pane: Rect) -> Shot {
   half = @half_size(pane)
   Shot { ..self, center: @center.kept_between(bounds.max.minus(half), bounds.min.plus(half)) }
+}
+
+// Moves by the least that leaves the pane inside the room, or centers the room if it's too small.
+pub fn Shot.inside(self, room: Bounds, pane: Rect) -> Shot {
+  half = @half_size(pane)
+  Shot { ..self, center: @center.kept_between(room.min.plus(half), room.max.minus(half)) }
 }
 
 // The shot for the pane `to` that draws the world on the same pixels as this one does in `from`.

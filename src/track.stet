@@ -8,24 +8,33 @@ pub data Track {
   position: Vec,
   // The middle of the dead zone, which only moves when the player pushes on its edge.
   anchor: Vec,
+  // Where the player was when the anchor last moved. This decides their room, so that a fidget in a
+  // doorway doesn't swing the view back and forth.
+  last_stride: Vec,
   // How far beyond the anchor to look.
   lead: Vec,
 }
 
 pub fn Track.starting_at(position: Vec) -> Track {
-  Track { position, anchor: position, lead: Vec { x: 0.0, y: 0.0 } }
+  Track { position, anchor: position, last_stride: position, lead: Vec { x: 0.0, y: 0.0 } }
 }
 
 pub fn Track.ahead(self) -> Vec { @anchor.plus(@lead) }
 
 pub fn Track.next(self, position: Vec, elapsed: Duration, settings: Settings) -> Track {
   anchor = @anchor.kept_near(position, settings.dead_zone)
-  if elapsed == 0s { return Track { position, anchor, lead: @lead } }
+  last_stride = if anchor == @anchor { @last_stride } else { position }
+  if elapsed == 0s { return Track { position, anchor, last_stride, lead: @lead } }
 
   // This is the anchor's speed and not the player's, so that a fidget has none.
   wanted =
     anchor.minus(@anchor).times(settings.look_ahead.float_seconds() / elapsed.float_seconds())
   kept = Pace.over(elapsed, settings.ease_time).kept
   lead = @lead.times(kept).plus(wanted.times(1.0 - kept))
-  Track { position, anchor, lead: lead.kept_near(Vec { x: 0.0, y: 0.0 }, settings.max_lead) }
+  Track {
+    position,
+    anchor,
+    last_stride,
+    lead: lead.kept_near(Vec { x: 0.0, y: 0.0 }, settings.max_lead),
+  }
 }
