@@ -1,4 +1,4 @@
-import ./src/geometry { Bounds }
+import ./src/scene { Interest }
 import ./src/seating { Player }
 
 const frame_time = 20ms
@@ -23,7 +23,7 @@ test "a lone player is in the middle of the screen, at the closest zoom" {
   var camera = Camera(Settings {})
   rect = Rect { x: 0, y: 0, width: 1920, height: 1080 }
   expect camera.step([at(7.0, 9.0)])
-    == [View { rect, center: at(7.0, 9.0), zoom: 1.5, players: [0] }]
+    == [View { rect, center: at(7.0, 9.0), resting_center: at(7.0, 9.0), zoom: 1.5, players: [0] }]
 }
 
 test "a view zooms out just enough to keep the margin" {
@@ -296,4 +296,97 @@ test "a bad room is refused" {
     room(0.0, 0.0, 9.0, F64.infinity()),
   )
   expect camera.step_in([room(0.0, 0.0, 9.0, 9.0), bad], []) fails :bad_room(1)
+}
+
+fn views_with(interests: [Interest], positions: [Vec]) -> List<View> {
+  var camera = Camera(Settings {})
+  camera.tick(Scene { ..on_hd(players_at(positions)), interests }, frame_time)
+}
+
+// Where the view of a player at 0 is centered, with an interest at this x whose radius is 800.
+fn center_with_interest(x: F64, weight: F64) -> F64 {
+  views_with([Interest { position: at(x, 0.0), radius: 800.0, weight }], [at(0.0, 0.0)])[0].center.x
+}
+
+test "an interest pulls by its weight, and fades toward the edge of its radius" {
+  expect center_with_interest(400.0, 1.0) == 200.0
+  expect center_with_interest(-400.0, 0.5) == -100.0
+  expect center_with_interest(400.0, 0.0) == 0.0
+  expect center_with_interest(600.0, 1.0) == 150.0
+  expect center_with_interest(800.0, 1.0) == 0.0
+}
+
+test "a far interest zooms the view out, but never splits it or takes a player's margin" {
+  views =
+    views_with([Interest { position: at(5000.0, 0.0), radius: 1e6, weight: 1.0 }], [at(0.0, 0.0)])
+  expect views.map(view => (view.center, view.zoom)) == [(at(840.0, 0.0), 1.0)]
+}
+
+test "an interest only pulls the views whose players are near it" {
+  lever = Interest { position: at(0.0, 100.0), radius: 800.0, weight: 1.0 }
+  views = views_with([lever], [at(0.0, 0.0), at(5000.0, 0.0)])
+  expect views.map(view => view.center) == [at(0.0, 50.0), at(5000.0, 0.0)]
+}
+
+test "an interest doesn't pull the view out of the room" {
+  hall = room(0.0, 0.0, 4000.0, 800.0)
+  interests = [Interest { position: at(-900.0, -900.0), radius: 1e6, weight: 1.0 }]
+  var camera = Camera(Settings {})
+  scene = Scene { ..on_hd(players_at([at(300.0, 400.0)])), rooms: [hall], interests }
+  expect camera.tick(scene, frame_time)[0].is_inside(hall)
+}
+
+test "a bad interest is refused" {
+  good = Interest { position: at(0.0, 0.0), radius: 0.0, weight: 1.0 }
+  bad = each(
+    Interest { ..good, position: at(F64.nan(), 0.0) },
+    Interest { ..good, radius: -1.0 },
+    Interest { ..good, weight: 1.1 },
+  )
+  expect views_with([good, bad], []) fails :bad_interest(1)
+}
+
+// How many pixels the picture is from its resting place, on the axis where that's more.
+fn View.shake_size(self) -> F64 {
+  offset = @center.minus(@resting_center).times(@zoom)
+  max(offset.x.abs(), offset.y.abs())
+}
+
+test "a shake fades, and ends exactly at rest" {
+  var camera = Camera(Settings {})
+  camera.shake(30.0, 1s)
+  var peaks = [0.0; 6]
+  for tick in 1..60 {
+    view = camera.step([at(5.0, 5.0)])[0]
+    peaks[tick / 10] = max(peaks[tick / 10], view.shake_size())
+    expect view.resting_center == at(5.0, 5.0)
+  }
+
+  expect 30.0 >= peaks[0] > 25.0 > peaks[1] > peaks[2] > peaks[3] > peaks[4] > peaks[5] == 0.0
+}
+
+test "shakes add up, and move each view by the same pixels whatever its zoom" {
+  var once = Camera(Settings {}), twice = Camera(Settings {})
+  once.shake(20.0, 1s)
+  twice.shake(10.0, 1s)
+  twice.shake(10.0, 1s)
+  size = once.step([at(0.0, 0.0)])[0].shake_size()
+  views = twice.step([at(0.0, 0.0), at(600.0, 0.0), at(9000.0, 0.0)])
+  expect views[0].zoom != views[1].zoom and views.all(view => view.shake_size().is_near(size, 1e-9))
+}
+
+test "the hardest shake leaves the player in view" {
+  var camera = Camera(Settings {})
+  camera.shake(1e9, 1h)
+  for _ in 0..20 {
+    expect camera.step([at(0.0, 0.0)])[0].seen().padded(1e-6).has(at(0.0, 0.0))
+  }
+}
+
+test "a bad shake is refused, and one of no length does nothing" {
+  var camera = Camera(Settings {})
+  expect camera.shake(each(-1.0, F64.nan()), 1s) fails :strength
+  expect camera.shake(1.0, -1us) fails :duration
+  camera.shake(9.0, 0s)
+  expect camera.step([at(0.0, 0.0)])[0].shake_size() == 0.0
 }

@@ -1,29 +1,57 @@
 // Chooses the shot that a view should come to rest on.
 
 import ./geometry { Bounds }
-import ./scene { Scene }
+import ./scene { Interest, Scene }
 import ./settings { Settings }
 import ./shot { Shot, scale_to_fill, scale_to_show }
 import ./tiling { Rect }
 import ./track { Track }
 
-// Holding the players matters most, then the room's edges, and then what's ahead.
+// Holding the players matters most, then the room's edges, and then what's ahead or nearby.
 pub fn frame(tracks: [Track], pane: Rect, scene: Scene, settings: Settings) -> Shot {
   require not tracks.is_empty()
 
   players = Bounds.around(tracks.map(track => track.anchor)).padded(settings.margin)
-  ahead = Bounds.around(tracks.map(track => track.ahead())).padded(settings.margin)
+  wanted = worth_seeing(tracks, scene.interests).padded(settings.margin)
   rooms = rooms_of(tracks, scene)
 
-  var scale = scale_to_show(players.union(ahead), pane)
+  var scale = scale_to_show(players.union(wanted), pane)
   if rooms is some(room) {
     scale =
       max(min(scale, scale_to_fill(room, pane)), scale_to_show(players.clipped_to(room), pane))
   }
 
   shot =
-    Shot { center: ahead.center(), scale: settings.limit_scale(scale) }.panned_to(players, pane)
+    Shot { center: wanted.center(), scale: settings.limit_scale(scale) }.panned_to(players, pane)
   if rooms is some(room) { shot.inside(room, pane) } else { shot }
+}
+
+// The box around where the players are heading, stretched toward each interest by its pull.
+fn worth_seeing(tracks: [Track], interests: [Interest]) -> Bounds {
+  require not tracks.is_empty()
+
+  ahead = Bounds.around(tracks.map(track => track.ahead()))
+  var stretched = ahead
+  for interest in interests {
+    edge = interest.position.kept_between(ahead.min, ahead.max)
+    reached = edge.plus(interest.position.minus(edge).times(pull(interest, tracks)))
+    stretched = stretched.union(Bounds.at(reached))
+  }
+
+  stretched
+}
+
+// From 0 to the interest's weight. It rises smoothly as the nearest player approaches.
+fn pull(interest: Interest, tracks: [Track]) -> F64 {
+  var distance = F64.infinity()
+  for track in tracks {
+    distance = min(distance, track.anchor.distance_to(interest.position))
+  }
+
+  if distance >= interest.radius { return 0.0 }
+
+  nearness = min(2.0 * (1.0 - distance / interest.radius), 1.0)
+  interest.weight * nearness * nearness * (3.0 - 2.0 * nearness)
 }
 
 fn rooms_of(tracks: [Track], scene: Scene) -> Bounds? {

@@ -1,8 +1,17 @@
 // What the game sends each tick.
 
-import ./geometry { Bounds, Vec }
+import ./geometry { Bounds, Vec, is_length }
 import ./seating { Player }
 import ./tiling { Rect, max_pixels }
+
+// Something worth showing, such as a boss or a lever.
+pub data Interest {
+  position: Vec,
+  // Its pull starts when a player is this near, and is full at half of that.
+  radius: F64,
+  // From 0 to 1. At 1, its full pull has it framed like a player, if the view has room.
+  weight: F64,
+}
 
 // The camera keeps no pointer into this. Coordinates are from -1e9 to 1e9.
 pub data Scene {
@@ -13,6 +22,7 @@ pub data Scene {
   players: [Player],
   // The rooms' outlines, which may touch or overlap. A player is in the smallest that has them.
   rooms: [Bounds] = [],
+  interests: [Interest] = [],
 }
 
 // Why a tick was refused. A number is an index into one of the scene's lists.
@@ -26,6 +36,7 @@ pub type BadTick =
   | bad_player(Size)
   // A corner is out of range, or `min` isn't above and to the left of `max`.
   | bad_room(Size)
+  | bad_interest(Size)
 
 // Tests everything in the scene, and returns its screen.
 pub fn Scene.check(self) -> Rect fails BadTick {
@@ -39,11 +50,19 @@ pub fn Scene.check(self) -> Rect fails BadTick {
   }
 
   if @rooms.find_where(room => not is_room(room)) is some(index) { fail :bad_room(index) }
+  if @interests.find_where(each => not is_interest(each)) is some(index) {
+    fail :bad_interest(index)
+  }
+
   screen
 }
 
 fn is_room(room: Bounds) -> Bool {
   room.min.is_in_world() and room.max.is_in_world() and room.width() > 0.0 and room.height() > 0.0
+}
+
+fn is_interest(interest: Interest) -> Bool {
+  interest.position.is_in_world() and is_length(interest.radius) and 0.0 <= interest.weight <= 1.0
 }
 
 // Returns the box around the rooms that the points are in, or none if one is outside them all.

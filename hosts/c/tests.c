@@ -58,6 +58,27 @@ static void test_split_and_merge(void) {
   camera_drop_Camera(&camera);
 }
 
+static void test_rooms_interests_and_shakes(void) {
+  camera_Camera camera = new_camera();
+  camera_Player player = {.id = 1, .position = {1000, 900}};
+  camera_Bounds room = {.min = {0, 0}, .max = {4000, 1000}};
+  camera_Interest lever = {.position = {1200, 900}, .radius = 800, .weight = 1};
+  camera_Scene scene = on_hd(&player, 1);
+  scene.rooms = (camera_BoundsSlice){&room, 1};
+  scene.interests = (camera_InterestSlice){&lever, 1};
+
+  EXPECT(camera_Camera_shake(&camera, 12, 10 * FRAME_MICROS).kind == camera_NothingOrBadShake_ok);
+  for (int frame = 1; frame <= 10; frame++) {
+    camera_ViewList views = tick(&camera, &scene);
+    camera_View view = views.data[0];
+    EXPECT(view.resting_center.x == 1100 && view.resting_center.y == 640);
+    EXPECT((view.center.x == 1100 && view.center.y == 640) == (frame == 10));
+    camera_drop_ViewList(&views);
+  }
+
+  camera_drop_Camera(&camera);
+}
+
 static void test_bad_input_is_refused(void) {
   camera_Settings zeroed = {0};
   camera_CameraOrBadSetting made = camera_Camera_new(&zeroed);
@@ -78,6 +99,7 @@ static void test_bad_input_is_refused(void) {
 
 int main(void) {
   test_split_and_merge();
+  test_rooms_interests_and_shakes();
   test_bad_input_is_refused();
   puts("The C tests passed.");
 }
