@@ -1,0 +1,196 @@
+// Plays generated games, and checks the rules in NOTES.md after each tick. The checks work from the
+// scenes and the views alone, and share no logic with the camera.
+
+import /camera { Camera, View }
+import /src/geometry { Bounds, Vec }
+import /src/scene { Interest, Scene }
+import /src/seating { Player }
+import /src/settings { Settings }
+
+type Id = Int where 0 <= it < 5
+type Length = Int where 0 <= it <= 400
+
+table Screen | width: Int | height: Int {
+  hd         | 1920       | 1080
+  portrait   | 607        | 1081
+  tiny       | 7          | 5
+}
+
+type Step =
+  | place(Id, i8, i8)
+  | gather(Id, Id)
+  | leave(Id)
+  | wait(Length)
+  | resize(Screen)
+  | shake(u16, Length)
+  | bad_tick
+
+type Frame { time: Duration, screen: Screen, players: List<Player>, views: List<View> }
+
+type Game {
+  settings: Settings,
+  // Every position is moved by this, and scaled by `unit`.
+  origin: F64,
+  unit: F64,
+  camera: Camera,
+  // This one gets no shakes and no bad ticks.
+  calm: Camera,
+  screen: Screen = :hd,
+  players: List<Player> = [],
+  past: List<Frame> = [],
+}
+
+fn Game.new(settings: Settings, origin: F64, unit: F64) -> Game {
+  Game { settings, origin, unit, camera: Camera(settings), calm: Camera(settings) }
+}
+
+fn Game.at(self, x: Int, y: Int) -> Vec {
+  Vec { x: @origin + F64(x) * @unit, y: F64(y) * @unit - @origin }
+}
+
+fn Game.put(edit self, id: Id, position: Vec) {
+  @players.retain(player => player.id != id)
+  @players.push(Player { id, position })
+}
+
+fn Game.play(edit self, step: Step) {
+  match step {
+    :place(id, x, y) => @put(id, @at(x, y))
+    :gather(id, other) => if position_of(@players, other) is some(there) { @put(id, there) }
+    :leave(id) => @players.retain(player => player.id != id)
+    :wait(ms) => for _ in 0..3 { @tick(ms * 1ms) }
+    :resize(screen) => @screen = screen
+    :shake(strength, ms) => @camera.shake(F64(strength), ms * 1ms)
+    :bad_tick => {
+      lost = Player { id: 0, position: Vec { x: F64.nan(), y: 0.0 } }
+      expect @camera.tick(Scene { width: 9, height: 9, players: [lost] }, 1s) fails :bad_player(0)
+    }
+  }
+
+  @tick(16ms)
+}
+
+fn Game.tick(edit self, elapsed: Duration) {
+  rooms = [
+    Bounds { min: @at(-128, -30), max: @at(0, 30) },
+    Bounds { min: @at(0, -9), max: @at(9, 99) },
+  ]
+  interests = [Interest { position: @at(20, 20), radius: 90.0 * @unit, weight: 0.7 }]
+  players = copy @players
+  scene = Scene { width: @screen.width, height: @screen.height, players, rooms, interests }
+  views = @camera.tick(scene, elapsed)
+  expect views.map(view => View { ..view, center: view.resting_center })
+    == @calm.tick(scene, elapsed)
+
+  time = (@past.last()?.time else 0s) + elapsed
+  frame = Frame { time, screen: @screen, players, views }
+  expect_exact_cover(frame)
+  expect_everyone_seen(frame, @settings)
+  @past.push(frame)
+  expect_merges_waited(@past, @settings)
+}
+
+fn position_of(players: [Player], id: Int) -> Vec? {
+  players.first_where(player => player.id == id)?.position
+}
+
+fn expect_exact_cover(frame: Frame) {
+  rects = frame.views.map(view => view.rect)
+  expect rects.sum(rect => rect.width * rect.height) == frame.screen.width * frame.screen.height
+  for index, a in rects {
+    expect a.x + a.width <= frame.screen.width and a.y + a.height <= frame.screen.height
+    for b in rects[..index] {
+      expect max(a.x, b.x) >= min(a.x + a.width, b.x + b.width)
+        or max(a.y, b.y) >= min(a.y + a.height, b.y + b.height)
+    }
+  }
+}
+
+fn expect_everyone_seen(frame: Frame, settings: Settings) {
+  ids = frame.players.map(player => player.id)
+  expect frame.views.flat_map(view => view.players).sorted() == ids.sorted()
+  expect frame.views.size == 1 or frame.views.all(view => not view.players.is_empty())
+  for view in frame.views {
+    expect settings.min_zoom <= view.zoom <= settings.max_zoom
+    for player in frame.players.filter(each => view.players.has(each.id)) {
+      expect (player.position.x - view.center.x).abs() * view.zoom
+        <= F64(view.rect.width) / 2.0 + 0.01
+      expect (player.position.y - view.center.y).abs() * view.zoom
+        <= F64(view.rect.height) / 2.0 + 0.01
+    }
+  }
+}
+
+fn Frame.view_of(self, id: Int) -> Int? { @views.find_where(view => view.players.has(id)) }
+
+fn Frame.could_show_both(self, a: Int, b: Int, settings: Settings) -> Bool {
+  first = position_of(@players, a) else return false
+  second = position_of(@players, b) else return false
+  (first.x - second.x).abs() * settings.min_zoom <= F64(@screen.width)
+    and (first.y - second.y).abs() * settings.min_zoom <= F64(@screen.height)
+}
+
+// Two players who have just come to share a view fit together in every frame back to the delay.
+fn expect_merges_waited(past: [Frame], settings: Settings) {
+  if past.size < 2 { return }
+
+  now = past[past.size - 1]
+  before = past[past.size - 2]
+  for view in now.views {
+    for a in view.players {
+      for b in view.players {
+        if before.view_of(a) is some(first)
+            and before.view_of(b) is some(second)
+            and first != second {
+          last_miss = past.find_last_where(frame => not frame.could_show_both(a, b, settings))
+          since = if last_miss is some(index) { index + 1 } else { 0 }
+          expect since < past.size and now.time - past[since].time >= settings.merge_delay
+        }
+      }
+    }
+  }
+}
+
+fn Game.play_all(edit self, steps: [Step]) {
+  for id in 0..5 { @put(id, @at(id * 60 - 120, id % 2 * 90)) }
+  for step in steps { @play(step) }
+
+  // Whatever happened, players who stand together end up in one view.
+  middle = @at(0, 0)
+  for edit player in @players { player.position = middle }
+  @tick(0s)
+  @tick(@settings.merge_delay)
+  expect @past[@past.size - 1].views.size == 1
+}
+
+test "the rules hold in an ordinary game" (steps: List<Step>) {
+  var game = Game(Settings {}, 0.0, 20.0)
+  game.play_all(steps)
+}
+
+test "the rules hold with no easing, margin or delay" (steps: List<Step>) {
+  var game = Game(Settings { margin: 0.0, ease_time: 0s, merge_delay: 0s }, 0.0, 20.0)
+  game.play_all(steps)
+}
+
+test "the rules hold at the closest zoom, at the edge of the world" (steps: List<Step>) {
+  var game =
+    Game(Settings { min_zoom: 9000.0, max_zoom: 10_000.0, margin: 0.01 }, 999_999_999.0, 0.002)
+  game.play_all(steps)
+}
+
+test "the rules hold with the largest settings" (steps: List<Step>) {
+  far = Vec { x: 1e9, y: 1e9 }
+  settings = Settings {
+    min_zoom: 0.001,
+    max_zoom: 10_000.0,
+    margin: each(0.0, 1e9),
+    dead_zone: far.times(each(0.0, 1.0)),
+    look_ahead: 1_000_000h,
+    max_lead: far,
+    ease_time: each(1us, 1_000_000h),
+  }
+
+  var game = Game(settings, 0.0, 20_000.0)
+  game.play_all(steps)
+}
