@@ -3,12 +3,12 @@
 
 import ./src/geometry { Bounds, Vec, is_length }
 import ./src/rig { Rig }
-import ./src/scene { BadTick, Scene }
+import ./src/scene { BadTick, Scene, is_valid }
 import ./src/seating { PlayerId }
 import ./src/settings { BadSetting, Settings }
 import ./src/shake { Shakes }
 import ./src/shot { Shot }
-import ./src/tiling { Rect }
+import ./src/tiling { Rect, has_pixel }
 
 // A part of the screen, and what to draw in it. A point of the world is drawn at the middle of
 // `rect`, plus `(point - center) * zoom`.
@@ -40,13 +40,35 @@ export fn Camera.new(settings: Settings) -> Camera fails BadSetting {
 
 // Moves the camera on by the time since the last tick, and returns the views to draw.
 export fn Camera.tick(edit self, scene: Scene, elapsed: Duration) -> List<View> fails BadTick {
+  claim succeeds == (elapsed >= 0s and is_valid(scene))
+  claim if fails { identical(self, old self) }
+
+  // **Exact cover.** Each pixel of the screen is in one view, and no other pixel is in any.
+  claim if succeeds {
+    every x: Int, y: Int {
+      result.count(view => has_pixel(view.rect, x, y))
+        == Int(0 <= x < scene.width and 0 <= y < scene.height)
+    }
+  }
+
+  // **One view each.** No view has a stranger, and none is empty while anyone is playing.
+  claim if succeeds {
+    every id: PlayerId {
+      result.count(view => view.players.has(id))
+        == Int(scene.players.any(player => player.id == id))
+    }
+  }
+
+  claim if succeeds and not scene.players.is_empty() {
+    every view in result { not view.players.is_empty() }
+  }
+
   if elapsed < 0s { fail :negative_time }
   screen = scene.check()
 
   @rig = @rig.next(screen, scene, elapsed)
   @shakes.advance(elapsed)
-  offset = @shakes.offset()
-  List.filled_by(@rig.glides.size, view => describe(@rig, view, offset))
+  describe_all(@rig, @shakes.offset())
 }
 
 // Starts a shake of every view, which fades to nothing over `duration`. `strength` is the farthest
@@ -57,8 +79,51 @@ export fn Camera.shake(edit self, strength: F64, duration: Duration) fails BadSh
   @shakes.add(strength, duration)
 }
 
+fn describe_all(rig: Rig, shake_offset: Vec?) -> List<View> {
+  spec grouping = rig.seating.grouping
+
+  claim result.size == grouping.panes.size
+  claim every x: Int, y: Int {
+    result.count(view => has_pixel(view.rect, x, y)) == Int(has_pixel(grouping.screen, x, y))
+  }
+
+  claim every id: PlayerId {
+    result.count(view => view.players.has(id)) == Int(rig.seating.view_of(id) is not none)
+  }
+
+  claim every index, view in result {
+    every id: PlayerId { view.players.has(id) == (rig.seating.view_of(id) == index) }
+  }
+
+  claim if not rig.seating.players.is_empty() {
+    every view in result { not view.players.is_empty() }
+  }
+
+  views = List.filled_by(rig.glides.size, view => describe(rig, view, shake_offset))
+  prove views.map(view => view.rect) == grouping.panes
+  prove every id: PlayerId {
+    views.count(view => view.players.has(id)) == Int(rig.seating.view_of(id) is not none)
+  } by {
+    counted_once(views, id, rig.seating.view_of(id) else -1)
+  }
+
+  views
+}
+
+proof fn counted_once(views: [View], id: PlayerId, only: Int) {
+  require every index, view in views { view.players.has(id) == (index == only) }
+
+  claim views.count(view => view.players.has(id)) == Int(0 <= only < views.size)
+
+  if not views.is_empty() { counted_once(views[..views.size - 1], id, only) }
+}
+
 fn describe(rig: Rig, view: Size, shake_offset: Vec?) -> View {
   require view < rig.glides.size
+
+  claim result.rect == rig.seating.grouping.panes[view]
+  claim every id: PlayerId { result.players.has(id) == (rig.seating.view_of(id) == view) }
+  claim rig.seating.players.is_empty() or not result.players.is_empty()
 
   grouping = rig.seating.grouping
   rect = grouping.panes[view]

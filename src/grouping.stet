@@ -87,6 +87,16 @@ pub fn Grouping.select<T: Copy>(self, items: [T], view: Int) -> List<T> {
 fn in_view<T: Copy>(items: [T], view_of: [Size], view: Int) -> List<T> {
   require items.size == view_of.size
 
+  claim every player, item in items {
+    if view_of[player] == view {
+      any chosen in result { identical(chosen, item) }
+    }
+  }
+
+  claim every chosen in result {
+    any player, item in items { view_of[player] == view and identical(chosen, item) }
+  }
+
   var chosen = List<T>()
   for player, item in items {
     if view_of[player] == view { chosen.push(item) }

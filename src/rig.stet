@@ -5,7 +5,7 @@ import ./geometry { Bounds, Vec }
 import ./glide { Glide, Pace }
 import ./grouping { Grouping }
 import ./scene { Scene }
-import ./seating { Seating }
+import ./seating { Seating, have_different_ids }
 import ./settings { Settings }
 import ./shot { Shot }
 import ./tiling { Rect }
@@ -34,6 +34,13 @@ pub fn Rig.new(settings: Settings) -> Rig {
 
 pub fn Rig.next(self, screen: Rect, scene: Scene, elapsed: Duration) -> Rig {
   require scene.players.size <= screen.most_panes()
+  proved require have_different_ids(scene.players)
+
+  claim identical(result.settings, @settings)
+  claim identical(
+    result.seating,
+    @seating.next(screen, scene.players, elapsed, @settings.reach(), @settings.merge_delay),
+  )
 
   seating = @seating.next(screen, scene.players, elapsed, @settings.reach(), @settings.merge_delay)
   if scene.players.is_empty() {

@@ -1,7 +1,7 @@
 // What the game sends each tick.
 
 import ./geometry { Bounds, Vec, is_length }
-import ./seating { Player }
+import ./seating { Player, have_different_ids }
 import ./tiling { Rect, max_pixels }
 
 // Something worth showing, such as a boss or a lever.
@@ -38,8 +38,23 @@ pub type BadTick =
   | bad_room(Size)
   | bad_interest(Size)
 
+pub spec fn is_valid(scene: Scene) -> Bool {
+  1 <= scene.width <= max_pixels
+    and 1 <= scene.height <= max_pixels
+    and scene.players.size <= min(scene.width, scene.height)
+    and have_different_ids(scene.players)
+    and scene.players.all(player => player.position.is_in_world())
+    and scene.rooms.all(room => is_room(room))
+    and scene.interests.all(interest => is_interest(interest))
+}
+
 // Tests everything in the scene, and returns its screen.
 pub fn Scene.check(self) -> Rect fails BadTick {
+  claim succeeds == is_valid(self)
+  claim if succeeds {
+    result == Rect { x: 0, y: 0, width: @width, height: @height }
+  }
+
   if not (1 <= @width <= max_pixels and 1 <= @height <= max_pixels) { fail :bad_screen }
   screen = Rect { x: 0, y: 0, width: @width, height: @height }
   if @players.size > screen.most_panes() { fail :too_many_players }

@@ -7,6 +7,10 @@ import ./tiling { Rect }
 pub type PlayerId = Int
 pub data Player { id: PlayerId, position: Vec }
 
+pub spec fn have_different_ids(players: [Player]) -> Bool {
+  every a in 0..players.size, b in 0..a { players[a].id != players[b].id }
+}
+
 // To merge, players have to fit in this much of their pane. Otherwise their next step back would
 // split the view again.
 const merge_share = 0.9
@@ -20,6 +24,7 @@ pub type Seating {
   where players.size == grouping.view_of.size == waits.size,
     players.size <= grouping.screen.most_panes(),
     every a, row in waits { row.size == a }
+  claim have_different_ids(@players)
 
 pub fn Seating.empty(screen: Rect) -> Seating {
   Seating { players: [], grouping: arrange(screen, [], []), waits: [] }
@@ -27,6 +32,10 @@ pub fn Seating.empty(screen: Rect) -> Seating {
 
 // Returns a player's place in `players`.
 pub fn Seating.find(self, id: PlayerId) -> Size? { @players.find_where(player => player.id == id) }
+
+pub spec fn Seating.view_of(self, id: PlayerId) -> Int? {
+  if @find(id) is some(place) { @grouping.view_of[place] } else { none }
+}
 
 pub fn Seating.positions(self) -> List<Vec> { @players.map(player => player.position) }
 
@@ -46,6 +55,9 @@ pub fn Seating.next(
   delay: Duration,
 ) -> Seating {
   require players.size <= screen.most_panes()
+  proved require have_different_ids(players)
+
+  claim identical(result.players, players) and result.grouping.screen == screen
 
   positions = players.map(player => player.position)
   places = players.map(player => @find(player.id))
@@ -92,6 +104,10 @@ fn Seating.longer_wait(self, a: Size?, b: Size?, elapsed: Duration) -> Duration 
 // Returns the grouping in which views have merged if all their players have waited for `delay`.
 // It's none if there are no such views, or if the new panes wouldn't hold everyone.
 pub fn Seating.merged(self, reach: Reach, delay: Duration) -> Grouping? {
+  claim if result is some(grouping) {
+    grouping.screen == @grouping.screen and grouping.view_of.size == @players.size
+  }
+
   var labels = copy @grouping.view_of
   for view in 0..@grouping.panes.size {
     for earlier in 0..view {
