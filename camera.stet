@@ -1,6 +1,8 @@
 // A camera for a cooperative 2D game. The game says where its players are each tick, and gets back
 // the views that it should draw. In the world, as on the screen, y grows downward.
 
+part laws
+
 import ./src/geometry { Bounds, Vec, is_length }
 import ./src/rig { Rig }
 import ./src/scene { BadTick, Scene, is_valid }
@@ -63,6 +65,11 @@ export fn Camera.tick(edit self, scene: Scene, elapsed: Duration) -> List<View> 
     every view in result { not view.players.is_empty() }
   }
 
+  // **Resting position.** The next one comes from the last and the scene, and from no shake.
+  claim if succeeds {
+    identical(@rig, (old @rig).next(scene.check(), scene, elapsed)) and rest_as(result, @rig)
+  }
+
   if elapsed < 0s { fail :negative_time }
   screen = scene.check()
 
@@ -74,15 +81,27 @@ export fn Camera.tick(edit self, scene: Scene, elapsed: Duration) -> List<View> 
 // Starts a shake of every view, which fades to nothing over `duration`. `strength` is the farthest
 // that it moves the picture on each axis, in pixels, up to 1e9. Shakes that overlap add up.
 export fn Camera.shake(edit self, strength: F64, duration: Duration) fails BadShake {
+  claim identical(@rig, old @rig)
+
   if not is_length(strength) { fail :strength }
   if duration < 0s { fail :duration }
   @shakes.add(strength, duration)
 }
 
+// The views have the rig's own centers and zooms, with nothing added.
+spec fn rest_as(views: [View], rig: Rig) -> Bool {
+  views.size == rig.glides.size
+    and every index, view in views { rests_on(view, rig.glides[index].shot, rig.settings) }
+}
+
+spec fn rests_on(view: View, shot: Shot, settings: Settings) -> Bool {
+  identical(view.resting_center, shot.center) and identical(view.zoom, settings.zoom_at(shot.scale))
+}
+
 fn describe_all(rig: Rig, shake_offset: Vec?) -> List<View> {
   spec grouping = rig.seating.grouping
 
-  claim result.size == grouping.panes.size
+  claim rest_as(result, rig)
   claim every x: Int, y: Int {
     result.count(view => has_pixel(view.rect, x, y)) == Int(has_pixel(grouping.screen, x, y))
   }
@@ -110,17 +129,10 @@ fn describe_all(rig: Rig, shake_offset: Vec?) -> List<View> {
   views
 }
 
-proof fn counted_once(views: [View], id: PlayerId, only: Int) {
-  require every index, view in views { view.players.has(id) == (index == only) }
-
-  claim views.count(view => view.players.has(id)) == Int(0 <= only < views.size)
-
-  if not views.is_empty() { counted_once(views[..views.size - 1], id, only) }
-}
-
 fn describe(rig: Rig, view: Size, shake_offset: Vec?) -> View {
   require view < rig.glides.size
 
+  claim rests_on(result, rig.glides[view].shot, rig.settings)
   claim result.rect == rig.seating.grouping.panes[view]
   claim every id: PlayerId { result.players.has(id) == (rig.seating.view_of(id) == view) }
   claim rig.seating.players.is_empty() or not result.players.is_empty()
@@ -135,13 +147,11 @@ fn describe(rig: Rig, view: Size, shake_offset: Vec?) -> View {
     rest
   }
 
-  // Inverting the scale can round it to just outside the limits.
-  zoom = (1.0 / rest.scale).clamp(rig.settings.min_zoom, rig.settings.max_zoom)
   View {
     rect,
     center: shot.center,
     resting_center: rest.center,
-    zoom,
+    zoom: rig.settings.zoom_at(rest.scale),
     players: members.map(player => player.id),
   }
 }

@@ -51,3 +51,6 @@ pub fn Settings.reach(self) -> Reach { Reach { min_zoom: @min_zoom, margin: @mar
 pub fn Settings.limit_scale(self, scale: F64) -> F64 {
   min(max(scale, 1.0 / @max_zoom), 1.0 / @min_zoom)
 }
+
+// Inverting a scale that's within the limits can round it to just outside them.
+pub fn Settings.zoom_at(self, scale: F64) -> F64 { min(max(1.0 / scale, @min_zoom), @max_zoom) }
