@@ -6,7 +6,7 @@ part laws
 import ./src/geometry { Bounds, Vec, is_length }
 import ./src/rig { Rig }
 import ./src/scene { BadTick, Scene, is_valid }
-import ./src/seating { PlayerId }
+import ./src/seating { PlayerId, Seating, merges_waited, times_are_true }
 import ./src/settings { BadSetting, Settings }
 import ./src/shake { Shakes }
 import ./src/shot { Shot }
@@ -36,6 +36,10 @@ pub type Camera { rig: Rig, shakes: Shakes }
 export fn default_settings() -> Settings { Settings {} }
 
 export fn Camera.new(settings: Settings) -> Camera fails BadSetting {
+  claim if succeeds {
+    identical(result.rig.settings, settings) and result.rig.seating.players.is_empty()
+  }
+
   if settings.problem() is some(problem) { fail problem }
   Camera { rig: Rig.new(settings), shakes: Shakes.new() }
 }
@@ -65,6 +69,26 @@ export fn Camera.tick(edit self, scene: Scene, elapsed: Duration) -> List<View> 
     every view in result { not view.players.is_empty() }
   }
 
+  // **Merge delay.** The views are those of the rig's seating, which keeps the time for each pair.
+  claim if succeeds {
+    identical(@rig.seating.players, scene.players) and are_seated_as(result, @rig.seating)
+  }
+
+  claim if succeeds {
+    merges_waited(old @rig.seating, @rig.seating, @rig.settings.merge_delay)
+  }
+
+  claim if succeeds {
+    times_are_true(old @rig.seating, @rig.seating, elapsed, @rig.settings.min_zoom)
+  }
+
+  claim identical(@rig.settings, old @rig.settings)
+
+  // Players only share a view if it can hold them.
+  claim if succeeds {
+    @rig.seating.grouping.holds_everyone(@rig.seating.positions(), @rig.settings.min_zoom)
+  }
+
   // **Resting position.** The next one comes from the last and the scene, and from no shake.
   claim if succeeds {
     identical(@rig, (old @rig).next(scene.check(), scene, elapsed)) and rest_as(result, @rig)
@@ -86,6 +110,13 @@ export fn Camera.shake(edit self, strength: F64, duration: Duration) fails BadSh
   if not is_length(strength) { fail :strength }
   if duration < 0s { fail :duration }
   @shakes.add(strength, duration)
+}
+
+spec fn are_seated_as(views: [View], seating: Seating) -> Bool {
+  every index, view in views {
+    seating.grouping.panes.get(index) == view.rect
+      and every id: PlayerId { view.players.has(id) == (seating.view_of(id) == index) }
+  }
 }
 
 // The views have the rig's own centers and zooms, with nothing added.
@@ -110,10 +141,7 @@ fn describe_all(rig: Rig, shake_offset: Vec?) -> List<View> {
     result.count(view => view.players.has(id)) == Int(rig.seating.view_of(id) is not none)
   }
 
-  claim every index, view in result {
-    every id: PlayerId { view.players.has(id) == (rig.seating.view_of(id) == index) }
-  }
-
+  claim are_seated_as(result, rig.seating)
   claim if not rig.seating.players.is_empty() {
     every view in result { not view.players.is_empty() }
   }

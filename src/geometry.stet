@@ -39,6 +39,12 @@ pub fn Bounds.at(point: Vec) -> Bounds { Bounds { min: point, max: point } }
 pub fn Bounds.around(points: [Vec]) -> Bounds {
   require not points.is_empty()
 
+  claim if points.all(point => point.is_in_world()) {
+    result.min.is_in_world()
+      and result.max.is_in_world()
+      and every point in points { result.has(point) }
+  }
+
   var bounds = Bounds.at(points[0])
   for point in points { bounds = bounds.union(Bounds.at(point)) }
   bounds

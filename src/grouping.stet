@@ -1,22 +1,47 @@
 // Decides which players share a view. Players are known here by their places in a list.
 
 import ./geometry { Axis, Bounds, Vec }
-import ./tiling { Rect, cover_exactly, tile, widest_axis }
+import ./tiling { Pixels, Rect, cover_exactly, tile, widest_axis }
 
 // What limits how far apart the players of one view can be.
 pub data Reach { min_zoom: F64, margin: F64 }
 
 // How far apart players can be along a pane's side. The margins never take more than half of it,
 // so that players who stand together fit in any pane.
-fn Reach.across(self, pixels: Int) -> F64 {
+fn Reach.across(self, pixels: Pixels) -> F64 {
+  claim if 0.001 <= @min_zoom <= 20_000.0 and 0.0 <= @margin <= 1e9 {
+    result <= F64(pixels) / @min_zoom
+  }
+
   seen = F64(pixels) / @min_zoom
   max(seen - 2.0 * @margin, seen / 2.0)
 }
 
+// At this zoom, the pane is large enough to show both points.
+pub spec fn could_show(pane: Rect, zoom: F64, a: Vec, b: Vec) -> Bool {
+  width = F64(pane.width) / zoom
+  height = F64(pane.height) / zoom
+  a.x - b.x <= width and b.x - a.x <= width and a.y - b.y <= height and b.y - a.y <= height
+}
+
+pub spec fn is_sane(reach: Reach, points: [Vec]) -> Bool {
+  0.001 <= reach.min_zoom <= 20_000.0
+    and 0.0 <= reach.margin <= 1e9
+    and points.all(point => point.is_in_world())
+}
+
 pub fn Reach.holds(self, pane: Rect, points: [Vec]) -> Bool {
+  claim if result and is_sane(self, points) {
+    every a in points, b in points { could_show(pane, @min_zoom, a, b) }
+  }
+
   if points.size < 2 { return true }
 
   bounds = Bounds.around(points)
+  prove if is_sane(self, points) {
+    every a in points, b in points { a.x - b.x <= bounds.width() and a.y - b.y <= bounds.height() }
+  }
+
   bounds.width() <= @across(pane.width) and bounds.height() <= @across(pane.height)
 }
 
@@ -27,6 +52,9 @@ pub type Grouping {
   pub readonly panes: List<Rect>,
 }
   claim cover_exactly(@panes, @screen)
+  claim every pane in @panes {
+    pane.width <= @screen.width and pane.height <= @screen.height
+  }
   claim @panes.size >= 1 and every view in @view_of { view < @panes.size }
   claim @view_of.is_empty() or every view in 0..@panes.size { @view_of.has(view) }
 
@@ -105,9 +133,22 @@ fn in_view<T: Copy>(items: [T], view_of: [Size], view: Int) -> List<T> {
   chosen
 }
 
+// Any two players who share a view fit in its pane.
+pub spec fn Grouping.holds_everyone(self, positions: [Vec], zoom: F64) -> Bool {
+  positions.size == @view_of.size and every a in 0..positions.size, b in 0..positions.size {
+    if @view_of[a] == @view_of[b] {
+      could_show(@panes[@view_of[a]], zoom, positions[a], positions[b])
+    }
+  }
+}
+
 // Returns the first view that can't hold its players.
 pub fn Grouping.crowded_view(self, positions: [Vec], reach: Reach) -> Int? {
   require positions.size == @view_of.size
+
+  claim if result is none and is_sane(reach, positions) {
+    @holds_everyone(positions, reach.min_zoom)
+  }
 
   for view, pane in @panes {
     if not reach.holds(pane, @select(positions, view)) { return view }
@@ -121,6 +162,8 @@ pub fn Grouping.split_to_fit(self, positions: [Vec], reach: Reach) -> Grouping {
   require positions.size == @view_of.size <= @screen.most_panes()
 
   claim result.screen == @screen and result.view_of.size == @view_of.size
+
+  claim if is_sane(reach, positions) { result.holds_everyone(positions, reach.min_zoom) }
 
   // It never brings players together.
   claim every a in 0..positions.size, b in 0..positions.size {

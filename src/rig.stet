@@ -4,8 +4,8 @@ import ./framing { frame, frame_before_merge }
 import ./geometry { Bounds, Vec }
 import ./glide { Glide, Pace }
 import ./grouping { Grouping }
-import ./scene { Scene }
-import ./seating { Seating, have_different_ids }
+import ./scene { Scene, is_valid }
+import ./seating { Seating }
 import ./settings { Settings }
 import ./shot { Shot }
 import ./tiling { Rect }
@@ -34,7 +34,7 @@ pub fn Rig.new(settings: Settings) -> Rig {
 
 pub fn Rig.next(self, screen: Rect, scene: Scene, elapsed: Duration) -> Rig {
   require scene.players.size <= screen.most_panes()
-  proved require have_different_ids(scene.players)
+  proved require is_valid(scene)
 
   claim identical(result.settings, @settings)
   claim identical(

@@ -1,7 +1,7 @@
 // Carries the grouping from tick to tick, as players come, go, part and meet again.
 
 import ./geometry { Vec }
-import ./grouping { Grouping, Reach, arrange }
+import ./grouping { Grouping, Reach, arrange, could_show, is_sane }
 import ./tiling { Rect }
 
 pub type PlayerId = Int
@@ -46,6 +46,36 @@ pub fn Seating.wait(self, a: Size, b: Size) -> Duration? {
   if a == b { none } else { @waits[max(a, b)][min(a, b)] }
 }
 
+pub spec fn Seating.are_apart(self, a: PlayerId, b: PlayerId) -> Bool {
+  @view_of(a) is some(first) and @view_of(b) is some(second) and first != second
+}
+
+// The wait of two players, by their ids. It's none if either isn't playing.
+pub spec fn Seating.fit_time(self, a: PlayerId, b: PlayerId) -> Duration? {
+  if @find(a) is some(first) and @find(b) is some(second) { @wait(first, second) } else { none }
+}
+
+// Two players who were in separate views only come to share one once their time is up.
+pub spec fn merges_waited(before: Seating, after: Seating, delay: Duration) -> Bool {
+  every a in after.players, b in after.players {
+    if before.are_apart(a.id, b.id) and not after.are_apart(a.id, b.id) {
+      after.fit_time(a.id, b.id) is some(time) and time >= delay
+    }
+  }
+}
+
+// Two players only have a time while the screen could show both at this zoom. It starts at zero,
+// and grows by just the time that passes.
+pub spec fn times_are_true(before: Seating, after: Seating, elapsed: Duration, zoom: F64) -> Bool {
+  every a in after.players, b in after.players {
+    if after.fit_time(a.id, b.id) is some(time) {
+      could_show(after.grouping.screen, zoom, a.position, b.position)
+        and time
+          == if before.fit_time(a.id, b.id) is some(earlier) { earlier + elapsed } else { 0s }
+    }
+  }
+}
+
 pub fn Seating.next(
   self,
   screen: Rect,
@@ -56,8 +86,13 @@ pub fn Seating.next(
 ) -> Seating {
   require players.size <= screen.most_panes()
   proved require have_different_ids(players)
+  proved require is_sane(reach, players.map(player => player.position))
+    and reach.min_zoom <= 10_000.0
 
   claim identical(result.players, players) and result.grouping.screen == screen
+  claim result.grouping.holds_everyone(players.map(player => player.position), reach.min_zoom)
+  claim merges_waited(self, result, delay)
+  claim times_are_true(self, result, elapsed, reach.min_zoom)
 
   positions = players.map(player => player.position)
   places = players.map(player => @find(player.id))
@@ -70,12 +105,33 @@ pub fn Seating.next(
 
   waiting = Seating { players, grouping: kept, waits }
   grouping = waiting.merged(reach, delay) else kept.split_to_fit(positions, reach)
-  Seating { ..waiting, grouping }
+  spec unmerged = waiting
+  next = Seating { ..waiting, grouping }
+  prove every a, player in players { next.find(player.id) == a }
+  prove every a in 0..players.size, b in 0..players.size { next.wait(a, b) == unmerged.wait(a, b) }
+  prove every a in 0..players.size, b in 0..players.size {
+    if @are_apart(players[a].id, players[b].id) { kept.view_of[a] != kept.view_of[b] }
+  }
+
+  prove every a in 0..players.size, b in 0..players.size {
+    if next.wait(a, b) is some(time) {
+      ideal.view_of[a] == ideal.view_of[b] and time == @longer_wait(places[a], places[b], elapsed)
+    }
+  }
+
+  next
 }
 
 // Returns the view that each player had. A newcomer gets that of the nearest player who had one.
 fn Seating.carried_views(self, places: [Size?], positions: [Vec]) -> List<Size> {
   require places.size == positions.size
+
+  claim result.size == places.size
+  claim every player, place in places {
+    if place is some(known) {
+      known < @players.size and result[player] == @grouping.view_of[known]
+    }
+  }
 
   stayed = places.filter_map(place => place)
   List.filled_by(places.size, player => {
@@ -87,6 +143,15 @@ fn Seating.carried_views(self, places: [Size?], positions: [Vec]) -> List<Size> 
 // How the players would be grouped if they had no past. Those who share a view there fit together.
 fn ideal_grouping(screen: Rect, positions: [Vec], reach: Reach) -> Grouping {
   require positions.size <= screen.most_panes()
+
+  proved require is_sane(reach, positions) and reach.min_zoom <= 10_000.0
+
+  claim result.view_of.size == positions.size
+  claim every a in 0..positions.size, b in 0..positions.size {
+    if result.view_of[a] == result.view_of[b] {
+      could_show(screen, reach.min_zoom, positions[a], positions[b])
+    }
+  }
 
   tighter = Reach { ..reach, min_zoom: reach.min_zoom / merge_share }
   arrange(screen, List.filled(positions.size, 0), positions).split_to_fit(positions, tighter)
@@ -108,9 +173,18 @@ pub fn Seating.merged(self, reach: Reach, delay: Duration) -> Grouping? {
     grouping.screen == @grouping.screen and grouping.view_of.size == @players.size
   }
 
+  claim if result is some(grouping) { @may_be_grouped(grouping.view_of, delay) }
+  claim if result is some(grouping) and is_sane(reach, @positions()) {
+    grouping.holds_everyone(@positions(), reach.min_zoom)
+  }
+
   var labels = copy @grouping.view_of
   for view in 0..@grouping.panes.size {
+    invariant @may_be_grouped(labels, delay)
+
     for earlier in 0..view {
+      invariant @may_be_grouped(labels, delay)
+
       if labels.has(earlier) and @have_all_waited(labels, earlier, view, delay) {
         labels = labels.map(label => if label == view { earlier } else { label })
         break
@@ -125,8 +199,23 @@ pub fn Seating.merged(self, reach: Reach, delay: Duration) -> Grouping? {
   if grouping.crowded_view(positions, reach) is none { grouping } else { none }
 }
 
+// Any two players with the same label already share a view, or have waited.
+pub spec fn Seating.may_be_grouped(self, labels: [Size], delay: Duration) -> Bool {
+  labels.size == @players.size and every a in 0..labels.size, b in 0..labels.size {
+    if labels[a] == labels[b] {
+      @grouping.view_of[a] == @grouping.view_of[b] or @has_waited(a, b, delay)
+    }
+  }
+}
+
 fn Seating.have_all_waited(self, labels: [Size], one: Size, other: Size, delay: Duration) -> Bool {
   require labels.size == @players.size
+
+  claim result == every a, first in labels {
+    every b, second in labels {
+      if first == one and second == other { @has_waited(a, b, delay) }
+    }
+  }
 
   for a, first in labels {
     if first != one { continue }

@@ -35,6 +35,7 @@ pub fn tile(screen: Rect, centers: [Vec]) -> List<Rect> {
 
   claim result.size == centers.size
   claim cover_exactly(result, screen)
+  claim every pane in result { pane.width <= screen.width and pane.height <= screen.height }
 
   spots = List.filled_by(centers.size, view => Spot { view, center: centers[view] })
   axis = if centers.size == 2 { widest_axis(screen, centers) } else { shapely_axis(screen) }
@@ -59,6 +60,10 @@ fn divide(area: Rect, spots: [Spot], axis: Axis) -> List<Tile> {
   decreases spots.size
 
   claim result.size == spots.size
+  claim every each in result {
+    each.pane.width <= area.width and each.pane.height <= area.height
+  }
+
   claim every x: Int, y: Int {
     result.count(each => has_pixel(each.pane, x, y)) == Int(has_pixel(area, x, y))
   }
