@@ -3,6 +3,9 @@
 
 part laws
 
+// A panic would end the game, so each index and sum has to be proved safe.
+must only panic explicitly
+
 import ./src/geometry { Bounds, Vec, is_length }
 import ./src/rig { Rig }
 import ./src/scene { BadTick, Scene, is_valid }

@@ -56,7 +56,11 @@ pub type Grouping {
     pane.width <= @screen.width and pane.height <= @screen.height
   }
   claim @panes.size >= 1 and every view in @view_of { view < @panes.size }
-  claim @view_of.is_empty() or every view in 0..@panes.size { @view_of.has(view) }
+  claim if @view_of.is_empty() {
+    @panes.size == 1
+  } else {
+    every view in 0..@panes.size { @view_of.has(view) }
+  }
 
 // Lays out a view for each different label, with the players that have it.
 pub fn arrange(screen: Rect, labels: [Size], positions: [Vec]) -> Grouping {

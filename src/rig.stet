@@ -74,10 +74,13 @@ fn Rig.goal(
   self,
   grouping: Grouping,
   upcoming: Grouping?,
-  view: Int,
+  view: Size,
   tracks: [Track],
   scene: Scene,
 ) -> Shot {
+  require view < grouping.panes.size, 0 < tracks.size == grouping.view_of.size
+  require if upcoming is some(later) { later.view_of.size == tracks.size } else { true }
+
   pane = grouping.panes[view]
   own = grouping.select(tracks, view)
   if upcoming is some(later) {
@@ -95,6 +98,8 @@ fn Rig.goal(
 // the picture stays still under them, so that a split only adds a line to it. It's none if that
 // wouldn't show any of the players, and then the view has to cut to them.
 fn Rig.carried_glide(self, places: [Size?], screen: Rect, pane: Rect) -> Glide? {
+  require @seating.are_places(places)
+
   before = @seating.grouping
   stayed = places.filter_map(place => place)
   var sources = List<Glide>()

@@ -33,6 +33,13 @@ pub fn Seating.empty(screen: Rect) -> Seating {
 // Returns a player's place in `players`.
 pub fn Seating.find(self, id: PlayerId) -> Size? { @players.find_where(player => player.id == id) }
 
+// Whether `find` could have returned this.
+fn Seating.is_place(self, place: Size?) -> Bool {
+  place is none or (place is some(at) and at < @players.size)
+}
+
+pub fn Seating.are_places(self, places: [Size?]) -> Bool { places.all(place => @is_place(place)) }
+
 pub spec fn Seating.view_of(self, id: PlayerId) -> Int? {
   if @find(id) is some(place) { @grouping.view_of[place] } else { none }
 }
@@ -124,13 +131,11 @@ pub fn Seating.next(
 
 // Returns the view that each player had. A newcomer gets that of the nearest player who had one.
 fn Seating.carried_views(self, places: [Size?], positions: [Vec]) -> List<Size> {
-  require places.size == positions.size
+  require places.size == positions.size, @are_places(places)
 
   claim result.size == places.size
   claim every player, place in places {
-    if place is some(known) {
-      known < @players.size and result[player] == @grouping.view_of[known]
-    }
+    if place is some(known) { result[player] == @grouping.view_of[known] }
   }
 
   stayed = places.filter_map(place => place)
@@ -159,6 +164,8 @@ fn ideal_grouping(screen: Rect, positions: [Vec], reach: Reach) -> Grouping {
 
 // A wait starts at zero, since we don't know when in the last tick the two came to fit.
 fn Seating.longer_wait(self, a: Size?, b: Size?, elapsed: Duration) -> Duration {
+  require @is_place(a), @is_place(b)
+
   if a is some(first) and b is some(second) and @wait(first, second) is some(wait) {
     return wait + elapsed
   }
