@@ -79,6 +79,25 @@ static void test_rooms_interests_and_shakes(void) {
   camera_drop_Camera(&camera);
 }
 
+// The most players that this screen allows, each in a view of their own, and then all in one.
+static void test_largest_crowd(void) {
+  enum { CROWD = 1080 };
+  static camera_Player players[CROWD];
+  for (int i = 0; i < CROWD; i++) players[i] = (camera_Player){.id = i, .position = {i * 3000.0, 0}};
+
+  camera_Camera camera = new_camera();
+  camera_Scene scene = on_hd(players, CROWD);
+  EXPECT(count_views(&camera, &scene) == CROWD);
+
+  for (int i = 0; i < CROWD; i++) players[i].position.x = i;
+  EXPECT(count_views(&camera, &scene) == CROWD);
+  camera_ViewListOrBadTick views = camera_Camera_tick(&camera, &scene, 1000000);
+  EXPECT(views.kind == camera_ViewListOrBadTick_ok);
+  EXPECT(views.ok.size == 1 && views.ok.data[0].players.size == CROWD);
+  camera_drop_ViewList(&views.ok);
+  camera_drop_Camera(&camera);
+}
+
 static void test_bad_input_is_refused(void) {
   camera_Settings zeroed = {0};
   camera_CameraOrBadSetting made = camera_Camera_new(&zeroed);
@@ -100,6 +119,7 @@ static void test_bad_input_is_refused(void) {
 int main(void) {
   test_split_and_merge();
   test_rooms_interests_and_shakes();
+  test_largest_crowd();
   test_bad_input_is_refused();
   puts("The C tests passed.");
 }
