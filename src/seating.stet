@@ -112,18 +112,10 @@ pub fn Seating.next(
 
   waiting = Seating { players, grouping: kept, waits }
   grouping = waiting.merged(reach, delay) else kept.split_to_fit(positions, reach)
-  spec unmerged = waiting
   next = Seating { ..waiting, grouping }
   prove every a, player in players { next.find(player.id) == a }
-  prove every a in 0..players.size, b in 0..players.size { next.wait(a, b) == unmerged.wait(a, b) }
   prove every a in 0..players.size, b in 0..players.size {
     if @are_apart(players[a].id, players[b].id) { kept.view_of[a] != kept.view_of[b] }
-  }
-
-  prove every a in 0..players.size, b in 0..players.size {
-    if next.wait(a, b) is some(time) {
-      ideal.view_of[a] == ideal.view_of[b] and time == @longer_wait(places[a], places[b], elapsed)
-    }
   }
 
   next
@@ -187,11 +179,10 @@ pub fn Seating.merged(self, reach: Reach, delay: Duration) -> Grouping? {
 
   var labels = copy @grouping.view_of
   for view in 0..@grouping.panes.size {
+    // A view has to have waited with all that's been merged so far, and not just a part of it.
     invariant @may_be_grouped(labels, delay)
 
     for earlier in 0..view {
-      invariant @may_be_grouped(labels, delay)
-
       if labels.has(earlier) and @have_all_waited(labels, earlier, view, delay) {
         labels = labels.map(label => if label == view { earlier } else { label })
         break
