@@ -1,9 +1,10 @@
 # Notes
 
 ## Open questions about the spec
-- **What shape is a room's outline?** It's taken to be an upright rectangle, as a view is. An L-shaped room is two rectangles that overlap.
+- **What shape is a room's outline?** It's taken to be an upright rectangle, as a view is. An L-shaped room is two rectangles that overlap. A view whose players are in several rooms may show all of the box around those rooms.
 - **Which wins when the players and the room's edges disagree?** The players. If they can only be held by zooming out past the room's edges, the camera does so.
 - **Is it a merge when a player joins the game?** No. They have no view to merge, so they share one at once if they fit in it. A player who's left out of one tick has left, and joins afresh.
+- **What is fitting together?** Fitting, with the margins, in the pane that the merged view would have if it were a tenth smaller. Without that tenth, the next step back would split it again.
 
 ## Rules that must always hold
 1. The views cover the screen exactly, with no gaps or overlaps.
@@ -11,5 +12,19 @@
 3. Views merge only after their players have fit together for the set time.
 4. Shaking never shifts the camera's resting position.
 5. I can always see my player, however fast I move and however hard the screen shakes.
-6. The camera doesn't show what's outside my room, unless it's easing in from elsewhere, the room is too small to fill the view, or that's the only way to show us all.
+6. The camera doesn't come to rest on what's outside our rooms, unless they're too small to fill the view, or that's the only way to show us all with our margins.
 7. A tick that's refused changes nothing.
+
+## Other rules
+- A view splits on the first tick that its pane can't hold its players at `min_zoom`, with their margins. The margins never take more than half of a pane.
+- Panes have about equal areas. Two are side by side or stacked, as their players lie, and four on a 16:9 screen are quarters.
+- Panes only move at a split, a merge, a change of screen size or when a view's last player leaves. They don't swap when players pass each other.
+- Grouping is greedy, so it doesn't always find the fewest views. A merge waits for as long as its new panes would force another view to split.
+- A wait starts at zero on the first tick that players fit, and one tick apart starts it again.
+- When panes change, the picture stays still if it would still show the view's players. Otherwise that view cuts to them. A view starts to line up with its neighbor two ease times before they merge.
+- A player who outruns the easing, or teleports, drags the view along at its edge.
+- A player's room only changes as they push on their dead zone. A fidget over the threshold shows just enough of the next room to keep them in view.
+- A view with a player who's in no room has no edges. A room that's too small to fill its view at `max_zoom` is centered.
+- Looking ahead and points of interest can zoom a view out, but never split it or take it out of its rooms.
+- A shake moves every view, and may show past a room's edge. It stops short of pushing a player out of view.
+- With no players, there's one view, which stays where the first one was.

@@ -32,12 +32,17 @@ pub data View {
 // Names the argument of `shake` that's out of range.
 pub type BadShake = strength | duration
 
-// The rig is never told of a shake, so none can shift where it rests.
-pub type Camera { rig: Rig, shakes: Shakes }
+// One camera, for the whole screen.
+pub type Camera {
+  // This is never told of a shake, so none can shift where it rests.
+  rig: Rig,
+  shakes: Shakes,
+}
 
 // Settings that suit a 1920 by 1080 screen, and a world whose units are about a pixel.
 export fn default_settings() -> Settings { Settings {} }
 
+// Makes a camera, whose first tick cuts straight to the players.
 export fn Camera.new(settings: Settings) -> Camera fails BadSetting {
   claim if succeeds {
     identical(result.rig.settings, settings) and result.rig.seating.players.is_empty()
@@ -47,7 +52,8 @@ export fn Camera.new(settings: Settings) -> Camera fails BadSetting {
   Camera { rig: Rig.new(settings), shakes: Shakes.new() }
 }
 
-// Moves the camera on by the time since the last tick, and returns the views to draw.
+// Moves the camera on by the time since the last tick, and returns the views to draw. A tick that's
+// refused changes nothing.
 export fn Camera.tick(edit self, scene: Scene, elapsed: Duration) -> List<View> fails BadTick {
   claim succeeds == (elapsed >= 0s and is_valid(scene))
   claim if fails { identical(self, old self) }
