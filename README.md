@@ -67,8 +67,8 @@ These hold for every tick that returns, whatever came before it:
 - Two players in separate views only come to share one after the screen could have shown both at `min_zoom`, on every tick for `merge_delay`. That they also need their margins, and that they do then merge, are only tested.
 - Any two players who share a view are near enough for its rectangle to show both at `min_zoom`.
 - Shaking changes no view's resting center or zoom, then or later.
-- A tick is refused exactly when its time is negative or its scene is invalid, and then it changes nothing.
-- No index, sum or internal check can crash the game. Running out of memory or stack still can, as can a time beyond 36,000 years or a bad pointer.
+- A tick is refused exactly when its time is negative or its scene is invalid, and then it changes nothing. The tests of a valid position, room and point of interest are taken as written.
+- No index, sum or internal check in the camera's own code can crash the game. Running out of memory or stack still can, as can a time beyond 36,000 years or a bad pointer.
 
 ## What's only tested
 - Each player is inside their view to a hundredth of a pixel, even during a shake, and the zoom stays within its limits. Generated games check these, and the rules above, after every tick.
