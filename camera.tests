@@ -365,6 +365,20 @@ test "a shake fades, and ends exactly at rest" {
   expect 30.0 >= peaks[0] > 25.0 > peaks[1] > peaks[2] > peaks[3] > peaks[4] > peaks[5] == 0.0
 }
 
+test "a shake moves the picture each way on both axes, and not along one line" {
+  var camera = Camera(Settings {}), offsets = List<Vec>()
+  camera.shake(30.0, 1h)
+  for _ in 0..100 {
+    offsets.push(camera.step([at(0.0, 0.0)])[0].pixel_of(at(0.0, 0.0)))
+  }
+
+  offsets = offsets.map(pixel => pixel.minus(at(960.0, 540.0)))
+
+  corner = at(each(-1.0, 1.0), each(-1.0, 1.0))
+  expect offsets.any(offset => offset.x * corner.x > 25.0 and offset.y * corner.y > 25.0)
+  expect offsets.all(offset => offset.x.abs() <= 30.0 and offset.y.abs() <= 30.0)
+}
+
 test "shakes add up, and move each view by the same pixels whatever its zoom" {
   var once = Camera(Settings {}), twice = Camera(Settings {})
   once.shake(20.0, 1s)
