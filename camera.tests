@@ -202,6 +202,33 @@ test "looking ahead stops at the limit, and leaves the player their margin" {
   expect lead_at(300.0, Settings { ..far_sighted, max_lead: at(1e6, 0.0) }) == 960.0 - 120.0
 }
 
+// A runner, and someone who fidgets far away.
+fn runner_and_fidgeter(tick: Int) -> List<Player> {
+  players_at([at(6.0 * F64(tick), 0.0), at(9000.0 + F64(tick % 2) * 20.0, 0.0)])
+}
+
+test "a player's look-ahead and dead zone follow their id when the list is reordered" {
+  var steady = Camera(Settings {}), shuffled = Camera(Settings {})
+  for tick in 0..100 {
+    players = runner_and_fidgeter(tick)
+    reordered = if tick % 3 == 2 { players.reversed() } else { players }
+    expect shuffled.tick(on_hd(reordered), frame_time) == steady.tick(on_hd(players), frame_time)
+  }
+}
+
+test "a player doesn't inherit the look-ahead or dead zone of one who leaves" {
+  var camera = Camera(Settings { ease_time: 0s })
+  for tick in 0..100 {
+    _ = camera.tick(on_hd(runner_and_fidgeter(tick)), frame_time)
+  }
+
+  fidgeter = runner_and_fidgeter(101)[1]
+  expect camera.tick(on_hd([fidgeter]), frame_time)[0].center == at(9000.0, 0.0)
+
+  newcomer = Player { id: 7, position: at(9100.0, 0.0) }
+  expect camera.tick(on_hd([newcomer]), frame_time)[0].center == newcomer.position
+}
+
 test "a tick of no time leaves the view where it is" {
   var camera = Camera(Settings {})
   first = camera.step([at(0.0, 0.0)])

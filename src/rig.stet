@@ -5,7 +5,7 @@ import ./geometry { Bounds, Vec }
 import ./glide { Glide, Pace }
 import ./grouping { Grouping }
 import ./scene { Scene, is_valid }
-import ./seating { Seating }
+import ./seating { PlayerId, Seating }
 import ./settings { Settings }
 import ./shot { Shot }
 import ./tiling { Rect }
@@ -32,6 +32,10 @@ pub fn Rig.new(settings: Settings) -> Rig {
   Rig { settings, seating, tracks: [], glides: [Glide.resting(shot)] }
 }
 
+spec fn Rig.track_of(self, id: PlayerId) -> Track? {
+  if @seating.find(id) is some(place) { @tracks[place] } else { none }
+}
+
 pub fn Rig.next(self, screen: Rect, scene: Scene, elapsed: Duration) -> Rig {
   require scene.players.size <= screen.most_panes()
   proved require is_valid(scene)
@@ -41,6 +45,18 @@ pub fn Rig.next(self, screen: Rect, scene: Scene, elapsed: Duration) -> Rig {
     result.seating,
     @seating.next(screen, scene.players, elapsed, @settings.reach(), @settings.merge_delay),
   )
+
+  // A player's track carries on from the one that had their id, wherever they are in the list.
+  claim every place, player in scene.players {
+    identical(
+      result.tracks[place],
+      if @track_of(player.id) is some(track) {
+        track.next(player.position, elapsed, @settings)
+      } else {
+        Track.starting_at(player.position)
+      },
+    )
+  }
 
   seating = @seating.next(screen, scene.players, elapsed, @settings.reach(), @settings.merge_delay)
   if scene.players.is_empty() {
