@@ -7,6 +7,7 @@ part laws
 must only panic explicitly
 
 import ./src/geometry { Bounds, Vec, is_length }
+import ./src/grouping { Reach }
 import ./src/rig { Rig }
 import ./src/scene { BadTick, Scene, is_valid }
 import ./src/seating { PlayerId, Seating, merges_waited, times_are_true }
@@ -55,6 +56,8 @@ export fn Camera.new(settings: Settings) -> Camera fails BadSetting {
 // Moves the camera on by the time since the last tick, and returns the views to draw. A tick that's
 // refused changes nothing.
 export fn Camera.tick(edit self, scene: Scene, elapsed: Duration) -> List<View> fails BadTick {
+  spec reach = Reach { min_zoom: old @rig.settings.min_zoom, margin: old @rig.settings.margin }
+
   claim succeeds == (elapsed >= 0s and is_valid(scene))
   claim if fails { identical(self, old self) }
 
@@ -88,14 +91,14 @@ export fn Camera.tick(edit self, scene: Scene, elapsed: Duration) -> List<View> 
   }
 
   claim if succeeds {
-    times_are_true(old @rig.seating, @rig.seating, elapsed, @rig.settings.min_zoom)
+    times_are_true(old @rig.seating, @rig.seating, elapsed, reach)
   }
 
   claim identical(@rig.settings, old @rig.settings)
 
-  // Players only share a view if it can hold them.
+  // Players only share a view if it can hold them, with their margins.
   claim if succeeds {
-    @rig.seating.grouping.holds_everyone(@rig.seating.positions(), @rig.settings.min_zoom)
+    @rig.seating.grouping.holds_everyone(@rig.seating.positions(), reach)
   }
 
   // **Resting position.** The next one comes from the last and the scene, and from no shake.

@@ -9,19 +9,42 @@ pub data Reach { min_zoom: F64, margin: F64 }
 // How far apart players can be along a pane's side. The margins never take more than half of it,
 // so that players who stand together fit in any pane.
 fn Reach.across(self, pixels: Pixels) -> F64 {
-  claim if 0.001 <= @min_zoom <= 20_000.0 and 0.0 <= @margin <= 1e9 {
-    result <= F64(pixels) / @min_zoom
-  }
-
   seen = F64(pixels) / @min_zoom
   max(seen - 2.0 * @margin, seen / 2.0)
 }
 
-// At this zoom, the pane is large enough to show both points.
-pub spec fn could_show(pane: Rect, zoom: F64, a: Vec, b: Vec) -> Bool {
-  width = F64(pane.width) / zoom
-  height = F64(pane.height) / zoom
-  a.x - b.x <= width and b.x - a.x <= width and a.y - b.y <= height and b.y - a.y <= height
+// The pane can show both points at the reach's zoom, with a margin on each side.
+pub spec fn fit_in(pane: Rect, reach: Reach, a: Vec, b: Vec) -> Bool {
+  fits_across(pane.width, reach, a.x - b.x)
+    and fits_across(pane.width, reach, b.x - a.x)
+    and fits_across(pane.height, reach, a.y - b.y)
+    and fits_across(pane.height, reach, b.y - a.y)
+}
+
+// What's left over is enough for two margins, or else is half of the pane.
+pub spec fn fits_across(pixels: Pixels, reach: Reach, distance: F64) -> Bool {
+  seen = F64(pixels) / reach.min_zoom
+  distance <= seen - 2.0 * reach.margin or distance <= seen / 2.0
+}
+
+proof fn still_fits_across(pixels: Pixels, more: Pixels, reach: Reach, distance: F64) {
+  require pixels <= more, is_sane(reach, []), fits_across(pixels, reach, distance)
+
+  claim fits_across(more, reach, distance)
+
+  prove F64(pixels) / reach.min_zoom <= F64(more) / reach.min_zoom
+}
+
+pub proof fn still_fit_in(pane: Rect, larger: Rect, reach: Reach, a: Vec, b: Vec) {
+  require pane.width <= larger.width, pane.height <= larger.height
+  require is_sane(reach, []), fit_in(pane, reach, a, b)
+
+  claim fit_in(larger, reach, a, b)
+
+  still_fits_across(pane.width, larger.width, reach, a.x - b.x)
+  still_fits_across(pane.width, larger.width, reach, b.x - a.x)
+  still_fits_across(pane.height, larger.height, reach, a.y - b.y)
+  still_fits_across(pane.height, larger.height, reach, b.y - a.y)
 }
 
 pub spec fn is_sane(reach: Reach, points: [Vec]) -> Bool {
@@ -32,7 +55,7 @@ pub spec fn is_sane(reach: Reach, points: [Vec]) -> Bool {
 
 pub fn Reach.holds(self, pane: Rect, points: [Vec]) -> Bool {
   claim if result and is_sane(self, points) {
-    every a in points, b in points { could_show(pane, @min_zoom, a, b) }
+    every a in points, b in points { fit_in(pane, self, a, b) }
   }
 
   if points.size < 2 { return true }
@@ -137,11 +160,11 @@ fn in_view<T: Copy>(items: [T], view_of: [Size], view: Int) -> List<T> {
   chosen
 }
 
-// Any two players who share a view fit in its pane.
-pub spec fn Grouping.holds_everyone(self, positions: [Vec], zoom: F64) -> Bool {
+// Any two players who share a view fit in its pane, with their margins.
+pub spec fn Grouping.holds_everyone(self, positions: [Vec], reach: Reach) -> Bool {
   positions.size == @view_of.size and every a in 0..positions.size, b in 0..positions.size {
     if @view_of[a] == @view_of[b] {
-      could_show(@panes[@view_of[a]], zoom, positions[a], positions[b])
+      fit_in(@panes[@view_of[a]], reach, positions[a], positions[b])
     }
   }
 }
@@ -150,9 +173,7 @@ pub spec fn Grouping.holds_everyone(self, positions: [Vec], zoom: F64) -> Bool {
 pub fn Grouping.crowded_view(self, positions: [Vec], reach: Reach) -> Int? {
   require positions.size == @view_of.size
 
-  claim if result is none and is_sane(reach, positions) {
-    @holds_everyone(positions, reach.min_zoom)
-  }
+  claim if result is none and is_sane(reach, positions) { @holds_everyone(positions, reach) }
 
   for view, pane in @panes {
     if not reach.holds(pane, @select(positions, view)) { return view }
@@ -167,7 +188,7 @@ pub fn Grouping.split_to_fit(self, positions: [Vec], reach: Reach) -> Grouping {
 
   claim result.screen == @screen and result.view_of.size == @view_of.size
 
-  claim if is_sane(reach, positions) { result.holds_everyone(positions, reach.min_zoom) }
+  claim if is_sane(reach, positions) { result.holds_everyone(positions, reach) }
 
   // It never brings players together.
   claim every a in 0..positions.size, b in 0..positions.size {

@@ -1,7 +1,7 @@
 // Carries the grouping from tick to tick, as players come, go, part and meet again.
 
 import ./geometry { Vec }
-import ./grouping { Grouping, Reach, arrange, could_show, is_sane }
+import ./grouping { Grouping, Reach, arrange, fit_in, is_sane, still_fit_in }
 import ./tiling { Rect }
 
 pub type PlayerId = Int
@@ -71,12 +71,22 @@ pub spec fn merges_waited(before: Seating, after: Seating, delay: Duration) -> B
   }
 }
 
-// Two players only have a time while the screen could show both at this zoom. It starts at zero,
-// and grows by just the time that passes.
-pub spec fn times_are_true(before: Seating, after: Seating, elapsed: Duration, zoom: F64) -> Bool {
+// To fit at this reach is to fit in a pane that's a tenth smaller, with the same margins.
+pub spec fn less_a_tenth(reach: Reach) -> Reach {
+  Reach { min_zoom: reach.min_zoom / 0.9, margin: reach.margin }
+}
+
+// Two players only have a time while they fit in nine tenths of the screen, with their margins. It
+// starts at zero, and grows by just the time that passes.
+pub spec fn times_are_true(
+  before: Seating,
+  after: Seating,
+  elapsed: Duration,
+  reach: Reach,
+) -> Bool {
   every a in after.players, b in after.players {
     if after.fit_time(a.id, b.id) is some(time) {
-      could_show(after.grouping.screen, zoom, a.position, b.position)
+      fit_in(after.grouping.screen, less_a_tenth(reach), a.position, b.position)
         and time
           == if before.fit_time(a.id, b.id) is some(earlier) { earlier + elapsed } else { 0s }
     }
@@ -97,9 +107,9 @@ pub fn Seating.next(
     and reach.min_zoom <= 10_000.0
 
   claim identical(result.players, players) and result.grouping.screen == screen
-  claim result.grouping.holds_everyone(players.map(player => player.position), reach.min_zoom)
+  claim result.grouping.holds_everyone(players.map(player => player.position), reach)
   claim merges_waited(self, result, delay)
-  claim times_are_true(self, result, elapsed, reach.min_zoom)
+  claim times_are_true(self, result, elapsed, reach)
 
   positions = players.map(player => player.position)
   places = players.map(player => @find(player.id))
@@ -144,14 +154,23 @@ fn ideal_grouping(screen: Rect, positions: [Vec], reach: Reach) -> Grouping {
   proved require is_sane(reach, positions) and reach.min_zoom <= 10_000.0
 
   claim result.view_of.size == positions.size
+  claim result.holds_everyone(positions, less_a_tenth(reach))
   claim every a in 0..positions.size, b in 0..positions.size {
     if result.view_of[a] == result.view_of[b] {
-      could_show(screen, reach.min_zoom, positions[a], positions[b])
+      fit_in(screen, less_a_tenth(reach), positions[a], positions[b])
     }
   }
 
   tighter = Reach { ..reach, min_zoom: reach.min_zoom / merge_share }
-  arrange(screen, List.filled(positions.size, 0), positions).split_to_fit(positions, tighter)
+  ideal =
+    arrange(screen, List.filled(positions.size, 0), positions).split_to_fit(positions, tighter)
+  prove every a in 0..positions.size, b in 0..positions.size {
+    if ideal.view_of[a] == ideal.view_of[b] { fit_in(screen, tighter, positions[a], positions[b]) }
+  } by {
+    still_fit_in(ideal.panes[ideal.view_of[a]], screen, tighter, positions[a], positions[b])
+  }
+
+  ideal
 }
 
 // A wait starts at zero, since we don't know when in the last tick the two came to fit.
@@ -174,7 +193,7 @@ pub fn Seating.merged(self, reach: Reach, delay: Duration) -> Grouping? {
 
   claim if result is some(grouping) { @may_be_grouped(grouping.view_of, delay) }
   claim if result is some(grouping) and is_sane(reach, @positions()) {
-    grouping.holds_everyone(@positions(), reach.min_zoom)
+    grouping.holds_everyone(@positions(), reach)
   }
 
   var labels = copy @grouping.view_of

@@ -39,6 +39,21 @@ test "players who only just fit neither split nor merge" {
   expect apart.play(row([0.0, 1700.0]), 50) == [0, 1]
 }
 
+test "to merge, players fit in nine tenths of the screen with both their margins" {
+  (direction, limit) = each((Vec { x: 1.0, y: 0.0 }, 1528.0), (Vec { x: 0.0, y: 1.0 }, 772.0))
+  for (distance, views) in [(limit + 0.5, 2), (limit - 0.5, 1)] {
+    var seating = seated(row([0.0, 5000.0]))
+    _ = seating.play([player(0, 0.0), Player { id: 1, position: direction.times(distance) }], 50)
+    expect seating.grouping.panes.size == views
+  }
+}
+
+test "two views that merge beside a third fit with their margins in nine tenths of their half" {
+  var seating = seated(row([0.0, 5000.0, 9000.0]))
+  expect seating.play(row([0.0, 664.5, 9000.0]), 50) == [0, 1, 2]
+  expect seating.play(row([0.0, 663.5, 9000.0]), 11) == [0, 0, 1]
+}
+
 test "two views merge while a third stays away" {
   var seating = seated(row([0.0, 5000.0, 9000.0]))
   expect seating.play(row([0.0, 8900.0, 9000.0]), 11) == [0, 1, 1]

@@ -123,11 +123,18 @@ fn expect_everyone_seen(frame: Frame, settings: Settings) {
 
 fn Frame.view_of(self, id: Int) -> Int? { @views.find_where(view => view.players.has(id)) }
 
-fn Frame.could_show_both(self, a: Int, b: Int, settings: Settings) -> Bool {
+// Whether players this far apart leave room for their margins, which take at most half of it.
+fn leaves_margins(distance: F64, pixels: F64, settings: Settings) -> Bool {
+  margins = min(2.0 * settings.margin * settings.min_zoom, pixels / 2.0)
+  distance.abs() * settings.min_zoom + margins <= pixels + 1e-6
+}
+
+// They fit in nine tenths of the screen.
+fn Frame.fit_together(self, a: Int, b: Int, settings: Settings) -> Bool {
   first = position_of(@players, a) else return false
   second = position_of(@players, b) else return false
-  (first.x - second.x).abs() * settings.min_zoom <= F64(@screen.width)
-    and (first.y - second.y).abs() * settings.min_zoom <= F64(@screen.height)
+  leaves_margins(first.x - second.x, 0.9 * F64(@screen.width), settings)
+    and leaves_margins(first.y - second.y, 0.9 * F64(@screen.height), settings)
 }
 
 // Two players who have just come to share a view fit together in every frame back to the delay.
@@ -142,7 +149,7 @@ fn expect_merges_waited(past: [Frame], settings: Settings) {
         if before.view_of(a) is some(first)
             and before.view_of(b) is some(second)
             and first != second {
-          last_miss = past.find_last_where(frame => not frame.could_show_both(a, b, settings))
+          last_miss = past.find_last_where(frame => not frame.fit_together(a, b, settings))
           since = if last_miss is some(index) { index + 1 } else { 0 }
           expect since < past.size and now.time - past[since].time >= settings.merge_delay
         }
