@@ -1,7 +1,7 @@
 # Notes
 
 ## Open questions about the spec
-- **What shape is a room's outline?** It's taken to be an upright rectangle, as a view is. An L-shaped room is two rectangles that overlap. A view whose players are in several rooms may show all of the box around those rooms.
+- **What shape is a room's outline?** It's taken to be an upright rectangle, as a view is. An L-shaped room is two rectangles that overlap. "Our rooms" in rule 6 are those that the view's players are in, taken together.
 - **Which wins when the players and the room's edges disagree?** The players. If they can only be held by zooming out past the room's edges, the camera does so.
 - **Is it a merge when a player joins the game?** No. They have no view to merge, so they share one at once if they fit in it. A player who's left out of one tick has left, and joins afresh.
 - **What is fitting together?** Fitting, with the margins, in the pane that the merged view would have if it were a tenth smaller. Without that tenth, the next step back would split it again.
@@ -24,6 +24,7 @@
 - When panes change, the picture stays still if it would still show the view's players. Otherwise that view cuts to them. A view starts to line up with its neighbor two ease times before they merge.
 - A player who outruns the easing, or teleports, drags the view along at its edge.
 - A player's room only changes as they push on their dead zone. A fidget over the threshold shows just enough of the next room to keep them in view.
+- A view whose players are in several rooms moves or zooms in by the least that keeps it inside them. If only their margins cross an inner corner, it shows that much more. If no view inside the rooms holds the players, it may show any of the box around those rooms.
 - A view with a player who's in no room has no edges. A room that's too small to fill its view at `max_zoom` is centered.
 - Looking ahead and points of interest can zoom a view out, but never split it or take it out of its rooms.
 - A shake moves every view, and may show past a room's edge. It stops short of pushing a player out of view.

@@ -278,6 +278,39 @@ test "players on both sides of a door see both rooms" {
   expect first_view_in(rooms, [at(1900.0, 990.0), at(2100.0, 990.0)]).center == at(2000.0, 640.0)
 }
 
+// A low room, with a door at x = 3000 to a tall one.
+const low_and_tall = [room(0.0, 0.0, 3000.0, 1100.0), room(3000.0, -3000.0, 5000.0, 1100.0)]
+
+test "players on both sides of a door don't see above the lower ceiling" {
+  view = first_view_in(low_and_tall, [at(2900.0, 200.0), at(3100.0, 200.0)])
+  expect view.seen() == room(2360.0, 0.0, 3640.0, 720.0)
+}
+
+test "they see above it only as far as their margins need" {
+  view = first_view_in(low_and_tall, [at(2900.0, 200.0), at(3100.0, 50.0)])
+  expect view.seen() == room(2360.0, -70.0, 3640.0, 650.0)
+}
+
+test "they're framed in the box around their rooms if one of them is above that ceiling" {
+  view = first_view_in(low_and_tall, [at(2900.0, 200.0), at(3100.0, -100.0)])
+  expect view.center == at(3000.0, 50.0)
+}
+
+test "a room that's exactly as high as the view fills it, however the zoom rounds" {
+  height = F64(each(700..1080))
+  rooms = [room(0.0, 0.0, 3000.0, height), room(3000.0, -3000.0, 5000.0, 3000.0)]
+  var camera = Camera(Settings { max_zoom: 1080.0 / height })
+  view = camera.step_in(rooms, [at(2900.0, 200.0), at(3100.0, 200.0)])[0]
+  expect view.is_inside(room(0.0, 0.0, 5000.0, height))
+}
+
+test "in the corner of an L, the view keeps to the arm that moves it less" {
+  // The shaft starts inside the hall, and goes down through its floor.
+  rooms = [room(0.0, 0.0, 4000.0, 1500.0), room(2000.0, 1300.0, 4000.0, 4000.0)]
+  expect first_view_in(rooms, [at(2200.0, 1250.0), at(2200.0, 1350.0)]).center == at(2200.0, 1140.0)
+  expect first_view_in(rooms, [at(2600.0, 1250.0), at(2600.0, 1350.0)]).center == at(2640.0, 1300.0)
+}
+
 test "a view zooms out past a low room's edges only as far as its players need" {
   corridor = room(0.0, 0.0, 9000.0, 720.0)
   expect first_view_in([corridor], [at(0.0, 700.0), at(1160.0, 700.0)]).is_inside(corridor)

@@ -1,30 +1,83 @@
 // Chooses the shot that a view should come to rest on.
 
 import ./geometry { Bounds }
+import ./rooms { boxes_inside }
 import ./scene { Interest, Scene }
 import ./settings { Settings }
 import ./shot { Shot, scale_to_fill, scale_to_show }
 import ./tiling { Rect }
 import ./track { Track }
 
+// What a view is to show, with the margins: its players, and what's ahead of them or nearby.
+type Subject { players: Bounds, wanted: Bounds }
+
+// A shot, and the edges that it was kept to. There are none if a player is in no room.
+type Framing { shot: Shot, edges: Bounds? }
+
 // Holding the players matters most, then the room's edges, and then what's ahead or nearby.
 pub fn frame(tracks: [Track], pane: Rect, scene: Scene, settings: Settings) -> Shot {
   require not tracks.is_empty()
 
-  players = Bounds.around(tracks.map(track => track.anchor)).padded(settings.margin)
-  wanted = worth_seeing(tracks, scene.interests).padded(settings.margin)
-  rooms = rooms_of(tracks, scene)
+  framing(tracks, pane, scene, settings).shot
+}
 
-  var scale = scale_to_show(players.union(wanted), pane)
-  if rooms is some(room) {
+fn framing(tracks: [Track], pane: Rect, scene: Scene, settings: Settings) -> Framing {
+  require not tracks.is_empty()
+
+  subject = Subject {
+    players: Bounds.around(tracks.map(track => track.anchor)).padded(settings.margin),
+    wanted: worth_seeing(tracks, scene.interests).padded(settings.margin),
+  }
+
+  strides = tracks.map(track => track.last_stride)
+  edges = scene.rooms_at(strides)
+    .map(rooms => subject.edges_in(rooms, Bounds.around(strides), pane, settings))
+  Framing { shot: subject.shot(edges, pane, settings), edges }
+}
+
+fn Subject.shot(self, edges: Bounds?, pane: Rect, settings: Settings) -> Shot {
+  var scale = scale_to_show(@players.union(@wanted), pane)
+  if edges is some(room) {
     scale =
-      max(min(scale, scale_to_fill(room, pane)), scale_to_show(players.clipped_to(room), pane))
+      max(min(scale, scale_to_fill(room, pane)), scale_to_show(@players.clipped_to(room), pane))
   }
 
   shot =
-    Shot { center: wanted.center(), scale: settings.limit_scale(scale) }.panned_to(players, pane)
-  if rooms is some(room) { shot.inside(room, pane) } else { shot }
+    Shot { center: @wanted.center(), scale: settings.limit_scale(scale) }.panned_to(@players, pane)
+  if edges is some(room) { shot.inside(room, pane) } else { shot }
 }
+
+// Chooses the box to keep a view in. The one around several rooms may have corners that are in none
+// of them, so it's the last resort. Of the boxes inside the rooms that can fill the view, this
+// takes the one that changes the shot least, and only stretches one for the margins if all need
+// that.
+fn Subject.edges_in(
+  self,
+  rooms: [Bounds],
+  strides: Bounds,
+  pane: Rect,
+  settings: Settings,
+) -> Bounds {
+  var around = strides
+  for room in rooms { around = around.union(room) }
+  if rooms.size == 1 { return around }
+
+  needed = @players.clipped_to(around)
+  loose = @shot(around, pane, settings).seen(pane)
+  choices = boxes_inside(rooms, strides).filter_map(box => {
+    edges = box.union(needed)
+    shot = @shot(edges, pane, settings)
+    if not shot.is_inside(edges, pane) { return none }
+
+    seen = shot.seen(pane)
+    change = seen.min.distance_to(loose.min) + seen.max.distance_to(loose.max)
+    Choice { edges, is_stretched: edges != box, change }
+  })
+
+  choices.min_by(choice => (choice.is_stretched, choice.change))?.edges else around
+}
+
+type Choice { edges: Bounds, is_stretched: Bool, change: F64 }
 
 // The box around where the players are heading, stretched toward each interest by its pull.
 fn worth_seeing(tracks: [Track], interests: [Interest]) -> Bounds {
@@ -54,10 +107,6 @@ fn pull(interest: Interest, tracks: [Track]) -> F64 {
   interest.weight * nearness * nearness * (3.0 - 2.0 * nearness)
 }
 
-fn rooms_of(tracks: [Track], scene: Scene) -> Bounds? {
-  scene.rooms_around(tracks.map(track => track.last_stride))
-}
-
 // For a view that's about to merge, returns its part of the shot that the merged view will have.
 // The pictures then already line up when the line between them goes. If its own players would be
 // far outside that part, it stays on them, and only matches the zoom.
@@ -71,10 +120,11 @@ pub fn frame_before_merge(
 ) -> Shot {
   require not own.is_empty(), not all.is_empty()
 
-  lined_up = frame(all, merged_pane, scene, settings).under(merged_pane, pane)
+  merged = framing(all, merged_pane, scene, settings)
+  lined_up = merged.shot.under(merged_pane, pane)
   shot = lined_up.showing(Bounds.around(own.map(track => track.position)), pane)
   if shot.center.distance_to(lined_up.center) <= settings.margin { return shot }
 
   zoomed = Shot { ..frame(own, pane, scene, settings), scale: lined_up.scale }
-  if rooms_of(all, scene) is some(room) { zoomed.inside(room, pane) } else { zoomed }
+  if merged.edges is some(room) { zoomed.inside(room, pane) } else { zoomed }
 }

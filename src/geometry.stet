@@ -89,3 +89,5 @@ pub fn Bounds.padded(self, by: F64) -> Bounds {
 pub fn Bounds.has(self, point: Vec) -> Bool {
   @min.x <= point.x <= @max.x and @min.y <= point.y <= @max.y
 }
+
+pub fn Bounds.has_all(self, other: Bounds) -> Bool { @has(other.min) and @has(other.max) }

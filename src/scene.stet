@@ -80,13 +80,13 @@ fn is_interest(interest: Interest) -> Bool {
   interest.position.is_in_world() and is_length(interest.radius) and 0.0 <= interest.weight <= 1.0
 }
 
-// Returns the box around the rooms that the points are in, or none if one is outside them all.
-pub fn Scene.rooms_around(self, points: [Vec]) -> Bounds? {
-  var around: Bounds? = none
+// Returns the rooms that the points are in, once each, or none if a point is outside them all.
+pub fn Scene.rooms_at(self, points: [Vec]) -> List<Bounds>? {
+  var rooms = List<Bounds>()
   for point in points {
     room = try @rooms.filter(each => each.has(point)).min_by(each => each.width() * each.height())
-    around = room.union(around else room)
+    rooms.push_unique(room)
   }
 
-  around
+  rooms
 }

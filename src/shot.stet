@@ -21,11 +21,21 @@ fn Shot.half_size(self, pane: Rect) -> Vec {
   Vec { x: F64(pane.width) / 2.0 * @scale, y: F64(pane.height) / 2.0 * @scale }
 }
 
+// The part of the world that's in the pane.
+pub fn Shot.seen(self, pane: Rect) -> Bounds {
+  half = @half_size(pane)
+  Bounds { min: @center.minus(half), max: @center.plus(half) }
+}
+
 // Whether all of the bounds are in the pane, give or take a pixel.
 pub fn Shot.shows(self, bounds: Bounds, pane: Rect) -> Bool {
-  half = @half_size(pane)
-  seen = Bounds { min: @center.minus(half), max: @center.plus(half) }.padded(@scale)
-  seen.has(bounds.min) and seen.has(bounds.max)
+  @seen(pane).padded(@scale).has_all(bounds)
+}
+
+// Whether the pane shows nothing but the room. A hundredth of a pixel is allowed for rounding,
+// since a room is often exactly the size of the screen.
+pub fn Shot.is_inside(self, room: Bounds, pane: Rect) -> Bool {
+  room.padded(@scale / 100.0).has_all(@seen(pane))
 }
 
 // Zooms out and moves by the least that brings all of the bounds into the pane.
