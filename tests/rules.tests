@@ -1,6 +1,7 @@
 // Plays generated games, and checks the rules in NOTES.md after each tick. The checks work from the
 // scenes and the views alone, and share no logic with the camera.
 
+import ./edges { expect_inside_rooms }
 import /camera { Camera, View }
 import /src/geometry { Bounds, Vec }
 import /src/scene { Interest, Scene }
@@ -37,15 +38,22 @@ type Game {
   calm: Camera,
   screen: Screen = :hd,
   players: List<Player> = [],
+  rooms: List<Bounds> = [],
   past: List<Frame> = [],
 }
 
 fn Game.new(settings: Settings, origin: F64, unit: F64) -> Game {
-  Game { settings, origin, unit, camera: Camera(settings), calm: Camera(settings) }
+  var game = Game { settings, origin, unit, camera: Camera(settings), calm: Camera(settings) }
+  game.rooms = [game.room(-128, -30, 0, 30), game.room(0, -9, 9, 99), game.room(0, -128, 127, 9)]
+  game
 }
 
 fn Game.at(self, x: Int, y: Int) -> Vec {
   Vec { x: @origin + F64(x) * @unit, y: F64(y) * @unit - @origin }
+}
+
+fn Game.room(self, left: Int, top: Int, right: Int, bottom: Int) -> Bounds {
+  Bounds { min: @at(left, top), max: @at(right, bottom) }
 }
 
 fn Game.put(edit self, id: Id, position: Vec) {
@@ -71,10 +79,7 @@ fn Game.play(edit self, step: Step) {
 }
 
 fn Game.tick(edit self, elapsed: Duration) {
-  rooms = [
-    Bounds { min: @at(-128, -30), max: @at(0, 30) },
-    Bounds { min: @at(0, -9), max: @at(9, 99) },
-  ]
+  rooms = copy @rooms
   interests = [Interest { position: @at(20, 20), radius: 90.0 * @unit, weight: 0.7 }]
   players = copy @players
   scene = Scene { width: @screen.width, height: @screen.height, players, rooms, interests }
@@ -158,9 +163,30 @@ fn expect_merges_waited(past: [Frame], settings: Settings) {
   }
 }
 
+// A player whose last move was this short may be in their dead zone, and so in their last room.
+fn Game.may_have_fidgeted(self, id: Int) -> Bool {
+  now = position_of(@players, id) else panic("the player is playing")
+  moved = @past.last_where(frame => position_of(frame.players, id) != now) else return false
+  before = position_of(moved.players, id) else return false
+  (now.x - before.x).abs() <= 2.0 * @settings.dead_zone.x
+    and (now.y - before.y).abs() <= 2.0 * @settings.dead_zone.y
+}
+
+// Lets every merge happen and every view stop, and then checks where they rest.
+fn Game.rest(edit self) {
+  for _ in 0..=@players.size { @tick(@settings.ease_time * 10 + @settings.merge_delay) }
+  for view in @past[@past.size - 1].views {
+    if view.players.is_empty() or view.players.any(id => @may_have_fidgeted(id)) { continue }
+
+    positions = view.players.filter_map(id => position_of(@players, id))
+    expect_inside_rooms(view, positions, @rooms, @settings)
+  }
+}
+
 fn Game.play_all(edit self, steps: [Step]) {
   for id in 0..5 { @put(id, @at(id * 60 - 120, id % 2 * 90)) }
   for step in steps { @play(step) }
+  @rest()
 
   // Whatever happened, players who stand together end up in one view.
   middle = @at(0, 0)
@@ -200,4 +226,26 @@ test "the rules hold with the largest settings" (steps: List<Step>) {
 
   var game = Game(settings, 0.0, 20_000.0)
   game.play_all(steps)
+}
+
+type Side = Int where 1 <= it <= 12
+type Offset = Int where -6 <= it <= 6
+type Moves = List<(Id, Offset, Offset)> where it.size <= 12
+
+// Players mill about where four rooms meet, and may also be in a fifth that overlaps them.
+test "views rest inside rooms of any size" (sides: [Side; 8], fifth: [Offset; 2], moves: Moves) {
+  settings = each(Settings {}, Settings { margin: 40.0, dead_zone: Vec { x: 0.0, y: 0.0 } })
+  var game = Game(settings, 0.0, 150.0)
+  game.screen = each(Screen.hd, :portrait)
+  game.rooms = [
+    game.room(-sides[0], -sides[1], 0, 0),
+    game.room(0, -sides[2], sides[3], 0),
+    game.room(-sides[4], 0, 0, sides[5]),
+    game.room(0, 0, sides[6], sides[7]),
+    game.room(fifth[0] - 4, fifth[1] - 3, fifth[0] + 5, fifth[1] + 3),
+  ]
+  for (id, x, y) in moves {
+    game.put(id, game.at(x, y))
+    game.rest()
+  }
 }

@@ -1,0 +1,89 @@
+// Judges a resting view by rule 6 in NOTES.md. It searches for a better view by brute force, and
+// shares no logic with the camera.
+
+import /camera { View }
+import /src/geometry { Bounds, Vec }
+import /src/settings { Settings }
+
+// A box's extent on one axis.
+type Span { from: F64, to: F64 }
+type Area { x: Span, y: Span }
+
+fn Span.size(self) -> F64 { @to - @from }
+fn Span.has(self, at: F64) -> Bool { @from <= at <= @to }
+fn Area.has(self, x: F64, y: F64) -> Bool { @x.has(x) and @y.has(y) }
+
+fn area_of(room: Bounds) -> Area {
+  Area {
+    x: Span { from: room.min.x, to: room.max.x },
+    y: Span { from: room.min.y, to: room.max.y },
+  }
+}
+
+// Cuts the span at each wall, and returns a point in each piece.
+fn samples(span: Span, rooms: [Span]) -> List<F64> {
+  walls = rooms.flat_map(room => [room.from, room.to]).filter(at => span.has(at))
+  cuts = (walls + [span.from, span.to]).sorted_by(at => at)
+  List.filled_by(cuts.size - 1, index => (cuts[index] + cuts[index + 1]) / 2.0)
+}
+
+fn is_indoors(area: Area, rooms: [Area]) -> Bool {
+  ys = samples(area.y, rooms.map(room => room.y))
+  samples(area.x, rooms.map(room => room.x))
+    .all(x => ys.all(y => rooms.any(room => room.has(x, y))))
+}
+
+// The players and the space around them, as far as the rooms' outermost walls.
+fn needed(players: [F64], space: F64, rooms: [Span]) -> Span {
+  first = players.min() else panic("there's a player")
+  last = players.max() else panic("there's a player")
+  first_wall = rooms.map(room => room.from).min() else panic("there's a room")
+  last_wall = rooms.map(room => room.to).max() else panic("there's a room")
+  Span { from: max(first - space, first_wall), to: min(last + space, last_wall) }
+}
+
+// Any view can slide back until it meets a wall or would lose something, so only those are tried.
+fn placings(size: F64, needed: Span, rooms: [Span]) -> List<Span> {
+  at_walls = rooms.map(room => Span { from: room.from, to: room.from + size })
+  (at_walls + [Span { from: needed.to - size, to: needed.to }]).filter(
+    span => span.from <= needed.from and needed.to <= span.to
+  )
+}
+
+// Whether some view in this pane shows the players, their margins and nothing outside the rooms.
+fn could_be_indoors(view: View, players: [Vec], rooms: [Area], settings: Settings) -> Bool {
+  (rooms_x, rooms_y) = (rooms.map(room => room.x), rooms.map(room => room.y))
+  (width, height) = (F64(view.rect.width), F64(view.rect.height))
+
+  // The camera may take a player to be anywhere in their dead zone.
+  x = needed(players.map(player => player.x), settings.margin + settings.dead_zone.x, rooms_x)
+  y = needed(players.map(player => player.y), settings.margin + settings.dead_zone.y, rooms_y)
+  zoom = min(settings.max_zoom, min(width / x.size(), height / y.size()))
+  if zoom < settings.min_zoom { return false }
+
+  // It's a little too large, so that rounding doesn't make it lose a margin.
+  lefts = placings((width + 0.001) / zoom, x, rooms_x)
+  tops = placings((height + 0.001) / zoom, y, rooms_y)
+  lefts.any(across => tops.any(down => is_indoors(Area { x: across, y: down }, rooms)))
+}
+
+pub fn expect_inside_rooms(view: View, players: [Vec], outlines: [Bounds], settings: Settings) {
+  var rooms = List<Area>()
+  for player in players {
+    around = outlines.map(area_of).filter(room => room.has(player.x, player.y))
+    rooms.push(around.min_by(room => room.x.size() * room.y.size()) else return)
+  }
+
+  if not could_be_indoors(view, players, rooms, settings) { return }
+
+  // This leaves out a fiftieth of a pixel at each edge.
+  across = (F64(view.rect.width) / 2.0 - 0.02) / view.zoom
+  down = (F64(view.rect.height) / 2.0 - 0.02) / view.zoom
+  center = view.resting_center
+  seen = Area {
+    x: Span { from: center.x - across, to: center.x + across },
+    y: Span { from: center.y - down, to: center.y + down },
+  }
+
+  expect is_indoors(seen, rooms)
+}
