@@ -339,6 +339,36 @@ test "the view eases into the next room" {
   }
 }
 
+test "each view of a split screen stops at its own room's edges" {
+  rooms = [room(0.0, 0.0, 4000.0, 2000.0), room(6000.0, 0.0, 9000.0, 2000.0)]
+  var camera = Camera(Settings {})
+  expect camera.step_in(rooms, [at(10.0, 1990.0), at(8990.0, 10.0)]).map(view => view.seen())
+    == [room(0.0, 1280.0, 640.0, 2000.0), room(8360.0, 0.0, 9000.0, 720.0)]
+}
+
+test "views that wait to merge stay in the room, though their players have changed sides" {
+  hall = room(0.0, 0.0, 9000.0, 2000.0)
+  var camera = Camera(Settings {})
+  _ = camera.step_in([hall], [at(100.0, 1900.0), at(5000.0, 1900.0)])
+  for _ in 0..50 {
+    views = camera.step_in([hall], [at(1500.0, 1900.0), at(100.0, 1900.0)])
+    expect views.size == 2 and views.all(view => view.is_inside(hall))
+  }
+}
+
+test "views that line up for a pane narrower than theirs stay in the room" {
+  hall = room(9000.0, 0.0, 12_000.0, 2000.0)
+  far_left = at(0.0, 0.0)
+  var camera = Camera(Settings {})
+  _ = camera.step_in([hall], [far_left, at(9100.0, 100.0), at(9100.0, 1900.0)])
+
+  // These two have two thirds of the screen's width, and are about to share half.
+  for _ in 0..50 {
+    views = camera.step_in([hall], [far_left, at(9100.0, 900.0), at(9100.0, 1100.0)])
+    expect views.size == 3 and views[1..].all(view => view.is_inside(hall))
+  }
+}
+
 test "a fidget in a doorway doesn't change rooms" {
   rooms = [room(0.0, 0.0, 2000.0, 1000.0), room(2000.0, 0.0, 4000.0, 1000.0)]
   var camera = Camera(Settings {})

@@ -121,10 +121,20 @@ pub fn frame_before_merge(
   require not own.is_empty(), not all.is_empty()
 
   merged = framing(all, merged_pane, scene, settings)
-  lined_up = merged.shot.under(merged_pane, pane)
+
+  // This pane may reach beyond the merged one, where that shot would go on past the room's edges.
+  edges = merged.edges.map(room => room.union(merged.shot.seen(merged_pane)))
+  lined_up = kept_to(merged.shot.under(merged_pane, pane), edges, pane, settings)
   shot = lined_up.showing(Bounds.around(own.map(track => track.position)), pane)
   if shot.center.distance_to(lined_up.center) <= settings.margin { return shot }
 
   zoomed = Shot { ..frame(own, pane, scene, settings), scale: lined_up.scale }
   if merged.edges is some(room) { zoomed.inside(room, pane) } else { zoomed }
+}
+
+// Zooms in and moves by the least that leaves the pane inside the edges.
+fn kept_to(shot: Shot, edges: Bounds?, pane: Rect, settings: Settings) -> Shot {
+  room = edges else return shot
+  scale = settings.limit_scale(min(shot.scale, scale_to_fill(room, pane)))
+  Shot { ..shot, scale }.inside(room, pane)
 }
