@@ -58,6 +58,7 @@ export fn Camera.new(settings: Settings) -> Camera fails BadSetting {
 export fn Camera.tick(edit self, scene: Scene, elapsed: Duration) -> List<View> fails BadTick {
   spec reach = Reach { min_zoom: old @rig.settings.min_zoom, margin: old @rig.settings.margin }
 
+  claim terminates
   claim succeeds == (elapsed >= 0s and is_valid(scene))
   claim if fails { identical(self, old self) }
 

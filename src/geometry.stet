@@ -45,9 +45,33 @@ pub fn Bounds.around(points: [Vec]) -> Bounds {
       and every point in points { result.has(point) }
   }
 
+  claim if points.all(point => point.is_in_world()) { result.is_touched_by(points) }
+
   var bounds = Bounds.at(points[0])
-  for point in points { bounds = bounds.union(Bounds.at(point)) }
+  for point in points {
+    invariant if points.all(each => each.is_in_world()) { bounds.is_touched_by(points) }
+
+    bounds = bounds.union(Bounds.at(point))
+  }
+
   bounds
+}
+
+// Each edge has one of the points on it.
+pub spec fn Bounds.is_touched_by(self, points: [Vec]) -> Bool {
+  points.any(point => point.x == @min.x)
+    and points.any(point => point.x == @max.x)
+    and points.any(point => point.y == @min.y)
+    and points.any(point => point.y == @max.y)
+}
+
+// The points aren't all in one place. Any pane holds those that are nearer than this.
+pub spec fn are_spread(points: [Vec]) -> Bool {
+  any a in points, b in points { a.x - b.x >= 1e-5 or a.y - b.y >= 1e-5 }
+}
+
+pub spec fn differ_along(points: [Vec], axis: Axis) -> Bool {
+  any a in points, b in points { a.along(axis) < b.along(axis) }
 }
 
 pub fn Bounds.union(self, other: Bounds) -> Bounds {

@@ -1,6 +1,6 @@
 // Decides which players share a view. Players are known here by their places in a list.
 
-import ./geometry { Axis, Bounds, Vec }
+import ./geometry { Axis, Bounds, Vec, are_spread, differ_along }
 import ./tiling { Pixels, Rect, cover_exactly, tile, widest_axis }
 
 // What limits how far apart the players of one view can be.
@@ -9,6 +9,8 @@ pub data Reach { min_zoom: F64, margin: F64 }
 // How far apart players can be along a pane's side. The margins never take more than half of it,
 // so that players who stand together fit in any pane.
 fn Reach.across(self, pixels: Pixels) -> F64 {
+  claim if is_sane(self, []) { result >= 1e-5 or pixels == 0 }
+
   seen = F64(pixels) / @min_zoom
   max(seen - 2.0 * @margin, seen / 2.0)
 }
@@ -58,6 +60,8 @@ pub fn Reach.holds(self, pane: Rect, points: [Vec]) -> Bool {
     every a in points, b in points { fit_in(pane, self, a, b) }
   }
 
+  claim if not result and is_sane(self, points) { are_spread(points) }
+
   if points.size < 2 { return true }
 
   bounds = Bounds.around(points)
@@ -90,6 +94,7 @@ pub fn arrange(screen: Rect, labels: [Size], positions: [Vec]) -> Grouping {
   require labels.size == positions.size <= screen.most_panes()
 
   claim result.screen == screen and result.view_of.size == labels.size
+  claim result.panes.size <= max(labels.size, 1)
   claim every a in 0..labels.size, b in 0..labels.size {
     (result.view_of[a] == result.view_of[b]) == (labels[a] == labels[b])
   }
@@ -175,6 +180,10 @@ pub fn Grouping.crowded_view(self, positions: [Vec], reach: Reach) -> Int? {
 
   claim if result is none and is_sane(reach, positions) { @holds_everyone(positions, reach) }
 
+  claim if result is some(view) and is_sane(reach, positions) {
+    are_spread(@select(positions, view))
+  }
+
   for view, pane in @panes {
     if not reach.holds(pane, @select(positions, view)) { return view }
   }
@@ -185,10 +194,10 @@ pub fn Grouping.crowded_view(self, positions: [Vec], reach: Reach) -> Int? {
 // Splits views until each one holds its players. A split shrinks every pane, so it may cause more.
 pub fn Grouping.split_to_fit(self, positions: [Vec], reach: Reach) -> Grouping {
   require positions.size == @view_of.size <= @screen.most_panes()
+  proved require is_sane(reach, positions)
 
   claim result.screen == @screen and result.view_of.size == @view_of.size
-
-  claim if is_sane(reach, positions) { result.holds_everyone(positions, reach) }
+  claim result.holds_everyone(positions, reach)
 
   // It never brings players together.
   claim every a in 0..positions.size, b in 0..positions.size {
@@ -197,18 +206,61 @@ pub fn Grouping.split_to_fit(self, positions: [Vec], reach: Reach) -> Grouping {
 
   var grouping = self
   loop {
-    crowded = grouping.crowded_view(positions, reach) else return grouping
-    points = grouping.select(positions, crowded)
-    axis = widest_axis(grouping.panes[crowded], points)
-    border = best_border(points, axis)
-    labels: List<Size> = List.filled_by(positions.size, player => {
-      view = grouping.view_of[player]
-      is_beyond = view == crowded and positions[player].along(axis) > border
-      if is_beyond { grouping.panes.size } else { view }
-    })
+    // Each split adds a view, and there can't be more views than players.
+    decreases max(positions.size - grouping.panes.size, 0)
 
-    grouping = arrange(@screen, labels, positions)
+    crowded = grouping.crowded_view(positions, reach) else return grouping
+    grouping = grouping.split(crowded, positions)
   }
+}
+
+// Splits one view in two.
+fn Grouping.split(self, crowded: Size, positions: [Vec]) -> Grouping {
+  require crowded < @panes.size, positions.size == @view_of.size <= @screen.most_panes()
+  proved require positions.all(position => position.is_in_world())
+  proved require are_spread(@select(positions, crowded))
+
+  claim result.screen == @screen and result.view_of.size == @view_of.size
+  claim @panes.size < result.panes.size <= positions.size
+  claim every a in 0..positions.size, b in 0..positions.size {
+    if result.view_of[a] == result.view_of[b] { @view_of[a] == @view_of[b] }
+  }
+
+  points = @select(positions, crowded)
+  axis = widest_axis(@panes[crowded], points)
+  border = best_border(points, axis)
+  labels: List<Size> = List.filled_by(positions.size, player => {
+    view = @view_of[player]
+    if view == crowded and positions[player].along(axis) > border { @panes.size } else { view }
+  })
+
+  prove labels.has(crowded) and labels.has(@panes.size)
+  prove every label in 0..@panes.size + 1 { labels.has(label) }
+  split = arrange(@screen, labels, positions)
+  proof has_a_view_for_each(split, labels, @panes.size + 1)
+  split
+}
+
+// Players with different labels are in different views, so there are as many views as labels.
+proof fn has_a_view_for_each(grouping: Grouping, labels: [Size], count: Int) {
+  require count >= 0, grouping.view_of.size == labels.size
+  require every label in 0..count { labels.has(label) }
+  require every a in 0..labels.size, b in 0..labels.size {
+    if grouping.view_of[a] == grouping.view_of[b] { labels[a] == labels[b] }
+  }
+
+  claim count <= grouping.panes.size
+
+  pigeonhole_in_range(
+    range_list(0, count),
+    label => view_with_label(grouping, labels, label),
+    0,
+    grouping.panes.size,
+  )
+}
+
+spec fn view_with_label(grouping: Grouping, labels: [Size], label: Int) -> Int {
+  grouping.view_of.get(labels.find_where(each => each == label) else 0) else 0
 }
 
 // Finds the gap at which to part some players, and returns where it starts. A gap counts once for
@@ -216,10 +268,48 @@ pub fn Grouping.split_to_fit(self, positions: [Vec], reach: Reach) -> Grouping {
 fn best_border(points: [Vec], axis: Axis) -> F64 {
   require not points.is_empty()
 
+  // Someone is on each side of it.
+  claim if points.all(point => point.is_in_world()) and differ_along(points, axis) {
+    points.any(point => point.along(axis) <= result)
+      and points.any(point => point.along(axis) > result)
+  }
+
   stops = points.map(point => point.along(axis)).sorted_by(stop => stop)
+  spec in_world = points.all(point => point.is_in_world())
+  prove every stop in stops {
+    any point in points { identical(point.along(axis), stop) }
+  }
+
+  prove every point in points {
+    any stop in stops { identical(point.along(axis), stop) }
+  }
+
+  prove if in_world {
+    every stop in stops { stop.abs() <= 1e9 }
+  }
+
+  prove if in_world {
+    every at in 1..stops.size { stops[at - 1] <= stops[at] }
+  }
+
+  prove if in_world {
+    every stop in stops { stops[0] <= stop }
+  }
+
+  prove if in_world and differ_along(points, axis) {
+    any stop in stops { stops[0] < stop }
+  }
+
   var border = stops[0], best_score = 0.0
   for at in 1..stops.size {
+    invariant best_score >= 0.0 and any stop in stops { identical(stop, border) }
+    invariant if in_world and differ_along(points, axis) {
+      any stop in stops { border < stop }
+    }
+
     score = (stops[at] - stops[at - 1]) * F64(at) * F64(stops.size - at)
+    prove if in_world and stops[at - 1] == stops[at] { score == 0.0 }
+    prove if in_world and score > best_score { stops[at - 1] < stops[at] }
     if score > best_score { (border, best_score) = (stops[at - 1], score) }
   }
 

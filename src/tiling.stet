@@ -1,6 +1,6 @@
 // Cuts the screen into panes, one for each view.
 
-import ./geometry { Axis, Bounds, Vec }
+import ./geometry { Axis, Bounds, Vec, are_spread, differ_along }
 
 pub const max_pixels = 1_000_000
 
@@ -46,8 +46,31 @@ pub fn tile(screen: Rect, centers: [Vec]) -> List<Rect> {
 pub fn widest_axis(pane: Rect, points: [Vec]) -> Axis {
   require not points.is_empty()
 
+  claim if points.all(point => point.is_in_world()) and are_spread(points) {
+    differ_along(points, result)
+  }
+
   bounds = Bounds.around(points)
+  proof wider_share_is_real(bounds.width(), bounds.height(), pane.width, pane.height)
+  proof wider_share_is_real(bounds.height(), bounds.width(), pane.height, pane.width)
+  prove if points.all(point => point.is_in_world()) and are_spread(points) {
+    0.0 <= bounds.width() <= 3e9
+      and 0.0 <= bounds.height() <= 3e9
+      and (bounds.width() >= 1e-5 or bounds.height() >= 1e-5)
+      and (bounds.width() <= 0.0 or differ_along(points, :x))
+      and (bounds.height() <= 0.0 or differ_along(points, :y))
+  }
+
   if bounds.width() / F64(pane.width) >= bounds.height() / F64(pane.height) { :x } else { :y }
+}
+
+// A length that's spread doesn't round to a share of nothing, so one of nothing can't tie with it.
+proof fn wider_share_is_real(length: F64, other: F64, pixels: Pixels, other_pixels: Pixels) {
+  require pixels >= 1, other_pixels >= 1
+
+  claim if length == 0.0 and 1e-5 <= other <= 3e9 {
+    length / F64(pixels) < other / F64(other_pixels)
+  }
 }
 
 // With more than two views, following the players would leave slivers. This keeps panes wide.
