@@ -10,10 +10,10 @@ import ./src/geometry { Bounds, Vec, is_length }
 import ./src/grouping { Reach }
 import ./src/rig { Rig }
 import ./src/scene { BadTick, Scene, is_valid }
-import ./src/seating { PlayerId, Seating, merges_waited, times_are_true }
-import ./src/settings { BadSetting, Settings }
+import ./src/seating { Player, PlayerId, Seating, merges_waited, times_are_true }
+import ./src/settings { BadSetting, Settings, near_is_drawn }
 import ./src/shake { Shakes }
-import ./src/shot { Shot }
+import ./src/shot { Shot, box_is_a_pair, panning_shows }
 import ./src/tiling { Rect, has_pixel }
 
 // A part of the screen, and what to draw in it. A point of the world is drawn at the middle of
@@ -82,6 +82,17 @@ export fn Camera.tick(edit self, scene: Scene, elapsed: Duration) -> List<View> 
     every view in result { not view.players.is_empty() }
   }
 
+  // **Always seen.** Each player is drawn inside their view, shaken or not.
+  claim if succeeds {
+    every view in result { shows_its_players(view, scene.players) }
+  }
+
+  claim if succeeds {
+    every view in result {
+      @rig.settings.min_zoom <= view.zoom <= @rig.settings.max_zoom
+    }
+  }
+
   // **Merge delay.** The views are those of the rig's seating, which keeps the time for each pair.
   claim if succeeds {
     identical(@rig.seating.players, scene.players) and are_seated_as(result, @rig.seating)
@@ -125,6 +136,21 @@ export fn Camera.shake(edit self, strength: F64, duration: Duration) fails BadSh
   @shakes.add(strength, duration)
 }
 
+spec fn shows_its_players(view: View, players: [Player]) -> Bool {
+  every player in players {
+    if view.players.has(player.id) {
+      is_drawn(player.position.minus(view.center), view.zoom, view.rect)
+        and is_drawn(player.position.minus(view.resting_center), view.zoom, view.rect)
+    }
+  }
+}
+
+// A point this far from the center is drawn in the rectangle, to a hundredth of a pixel.
+spec fn is_drawn(offset: Vec, zoom: F64, rect: Rect) -> Bool {
+  offset.x.abs() * zoom <= F64(rect.width) / 2.0 + 0.01
+    and offset.y.abs() * zoom <= F64(rect.height) / 2.0 + 0.01
+}
+
 spec fn are_seated_as(views: [View], seating: Seating) -> Bool {
   every index, view in views {
     seating.grouping.panes.get(index) == view.rect
@@ -146,6 +172,11 @@ fn describe_all(rig: Rig, shake_offset: Vec?) -> List<View> {
   spec grouping = rig.seating.grouping
 
   claim rest_as(result, rig)
+  claim every view in result {
+    shows_its_players(view, rig.seating.players)
+      and rig.settings.min_zoom <= view.zoom <= rig.settings.max_zoom
+  }
+
   claim every x: Int, y: Int {
     result.count(view => has_pixel(view.rect, x, y)) == Int(has_pixel(grouping.screen, x, y))
   }
@@ -174,6 +205,8 @@ fn describe(rig: Rig, view: Size, shake_offset: Vec?) -> View {
   require view < rig.glides.size
 
   claim rests_on(result, rig.glides[view].shot, rig.settings)
+  claim shows_its_players(result, rig.seating.players)
+  claim rig.settings.min_zoom <= result.zoom <= rig.settings.max_zoom
   claim result.rect == rig.seating.grouping.panes[view]
   claim every id: PlayerId { result.players.has(id) == (rig.seating.view_of(id) == view) }
   claim rig.seating.players.is_empty() or not result.players.is_empty()
@@ -188,6 +221,14 @@ fn describe(rig: Rig, view: Size, shake_offset: Vec?) -> View {
     rest
   }
 
+  prove every player in members {
+    is_drawn(player.position.minus(shot.center), rig.settings.zoom_at(rest.scale), rect)
+      and is_drawn(player.position.minus(rest.center), rig.settings.zoom_at(rest.scale), rect)
+  } by {
+    seen_is_drawn(shot, player.position, rect, rig.settings)
+    seen_is_drawn(rest, player.position, rect, rig.settings)
+  }
+
   View {
     rect,
     center: shot.center,
@@ -199,6 +240,16 @@ fn describe(rig: Rig, view: Size, shake_offset: Vec?) -> View {
 
 // A shake stops short of pushing a player out of their view.
 fn shaken(rest: Shot, pixels: Vec, positions: [Vec], pane: Rect) -> Shot {
+  proved require positions.all(position => position.is_in_world())
+  proved require 1e-5 <= rest.scale <= 1001.0 and rest.holds(positions, pane)
+
+  claim result.holds(positions, pane) and identical(result.scale, rest.scale)
+
   shot = Shot { ..rest, center: rest.center.plus(pixels.times(rest.scale)) }
-  if positions.is_empty() { shot } else { shot.panned_to(Bounds.around(positions), pane) }
+  if positions.is_empty() { return shot }
+
+  bounds = Bounds.around(positions)
+  proof box_is_a_pair(positions, bounds)
+  proof panning_shows(shot, positions, bounds, pane)
+  shot.panned_to(bounds, pane)
 }

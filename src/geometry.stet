@@ -17,8 +17,9 @@ pub fn Vec.kept_between(self, low: Vec, high: Vec) -> Vec {
   Vec { x: between(@x, low.x, high.x), y: between(@y, low.y, high.y) }
 }
 
-fn between(value: F64, low: F64, high: F64) -> F64 {
-  if low <= high { min(max(value, low), high) } else { (low + high) / 2.0 }
+// Even a NaN ends up between the limits, so nothing is assumed of how the value was worked out.
+pub fn between(value: F64, low: F64, high: F64) -> F64 {
+  if low <= high { min(value.max_ignoring_nan(low), high) } else { (low + high) / 2.0 }
 }
 
 pub type Axis = x | y
@@ -39,13 +40,7 @@ pub fn Bounds.at(point: Vec) -> Bounds { Bounds { min: point, max: point } }
 pub fn Bounds.around(points: [Vec]) -> Bounds {
   require not points.is_empty()
 
-  claim if points.all(point => point.is_in_world()) {
-    result.min.is_in_world()
-      and result.max.is_in_world()
-      and every point in points { result.has(point) }
-  }
-
-  claim if points.all(point => point.is_in_world()) { result.is_touched_by(points) }
+  claim if points.all(point => point.is_in_world()) { result.is_around(points) }
 
   var bounds = Bounds.at(points[0])
   for point in points {
@@ -55,6 +50,13 @@ pub fn Bounds.around(points: [Vec]) -> Bounds {
   }
 
   bounds
+}
+
+pub spec fn Bounds.is_around(self, points: [Vec]) -> Bool {
+  @min.is_in_world()
+    and @max.is_in_world()
+    and @is_touched_by(points)
+    and every point in points { @has(point) }
 }
 
 // Each edge has one of the points on it.

@@ -5,7 +5,9 @@
 // if those are all inside a room, it is too. That's why the scale is eased, and not the zoom.
 
 import ./geometry { Bounds, Vec }
-import ./shot { Shot }
+import ./grouping { fit_in }
+import ./settings { Settings, fit_is_allowed }
+import ./shot { Shot, box_is_a_pair, panning_shows, scale_to_show }
 import ./tiling { Rect }
 
 pub data Glide { shot: Shot, guide: Shot }
@@ -42,8 +44,25 @@ fn shifted(shot: Shot, from: Shot, to: Shot, share: F64) -> Shot {
 }
 
 // Easing lags, so this drags the shot along with players who would outrun it.
-pub fn Glide.showing(self, bounds: Bounds, pane: Rect) -> Glide {
-  Glide { shot: @shot.showing(bounds, pane), guide: @guide.showing(bounds, pane) }
+pub fn Glide.showing(self, players: [Vec], pane: Rect, settings: Settings) -> Glide {
+  require not players.is_empty()
+  proved require settings.problem() is none, players.all(player => player.is_in_world())
+  proved require every a in players, b in players { fit_in(pane, settings.reach(), a, b) }
+
+  claim result.shot.holds(players, pane) and settings.allows_scale(result.shot.scale)
+
+  bounds = Bounds.around(players)
+
+  // Only rounding can take an eased scale past its limits. This way the claim holds of any shot.
+  eased = Shot { ..@shot, scale: settings.limit_scale(@shot.scale) }
+  spec zoomed = Shot { ..eased, scale: max(eased.scale, scale_to_show(bounds, pane)) }
+  proof box_is_a_pair(players, bounds)
+  proof fit_is_allowed(bounds.width(), pane.width, settings)
+  proof fit_is_allowed(bounds.height(), pane.height, settings)
+  prove 0.0 <= bounds.width() / F64(pane.width) and 0.0 <= bounds.height() / F64(pane.height)
+  prove settings.allows_scale(zoomed.scale)
+  proof panning_shows(zoomed, players, bounds, pane)
+  Glide { shot: eased.showing(bounds, pane), guide: @guide.showing(bounds, pane) }
 }
 
 pub fn Glide.under(self, from: Rect, to: Rect) -> Glide {

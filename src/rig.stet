@@ -22,6 +22,22 @@ pub type Rig {
   where settings.problem() is none,
     tracks.size == seating.players.size,
     glides.size == seating.grouping.panes.size
+  claim every glide in @glides { @settings.allows_scale(glide.shot.scale) }
+  claim are_in_view(@seating, @glides)
+
+// Each player is in their view's shot, which is large enough for all who share it.
+spec fn are_in_view(seating: Seating, glides: [Glide]) -> Bool {
+  glides.size == seating.grouping.panes.size and every a, player in seating.players {
+    view = seating.grouping.view_of[a]
+    shot = glides[view].shot
+    pane = seating.grouping.panes[view]
+    player.position.is_in_world()
+      and shot.sees(player.position, pane)
+      and every b, other in seating.players {
+        if seating.grouping.view_of[b] == view { shot.spans(player.position, other.position, pane) }
+      }
+  }
+}
 
 pub fn Rig.new(settings: Settings) -> Rig {
   require settings.problem() is none
@@ -80,7 +96,7 @@ pub fn Rig.next(self, screen: Rect, scene: Scene, elapsed: Duration) -> Rig {
     members = grouping.select(positions, view)
     goal = @goal(grouping, upcoming, view, tracks, scene)
     start = @carried_glide(grouping.select(places, view), screen, pane) else Glide.resting(goal)
-    start.toward(goal, pace).showing(Bounds.around(members), pane)
+    start.toward(goal, pace).showing(members, pane, @settings)
   })
 
   Rig { settings: @settings, seating, tracks, glides }
