@@ -39,6 +39,12 @@ test "players who are far apart get a view each" {
   expect views.map(view => view.center) == [at(50.0, 0.0), at(5000.0, 0.0)]
 }
 
+test "a view lists its players in the scene's order" {
+  var camera = Camera(Settings {})
+  players = players_at([at(0.0, 0.0), at(1.0, 0.0), at(2.0, 0.0)])
+  expect camera.tick(on_hd([players[1], players[2], players[0]]), 0s)[0].players == [1, 2, 0]
+}
+
 test "with nobody playing, one view stays where it was" {
   var camera = Camera(Settings {})
   _ = camera.step([at(7.0, 9.0), at(5000.0, 0.0)])
@@ -46,7 +52,7 @@ test "with nobody playing, one view stays where it was" {
 }
 
 test "settings that are out of range are refused" {
-  expect Camera(Settings { min_zoom: each(0.0, F64.nan()) }) fails :min_zoom
+  expect Camera(Settings { min_zoom: each(0.0, 0.0009, 10_001.0, F64.nan()) }) fails :min_zoom
   expect Camera(Settings { max_zoom: each(0.5, F64.infinity()) }) fails :max_zoom
   expect Camera(Settings { margin: -1.0 }) fails :margin
   expect Camera(Settings { dead_zone: each(at(-1.0, 0.0), at(0.0, -1.0)) }) fails :dead_zone
@@ -64,6 +70,7 @@ test "a bad tick is refused" {
   expect camera.tick(Scene { ..on_hd(two), height: 1 }, 0s) fails :too_many_players
   expect camera.tick(on_hd([two[0], two[1], two[0]]), 0s) fails :repeated_id(2)
   expect camera.step([at(0.0, 0.0), at(0.0, each(F64.nan(), -2e9))]) fails :bad_player(1)
+  expect camera.step([at(each(-2e9, 2e9), 0.0)]) fails :bad_player(0)
 }
 
 // Plays the same scene for a while, and returns the last views.
@@ -200,6 +207,29 @@ test "looking ahead stops at the limit, and leaves the player their margin" {
   far_sighted = Settings { ..exact, look_ahead: 1h, ease_time: 0s }
   expect lead_at(300.0, far_sighted) == 320.0
   expect lead_at(300.0, Settings { ..far_sighted, max_lead: at(1e6, 0.0) }) == 960.0 - 120.0
+}
+
+test "the view looks ahead of a fall, by the limit for that axis" {
+  var camera = Camera(Settings { ..exact, look_ahead: 1h, ease_time: 0s })
+  _ = camera.step([at(0.0, 0.0)])
+  expect camera.step([at(0.0, 10.0)])[0].center == at(0.0, 70.0)
+}
+
+test "one quick step only starts to build up the look-ahead" {
+  var camera = Camera(Settings { ..exact, look_ahead: 600ms })
+  _ = camera.step([at(0.0, 0.0)])
+  _ = camera.step([at(6.0, 0.0)])
+  expect 0.0 < camera.step([at(12.0, 0.0)])[0].center.x < 3.0
+}
+
+test "a tick of no time doesn't lose the look-ahead" {
+  var steady = Camera(Settings {}), paused = Camera(Settings {})
+  for tick in 0..50 {
+    players = players_at([at(6.0 * F64(tick), 0.0)])
+    center = steady.tick(on_hd(players), frame_time)[0].center
+    expect paused.tick(on_hd(players), frame_time)[0].center.distance_to(center) < 1e-6
+    _ = paused.tick(on_hd(players), 0s)
+  }
 }
 
 // A runner, and someone who fidgets far away.
@@ -382,7 +412,9 @@ test "a bad room is refused" {
   var camera = Camera(Settings {})
   bad = each(
     room(0.0, 0.0, 0.0, 9.0),
+    room(0.0, 0.0, 9.0, 0.0),
     room(0.0, 9.0, 9.0, 0.0),
+    room(-2e9, 0.0, 9.0, 9.0),
     room(0.0, 0.0, 9.0, F64.infinity()),
   )
   expect camera.step_in([room(0.0, 0.0, 9.0, 9.0), bad], []) fails :bad_room(1)
@@ -403,6 +435,7 @@ test "an interest pulls by its weight, and fades toward the edge of its radius" 
   expect center_with_interest(-400.0, 0.5) == -100.0
   expect center_with_interest(400.0, 0.0) == 0.0
   expect center_with_interest(600.0, 1.0) == 150.0
+  expect center_with_interest(700.0, 1.0) == 350.0 * 5.0 / 32.0
   expect center_with_interest(800.0, 1.0) == 0.0
 }
 
@@ -410,6 +443,26 @@ test "a far interest zooms the view out, but never splits it or takes a player's
   views =
     views_with([Interest { position: at(5000.0, 0.0), radius: 1e6, weight: 1.0 }], [at(0.0, 0.0)])
   expect views.map(view => (view.center, view.zoom)) == [(at(840.0, 0.0), 1.0)]
+}
+
+test "an interest is pulled in by the nearest player, and gets a margin like theirs" {
+  lever = Interest { position: at(-400.0, 0.0), radius: 800.0, weight: 1.0 }
+  positions = each([at(0.0, 0.0), at(896.0, 0.0)], [at(896.0, 0.0), at(0.0, 0.0)])
+  expect views_with([lever], positions).map(view => (view.center, view.zoom))
+    == [(at(248.0, 0.0), 1.25)]
+}
+
+test "two interests both pull" {
+  left = Interest { position: at(-300.0, 0.0), radius: 800.0, weight: 1.0 }
+  right = Interest { ..left, position: at(400.0, 0.0) }
+  expect views_with([left, right], [at(0.0, 0.0)])[0].center == at(50.0, 0.0)
+}
+
+test "a fidget near an interest doesn't change its pull" {
+  interests = [Interest { position: at(600.0, 0.0), radius: 800.0, weight: 1.0 }]
+  var camera = Camera(Settings {})
+  first = camera.hold(Scene { ..on_hd(players_at([at(0.0, 0.0)])), interests }, 1s)
+  expect camera.hold(Scene { ..on_hd(players_at([at(20.0, 0.0)])), interests }, 1s) == first
 }
 
 test "an interest only pulls the views whose players are near it" {
@@ -431,6 +484,7 @@ test "a bad interest is refused" {
   bad = each(
     Interest { ..good, position: at(F64.nan(), 0.0) },
     Interest { ..good, radius: -1.0 },
+    Interest { ..good, weight: -0.1 },
     Interest { ..good, weight: 1.1 },
   )
   expect views_with([good, bad], []) fails :bad_interest(1)
@@ -469,6 +523,24 @@ test "a shake moves the picture each way on both axes, and not along one line" {
   expect offsets.all(offset => offset.x.abs() <= 30.0 and offset.y.abs() <= 30.0)
 }
 
+// How far the picture has moved, in pixels, this long after some shakes of strength 40 began.
+fn offset_after(time: Duration, durations: [Duration]) -> Vec {
+  var camera = Camera(Settings {})
+  for duration in durations { camera.shake(40.0, duration) }
+  view = camera.tick(on_hd(players_at([at(0.0, 0.0)])), time)[0]
+  view.center.times(view.zoom)
+}
+
+test "a shake fades by the time that passes, to a quarter when it's half over" {
+  full = offset_after(520ms, [1_000_000h])
+  expect full.x.abs() > 5.0 and full.y.abs() > 5.0
+  expect offset_after(520ms, [1040ms]).distance_to(full.times(0.25)) < 1e-6
+}
+
+test "a short shake doesn't end a long one" {
+  expect offset_after(520ms, [2s, 100ms]) == offset_after(520ms, [2s])
+}
+
 test "shakes add up, and move each view by the same pixels whatever its zoom" {
   var once = Camera(Settings {}), twice = Camera(Settings {})
   once.shake(20.0, 1s)
@@ -489,7 +561,7 @@ test "the hardest shake leaves the player in view" {
 
 test "a bad shake is refused, and one of no length does nothing" {
   var camera = Camera(Settings {})
-  expect camera.shake(each(-1.0, F64.nan()), 1s) fails :strength
+  expect camera.shake(each(-1.0, 2e9, F64.infinity(), F64.nan()), 1s) fails :strength
   expect camera.shake(1.0, -1us) fails :duration
   camera.shake(9.0, 0s)
   expect camera.step([at(0.0, 0.0)])[0].shake_size() == 0.0
