@@ -126,6 +126,12 @@ test "a player who outruns the easing stays at the view's edge" {
   expect camera.step([at(1e6, 0.0)])[0].pixel_of(at(1e6, 0.0)).x.is_near(1920.0, 1e-6)
 }
 
+test "after a teleport, the view eases in from its edge and not from where it was" {
+  var camera = Camera(exact)
+  _ = camera.step([at(0.0, 0.0)])
+  expect camera.hold(on_hd(players_at([at(1e6, 0.0)])), 1s)[0].center.x.is_near(1e6, 5.0)
+}
+
 // Walks two players along a line, from one distance apart to another. Returns the farthest that
 // either moved on the screen in one tick, and the last views.
 fn Camera.walk(edit self, direction: Vec, from: F64, to: F64) -> (F64, List<View>) {
@@ -159,6 +165,52 @@ test "during a long wait, views stay on their own players until the merge is nea
   _ = camera.step([at(0.0, 0.0), at(5000.0, 0.0)])
   views = camera.hold(on_hd(players_at([at(0.0, 0.0), at(200.0, 0.0)])))
   expect views[0].center.x == 0.0 and views[1].center.x.is_near(200.0, 1e-6)
+}
+
+// How many pixels apart two views draw the same point.
+fn misalignment(a: View, b: View, point: Vec) -> F64 {
+  a.pixel_of(point).distance_to(b.pixel_of(point))
+}
+
+test "two views line up for their merge while a third stays on its player" {
+  var camera = Camera(exact)
+  _ = camera.step([at(0.0, 0.0), at(9000.0, 100.0), at(9000.0, 1900.0)])
+  views = camera.hold(on_hd(players_at([at(0.0, 0.0), at(9000.0, 900.0), at(9000.0, 1100.0)])), 1s)
+  expect views.size == 3 and views[0].center == at(0.0, 0.0)
+  expect misalignment(views[1], views[2], at(9000.0, 1000.0)) < 5.0
+}
+
+test "views line up for a merge in a room that's too small for them" {
+  var camera = Camera(exact)
+  _ = camera.step([at(0.0, 0.0), at(5000.0, 0.0)])
+  players = players_at([at(100.0, 0.0), at(300.0, 0.0)])
+  views = camera.hold(Scene { ..on_hd(players), rooms: [room(0.0, -100.0, 400.0, 100.0)] }, 1s)
+  expect views.size == 2 and misalignment(views[0], views[1], at(200.0, 0.0)) < 5.0
+}
+
+test "views whose players have changed sides stay on them, and only match the merged zoom" {
+  var camera = Camera(exact)
+  _ = camera.step([at(0.0, 0.0), at(5000.0, 0.0)])
+  positions = [at(1296.0, 0.0), at(0.0, 0.0)]
+  views = camera.hold(on_hd(players_at(positions)), 1s)
+  expect views.size == 2
+  for id, view in views {
+    expect view.center.distance_to(positions[id]) < 5.0 and view.zoom.is_near(1.25, 0.01)
+  }
+}
+
+test "views that merge before they've lined up meet halfway" {
+  var camera = Camera(Settings { ..exact, max_zoom: 1.0, merge_delay: 0s })
+  _ = camera.step([at(0.0, 0.0), at(1800.0, 0.0)])
+  views = camera.tick(on_hd(players_at([at(400.0, 0.0), at(1300.0, 0.0)])), 0s)
+  expect views.map(view => view.center) == [at(900.0, 0.0)]
+}
+
+test "a view whose pane moves off its player cuts to them" {
+  var camera = Camera(exact)
+  _ = camera.step([at(0.0, 0.0), at(5000.0, 0.0)])
+  views = camera.step([at(0.0, 0.0), at(5000.0, 0.0), at(-5000.0, 0.0)])
+  expect views[0].rect.x == 640 and views[0].center == at(0.0, 0.0)
 }
 
 test "a new screen size keeps each view's center" {

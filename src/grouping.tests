@@ -29,6 +29,13 @@ test "players who stand together fit, however wide the margin" {
   expect Reach { min_zoom: 1.0, margin: 1e6 }.holds(hd, points)
 }
 
+test "the margins take no more than half of a pane" {
+  wide = Reach { min_zoom: 1.0, margin: 1e6 }
+  expect wide.holds(hd, [Vec { x: 0.0, y: 0.0 }, Vec { x: 960.0, y: 540.0 }])
+  beyond = each(Vec { x: 961.0, y: 0.0 }, Vec { x: 0.0, y: 541.0 })
+  expect not wide.holds(hd, [Vec { x: 0.0, y: 0.0 }, beyond])
+}
+
 test "with no players, one view has the screen" { expect split([]).panes == [hd] }
 
 test "each pair that shares a pane fits in it" (spots: List<(i16, i16)>) {

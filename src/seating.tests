@@ -65,6 +65,16 @@ test "three views merge at once, though no two would fit in half the screen" {
   expect seating.play(row([0.0, 750.0, 1500.0])) == [0, 0, 0]
 }
 
+test "a merge waits while its new panes would split another view" {
+  tall: List<Player> = [player(0, 0.0), player(1, 0.0, 800.0)]
+  var seating = seated(tall + [player(2, 5000.0), player(3, 9000.0)])
+
+  // Two views this far below each other would be stacked, and neither would be tall enough.
+  below = [player(2, 5000.0, 20_000.0), player(3, 5010.0, 20_000.0)]
+  expect seating.play(tall + below, 50) == [0, 0, 1, 2]
+  expect seating.play([player(0, 0.0), player(1, 0.0, 10.0), below[0], below[1]]) == [0, 0, 1, 1]
+}
+
 test "a latecomer doesn't ride on the others' wait" {
   var seating = seated(row([0.0, 5000.0, 9000.0]))
   _ = seating.play(row([0.0, 10.0, 9000.0]), 5)

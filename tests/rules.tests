@@ -93,6 +93,7 @@ fn Game.tick(edit self, elapsed: Duration) {
   expect_everyone_seen(frame, @settings)
   @past.push(frame)
   expect_merges_waited(@past, @settings)
+  expect_splits_needed(@past, @settings)
 }
 
 fn position_of(players: [Player], id: Int) -> Vec? {
@@ -161,6 +162,30 @@ fn expect_merges_waited(past: [Frame], settings: Settings) {
       }
     }
   }
+}
+
+// While the screen and the players stay the same, a view is only added if one had got too crowded.
+fn expect_splits_needed(past: [Frame], settings: Settings) {
+  if past.size < 2 { return }
+
+  now = past[past.size - 1]
+  before = past[past.size - 2]
+  is_same_game = now.screen == before.screen
+    and now.players.size == before.players.size
+    and now.players.all(player => before.view_of(player.id) is not none)
+  if is_same_game and now.views.size > before.views.size {
+    expect before.views.any(view => is_crowded(view, now.players, settings))
+  }
+}
+
+fn is_crowded(view: View, players: [Player], settings: Settings) -> Bool {
+  positions = view.players.filter_map(id => position_of(players, id))
+
+  // This is a hair smaller than the pane, since rounding may decide an exact fit either way.
+  (width, height) = (F64(view.rect.width) - 0.01, F64(view.rect.height) - 0.01)
+  positions.any(a => positions.any(b => {
+    not (leaves_margins(a.x - b.x, width, settings) and leaves_margins(a.y - b.y, height, settings))
+  }))
 }
 
 // A player whose last move was this short may be in their dead zone, and so in their last room.
