@@ -23,19 +23,21 @@ pub type Rig {
     tracks.size == seating.players.size,
     glides.size == seating.grouping.panes.size
   claim every glide in @glides { @settings.allows_scale(glide.shot.scale) }
-  claim are_in_view(@seating, @glides)
+  claim every view, glide in @glides { holds_view(glide.shot, @seating, view) }
 
-// Each player is in their view's shot, which is large enough for all who share it.
-spec fn are_in_view(seating: Seating, glides: [Glide]) -> Bool {
-  glides.size == seating.grouping.panes.size and every a, player in seating.players {
-    view = seating.grouping.view_of[a]
-    shot = glides[view].shot
-    pane = seating.grouping.panes[view]
-    player.position.is_in_world()
-      and shot.sees(player.position, pane)
-      and every b, other in seating.players {
-        if seating.grouping.view_of[b] == view { shot.spans(player.position, other.position, pane) }
-      }
+// Each of the view's players is in the shot, which is large enough for them all.
+spec fn holds_view(shot: Shot, seating: Seating, view: Int) -> Bool {
+  pane = seating.grouping.panes.get(view) else return false
+  every a, player in seating.players {
+    if seating.grouping.view_of[a] == view {
+      player.position.is_in_world()
+        and shot.sees(player.position, pane)
+        and every b, other in seating.players {
+          if seating.grouping.view_of[b] == view {
+            shot.spans(player.position, other.position, pane)
+          }
+        }
+    }
   }
 }
 
@@ -93,13 +95,32 @@ pub fn Rig.next(self, screen: Rect, scene: Scene, elapsed: Duration) -> Rig {
   upcoming = seating.merged(@settings.reach(), @settings.merge_delay - @settings.ease_time * 2)
   glides = List.filled_by(grouping.panes.size, view => {
     pane = grouping.panes[view]
-    members = grouping.select(positions, view)
     goal = @goal(grouping, upcoming, view, tracks, scene)
     start = @carried_glide(grouping.select(places, view), screen, pane) else Glide.resting(goal)
-    start.toward(goal, pace).showing(members, pane, @settings)
+    @with_players_shown(start.toward(goal, pace), seating, positions, view)
   })
 
   Rig { settings: @settings, seating, tracks, glides }
+}
+
+// Whatever the goal and the easing came to, this last step keeps the view's players in it.
+fn Rig.with_players_shown(
+  self,
+  glide: Glide,
+  seating: Seating,
+  positions: [Vec],
+  view: Size,
+) -> Glide {
+  require view < seating.grouping.panes.size, 0 < positions.size == seating.players.size
+  proved require every place, player in seating.players {
+    identical(positions[place], player.position) and player.position.is_in_world()
+  }
+
+  proved require seating.grouping.holds_everyone(positions, @settings.reach())
+
+  claim holds_view(result.shot, seating, view) and @settings.allows_scale(result.shot.scale)
+
+  glide.showing(seating.grouping.select(positions, view), seating.grouping.panes[view], @settings)
 }
 
 fn Rig.goal(

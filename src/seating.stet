@@ -135,15 +135,24 @@ pub fn Seating.next(
 fn Seating.carried_views(self, places: [Size?], positions: [Vec]) -> List<Size> {
   require places.size == positions.size, @are_places(places)
 
-  claim result.size == places.size
+  claim result.size == places.size and every view in result { view < @grouping.panes.size }
   claim every player, place in places {
     if place is some(known) { result[player] == @grouping.view_of[known] }
   }
 
-  stayed = places.filter_map(place => place)
+  // Nearness goes by where they are now, since they may have teleported in this same tick.
+  var stayed = List<(Size, Vec)>()
+  for player, place in places {
+    invariant every seat in stayed { seat.0 < @grouping.panes.size }
+
+    if place is some(known) { stayed.push((@grouping.view_of[known], positions[player])) }
+  }
+
   List.filled_by(places.size, player => {
-    nearest = stayed.min_by(place => @players[place].position.distance_to(positions[player]))
-    if (places[player] else nearest) is some(place) { @grouping.view_of[place] } else { 0 }
+    if places[player] is some(place) { return @grouping.view_of[place] }
+
+    nearest = stayed.min_by(((_, position)) => position.distance_to(positions[player]))
+    if nearest is some((view, _)) { view } else { 0 }
   })
 }
 

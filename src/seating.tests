@@ -94,9 +94,23 @@ test "a newcomer joins the nearest view, and a view ends with its last player" {
   expect seating.play([player(2, 5100.0)]) == [0] and seating.grouping.panes == [hd]
 }
 
+test "a newcomer joins the view of a player who teleports beside them in the same tick" {
+  var seating = seated(row([0.0, 5000.0]))
+  expect seating.play(row([9000.0, 5000.0, 9010.0])) == [0, 1, 0]
+}
+
 test "panes don't swap when their players pass each other" {
   var seating = seated(row([0.0, 5000.0]))
   panes = seating.grouping.panes
   _ = seating.play(row([5000.0, 0.0]))
   expect seating.grouping.panes == panes
+}
+
+test "panes don't move when a player joins or leaves a view that goes on" {
+  var seating = seated(row([0.0, 5000.0]))
+  panes = seating.grouping.panes
+  for players in [row([5000.0, 0.0, 10.0]), row([5000.0, 0.0])] {
+    _ = seating.play(players)
+    expect seating.grouping.panes == panes
+  }
 }
