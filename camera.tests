@@ -451,6 +451,14 @@ test "views that line up for a pane narrower than theirs stay in the room" {
   }
 }
 
+test "with a margin that's less than the dead zone, zooming out for a fidget keeps to the wall" {
+  hall = room(0.0, 0.0, 9000.0, 2000.0)
+  var camera = Camera(Settings { margin: 0.0 })
+  _ = camera.step_in([hall], [at(10.0, 500.0), at(10.0, 1300.0)])
+  scene = Scene { ..on_hd(players_at([at(10.0, 460.0), at(10.0, 1340.0)])), rooms: [hall] }
+  expect camera.hold(scene)[0].is_inside(hall)
+}
+
 test "a fidget in a doorway doesn't change rooms" {
   rooms = [room(0.0, 0.0, 2000.0, 1000.0), room(2000.0, 0.0, 4000.0, 1000.0)]
   var camera = Camera(Settings {})

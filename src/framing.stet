@@ -24,8 +24,10 @@ pub fn frame(tracks: [Track], pane: Rect, scene: Scene, settings: Settings) -> S
 fn framing(tracks: [Track], pane: Rect, scene: Scene, settings: Settings) -> Framing {
   require not tracks.is_empty()
 
+  // A margin that's less than the dead zone doesn't reach to where a player really is.
+  anchors = Bounds.around(tracks.map(track => track.anchor))
   subject = Subject {
-    players: Bounds.around(tracks.map(track => track.anchor)).padded(settings.margin),
+    players: anchors.padded(settings.margin).union(positions_of(tracks)),
     wanted: worth_seeing(tracks, scene.interests).padded(settings.margin),
   }
 
@@ -33,6 +35,12 @@ fn framing(tracks: [Track], pane: Rect, scene: Scene, settings: Settings) -> Fra
   edges = scene.rooms_at(strides)
     .map(rooms => subject.edges_in(rooms, Bounds.around(strides), pane, settings))
   Framing { shot: subject.shot(edges, pane, settings), edges }
+}
+
+fn positions_of(tracks: [Track]) -> Bounds {
+  require not tracks.is_empty()
+
+  Bounds.around(tracks.map(track => track.position))
 }
 
 fn Subject.shot(self, edges: Bounds?, pane: Rect, settings: Settings) -> Shot {
@@ -124,17 +132,19 @@ pub fn frame_before_merge(
 
   // This pane may reach beyond the merged one, where that shot would go on past the room's edges.
   edges = merged.edges.map(room => room.union(merged.shot.seen(merged_pane)))
-  lined_up = kept_to(merged.shot.under(merged_pane, pane), edges, pane, settings)
-  shot = lined_up.showing(Bounds.around(own.map(track => track.position)), pane)
+  players = positions_of(own)
+  lined_up = kept_to(merged.shot.under(merged_pane, pane), edges, players, pane, settings)
+  shot = lined_up.showing(players, pane)
   if shot.center.distance_to(lined_up.center) <= settings.margin { return shot }
 
   zoomed = Shot { ..frame(own, pane, scene, settings), scale: lined_up.scale }
   if merged.edges is some(room) { zoomed.inside(room, pane) } else { zoomed }
 }
 
-// Zooms in and moves by the least that leaves the pane inside the edges.
-fn kept_to(shot: Shot, edges: Bounds?, pane: Rect, settings: Settings) -> Shot {
+// Zooms and moves by the least that leaves the pane inside the edges, and large enough for the
+// players. Zooming out for them afterward would cross the edges again.
+fn kept_to(shot: Shot, edges: Bounds?, players: Bounds, pane: Rect, settings: Settings) -> Shot {
   room = edges else return shot
-  scale = settings.limit_scale(min(shot.scale, scale_to_fill(room, pane)))
-  Shot { ..shot, scale }.inside(room, pane)
+  scale = max(min(shot.scale, scale_to_fill(room, pane)), scale_to_show(players, pane))
+  Shot { ..shot, scale: settings.limit_scale(scale) }.inside(room, pane)
 }

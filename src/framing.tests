@@ -18,10 +18,10 @@ fn Pane.rect(self) -> Rect { Rect { x: @x, y: @y, width: @width, height: @height
 type Tenths = Int where 0 <= it <= 10
 
 // Each room can fill any pane at the closest zoom.
-test "a view that's about to merge stays in its room, if the merged view will" (
+test "a view that's about to merge stays in its room, if it and the merged view can" (
   pane: Pane,
   merged_pane: Pane,
-  spots: [(Tenths, Tenths); 2],
+  spots: [(Tenths, Tenths); 3],
 ) {
   size =
     each(Vec { x: 1300.0, y: 730.0 }, Vec { x: 1300.0, y: 2000.0 }, Vec { x: 3000.0, y: 730.0 })
@@ -31,8 +31,17 @@ test "a view that's about to merge stays in its room, if the merged view will" (
     Track.starting_at(Vec { x: F64(x) * size.x / 10.0, y: F64(y) * size.y / 10.0 })
   })
 
-  merged = frame(tracks, merged_pane.rect(), scene, Settings {})
-  shot =
-    frame_before_merge(tracks[..1], pane.rect(), tracks, merged_pane.rect(), scene, Settings {})
-  if merged.is_inside(room, merged_pane.rect()) { expect shot.is_inside(room, pane.rect()) }
+  own = tracks[..each(1, 2)]
+  if not frame(tracks, merged_pane.rect(), scene, Settings {}).is_inside(room, merged_pane.rect())
+      or not frame(own, pane.rect(), scene, Settings {}).is_inside(room, pane.rect()) {
+    return
+  }
+
+  // Players who need more than the farthest zoom would have been split up.
+  players = Bounds.around(own.map(track => track.position))
+  if scale_to_show(players, pane.rect()) > 1.0 { return }
+
+  // A glide always ends by showing the view's players, which mustn't take it out of the room.
+  shot = frame_before_merge(own, pane.rect(), tracks, merged_pane.rect(), scene, Settings {})
+  expect shot.showing(players, pane.rect()).is_inside(room, pane.rect())
 }

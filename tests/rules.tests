@@ -274,3 +274,8 @@ test "views rest inside rooms of any size" (sides: [Side; 8], fifth: [Offset; 2]
     game.rest()
   }
 }
+
+test "a view rests inside two rooms when its players need more than their dead zones' middles" {
+  var game = Game(Settings { margin: 0.0, ease_time: 0s, merge_delay: 0s }, 0.0, 20.0)
+  game.play_all([:place(2, 0, 3), :place(0, 0, 17), :place(2, -1, -2), :bad_tick])
+}
