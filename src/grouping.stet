@@ -1,5 +1,7 @@
 // Decides which players share a view. Players are known here by their places in a list.
 
+part lemmas/grouping
+
 import ./geometry { Axis, Bounds, Vec, are_spread, differ_along }
 import ./tiling { Pixels, Rect, cover_exactly, tile, widest_axis }
 
@@ -27,26 +29,6 @@ pub spec fn fit_in(pane: Rect, reach: Reach, a: Vec, b: Vec) -> Bool {
 pub spec fn fits_across(pixels: Pixels, reach: Reach, distance: F64) -> Bool {
   seen = F64(pixels) / reach.min_zoom
   distance <= seen - 2.0 * reach.margin or distance <= seen / 2.0
-}
-
-proof fn still_fits_across(pixels: Pixels, more: Pixels, reach: Reach, distance: F64) {
-  require pixels <= more, is_sane(reach, []), fits_across(pixels, reach, distance)
-
-  claim fits_across(more, reach, distance)
-
-  prove F64(pixels) / reach.min_zoom <= F64(more) / reach.min_zoom
-}
-
-pub proof fn still_fit_in(pane: Rect, larger: Rect, reach: Reach, a: Vec, b: Vec) {
-  require pane.width <= larger.width, pane.height <= larger.height
-  require is_sane(reach, []), fit_in(pane, reach, a, b)
-
-  claim fit_in(larger, reach, a, b)
-
-  still_fits_across(pane.width, larger.width, reach, a.x - b.x)
-  still_fits_across(pane.width, larger.width, reach, b.x - a.x)
-  still_fits_across(pane.height, larger.height, reach, a.y - b.y)
-  still_fits_across(pane.height, larger.height, reach, b.y - a.y)
 }
 
 pub spec fn is_sane(reach: Reach, points: [Vec]) -> Bool {
@@ -234,33 +216,9 @@ fn Grouping.split(self, crowded: Size, positions: [Vec]) -> Grouping {
     if view == crowded and positions[player].along(axis) > border { @panes.size } else { view }
   })
 
-  prove labels.has(crowded) and labels.has(@panes.size)
-  prove every label in 0..@panes.size + 1 { labels.has(label) }
   split = arrange(@screen, labels, positions)
   proof has_a_view_for_each(split, labels, @panes.size + 1)
   split
-}
-
-// Players with different labels are in different views, so there are as many views as labels.
-proof fn has_a_view_for_each(grouping: Grouping, labels: [Size], count: Int) {
-  require count >= 0, grouping.view_of.size == labels.size
-  require every label in 0..count { labels.has(label) }
-  require every a in 0..labels.size, b in 0..labels.size {
-    if grouping.view_of[a] == grouping.view_of[b] { labels[a] == labels[b] }
-  }
-
-  claim count <= grouping.panes.size
-
-  pigeonhole_in_range(
-    range_list(0, count),
-    label => view_with_label(grouping, labels, label),
-    0,
-    grouping.panes.size,
-  )
-}
-
-spec fn view_with_label(grouping: Grouping, labels: [Size], label: Int) -> Int {
-  grouping.view_of.get(labels.find_where(each => each == label) else 0) else 0
 }
 
 // Finds the gap at which to part some players, and returns where it starts. A gap counts once for

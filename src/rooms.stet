@@ -85,8 +85,4 @@ proof fn joined_is_covered(left: Bounds, right: Bounds, rooms: [Bounds]) {
   require is_covered(left, rooms), is_covered(right, rooms), left.max.x == right.min.x
 
   claim is_covered(joined(left, right), rooms)
-
-  prove every x: F64, y: F64 {
-    if joined(left, right).has(Vec { x, y }) { left.has(Vec { x, y }) or right.has(Vec { x, y }) }
-  }
 }

@@ -1,5 +1,7 @@
 // What a game can tune.
 
+part lemmas/settings
+
 import ./geometry { Vec, is_length }
 import ./grouping { Reach, fits_across }
 import ./shot { is_near }
@@ -63,34 +65,3 @@ pub spec fn Settings.allows_scale(self, scale: F64) -> Bool {
 
 // Inverting a scale that's within the limits can round it to just outside them.
 pub fn Settings.zoom_at(self, scale: F64) -> F64 { min(max(1.0 / scale, @min_zoom), @max_zoom) }
-
-pub proof fn near_is_drawn(offset: F64, pixels: Pixels, scale: F64, settings: Settings) {
-  require settings.problem() is none, settings.allows_scale(scale), is_near(offset, pixels, scale)
-
-  claim offset.abs() * settings.zoom_at(scale) <= F64(pixels) / 2.0 + 0.01
-
-  prove 0.001 <= settings.zoom_at(scale) <= 10_000.0
-  prove settings.zoom_at(scale) * scale <= 1.0 + 1e-13
-
-  slack_is_small(offset.abs(), F64(pixels), scale, settings.zoom_at(scale))
-}
-
-proof fn slack_is_small(offset: F64, pixels: F64, scale: F64, zoom: F64) {
-  require 0.0 <= pixels <= 1e6, 1e-5 <= scale <= 1001.0, 0.001 <= zoom <= 10_000.0
-  require zoom * scale <= 1.0 + 1e-13, 0.0 <= offset <= pixels / 2.0 * scale * (1.0 + 1e-12) + 5e-7
-
-  claim offset * zoom <= pixels / 2.0 + 0.01
-
-  spec most = pixels / 2.0 * scale * (1.0 + 1e-12) + 5e-7
-  prove offset * zoom <= most * zoom
-  prove pixels * (zoom * scale) <= pixels + 1e-6
-  prove most * zoom <= pixels * (zoom * scale) / 2.0 + 0.006
-}
-
-pub proof fn fit_is_allowed(distance: F64, pixels: Pixels, settings: Settings) {
-  require settings.problem() is none, pixels >= 1, fits_across(pixels, settings.reach(), distance)
-
-  claim if distance / F64(pixels) >= 1e-5 { settings.allows_scale(distance / F64(pixels)) }
-
-  prove distance <= F64(pixels) / settings.min_zoom
-}
