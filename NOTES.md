@@ -4,7 +4,7 @@
 - **What shape is a room's outline?** It's taken to be an upright rectangle, as a view is. An L-shaped room is two rectangles that overlap. "Our rooms" in rule 6 are those that the view's players are in, taken together.
 - **Which wins when the players and the room's edges disagree?** The players. If they can only be held by zooming out past the room's edges, the camera does so.
 - **Is it a merge when a player joins the game?** No. They have no view to merge, so they share one at once if they fit in it. A player who's left out of one tick has left, and joins afresh.
-- **What is fitting together?** Fitting, with the margins, in the pane that the merged view would have if it were a tenth smaller. Without that tenth, the next step back would split it again.
+- **What is fitting together?** Fitting, with the margins, in nine tenths of the pane that they'd share if everyone were grouped afresh. Without the spare tenth, the next step back would split it again.
 
 ## Rules that must always hold
 1. The views cover the screen exactly, with no gaps or overlaps.

@@ -61,17 +61,21 @@ Clip to a view's `rect`, and draw each point of the world at the middle of `rect
 A tick with 100 rooms and 100 points of interest takes about 10 µs for 4 players, and 1 ms for 64 who are scattered. It isn't meant for crowds: 1,080 scattered players, the most that a 1080p screen allows, take over a second.
 
 ## What's proved
-These hold for every tick that returns, whatever came before it:
+These hold for every tick, whatever came before it:
+- The tick ends. How long it takes is only measured.
 - Each pixel of the screen is in exactly one view, and no view reaches outside the screen.
 - Each player belongs to exactly one view. No view lists anyone else, and none is empty while anyone is playing.
-- Two players in separate views only come to share one after the screen could have shown both at `min_zoom`, on every tick for `merge_delay`. That they also need their margins, and that they do then merge, are only tested.
-- Any two players who share a view are near enough for its rectangle to show both at `min_zoom`.
+- Each player is drawn inside their view, to a hundredth of a pixel, both with and without any shake. The zoom stays within its limits.
+- Any two players who share a view are near enough for its rectangle to show both at `min_zoom`, with their margins. Here and below, the margins count for at most half of the space.
+- Two players in separate views only come to share one after nine tenths of the screen could have shown both at `min_zoom`, with their margins, on every tick for `merge_delay`. That they wait longer when they'd only get part of the screen, and that they do then merge, are only tested.
+- A player's look-ahead and dead zone carry on from those of the same id, however the list changes, and a newcomer's start afresh. What the camera does with them is only tested.
 - Shaking changes no view's resting center or zoom, then or later.
 - A tick is refused exactly when its time is negative or its scene is invalid, and then it changes nothing. The tests of a valid position, room and point of interest are taken as written.
 - No index, sum or internal check in the camera's own code can crash the game. Running out of memory or stack still can, as can a time beyond 36,000 years or a bad pointer.
 
 ## What's only tested
-- Each player is inside their view to a hundredth of a pixel, even during a shake, and the zoom stays within its limits. Generated games check these, and the rules above, after every tick.
-- Views split only when they have to, and group nearby players. That a tick always ends is only tested too.
-- Room edges, easing, looking ahead, the dead zone, points of interest and how shakes fade.
+- **Room edges.** Generated games bring their views to rest, split or not, and search by brute force for a view that would have stayed inside the rooms. That search allows for the dead zone, and skips a view whose player may be fidgeting over a threshold. Other tests cover fidgets, and views that are about to merge. Just one step is proved: each box that the camera finds inside several rooms really is inside them.
+- Views split only when they have to, and group nearby players.
+- Where a view aims and how it gets there: the margins that it keeps on the screen, easing, lining up for a merge, looking ahead, the dead zone and points of interest.
+- How shakes move and fade.
 - The C interface, by hosts/c/tests.c.
