@@ -116,10 +116,34 @@ static void test_bad_input_is_refused(void) {
   camera_drop_Camera(&camera);
 }
 
+// INT64_MAX is how a C game says "never" or "forever".
+static void test_longest_times(void) {
+  camera_Settings settings = camera_default_settings();
+  settings.merge_delay = INT64_MAX;
+  camera_CameraOrBadSetting made = camera_Camera_new(&settings);
+  EXPECT(made.kind == camera_CameraOrBadSetting_ok);
+  camera_Camera camera = made.ok;
+  EXPECT(camera_Camera_shake(&camera, 3, INT64_MAX).kind == camera_NothingOrBadShake_ok);
+  EXPECT(camera_Camera_shake(&camera, 3, INT64_MIN).kind == camera_NothingOrBadShake_failed);
+
+  camera_Player players[] = {{.id = 1}, {.id = 2, .position = {5000, 0}}};
+  camera_Scene scene = on_hd(players, 2);
+  EXPECT(count_views(&camera, &scene) == 2);
+  players[1].position.x = 100;
+  for (int frame = 0; frame < 500; frame++) EXPECT(count_views(&camera, &scene) == 2);
+
+  EXPECT(camera_Camera_tick(&camera, &scene, INT64_MIN).kind == camera_ViewListOrBadTick_failed);
+  camera_ViewListOrBadTick views = camera_Camera_tick(&camera, &scene, INT64_MAX);
+  EXPECT(views.kind == camera_ViewListOrBadTick_ok && views.ok.size == 1);
+  camera_drop_ViewList(&views.ok);
+  camera_drop_Camera(&camera);
+}
+
 int main(void) {
   test_split_and_merge();
   test_rooms_interests_and_shakes();
   test_largest_crowd();
   test_bad_input_is_refused();
+  test_longest_times();
   puts("The C tests passed.");
 }
