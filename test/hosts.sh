@@ -4,6 +4,9 @@ set -e
 
 stet build --lib c camera.stet -o dist/c
 
+# An export that tests an argument on the way in aborts the game, where it should return a failure.
+if grep 'may stop:.*entry point' dist/c/camera.h; then exit 1; fi
+
 build() {
   cc -O2 -Wall -Wextra -Werror -iquote dist/c "hosts/c/$1.c" dist/c/libcamera.a -pthread -lm -o "dist/$1"
 }
