@@ -30,3 +30,4 @@
 - Looking ahead and points of interest can zoom a view out, but never split it or take it out of its rooms.
 - A shake moves every view, and may show past a room's edge. It stops short of pushing a player out of view.
 - With no players, there's one view, which stays where the first one was.
+- A time beyond 36,000 years counts as that long, so `INT64_MAX` serves for "never" or "forever".

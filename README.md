@@ -71,7 +71,7 @@ These hold for every tick, whatever came before it:
 - A player's look-ahead and dead zone carry on from those of the same id, however the list changes, and a newcomer's start afresh. What the camera does with them is only tested.
 - Shaking changes no view's resting center or zoom, then or later.
 - A tick is refused exactly when its time is negative or its scene is invalid, and then it changes nothing. The tests of a valid position, room and point of interest are taken as written.
-- No index, sum or internal check in the camera's own code can crash the game. Running out of memory or stack still can, as can a time beyond 36,000 years or a bad pointer.
+- No index, sum or internal check in the camera's own code can crash the game. Running out of memory or stack still can, as can a bad pointer.
 
 ## What's only tested
 - **Room edges.** Generated games bring their views to rest, split or not, and search by brute force for a view that would have stayed inside the rooms. That search allows for the dead zone, and skips a view whose player may be fidgeting over a threshold. Other tests cover fidgets, and views that are about to merge. Just one step is proved: each box that the camera finds inside several rooms really is inside them.

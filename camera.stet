@@ -8,6 +8,7 @@ must only panic explicitly
 
 import ./src/geometry { Bounds, Vec, is_length }
 import ./src/grouping { Reach }
+import ./src/micros { Micros, duration_of }
 import ./src/rig { Rig }
 import ./src/scene { BadTick, Scene, is_valid }
 import ./src/seating { Player, PlayerId, Seating, merges_waited, times_are_true }
@@ -53,13 +54,13 @@ export fn Camera.new(settings: Settings) -> Camera fails BadSetting {
   Camera { rig: Rig.new(settings), shakes: Shakes.new() }
 }
 
-// Moves the camera on by the time since the last tick, and returns the views to draw. A tick that's
-// refused changes nothing.
-export fn Camera.tick(edit self, scene: Scene, elapsed: Duration) -> List<View> fails BadTick {
+// Moves the camera on by the microseconds since the last tick, and returns the views to draw. A
+// tick that's refused changes nothing.
+export fn Camera.tick(edit self, scene: Scene, elapsed: Micros) -> List<View> fails BadTick {
   spec reach = Reach { min_zoom: old @rig.settings.min_zoom, margin: old @rig.settings.margin }
 
   claim terminates
-  claim succeeds == (elapsed >= 0s and is_valid(scene))
+  claim succeeds == (elapsed >= 0 and is_valid(scene))
   claim if fails { identical(self, old self) }
 
   // **Exact cover.** Each pixel of the screen is in one view, and no other pixel is in any.
@@ -99,11 +100,11 @@ export fn Camera.tick(edit self, scene: Scene, elapsed: Duration) -> List<View> 
   }
 
   claim if succeeds {
-    merges_waited(old @rig.seating, @rig.seating, @rig.settings.merge_delay)
+    merges_waited(old @rig.seating, @rig.seating, duration_of(@rig.settings.merge_delay))
   }
 
   claim if succeeds {
-    times_are_true(old @rig.seating, @rig.seating, elapsed, reach)
+    times_are_true(old @rig.seating, @rig.seating, duration_of(elapsed), reach)
   }
 
   claim identical(@rig.settings, old @rig.settings)
@@ -115,25 +116,27 @@ export fn Camera.tick(edit self, scene: Scene, elapsed: Duration) -> List<View> 
 
   // **Resting position.** The next one comes from the last and the scene, and from no shake.
   claim if succeeds {
-    identical(@rig, (old @rig).next(scene.check(), scene, elapsed)) and rest_as(result, @rig)
+    identical(@rig, (old @rig).next(scene.check(), scene, duration_of(elapsed)))
+      and rest_as(result, @rig)
   }
 
-  if elapsed < 0s { fail :negative_time }
+  if elapsed < 0 { fail :negative_time }
   screen = scene.check()
 
-  @rig = @rig.next(screen, scene, elapsed)
-  @shakes.advance(elapsed)
+  @rig = @rig.next(screen, scene, duration_of(elapsed))
+  @shakes.advance(duration_of(elapsed))
   describe_all(@rig, @shakes.offset())
 }
 
-// Starts a shake of every view, which fades to nothing over `duration`. `strength` is the farthest
-// that it moves the picture on each axis, in pixels, up to 1e9. Shakes that overlap add up.
-export fn Camera.shake(edit self, strength: F64, duration: Duration) fails BadShake {
+// Starts a shake of every view, which fades to nothing over `duration` microseconds. `strength` is
+// the farthest that it moves the picture on each axis, in pixels, up to 1e9. Shakes that overlap
+// add up.
+export fn Camera.shake(edit self, strength: F64, duration: Micros) fails BadShake {
   claim identical(@rig, old @rig)
 
   if not is_length(strength) { fail :strength }
-  if duration < 0s { fail :duration }
-  @shakes.add(strength, duration)
+  if duration < 0 { fail :duration }
+  @shakes.add(strength, duration_of(duration))
 }
 
 spec fn shows_its_players(view: View, players: [Player]) -> Bool {

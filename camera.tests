@@ -1,10 +1,10 @@
 import ./src/scene { Interest }
 import ./src/seating { Player }
 
-const frame_time = 20ms
+const frame_time = 20ms.micros()
 
 // Follows the players' exact positions, so that a test can tell where a view should be.
-const exact = Settings { dead_zone: Vec { x: 0.0, y: 0.0 }, look_ahead: 0s }
+const exact = Settings { dead_zone: Vec { x: 0.0, y: 0.0 }, look_ahead: 0 }
 
 fn at(x: F64, y: F64) -> Vec { Vec { x, y } }
 
@@ -42,7 +42,7 @@ test "players who are far apart get a view each" {
 test "a view lists its players in the scene's order" {
   var camera = Camera(Settings {})
   players = players_at([at(0.0, 0.0), at(1.0, 0.0), at(2.0, 0.0)])
-  expect camera.tick(on_hd([players[1], players[2], players[0]]), 0s)[0].players == [1, 2, 0]
+  expect camera.tick(on_hd([players[1], players[2], players[0]]), 0)[0].players == [1, 2, 0]
 }
 
 test "with nobody playing, one view stays where it was" {
@@ -56,26 +56,26 @@ test "settings that are out of range are refused" {
   expect Camera(Settings { max_zoom: each(0.5, F64.infinity()) }) fails :max_zoom
   expect Camera(Settings { margin: -1.0 }) fails :margin
   expect Camera(Settings { dead_zone: each(at(-1.0, 0.0), at(0.0, -1.0)) }) fails :dead_zone
-  expect Camera(Settings { look_ahead: -1us }) fails :look_ahead
+  expect Camera(Settings { look_ahead: -1 }) fails :look_ahead
   expect Camera(Settings { max_lead: each(at(2e9, 0.0), at(0.0, 2e9)) }) fails :max_lead
-  expect Camera(Settings { ease_time: -1us }) fails :ease_time
-  expect Camera(Settings { merge_delay: -1us }) fails :merge_delay
+  expect Camera(Settings { ease_time: -1 }) fails :ease_time
+  expect Camera(Settings { merge_delay: -1 }) fails :merge_delay
 }
 
 test "a bad tick is refused" {
   var camera = Camera(Settings {})
   two = players_at([at(0.0, 0.0), at(1.0, 0.0)])
-  expect camera.tick(on_hd(two), -1us) fails :negative_time
-  expect camera.tick(Scene { ..on_hd(two), width: each(0, 1_000_001) }, 0s) fails :bad_screen
-  expect camera.tick(Scene { ..on_hd(two), height: 1 }, 0s) fails :too_many_players
-  expect camera.tick(on_hd([two[0], two[1], two[0]]), 0s) fails :repeated_id(2)
+  expect camera.tick(on_hd(two), -1) fails :negative_time
+  expect camera.tick(Scene { ..on_hd(two), width: each(0, 1_000_001) }, 0) fails :bad_screen
+  expect camera.tick(Scene { ..on_hd(two), height: 1 }, 0) fails :too_many_players
+  expect camera.tick(on_hd([two[0], two[1], two[0]]), 0) fails :repeated_id(2)
   expect camera.step([at(0.0, 0.0), at(0.0, each(F64.nan(), -2e9))]) fails :bad_player(1)
   expect camera.step([at(each(-2e9, 2e9), 0.0)]) fails :bad_player(0)
 }
 
 // Plays the same scene for a while, and returns the last views.
 fn Camera.hold(edit self, scene: Scene, time: Duration = 20s) -> List<View> {
-  for _ in 1..time / frame_time { _ = @tick(scene, frame_time) }
+  for _ in 1..time.micros() / frame_time { _ = @tick(scene, frame_time) }
   @tick(scene, frame_time)
 }
 
@@ -110,12 +110,12 @@ test "the frame rate doesn't change a pan" {
   _ = slow.step([at(0.0, 0.0)])
   _ = fast.step([at(0.0, 0.0)])
   players = players_at([at(300.0, 0.0)])
-  x = slow.tick(on_hd(players), 200ms)[0].center.x
+  x = slow.tick(on_hd(players), 200ms.micros())[0].center.x
   expect fast.hold(on_hd(players), 200ms)[0].center.x.is_near(x, 1e-9)
 }
 
 test "with no ease time, the view jumps" {
-  var camera = Camera(Settings { ..exact, ease_time: 0s })
+  var camera = Camera(Settings { ..exact, ease_time: 0 })
   _ = camera.step([at(0.0, 0.0)])
   expect camera.step([at(300.0, 0.0)])[0].center == at(300.0, 0.0)
 }
@@ -161,7 +161,7 @@ test "nobody jumps on the screen when it merges" {
 }
 
 test "during a long wait, views stay on their own players until the merge is near" {
-  var camera = Camera(Settings { ..exact, merge_delay: 60s })
+  var camera = Camera(Settings { ..exact, merge_delay: 60s.micros() })
   _ = camera.step([at(0.0, 0.0), at(5000.0, 0.0)])
   views = camera.hold(on_hd(players_at([at(0.0, 0.0), at(200.0, 0.0)])))
   expect views[0].center.x == 0.0 and views[1].center.x.is_near(200.0, 1e-6)
@@ -200,9 +200,9 @@ test "views whose players have changed sides stay on them, and only match the me
 }
 
 test "views that merge before they've lined up meet halfway" {
-  var camera = Camera(Settings { ..exact, max_zoom: 1.0, merge_delay: 0s })
+  var camera = Camera(Settings { ..exact, max_zoom: 1.0, merge_delay: 0 })
   _ = camera.step([at(0.0, 0.0), at(1800.0, 0.0)])
-  views = camera.tick(on_hd(players_at([at(400.0, 0.0), at(1300.0, 0.0)])), 0s)
+  views = camera.tick(on_hd(players_at([at(400.0, 0.0), at(1300.0, 0.0)])), 0)
   expect views.map(view => view.center) == [at(900.0, 0.0)]
 }
 
@@ -217,7 +217,7 @@ test "a new screen size keeps each view's center" {
   var camera = Camera(Settings {})
   players = players_at([at(0.0, 0.0), at(5000.0, 0.0)])
   _ = camera.hold(on_hd(players), 1s)
-  views = camera.hold(Scene { ..on_hd(players), width: 1600, height: 900 }, frame_time)
+  views = camera.hold(Scene { ..on_hd(players), width: 1600, height: 900 }, 20ms)
   expect views.map(view => (view.rect.width, view.center.x)) == [(800, 0.0), (800, 5000.0)]
 }
 
@@ -242,7 +242,7 @@ fn lead_at(speed: F64, settings: Settings, rate: Int = 50) -> F64 {
   var camera = Camera(settings), lead = 0.0
   for tick in 0..10 * rate {
     x = speed * F64(tick) / F64(rate)
-    lead = camera.tick(on_hd(players_at([at(x, 0.0)])), 1s / rate)[0].center.x - x
+    lead = camera.tick(on_hd(players_at([at(x, 0.0)])), 1s.micros() / rate)[0].center.x - x
   }
 
   lead
@@ -256,19 +256,19 @@ test "the view looks ahead of a runner, in either direction" {
 }
 
 test "looking ahead stops at the limit, and leaves the player their margin" {
-  far_sighted = Settings { ..exact, look_ahead: 1h, ease_time: 0s }
+  far_sighted = Settings { ..exact, look_ahead: 1h.micros(), ease_time: 0 }
   expect lead_at(300.0, far_sighted) == 320.0
   expect lead_at(300.0, Settings { ..far_sighted, max_lead: at(1e6, 0.0) }) == 960.0 - 120.0
 }
 
 test "the view looks ahead of a fall, by the limit for that axis" {
-  var camera = Camera(Settings { ..exact, look_ahead: 1h, ease_time: 0s })
+  var camera = Camera(Settings { ..exact, look_ahead: 1h.micros(), ease_time: 0 })
   _ = camera.step([at(0.0, 0.0)])
   expect camera.step([at(0.0, 10.0)])[0].center == at(0.0, 70.0)
 }
 
 test "one quick step only starts to build up the look-ahead" {
-  var camera = Camera(Settings { ..exact, look_ahead: 600ms })
+  var camera = Camera(Settings { ..exact, look_ahead: 600ms.micros() })
   _ = camera.step([at(0.0, 0.0)])
   _ = camera.step([at(6.0, 0.0)])
   expect 0.0 < camera.step([at(12.0, 0.0)])[0].center.x < 3.0
@@ -280,7 +280,7 @@ test "a tick of no time doesn't lose the look-ahead" {
     players = players_at([at(6.0 * F64(tick), 0.0)])
     center = steady.tick(on_hd(players), frame_time)[0].center
     expect paused.tick(on_hd(players), frame_time)[0].center.distance_to(center) < 1e-6
-    _ = paused.tick(on_hd(players), 0s)
+    _ = paused.tick(on_hd(players), 0)
   }
 }
 
@@ -299,7 +299,7 @@ test "a player's look-ahead and dead zone follow their id when the list is reord
 }
 
 test "a player doesn't inherit the look-ahead or dead zone of one who leaves" {
-  var camera = Camera(Settings { ease_time: 0s })
+  var camera = Camera(Settings { ease_time: 0 })
   for tick in 0..100 {
     _ = camera.tick(on_hd(runner_and_fidgeter(tick)), frame_time)
   }
@@ -314,7 +314,7 @@ test "a player doesn't inherit the look-ahead or dead zone of one who leaves" {
 test "a tick of no time leaves the view where it is" {
   var camera = Camera(Settings {})
   first = camera.step([at(0.0, 0.0)])
-  expect camera.tick(on_hd(players_at([at(100.0, 0.0)])), 0s) == first
+  expect camera.tick(on_hd(players_at([at(100.0, 0.0)])), 0) == first
 }
 
 fn room(left: F64, top: F64, right: F64, bottom: F64) -> Bounds {
@@ -558,7 +558,7 @@ fn View.shake_size(self) -> F64 {
 
 test "a shake fades, and ends exactly at rest" {
   var camera = Camera(Settings {})
-  camera.shake(30.0, 1s)
+  camera.shake(30.0, 1s.micros())
   var peaks = [0.0; 6]
   for tick in 1..60 {
     view = camera.step([at(5.0, 5.0)])[0]
@@ -571,7 +571,7 @@ test "a shake fades, and ends exactly at rest" {
 
 test "a shake moves the picture each way on both axes, and not along one line" {
   var camera = Camera(Settings {}), offsets = List<Vec>()
-  camera.shake(30.0, 1h)
+  camera.shake(30.0, 1h.micros())
   for _ in 0..100 {
     offsets.push(camera.step([at(0.0, 0.0)])[0].pixel_of(at(0.0, 0.0)))
   }
@@ -586,8 +586,8 @@ test "a shake moves the picture each way on both axes, and not along one line" {
 // How far the picture has moved, in pixels, this long after some shakes of strength 40 began.
 fn offset_after(time: Duration, durations: [Duration]) -> Vec {
   var camera = Camera(Settings {})
-  for duration in durations { camera.shake(40.0, duration) }
-  view = camera.tick(on_hd(players_at([at(0.0, 0.0)])), time)[0]
+  for duration in durations { camera.shake(40.0, duration.micros()) }
+  view = camera.tick(on_hd(players_at([at(0.0, 0.0)])), time.micros())[0]
   view.center.times(view.zoom)
 }
 
@@ -603,9 +603,9 @@ test "a short shake doesn't end a long one" {
 
 test "shakes add up, and move each view by the same pixels whatever its zoom" {
   var once = Camera(Settings {}), twice = Camera(Settings {})
-  once.shake(20.0, 1s)
-  twice.shake(10.0, 1s)
-  twice.shake(10.0, 1s)
+  once.shake(20.0, 1s.micros())
+  twice.shake(10.0, 1s.micros())
+  twice.shake(10.0, 1s.micros())
   size = once.step([at(0.0, 0.0)])[0].shake_size()
   views = twice.step([at(0.0, 0.0), at(600.0, 0.0), at(9000.0, 0.0)])
   expect views[0].zoom != views[1].zoom and views.all(view => view.shake_size().is_near(size, 1e-9))
@@ -613,7 +613,7 @@ test "shakes add up, and move each view by the same pixels whatever its zoom" {
 
 test "the hardest shake leaves the player in view" {
   var camera = Camera(Settings {})
-  camera.shake(1e9, 1h)
+  camera.shake(1e9, 1h.micros())
   for _ in 0..20 {
     expect camera.step([at(0.0, 0.0)])[0].seen().padded(1e-6).has(at(0.0, 0.0))
   }
@@ -621,8 +621,8 @@ test "the hardest shake leaves the player in view" {
 
 test "a bad shake is refused, and one of no length does nothing" {
   var camera = Camera(Settings {})
-  expect camera.shake(each(-1.0, 2e9, F64.infinity(), F64.nan()), 1s) fails :strength
-  expect camera.shake(1.0, -1us) fails :duration
-  camera.shake(9.0, 0s)
+  expect camera.shake(each(-1.0, 2e9, F64.infinity(), F64.nan()), 1s.micros()) fails :strength
+  expect camera.shake(1.0, -1) fails :duration
+  camera.shake(9.0, 0)
   expect camera.step([at(0.0, 0.0)])[0].shake_size() == 0.0
 }

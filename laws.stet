@@ -8,9 +8,9 @@ pub fn shaking_never_shifts_rest(
   take shaken_camera: Camera,
   take calm_camera: Camera,
   strength: F64,
-  duration: Duration,
+  duration: Micros,
   scene: Scene,
-  elapsed: Duration,
+  elapsed: Micros,
 ) -> ProofOnly<Bool> {
   proved require identical(shaken_camera.rig, calm_camera.rig)
 

@@ -4,6 +4,7 @@ import ./framing { frame, frame_before_merge }
 import ./geometry { Bounds, Vec }
 import ./glide { Glide, Pace }
 import ./grouping { Grouping }
+import ./micros { duration_of }
 import ./scene { Scene, is_valid }
 import ./seating { PlayerId, Seating }
 import ./settings { Settings }
@@ -61,7 +62,13 @@ pub fn Rig.next(self, screen: Rect, scene: Scene, elapsed: Duration) -> Rig {
   claim identical(result.settings, @settings)
   claim identical(
     result.seating,
-    @seating.next(screen, scene.players, elapsed, @settings.reach(), @settings.merge_delay),
+    @seating.next(
+      screen,
+      scene.players,
+      elapsed,
+      @settings.reach(),
+      duration_of(@settings.merge_delay),
+    ),
   )
 
   // A player's track carries on from the one that had their id, wherever they are in the list.
@@ -76,7 +83,8 @@ pub fn Rig.next(self, screen: Rect, scene: Scene, elapsed: Duration) -> Rig {
     )
   }
 
-  seating = @seating.next(screen, scene.players, elapsed, @settings.reach(), @settings.merge_delay)
+  merge_delay = duration_of(@settings.merge_delay)
+  seating = @seating.next(screen, scene.players, elapsed, @settings.reach(), merge_delay)
   if scene.players.is_empty() {
     return Rig { settings: @settings, seating, tracks: [], glides: [@glides[0]] }
   }
@@ -89,10 +97,11 @@ pub fn Rig.next(self, screen: Rect, scene: Scene, elapsed: Duration) -> Rig {
     @tracks[place].next(positions[player], elapsed, @settings)
   })
 
-  pace = Pace.over(elapsed, @settings.ease_time)
+  ease_time = duration_of(@settings.ease_time)
+  pace = Pace.over(elapsed, ease_time)
 
   // The views that will merge soon, if their players stay together.
-  upcoming = seating.merged(@settings.reach(), @settings.merge_delay - @settings.ease_time * 2)
+  upcoming = seating.merged(@settings.reach(), merge_delay - ease_time * 2)
   glides = List.filled_by(grouping.panes.size, view => {
     pane = grouping.panes[view]
     goal = @goal(grouping, upcoming, view, tracks, scene)

@@ -4,10 +4,12 @@ part lemmas/settings
 
 import ./geometry { Vec, is_length }
 import ./grouping { Reach, fits_across }
+import ./micros { Micros }
 import ./shot { is_near }
 import ./tiling { Pixels }
 
-// Lengths are in the world's units, from 0 to 1e9, and a zoom is in pixels for each unit.
+// Lengths are in the world's units, from 0 to 1e9, and a zoom is in pixels for each unit. Times
+// are in microseconds, from 0 up.
 pub data Settings {
   // The farthest that a view zooms out before it splits. At least 0.001.
   min_zoom: F64 = 1.0,
@@ -18,13 +20,13 @@ pub data Settings {
   // How far a player can move to either side, on each axis, before the camera notices.
   dead_zone: Vec = Vec { x: 24.0, y: 48.0 },
   // The camera aims at where a moving player will be after this long.
-  look_ahead: Duration = 600ms,
+  look_ahead: Micros = 600_000,
   // The farthest that it aims ahead, on each axis. A small y keeps jumps from rocking the view.
   max_lead: Vec = Vec { x: 320.0, y: 60.0 },
   // How long a view takes to go nine tenths of the way to where it should be. With 0, it jumps.
-  ease_time: Duration = 500ms,
+  ease_time: Micros = 500_000,
   // How long the players of separate views have to fit together before those merge.
-  merge_delay: Duration = 1s,
+  merge_delay: Micros = 1_000_000,
 }
 
 // Names the setting that's out of range.
@@ -43,10 +45,10 @@ pub fn Settings.problem(self) -> BadSetting? {
   if not @min_zoom <= @max_zoom <= 10_000.0 { return :max_zoom }
   if not is_length(@margin) { return :margin }
   if not (is_length(@dead_zone.x) and is_length(@dead_zone.y)) { return :dead_zone }
-  if @look_ahead < 0s { return :look_ahead }
+  if @look_ahead < 0 { return :look_ahead }
   if not (is_length(@max_lead.x) and is_length(@max_lead.y)) { return :max_lead }
-  if @ease_time < 0s { return :ease_time }
-  if @merge_delay < 0s { return :merge_delay }
+  if @ease_time < 0 { return :ease_time }
+  if @merge_delay < 0 { return :merge_delay }
   none
 }
 

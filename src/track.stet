@@ -2,6 +2,7 @@
 
 import ./geometry { Vec }
 import ./glide { Pace }
+import ./micros { duration_of }
 import ./settings { Settings }
 
 pub data Track {
@@ -27,9 +28,9 @@ pub fn Track.next(self, position: Vec, elapsed: Duration, settings: Settings) ->
   if elapsed == 0s { return Track { position, anchor, last_stride, lead: @lead } }
 
   // This is the anchor's speed and not the player's, so that a fidget has none.
-  wanted =
-    anchor.minus(@anchor).times(settings.look_ahead.float_seconds() / elapsed.float_seconds())
-  kept = Pace.over(elapsed, settings.ease_time).kept
+  wanted = anchor.minus(@anchor)
+    .times(duration_of(settings.look_ahead).float_seconds() / elapsed.float_seconds())
+  kept = Pace.over(elapsed, duration_of(settings.ease_time)).kept
   lead = @lead.times(kept).plus(wanted.times(1.0 - kept))
   Track {
     position,

@@ -68,10 +68,13 @@ fn Game.play(edit self, step: Step) {
     :leave(id) => @players.retain(player => player.id != id)
     :wait(ms) => for _ in 0..3 { @tick(ms * 1ms) }
     :resize(screen) => @screen = screen
-    :shake(strength, ms) => @camera.shake(F64(strength), ms * 1ms)
+    :shake(strength, ms) => @camera.shake(F64(strength), ms * 1000)
     :bad_tick => {
       lost = Player { id: 0, position: Vec { x: F64.nan(), y: 0.0 } }
-      expect @camera.tick(Scene { width: 9, height: 9, players: [lost] }, 1s) fails :bad_player(0)
+      expect @camera.tick(
+        Scene { width: 9, height: 9, players: [lost] },
+        1s.micros(),
+      ) fails :bad_player(0)
     }
   }
 
@@ -83,9 +86,9 @@ fn Game.tick(edit self, elapsed: Duration) {
   interests = [Interest { position: @at(20, 20), radius: 90.0 * @unit, weight: 0.7 }]
   players = copy @players
   scene = Scene { width: @screen.width, height: @screen.height, players, rooms, interests }
-  views = @camera.tick(scene, elapsed)
+  views = @camera.tick(scene, elapsed.micros())
   expect views.map(view => View { ..view, center: view.resting_center })
-    == @calm.tick(scene, elapsed)
+    == @calm.tick(scene, elapsed.micros())
 
   time = (@past.last()?.time else 0s) + elapsed
   frame = Frame { time, screen: @screen, players, views }
@@ -157,7 +160,7 @@ fn expect_merges_waited(past: [Frame], settings: Settings) {
             and first != second {
           last_miss = past.find_last_where(frame => not frame.fit_together(a, b, settings))
           since = if last_miss is some(index) { index + 1 } else { 0 }
-          expect since < past.size and now.time - past[since].time >= settings.merge_delay
+          expect since < past.size and now.time - past[since].time >= settings.merge_delay * 1us
         }
       }
     }
@@ -199,7 +202,10 @@ fn Game.may_have_fidgeted(self, id: Int) -> Bool {
 
 // Lets every merge happen and every view stop, and then checks where they rest.
 fn Game.rest(edit self) {
-  for _ in 0..=@players.size { @tick(@settings.ease_time * 10 + @settings.merge_delay) }
+  for _ in 0..=@players.size {
+    @tick((@settings.ease_time * 10 + @settings.merge_delay) * 1us)
+  }
+
   for view in @past[@past.size - 1].views {
     if view.players.is_empty() or view.players.any(id => @may_have_fidgeted(id)) { continue }
 
@@ -217,7 +223,7 @@ fn Game.play_all(edit self, steps: [Step]) {
   middle = @at(0, 0)
   for edit player in @players { player.position = middle }
   @tick(0s)
-  @tick(@settings.merge_delay)
+  @tick(@settings.merge_delay * 1us)
   expect @past[@past.size - 1].views.size == 1
 }
 
@@ -227,7 +233,7 @@ test "the rules hold in an ordinary game" (steps: List<Step>) {
 }
 
 test "the rules hold with no easing, margin or delay" (steps: List<Step>) {
-  var game = Game(Settings { margin: 0.0, ease_time: 0s, merge_delay: 0s }, 0.0, 20.0)
+  var game = Game(Settings { margin: 0.0, ease_time: 0, merge_delay: 0 }, 0.0, 20.0)
   game.play_all(steps)
 }
 
@@ -244,9 +250,9 @@ test "the rules hold with the largest settings" (steps: List<Step>) {
     max_zoom: 10_000.0,
     margin: each(0.0, 1e9),
     dead_zone: far.times(each(0.0, 1.0)),
-    look_ahead: 1_000_000h,
+    look_ahead: 1_000_000h.micros(),
     max_lead: far,
-    ease_time: each(1us, 1_000_000h),
+    ease_time: each(1, 1_000_000h.micros()),
   }
 
   var game = Game(settings, 0.0, 20_000.0)
@@ -276,6 +282,6 @@ test "views rest inside rooms of any size" (sides: [Side; 8], fifth: [Offset; 2]
 }
 
 test "a view rests inside two rooms when its players need more than their dead zones' middles" {
-  var game = Game(Settings { margin: 0.0, ease_time: 0s, merge_delay: 0s }, 0.0, 20.0)
+  var game = Game(Settings { margin: 0.0, ease_time: 0, merge_delay: 0 }, 0.0, 20.0)
   game.play_all([:place(2, 0, 3), :place(0, 0, 17), :place(2, -1, -2), :bad_tick])
 }
