@@ -611,6 +611,16 @@ test "shakes add up, and move each view by the same pixels whatever its zoom" {
   expect views[0].zoom != views[1].zoom and views.all(view => view.shake_size().is_near(size, 1e-9))
 }
 
+test "a shake that's started on every tick keeps the picture moving" {
+  var camera = Camera(Settings {}), xs = List<F64>()
+  for _ in 0..100 {
+    camera.shake(12.0, 400ms.micros())
+    xs.push(camera.step([at(0.0, 0.0)])[0].center.x)
+  }
+
+  expect xs[50..].any(x => x < -1.0) and xs[50..].any(x => x > 1.0)
+}
+
 test "the hardest shake leaves the player in view" {
   var camera = Camera(Settings {})
   camera.shake(1e9, 1h.micros())
