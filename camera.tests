@@ -621,6 +621,23 @@ test "a shake that's started on every tick keeps the picture moving" {
   expect xs[50..].any(x => x < -1.0) and xs[50..].any(x => x > 1.0)
 }
 
+// For each tick of a pattern that repeats, how many ticks the shake that it starts will last.
+type Ticks = Int where 0 <= it <= 60
+type Rhythm = List<Ticks> where 1 <= it.size <= 6
+
+test "in any rhythm, shakes swing around the resting place and not beside it" (rhythm: Rhythm) {
+  tick_time = 1s.micros() / each(30, 60, 144)
+  var camera = Camera(Settings {}), centers = List<Vec>()
+  for tick in 0..1200 {
+    camera.shake(2.0, rhythm[tick % rhythm.size] * tick_time)
+    centers.push(camera.tick(on_hd(players_at([at(0.0, 0.0)])), tick_time)[0].center)
+  }
+
+  for offsets in [centers.map(center => center.x), centers.map(center => center.y)] {
+    expect offsets.sum().abs() <= offsets.sum(offset => offset.abs()) / 5.0
+  }
+}
+
 test "the hardest shake leaves the player in view" {
   var camera = Camera(Settings {})
   camera.shake(1e9, 1h.micros())
