@@ -7,11 +7,19 @@ import ./geometry { Vec }
 // enough to show at 30 frames a second.
 const rate = Vec { x: 9.7, y: 12.3 }
 
+// Both waves make a whole number of cycles in this time.
+const period = 10s
+
 type Shake { strength: F64, duration: Duration, age: Duration } where 0s <= age < duration
 
-pub type Shakes { running: List<Shake> }
+pub type Shakes {
+  running: List<Shake>,
+  // The shakes share one wave, which is this far into its period. With a wave each, shakes that
+  // start in a steady stream would add up to an offset that stands still.
+  phase: Duration,
+}
 
-pub fn Shakes.new() -> Shakes { Shakes { running: [] } }
+pub fn Shakes.new() -> Shakes { Shakes { running: [], phase: 0s } }
 
 pub fn Shakes.add(edit self, strength: F64, duration: Duration) {
   if duration > 0s { @running.push(Shake { strength, duration, age: 0s }) }
@@ -20,6 +28,9 @@ pub fn Shakes.add(edit self, strength: F64, duration: Duration) {
 pub fn Shakes.advance(edit self, elapsed: Duration) {
   require elapsed >= 0s
 
+  if @running.is_empty() { return }
+
+  @phase = (@phase + elapsed) % period
   @running = @running.filter_map(shake => {
     age = shake.age + elapsed
     if age < shake.duration { Shake { ..shake, age } } else { none }
@@ -30,15 +41,14 @@ pub fn Shakes.advance(edit self, elapsed: Duration) {
 pub fn Shakes.offset(self) -> Vec? {
   if @running.is_empty() { return none }
 
-  var offset = Vec { x: 0.0, y: 0.0 }
-  for shake in @running { offset = offset.plus(shake.offset()) }
-  offset
+  seconds = @phase.float_seconds()
+  strength = @running.sum(shake => shake.faded_strength())
+  Vec { x: wave(rate.x * seconds), y: wave(rate.y * seconds) }.times(strength)
 }
 
-fn Shake.offset(self) -> Vec {
-  seconds = @age.float_seconds()
-  left = 1.0 - seconds / @duration.float_seconds()
-  Vec { x: wave(rate.x * seconds), y: wave(rate.y * seconds) }.times(@strength * left * left)
+fn Shake.faded_strength(self) -> F64 {
+  left = 1.0 - @age.float_seconds() / @duration.float_seconds()
+  @strength * left * left
 }
 
 fn wave(cycles: F64) -> F64 { (tau * (cycles - cycles.floor())).sin() }
