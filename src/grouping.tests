@@ -24,6 +24,11 @@ test "players are parted along the axis that doesn't fit" {
   expect grouping.view_of == [0, 0, 1]
 }
 
+test "players who fit across a pane aren't parted across it, though they fill more of it that way" {
+  grouping = split([Vec { x: 0.0, y: 0.0 }, Vec { x: 1700.0, y: 0.0 }, Vec { x: 0.0, y: 890.0 }])
+  expect grouping.view_of == [0, 0, 1]
+}
+
 test "players who stand together fit, however wide the margin" {
   points = [Vec { x: 3.0, y: 4.0 }, Vec { x: 3.0, y: 4.0 }]
   expect Reach { min_zoom: 1.0, margin: 1e6 }.holds(hd, points)
