@@ -29,6 +29,24 @@ test "players who fit across a pane aren't parted across it, though they fill mo
   expect grouping.view_of == [0, 0, 1]
 }
 
+// The box around the players is near the pane's limits on both axes, and they're on its edges.
+test "each split parts two players who didn't fit together" {
+  (width, height) = each((1920, 1080), (1920, 540), (640, 1080))
+  pane = Rect { x: 0, y: 0, width, height }
+  limit = Vec { x: F64(width) - 200.0, y: F64(height) - 200.0 }
+  size = limit.plus(Vec { x: each(-150.0, 0.0, 1.0, 150.0), y: each(-150.0, 0.0, 1.0, 150.0) })
+  positions = [
+    Vec { x: 0.0, y: 0.0 },
+    Vec { x: size.x, y: size.y * each(0.0, 0.25, 0.75) },
+    Vec { x: size.x * each(0.0, 0.25, 0.75), y: size.y },
+  ]
+  if size.x <= limit.x and size.y <= limit.y { return }
+
+  halves = arrange(pane, [0, 0, 0], positions).split(0, positions)
+  expect halves.select(positions, 0).any(a => halves.select(positions, 1)
+    .any(b => { (a.x - b.x).abs() > limit.x or (a.y - b.y).abs() > limit.y }))
+}
+
 test "players who stand together fit, however wide the margin" {
   points = [Vec { x: 3.0, y: 4.0 }, Vec { x: 3.0, y: 4.0 }]
   expect Reach { min_zoom: 1.0, margin: 1e6 }.holds(hd, points)
