@@ -54,6 +54,20 @@ pub fn Reach.holds(self, pane: Rect, points: [Vec]) -> Bool {
   bounds.width() <= @across(pane.width) and bounds.height() <= @across(pane.height)
 }
 
+// The axis along which the pane can't hold the points, or the fuller one if that's true of both.
+fn Reach.crowded_axis(self, pane: Rect, points: [Vec]) -> Axis {
+  require not points.is_empty()
+
+  claim if is_sane(self, points) and are_spread(points) { differ_along(points, result) }
+
+  bounds = Bounds.around(points)
+  match (bounds.width() > @across(pane.width), bounds.height() > @across(pane.height)) {
+    (true, false) => :x
+    (false, true) => :y
+    else => widest_axis(pane, points)
+  }
+}
+
 // Each player's view, and each view's pane. With no players, there's one view.
 pub type Grouping {
   pub readonly screen: Rect,
@@ -192,14 +206,14 @@ pub fn Grouping.split_to_fit(self, positions: [Vec], reach: Reach) -> Grouping {
     decreases max(positions.size - grouping.panes.size, 0)
 
     crowded = grouping.crowded_view(positions, reach) else return grouping
-    grouping = grouping.split(crowded, positions)
+    grouping = grouping.split(crowded, positions, reach)
   }
 }
 
 // Splits one view in two.
-fn Grouping.split(self, crowded: Size, positions: [Vec]) -> Grouping {
+fn Grouping.split(self, crowded: Size, positions: [Vec], reach: Reach) -> Grouping {
   require crowded < @panes.size, positions.size == @view_of.size <= @screen.most_panes()
-  proved require positions.all(position => position.is_in_world())
+  proved require is_sane(reach, positions)
   proved require are_spread(@select(positions, crowded))
 
   claim result.screen == @screen and result.view_of.size == @view_of.size
@@ -209,7 +223,7 @@ fn Grouping.split(self, crowded: Size, positions: [Vec]) -> Grouping {
   }
 
   points = @select(positions, crowded)
-  axis = widest_axis(@panes[crowded], points)
+  axis = reach.crowded_axis(@panes[crowded], points)
   border = best_border(points, axis)
   labels: List<Size> = List.filled_by(positions.size, player => {
     view = @view_of[player]

@@ -42,7 +42,7 @@ test "each split parts two players who didn't fit together" {
   ]
   if size.x <= limit.x and size.y <= limit.y { return }
 
-  halves = arrange(pane, [0, 0, 0], positions).split(0, positions)
+  halves = arrange(pane, [0, 0, 0], positions).split(0, positions, reach)
   expect halves.select(positions, 0).any(a => halves.select(positions, 1)
     .any(b => { (a.x - b.x).abs() > limit.x or (a.y - b.y).abs() > limit.y }))
 }
