@@ -355,6 +355,12 @@ test "a player is in the smallest room that has them, and outside them all is fo
   expect first_view_in(rooms, [at(-10.0, 10.0)]).center == at(-10.0, 10.0)
 }
 
+test "where two rooms of one size overlap, the view doesn't follow the order of the list" {
+  rooms = [room(0.0, 0.0, 2000.0, 1000.0), room(1900.0, 0.0, 3900.0, 1000.0)]
+  doorway = at(1950.0, 500.0)
+  expect first_view_in(rooms, [doorway]) == first_view_in(rooms.reversed(), [doorway])
+}
+
 test "players on both sides of a door see both rooms" {
   rooms = [room(0.0, 0.0, 2000.0, 1000.0), room(2000.0, 0.0, 4000.0, 1000.0)]
   expect first_view_in(rooms, [at(1900.0, 990.0), at(2100.0, 990.0)]).center == at(2000.0, 640.0)
