@@ -361,6 +361,20 @@ test "where two rooms of one size overlap, the view doesn't follow the order of 
   expect first_view_in(rooms, [doorway]) == first_view_in(rooms.reversed(), [doorway])
 }
 
+// Few sizes make for many ties.
+type Wall = Int where 0 <= it <= 2
+
+fn room_around_origin(walls: [Wall; 4]) -> Bounds {
+  far = walls[..].map(wall => 100.0 + 1000.0 * F64(wall))
+  room(-far[0], -far[1], far[2], far[3])
+}
+
+test "the order of the rooms never matters" (plan: [[Wall; 4]; 3], spots: [(i8, i8); 2]) {
+  rooms = plan[..].map(room_around_origin)
+  positions = spots[..].map(((x, y)) => at(F64(x), F64(y)).times(5.0))
+  expect first_view_in(rooms, positions) == first_view_in(rooms.reversed(), positions)
+}
+
 test "players on both sides of a door see both rooms" {
   rooms = [room(0.0, 0.0, 2000.0, 1000.0), room(2000.0, 0.0, 4000.0, 1000.0)]
   expect first_view_in(rooms, [at(1900.0, 990.0), at(2100.0, 990.0)]).center == at(2000.0, 640.0)
