@@ -20,7 +20,8 @@ pub data Scene {
   height: Int,
   // Everyone who's playing now, in any order.
   players: [Player],
-  // The rooms' outlines, which may touch or overlap. A player is in the smallest that has them.
+  // The rooms' outlines, in any order. They may touch or overlap, and a player is in the smallest
+  // that has them.
   rooms: [Bounds] = [],
   interests: [Interest] = [],
 }
@@ -84,9 +85,14 @@ fn is_interest(interest: Interest) -> Bool {
 pub fn Scene.rooms_at(self, points: [Vec]) -> List<Bounds>? {
   var rooms = List<Bounds>()
   for point in points {
-    room = try @rooms.filter(each => each.has(point)).min_by(each => each.width() * each.height())
+    room = try @rooms.filter(each => each.has(point)).min_by(rank)
     rooms.push_unique(room)
   }
 
   rooms
+}
+
+// The smallest room comes first. Its corners settle a tie, so that the list's order doesn't.
+fn rank(room: Bounds) -> (F64, F64, F64, F64) {
+  (room.width() * room.height(), room.min.x, room.min.y, room.max.x)
 }
