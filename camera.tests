@@ -488,6 +488,14 @@ test "a fidget in a doorway doesn't change rooms" {
   }
 }
 
+test "a player who sinks through the floor for a tick gets the room's edges back" {
+  hall = room(0.0, 0.0, 4000.0, 1000.0)
+  var camera = Camera(Settings {})
+  for y in [500.0, 1001.0] { _ = camera.step_in([hall], [at(2000.0, y)]) }
+  scene = Scene { ..on_hd(players_at([at(2000.0, 990.0)])), rooms: [hall] }
+  expect camera.hold(scene)[0].is_inside(hall)
+}
+
 test "a bad room is refused" {
   var camera = Camera(Settings {})
   bad = each(
