@@ -191,13 +191,19 @@ fn is_crowded(view: View, players: [Player], settings: Settings) -> Bool {
   }))
 }
 
-// A player whose last move was this short may be in their dead zone, and so in their last room.
+fn Game.rooms_at(self, point: Vec) -> List<Bounds> { @rooms.filter(room => room.has(point)) }
+
+// A player who's stayed this near to a spot in another room may still count as being in that one.
 fn Game.may_have_fidgeted(self, id: Int) -> Bool {
   now = position_of(@players, id) else panic("the player is playing")
-  moved = @past.last_where(frame => position_of(frame.players, id) != now) else return false
-  before = position_of(moved.players, id) else return false
-  (now.x - before.x).abs() <= 2.0 * @settings.dead_zone.x
-    and (now.y - before.y).abs() <= 2.0 * @settings.dead_zone.y
+  for frame in reverse @past {
+    before = position_of(frame.players, id) else return false
+    if (now.x - before.x).abs() > 2.0 * @settings.dead_zone.x { return false }
+    if (now.y - before.y).abs() > 2.0 * @settings.dead_zone.y { return false }
+    if not @rooms_at(before).is_empty() and @rooms_at(before) != @rooms_at(now) { return true }
+  }
+
+  false
 }
 
 // Lets every merge happen and every view stop, and then checks where they rest.
@@ -275,6 +281,15 @@ test "views rest inside rooms of any size" (sides: [Side; 8], fifth: [Offset; 2]
     game.room(0, 0, sides[6], sides[7]),
     game.room(fifth[0] - 4, fifth[1] - 3, fifth[0] + 5, fifth[1] + 3),
   ]
+  for (id, x, y) in moves {
+    game.put(id, game.at(x, y))
+    game.rest()
+  }
+}
+
+test "views rest inside a room whose players stray over its walls" (moves: Moves) {
+  var game = Game(Settings {}, 0.0, 10.0)
+  game.rooms = [each(game.room(-2, -2, 300, 300), game.room(-300, -300, 2, 2))]
   for (id, x, y) in moves {
     game.put(id, game.at(x, y))
     game.rest()
