@@ -76,7 +76,7 @@ pub fn Rig.next(self, screen: Rect, scene: Scene, elapsed: Duration) -> Rig {
     identical(
       result.tracks[place],
       if @track_of(player.id) is some(track) {
-        track.next(player.position, elapsed, @settings)
+        track.next(player.position, scene.rooms, elapsed, @settings)
       } else {
         Track.starting_at(player.position)
       },
@@ -94,7 +94,7 @@ pub fn Rig.next(self, screen: Rect, scene: Scene, elapsed: Duration) -> Rig {
   positions = seating.positions()
   tracks = List.filled_by(positions.size, player => {
     place = places[player] else return Track.starting_at(positions[player])
-    @tracks[place].next(positions[player], elapsed, @settings)
+    @tracks[place].next(positions[player], scene.rooms, elapsed, @settings)
   })
 
   ease_time = duration_of(@settings.ease_time)

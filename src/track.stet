@@ -1,6 +1,6 @@
 // Turns a player's raw positions into something steady to follow.
 
-import ./geometry { Vec }
+import ./geometry { Bounds, Vec }
 import ./glide { Pace }
 import ./micros { duration_of }
 import ./settings { Settings }
@@ -10,7 +10,7 @@ pub data Track {
   // The middle of the dead zone, which only moves when the player pushes on its edge.
   anchor: Vec,
   // Where the player was when the anchor last moved. This decides their room, so that a fidget in a
-  // doorway doesn't swing the view back and forth.
+  // doorway doesn't swing the view back and forth. While it's in no room, it follows every move.
   last_stride: Vec,
   // How far beyond the anchor to look.
   lead: Vec,
@@ -22,9 +22,16 @@ pub fn Track.starting_at(position: Vec) -> Track {
 
 pub fn Track.ahead(self) -> Vec { @anchor.plus(@lead) }
 
-pub fn Track.next(self, position: Vec, elapsed: Duration, settings: Settings) -> Track {
+pub fn Track.next(
+  self,
+  position: Vec,
+  rooms: [Bounds],
+  elapsed: Duration,
+  settings: Settings,
+) -> Track {
   anchor = @anchor.kept_near(position, settings.dead_zone)
-  last_stride = if anchor == @anchor { @last_stride } else { position }
+  keeps_room = anchor == @anchor and rooms.any(room => room.has(@last_stride))
+  last_stride = if keeps_room { @last_stride } else { position }
   if elapsed == 0s { return Track { position, anchor, last_stride, lead: @lead } }
 
   // This is the anchor's speed and not the player's, so that a fidget has none.
