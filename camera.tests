@@ -388,6 +388,13 @@ test "players on both sides of a door don't see above the lower ceiling" {
   expect view.seen() == room(2360.0, 0.0, 3640.0, 720.0)
 }
 
+test "nor do they if the doorway between them is a room of its own" {
+  doorway = room(3000.0, 0.0, 3100.0, 1100.0)
+  rooms = [low_and_tall[0], doorway, room(3100.0, -3000.0, 5000.0, 1100.0)]
+  view = first_view_in(rooms, [at(2900.0, 200.0), at(3200.0, 200.0)])
+  expect view.seen() == room(2410.0, 0.0, 3690.0, 720.0)
+}
+
 test "they see above it only as far as their margins need" {
   view = first_view_in(low_and_tall, [at(2900.0, 200.0), at(3100.0, 50.0)])
   expect view.seen() == room(2360.0, -70.0, 3640.0, 650.0)
