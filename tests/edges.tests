@@ -67,6 +67,18 @@ fn could_be_indoors(view: View, players: [Vec], rooms: [Area], settings: Setting
   lefts.any(across => tops.any(down => is_indoors(Area { x: across, y: down }, rooms)))
 }
 
+fn extent(stops: [F64]) -> Span {
+  Span { from: stops.min() else panic("there's a stop"), to: stops.max() else panic("there's a stop") }
+}
+
+// If this lies between the players, returns its part that's within their rooms' outermost walls.
+fn Span.between(self, players: [F64], rooms: [Span]) -> Span? {
+  if players.all(at => at <= @from) or players.all(at => at >= @to) { return none }
+
+  walls = extent(rooms.flat_map(room => [room.from, room.to]))
+  Span { from: max(@from, walls.from), to: min(@to, walls.to) }
+}
+
 pub fn expect_inside_rooms(view: View, players: [Vec], outlines: [Bounds], settings: Settings) {
   var rooms = List<Area>()
   for player in players {
@@ -74,7 +86,11 @@ pub fn expect_inside_rooms(view: View, players: [Vec], outlines: [Bounds], setti
     rooms.push(around.min_by(room => room.x.size() * room.y.size()) else return)
   }
 
-  if not could_be_indoors(view, players, rooms, settings) { return }
+  passages = outlines.map(area_of).filter_map(other => {
+    x = try other.x.between(players.map(player => player.x), rooms.map(room => room.x))
+    y = try other.y.between(players.map(player => player.y), rooms.map(room => room.y))
+    Area { x, y }
+  })
 
   // This leaves out a fiftieth of a pixel at each edge.
   across = (F64(view.rect.width) / 2.0 - 0.02) / view.zoom
@@ -85,5 +101,9 @@ pub fn expect_inside_rooms(view: View, players: [Vec], outlines: [Bounds], setti
     y: Span { from: center.y - down, to: center.y + down },
   }
 
-  expect is_indoors(seen, rooms)
+  if could_be_indoors(view, players, rooms, settings) {
+    expect is_indoors(seen, rooms)
+  } else if could_be_indoors(view, players, rooms + passages, settings) {
+    expect is_indoors(seen, outlines.map(area_of))
+  }
 }

@@ -287,6 +287,19 @@ test "views rest inside rooms of any size" (sides: [Side; 8], fifth: [Offset; 2]
   }
 }
 
+test "views rest inside two rooms and a passage between them" (sides: [Side; 6], moves: Moves) {
+  var game = Game(Settings {}, 0.0, 150.0)
+  game.rooms = [
+    game.room(-12, -sides[0], -1, sides[1]),
+    game.room(-1, -sides[2], 1, sides[3]),
+    game.room(1, -sides[4], 12, sides[5]),
+  ]
+  for (id, x, y) in moves {
+    game.put(id, game.at(x, y))
+    game.rest()
+  }
+}
+
 test "views rest inside a room whose players stray over its walls" (moves: Moves) {
   var game = Game(Settings {}, 0.0, 10.0)
   game.rooms = [each(game.room(-2, -2, 300, 300), game.room(-300, -300, 2, 2))]
