@@ -26,7 +26,7 @@
 - A margin is measured from the middle of a player's dead zone, so that a fidget doesn't move it.
 - Of two rooms of the same area, a player who's in both is in the one that starts farther left, or else higher up.
 - A player only leaves a room as they push on their dead zone, but one who's in no room enters one at once. A fidget over the threshold shows just enough of the next room to keep them in view.
-- A view whose players are in several rooms moves or zooms in by the least that keeps it inside them. If only their margins cross an inner corner, it shows that much more. If no view inside the rooms holds the players, it may show any of the box around those rooms.
+- A view whose players are in several rooms moves or zooms in by the least that keeps it inside them, or failing that, inside them and the rooms between its players. If only their margins cross an inner corner, it shows that much more. If no view inside the rooms holds the players, it may show any of the box around those rooms.
 - A view with a player who's in no room has no edges. A room that's too small to fill its view at `max_zoom` is centered.
 - Looking ahead and points of interest can zoom a view out, but never split it or take it out of its rooms.
 - A shake moves every view, and may show past a room's edge. It stops short of pushing a player out of view.

@@ -33,7 +33,7 @@ fn framing(tracks: [Track], pane: Rect, scene: Scene, settings: Settings) -> Fra
 
   strides = tracks.map(track => track.last_stride)
   edges = scene.rooms_at(strides)
-    .map(rooms => subject.edges_in(rooms, Bounds.around(strides), pane, settings))
+    .map(rooms => subject.edges_in(rooms, scene.rooms, Bounds.around(strides), pane, settings))
   Framing { shot: subject.shot(edges, pane, settings), edges }
 }
 
@@ -55,13 +55,13 @@ fn Subject.shot(self, edges: Bounds?, pane: Rect, settings: Settings) -> Shot {
   if edges is some(room) { shot.inside(room, pane) } else { shot }
 }
 
-// Chooses the box to keep a view in. The one around several rooms may have corners that are in none
-// of them, so it's the last resort. Of the boxes inside the rooms that can fill the view, this
-// takes the one that changes the shot least, and only stretches one for the margins if all need
-// that.
+// Chooses the box to keep a view in: one inside the players' rooms, or else inside those and the
+// rooms between them. It only stretches a box for the margins if all need that. The box around the
+// rooms may have corners that are in none of them, so it's the last resort.
 fn Subject.edges_in(
   self,
   rooms: [Bounds],
+  level: [Bounds],
   strides: Bounds,
   pane: Rect,
   settings: Settings,
@@ -70,9 +70,25 @@ fn Subject.edges_in(
   for room in rooms { around = around.union(room) }
   if rooms.size == 1 { return around }
 
+  own = @best_of(boxes_inside(rooms, strides), around, pane, settings)
+  if own is some(choice) and not choice.is_stretched { return choice.edges }
+
+  reached = @players.union(strides)
+  nearby = level.filter(room => room.touches(reached)).map(room => room.clipped_to(around))
+  @best_of(boxes_inside(nearby, strides), around, pane, settings)?.edges else around
+}
+
+// Of the boxes that can fill the view, takes the one whose shot is most like that in `around`.
+fn Subject.best_of(
+  self,
+  boxes: [Bounds],
+  around: Bounds,
+  pane: Rect,
+  settings: Settings,
+) -> Choice? {
   needed = @players.clipped_to(around)
   loose = @shot(around, pane, settings).seen(pane)
-  choices = boxes_inside(rooms, strides).filter_map(box => {
+  choices = boxes.filter_map(box => {
     edges = box.union(needed)
     shot = @shot(edges, pane, settings)
     if not shot.is_inside(edges, pane) { return none }
@@ -82,7 +98,7 @@ fn Subject.edges_in(
     Choice { edges, is_stretched: edges != box, change }
   })
 
-  choices.min_by(choice => (choice.is_stretched, choice.change))?.edges else around
+  choices.min_by(choice => (choice.is_stretched, choice.change))
 }
 
 type Choice { edges: Bounds, is_stretched: Bool, change: F64 }

@@ -117,3 +117,10 @@ pub fn Bounds.has(self, point: Vec) -> Bool {
 }
 
 pub fn Bounds.has_all(self, other: Bounds) -> Bool { @has(other.min) and @has(other.max) }
+
+pub fn Bounds.touches(self, other: Bounds) -> Bool {
+  @min.x <= other.max.x
+    and other.min.x <= @max.x
+    and @min.y <= other.max.y
+    and other.min.y <= @max.y
+}

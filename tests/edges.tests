@@ -68,7 +68,10 @@ fn could_be_indoors(view: View, players: [Vec], rooms: [Area], settings: Setting
 }
 
 fn extent(stops: [F64]) -> Span {
-  Span { from: stops.min() else panic("there's a stop"), to: stops.max() else panic("there's a stop") }
+  Span {
+    from: stops.min() else panic("there's a stop"),
+    to: stops.max() else panic("there's a stop"),
+  }
 }
 
 // If this lies between the players, returns its part that's within their rooms' outermost walls.
