@@ -230,6 +230,17 @@ test "fidgets inside the dead zone don't move the view at all" (fidgets: List<(i
   }
 }
 
+test "a fidget doesn't split and merge the screen over and over" {
+  var camera = Camera(Settings {}), counts = List<Int>()
+  _ = camera.step([at(600.0, 1000.0), at(1200.0, 200.0), at(400.0, 400.0), at(200.0, 600.0)])
+  for y in [400.0, 412.0, 400.0, 412.0] {
+    positions = [at(1600.0, 900.0), at(300.0, y), at(1100.0, 1200.0), at(200.0, 100.0)]
+    counts.push(camera.hold(on_hd(players_at(positions)), 3s).size)
+  }
+
+  expect counts[1..].all(count => count == counts[1])
+}
+
 test "a step out of the dead zone is followed to its edge" {
   var camera = Camera(Settings {})
   _ = camera.step([at(0.0, 0.0)])

@@ -82,6 +82,14 @@ test "a latecomer doesn't ride on the others' wait" {
   expect seating.play(row([0.0, 10.0, 20.0]), 5) == [0, 0, 0]
 }
 
+test "a fit in the whole screen doesn't count toward a merge into half of it" {
+  var seating = seated(row([0.0, 5000.0, 9000.0]))
+  _ = seating.play(row([0.0, 10.0, 9000.0]), 5)
+  _ = seating.play(row([0.0, 1200.0, 1400.0]), 5)
+  expect seating.play(row([0.0, 600.0, 1400.0])) == [0, 1, 2]
+  expect seating.play(row([0.0, 600.0, 1400.0]), 5) == [0, 0, 0]
+}
+
 test "a wait follows the ids, in whatever order the players come" {
   var seating = seated([player(7, 0.0), player(3, 5000.0), player(5, 9000.0)])
   _ = seating.play([player(7, 0.0), player(3, 10.0), player(5, 9000.0)], 10)
