@@ -1,12 +1,14 @@
 // Plays generated games, and checks the rules in NOTES.md after each tick. The checks work from the
 // scenes and the views alone, and share no logic with the camera.
 
+import random
 import ./edges { expect_inside_rooms }
 import /camera { Camera, View }
 import /src/geometry { Bounds, Vec }
 import /src/scene { Interest, Scene }
 import /src/seating { Player }
 import /src/settings { Settings }
+import /src/tiling { Rect }
 
 type Id = Int where 0 <= it < 5
 type Length = Int where 0 <= it <= 400
@@ -138,32 +140,30 @@ fn leaves_margins(distance: F64, pixels: F64, settings: Settings) -> Bool {
   distance.abs() * settings.min_zoom + margins <= pixels + 1e-6
 }
 
-// They fit in nine tenths of the screen.
-fn Frame.fit_together(self, a: Int, b: Int, settings: Settings) -> Bool {
+// They fit in nine tenths of the pane, and of this frame's screen.
+fn Frame.fit_together(self, a: Int, b: Int, pane: Rect, settings: Settings) -> Bool {
   first = position_of(@players, a) else return false
   second = position_of(@players, b) else return false
-  leaves_margins(first.x - second.x, 0.9 * F64(@screen.width), settings)
-    and leaves_margins(first.y - second.y, 0.9 * F64(@screen.height), settings)
+  leaves_margins(first.x - second.x, 0.9 * F64(min(@screen.width, pane.width)), settings)
+    and leaves_margins(first.y - second.y, 0.9 * F64(min(@screen.height, pane.height)), settings)
 }
 
-// Two players who have just come to share a view fit together in every frame back to the delay.
+// All the players of a view that has just merged fit together in every frame back to the delay.
 fn expect_merges_waited(past: [Frame], settings: Settings) {
   if past.size < 2 { return }
 
   now = past[past.size - 1]
   before = past[past.size - 2]
   for view in now.views {
-    for a in view.players {
-      for b in view.players {
-        if before.view_of(a) is some(first)
-            and before.view_of(b) is some(second)
-            and first != second {
-          last_miss = past.find_last_where(frame => not frame.fit_together(a, b, settings))
-          since = if last_miss is some(index) { index + 1 } else { 0 }
-          expect since < past.size and now.time - past[since].time >= settings.merge_delay * 1us
-        }
-      }
-    }
+    stayed = view.players.filter(id => before.view_of(id) is not none)
+    if stayed.all(id => before.view_of(id) == before.view_of(stayed[0])) { continue }
+
+    last_miss = past.find_last_where(frame => {
+      stayed.any(a => stayed.any(b => not frame.fit_together(a, b, view.rect, settings)))
+    })
+
+    since = if last_miss is some(index) { index + 1 } else { 0 }
+    expect since < past.size and now.time - past[since].time >= settings.merge_delay * 1us
   }
 }
 
@@ -263,6 +263,16 @@ test "the rules hold with the largest settings" (steps: List<Step>) {
 
   var game = Game(settings, 0.0, 20_000.0)
   game.play_all(steps)
+}
+
+// They stay near enough for several merges to be under way at once.
+test "the rules hold while players wander in and out of reach" (seed: u32) {
+  var game = Game(Settings {}, 0.0, 50.0), rng = random.new(seed)
+  count = each(3, 4, 5)
+  for _ in 0..100 {
+    game.put(rng.below(count), game.at(rng.below(36), rng.below(20)))
+    game.tick(rng.below(700) * 1ms)
+  }
 }
 
 type Side = Int where 1 <= it <= 12
