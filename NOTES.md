@@ -4,7 +4,7 @@
 - **What shape is a room's outline?** It's taken to be an upright rectangle, as a view is. An L-shaped room is two rectangles that overlap. "Our rooms" in rule 6 are those that the view's players are in, taken together.
 - **Which wins when the players and the room's edges disagree?** The players. If they can only be held by zooming out past the room's edges, the camera does so.
 - **Is it a merge when a player joins the game?** No. They have no view to merge, so they share one at once if they fit in it. A player who's left out of one tick has left, and joins afresh.
-- **What is fitting together?** Fitting, with the margins, in nine tenths of the pane that they'd share if everyone were grouped afresh. Without the spare tenth, the next step back would split it again.
+- **What is fitting together?** Fitting, with the margins, in nine tenths of the pane that they'd share if everyone were grouped afresh, and of the one that they really get. Without the spare tenth, the next step back would split it again.
 
 ## Rules that must always hold
 1. The views cover the screen exactly, with no gaps or overlaps.
@@ -20,7 +20,7 @@
 - Panes have about equal areas. Two are side by side or stacked, as their players lie, and four on a 16:9 screen are quarters.
 - Panes only move at a split, a merge, a change of screen size or when a view's last player leaves. They don't swap when players pass each other.
 - Grouping is greedy, so it doesn't always find the fewest views. A merge waits for as long as its new panes would force another view to split.
-- A wait starts at zero on the first tick that players fit, and one tick apart starts it again.
+- A wait starts at zero on the first tick that players fit, and one tick apart starts it again. If they've only lately come near enough for the pane that they really get, the merge can take up to twice `merge_delay` from then.
 - When panes change, the picture stays still if it would still show the view's players. Otherwise that view cuts to them. A view starts to line up with its neighbor two ease times before they merge, as far as the edges of the merged view's rooms allow.
 - A player who outruns the easing, or teleports, drags the view along at its edge.
 - A margin is measured from the middle of a player's dead zone, so that a fidget doesn't move it.

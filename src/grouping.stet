@@ -54,6 +54,11 @@ pub fn Reach.holds(self, pane: Rect, points: [Vec]) -> Bool {
   bounds.width() <= @across(pane.width) and bounds.height() <= @across(pane.height)
 }
 
+// Whether the pane holds two players who are this far apart on each axis.
+pub fn Reach.spans(self, pane: Rect, gap: Vec) -> Bool {
+  gap.x <= @across(pane.width) and gap.y <= @across(pane.height)
+}
+
 // The axis along which the pane can't hold the points, or the fuller one if that's true of both.
 fn Reach.crowded_axis(self, pane: Rect, points: [Vec]) -> Axis {
   require not points.is_empty()

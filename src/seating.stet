@@ -3,6 +3,7 @@
 import ./geometry { Vec }
 import ./grouping { Grouping, Reach, arrange, fit_in, is_sane, still_fit_in }
 import ./tiling { Rect }
+import ./wait { Wait }
 
 pub type PlayerId = Int
 pub data Player { id: PlayerId, position: Vec }
@@ -15,11 +16,15 @@ pub spec fn have_different_ids(players: [Player]) -> Bool {
 // split the view again.
 const merge_share = 0.9
 
+fn reach_to_merge(reach: Reach) -> Reach {
+  Reach { ..reach, min_zoom: reach.min_zoom / merge_share }
+}
+
 pub type Seating {
   pub readonly players: List<Player>,
   pub readonly grouping: Grouping,
-  // For two players in separate views, how long they've fit together. It's at `[a][b]`, for b < a.
-  waits: List<List<Duration?>>,
+  // There's one for each two players who fit together. It's at `[a][b]`, for b < a.
+  waits: List<List<Wait?>>,
 }
   where players.size == grouping.view_of.size == waits.size,
     players.size <= grouping.screen.most_panes(),
@@ -46,8 +51,8 @@ pub spec fn Seating.view_of(self, id: PlayerId) -> Int? {
 
 pub fn Seating.positions(self) -> List<Vec> { @players.map(player => player.position) }
 
-// How long the players at two places have fit together, if they do and are waiting to merge.
-pub fn Seating.wait(self, a: Size, b: Size) -> Duration? {
+// The wait of the players at two places, if they fit together.
+pub fn Seating.wait(self, a: Size, b: Size) -> Wait? {
   require a < @players.size, b < @players.size
 
   if a == b { none } else { @waits[max(a, b)][min(a, b)] }
@@ -59,7 +64,11 @@ pub spec fn Seating.are_apart(self, a: PlayerId, b: PlayerId) -> Bool {
 
 // The wait of two players, by their ids. It's none if either isn't playing.
 pub spec fn Seating.fit_time(self, a: PlayerId, b: PlayerId) -> Duration? {
-  if @find(a) is some(first) and @find(b) is some(second) { @wait(first, second) } else { none }
+  if @find(a) is some(first) and @find(b) is some(second) {
+    @wait(first, second)?.time
+  } else {
+    none
+  }
 }
 
 // Two players who were in separate views only come to share one once their time is up.
@@ -116,12 +125,13 @@ pub fn Seating.next(
   kept = @grouping.reseat(screen, @carried_views(places, positions), positions)
   ideal = ideal_grouping(screen, positions, reach)
   waits = List.filled_by(players.size, a => List.filled_by(a, b => {
-    is_waiting = kept.view_of[a] != kept.view_of[b] and ideal.view_of[a] == ideal.view_of[b]
-    if is_waiting { @longer_wait(places[a], places[b], elapsed) } else { none }
+    if ideal.view_of[a] != ideal.view_of[b] { return none }
+
+    @longer_wait(places[a], places[b], positions[a].gap_to(positions[b]), elapsed, delay)
   }))
 
   waiting = Seating { players, grouping: kept, waits }
-  grouping = waiting.merged(reach, delay) else kept.split_to_fit(positions, reach)
+  grouping = waiting.due_merge(reach, delay) else kept.split_to_fit(positions, reach)
   next = Seating { ..waiting, grouping }
   prove every a, player in players { next.find(player.id) == a }
   prove every a in 0..players.size, b in 0..players.size {
@@ -170,7 +180,7 @@ fn ideal_grouping(screen: Rect, positions: [Vec], reach: Reach) -> Grouping {
     }
   }
 
-  tighter = Reach { ..reach, min_zoom: reach.min_zoom / merge_share }
+  tighter = reach_to_merge(reach)
   ideal =
     arrange(screen, List.filled(positions.size, 0), positions).split_to_fit(positions, tighter)
   prove every a in 0..positions.size, b in 0..positions.size {
@@ -182,19 +192,65 @@ fn ideal_grouping(screen: Rect, positions: [Vec], reach: Reach) -> Grouping {
   ideal
 }
 
-// A wait starts at zero, since we don't know when in the last tick the two came to fit.
-fn Seating.longer_wait(self, a: Size?, b: Size?, elapsed: Duration) -> Duration {
+fn Seating.longer_wait(
+  self,
+  a: Size?,
+  b: Size?,
+  gap: Vec,
+  elapsed: Duration,
+  delay: Duration,
+) -> Wait {
   require @is_place(a), @is_place(b)
 
   if a is some(first) and b is some(second) and @wait(first, second) is some(wait) {
-    return wait + elapsed
+    return wait.next(gap, elapsed, delay)
   }
 
-  0s
+  Wait.new(gap)
+}
+
+// Returns what `merged` does, if the players who'd merge have fit in their new panes all along.
+fn Seating.due_merge(self, reach: Reach, delay: Duration) -> Grouping? {
+  grouping = try @merged(reach, delay)
+  has_fit = @all_merging(grouping, (a, b, pane) => {
+    @wait(a, b) is some(wait)
+      and wait.time >= delay
+      and reach_to_merge(reach).spans(pane, wait.widest_gap())
+  })
+
+  if has_fit { grouping } else { none }
+}
+
+// Tests each two players who'd share a view of `later` that's made from several of the present
+// ones.
+fn Seating.all_merging(self, later: Grouping, passes: fn(Size, Size, Rect) -> Bool) -> Bool {
+  require later.view_of.size == @players.size
+
+  for a, view in later.view_of {
+    if not @gains_company(later, a) { continue }
+    for b in 0..a {
+      if later.view_of[b] == view and not passes(a, b, later.panes[view]) { return false }
+    }
+  }
+
+  true
+}
+
+fn Seating.gains_company(self, later: Grouping, player: Size) -> Bool {
+  require player < later.view_of.size == @players.size
+
+  for other, view in later.view_of {
+    if view == later.view_of[player] and @grouping.view_of[other] != @grouping.view_of[player] {
+      return true
+    }
+  }
+
+  false
 }
 
 // Returns the grouping in which views have merged if all their players have waited for `delay`.
-// It's none if there are no such views, or if the new panes wouldn't hold everyone.
+// It's none if there are no such views, or if the new panes wouldn't hold everyone, with a tenth
+// to spare in those that have merged.
 pub fn Seating.merged(self, reach: Reach, delay: Duration) -> Grouping? {
   claim if result is some(grouping) {
     grouping.screen == @grouping.screen and grouping.view_of.size == @players.size
@@ -222,7 +278,11 @@ pub fn Seating.merged(self, reach: Reach, delay: Duration) -> Grouping? {
 
   positions = @positions()
   grouping = arrange(@grouping.screen, labels, positions)
-  if grouping.crowded_view(positions, reach) is none { grouping } else { none }
+  has_spare = @all_merging(grouping, (a, b, pane) => {
+    reach_to_merge(reach).spans(pane, positions[a].gap_to(positions[b]))
+  })
+
+  if has_spare and grouping.crowded_view(positions, reach) is none { grouping } else { none }
 }
 
 // Any two players with the same label already share a view, or have waited.
@@ -256,5 +316,5 @@ fn Seating.have_all_waited(self, labels: [Size], one: Size, other: Size, delay: 
 pub fn Seating.has_waited(self, a: Size, b: Size, delay: Duration) -> Bool {
   require a < @players.size, b < @players.size
 
-  @wait(a, b) is some(wait) and wait >= delay
+  @wait(a, b) is some(wait) and wait.time >= delay
 }
