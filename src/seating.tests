@@ -90,6 +90,13 @@ test "a fit in the whole screen doesn't count toward a merge into half of it" {
   expect seating.play(row([0.0, 600.0, 1400.0]), 5) == [0, 0, 0]
 }
 
+test "a player who leaves one friend for another changes views in one tick" {
+  var seating = seated(row([0.0, 5000.0, 5010.0]))
+  (first, second) = (player(0, 0.0), player(1, 10.0))
+  expect seating.play([first, second, player(2, 10.0, 870.0)], 20) == [0, 1, 1]
+  expect seating.play([first, second, player(2, 10.0, 890.0)]) == [0, 0, 1]
+}
+
 test "a wait follows the ids, in whatever order the players come" {
   var seating = seated([player(7, 0.0), player(3, 5000.0), player(5, 9000.0)])
   _ = seating.play([player(7, 0.0), player(3, 10.0), player(5, 9000.0)], 10)
