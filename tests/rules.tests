@@ -99,6 +99,14 @@ fn Game.tick(edit self, elapsed: Duration) {
   @past.push(frame)
   expect_merges_waited(@past, @settings)
   expect_splits_needed(@past, @settings)
+  expect_panes_settled(@camera, scene, views)
+}
+
+// No layout lasts for just one frame, to be replaced though nothing has moved and no time has
+// passed.
+fn expect_panes_settled(take camera: Camera, scene: Scene, views: [View]) {
+  expect camera.tick(scene, 0).map(view => (view.rect, view.players))
+    == views.map(view => (view.rect, view.players))
 }
 
 fn position_of(players: [Player], id: Int) -> Vec? {
