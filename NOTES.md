@@ -16,7 +16,7 @@
 7. A tick that's refused changes nothing.
 
 ## Other rules
-- A view splits on the first tick that its pane can't hold its players at `min_zoom`, with their margins. The margins never take more than half of a pane.
+- A view splits on the first tick that its pane can't hold its players at `min_zoom`, with their margins. The margins never take more than half of a pane. If a player who's split off has already waited long enough with others, they merge in that same tick.
 - Panes have about equal areas. Two are side by side or stacked, as their players lie, and four on a 16:9 screen are quarters.
 - Panes only move at a split, a merge, a change of screen size or when a view's last player leaves. They don't swap when players pass each other.
 - Grouping is greedy, so it doesn't always find the fewest views. A merge waits for as long as its new panes would force another view to split.

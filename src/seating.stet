@@ -123,6 +123,10 @@ pub fn Seating.next(
   positions = players.map(player => player.position)
   places = players.map(player => @find(player.id))
   kept = @grouping.reseat(screen, @carried_views(places, positions), positions)
+  prove every a in 0..players.size, b in 0..players.size {
+    if @are_apart(players[a].id, players[b].id) { kept.view_of[a] != kept.view_of[b] }
+  }
+
   ideal = ideal_grouping(screen, positions, reach)
   waits = List.filled_by(players.size, a => List.filled_by(a, b => {
     if ideal.view_of[a] != ideal.view_of[b] { return none }
@@ -131,14 +135,26 @@ pub fn Seating.next(
   }))
 
   waiting = Seating { players, grouping: kept, waits }
-  grouping = waiting.due_merge(reach, delay) else kept.split_to_fit(positions, reach)
-  next = Seating { ..waiting, grouping }
+  next = Seating { ..waiting, grouping: waiting.regrouped(reach, delay) }
   prove every a, player in players { next.find(player.id) == a }
-  prove every a in 0..players.size, b in 0..players.size {
-    if @are_apart(players[a].id, players[b].id) { kept.view_of[a] != kept.view_of[b] }
-  }
 
   next
+}
+
+// Makes this tick's merges and splits. A merge may spare a view its split, and a split may free a
+// player who has already waited for another view.
+fn Seating.regrouped(self, reach: Reach, delay: Duration) -> Grouping {
+  proved require is_sane(reach, @positions())
+
+  claim result.screen == @grouping.screen and result.holds_everyone(@positions(), reach)
+  claim @may_be_grouped(result.view_of, delay)
+
+  if @due_merge(reach, delay) is some(merged) { return merged }
+
+  split = @grouping.split_to_fit(@positions(), reach)
+  if split.panes.size == @grouping.panes.size { return split }
+
+  Seating { ..self, grouping: split }.due_merge(reach, delay) else split
 }
 
 // Returns the view that each player had. A newcomer gets that of the nearest player who had one.
