@@ -46,6 +46,7 @@ export fn default_settings() -> Settings { Settings {} }
 
 // Makes a camera, whose first tick cuts straight to the players.
 export fn Camera.new(settings: Settings) -> Camera fails BadSetting {
+  claim succeeds == are_in_range(settings)
   claim if succeeds {
     identical(result.rig.settings, settings) and result.rig.seating.players.is_empty()
   }
@@ -120,6 +121,11 @@ export fn Camera.tick(edit self, scene: Scene, elapsed: Micros) -> List<View> fa
       and rest_as(result, @rig)
   }
 
+  // With no shake running, the picture is exactly at rest.
+  claim if succeeds and @shakes.are_over() {
+    every view in result { identical(view.center, view.resting_center) }
+  }
+
   if elapsed < 0 { fail :negative_time }
   screen = scene.check()
 
@@ -133,25 +139,34 @@ export fn Camera.tick(edit self, scene: Scene, elapsed: Micros) -> List<View> fa
 // add up.
 export fn Camera.shake(edit self, strength: F64, duration: Micros) fails BadShake {
   claim identical(@rig, old @rig)
+  claim succeeds == (0.0 <= strength <= 1e9 and duration >= 0)
+  claim if fails { identical(self, old self) }
 
   if not is_length(strength) { fail :strength }
   if duration < 0 { fail :duration }
   @shakes.add(strength, duration_of(duration))
 }
 
+spec fn are_in_range(settings: Settings) -> Bool {
+  (zone, lead) = (settings.dead_zone, settings.max_lead)
+  0.001 <= settings.min_zoom <= settings.max_zoom <= 10_000.0
+    and [settings.margin, zone.x, zone.y, lead.x, lead.y].all(length => 0.0 <= length <= 1e9)
+    and [settings.look_ahead, settings.ease_time, settings.merge_delay].all(time => time >= 0)
+}
+
 spec fn shows_its_players(view: View, players: [Player]) -> Bool {
   every player in players {
     if view.players.has(player.id) {
-      is_drawn(player.position.minus(view.center), view.zoom, view.rect)
-        and is_drawn(player.position.minus(view.resting_center), view.zoom, view.rect)
+      is_drawn(player.position, view.center, view.zoom, view.rect)
+        and is_drawn(player.position, view.resting_center, view.zoom, view.rect)
     }
   }
 }
 
-// A point this far from the center is drawn in the rectangle, to a hundredth of a pixel.
-spec fn is_drawn(offset: Vec, zoom: F64, rect: Rect) -> Bool {
-  offset.x.abs() * zoom <= F64(rect.width) / 2.0 + 0.01
-    and offset.y.abs() * zoom <= F64(rect.height) / 2.0 + 0.01
+// The point is drawn in the rectangle, to a hundredth of a pixel.
+spec fn is_drawn(point: Vec, center: Vec, zoom: F64, rect: Rect) -> Bool {
+  (point.x - center.x).abs() * zoom <= F64(rect.width) / 2.0 + 0.01
+    and (point.y - center.y).abs() * zoom <= F64(rect.height) / 2.0 + 0.01
 }
 
 spec fn are_seated_as(views: [View], seating: Seating) -> Bool {
@@ -175,6 +190,10 @@ fn describe_all(rig: Rig, shake_offset: Vec?) -> List<View> {
   spec grouping = rig.seating.grouping
 
   claim rest_as(result, rig)
+  claim if shake_offset is none {
+    every view in result { identical(view.center, view.resting_center) }
+  }
+
   claim every view in result {
     shows_its_players(view, rig.seating.players)
       and rig.settings.min_zoom <= view.zoom <= rig.settings.max_zoom
@@ -208,6 +227,7 @@ fn describe(rig: Rig, view: Size, shake_offset: Vec?) -> View {
   require view < rig.glides.size
 
   claim rests_on(result, rig.glides[view].shot, rig.settings)
+  claim if shake_offset is none { identical(result.center, result.resting_center) }
   claim shows_its_players(result, rig.seating.players)
   claim rig.settings.min_zoom <= result.zoom <= rig.settings.max_zoom
   claim result.rect == rig.seating.grouping.panes[view]
@@ -225,8 +245,8 @@ fn describe(rig: Rig, view: Size, shake_offset: Vec?) -> View {
   }
 
   prove every player in members {
-    is_drawn(player.position.minus(shot.center), rig.settings.zoom_at(rest.scale), rect)
-      and is_drawn(player.position.minus(rest.center), rig.settings.zoom_at(rest.scale), rect)
+    is_drawn(player.position, shot.center, rig.settings.zoom_at(rest.scale), rect)
+      and is_drawn(player.position, rest.center, rig.settings.zoom_at(rest.scale), rect)
   } by {
     seen_is_drawn(shot, player.position, rect, rig.settings)
     seen_is_drawn(rest, player.position, rect, rig.settings)

@@ -41,7 +41,7 @@ proof fn counted_once(views: [View], id: PlayerId, only: Int) {
 proof fn seen_is_drawn(shot: Shot, point: Vec, pane: Rect, settings: Settings) {
   require settings.problem() is none, settings.allows_scale(shot.scale), shot.sees(point, pane)
 
-  claim is_drawn(point.minus(shot.center), settings.zoom_at(shot.scale), pane)
+  claim is_drawn(point, shot.center, settings.zoom_at(shot.scale), pane)
 
   near_is_drawn(point.x - shot.center.x, pane.width, shot.scale, settings)
   near_is_drawn(point.y - shot.center.y, pane.height, shot.scale, settings)

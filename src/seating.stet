@@ -36,7 +36,15 @@ pub fn Seating.empty(screen: Rect) -> Seating {
 }
 
 // Returns a player's place in `players`.
-pub fn Seating.find(self, id: PlayerId) -> Size? { @players.find_where(player => player.id == id) }
+pub fn Seating.find(self, id: PlayerId) -> Size? {
+  claim if result is some(place) {
+    place < @players.size and @players[place].id == id
+  } else {
+    every player in @players { player.id != id }
+  }
+
+  @players.find_where(player => player.id == id)
+}
 
 // Whether `find` could have returned this.
 fn Seating.is_place(self, place: Size?) -> Bool {

@@ -21,6 +21,8 @@ pub type Shakes {
 
 pub fn Shakes.new() -> Shakes { Shakes { running: [], phase: 0s } }
 
+pub spec fn Shakes.are_over(self) -> Bool { @running.is_empty() }
+
 pub fn Shakes.add(edit self, strength: F64, duration: Duration) {
   if duration > 0s { @running.push(Shake { strength, duration, age: 0s }) }
 }
