@@ -11,7 +11,9 @@ import ./src/grouping { Reach }
 import ./src/micros { Micros, duration_of }
 import ./src/rig { Rig }
 import ./src/scene { BadTick, Scene, is_valid }
-import ./src/seating { Player, PlayerId, Seating, merges_waited, times_are_true }
+import ./src/seating {
+  Player, PlayerId, Seating, gaps_are_true, merges_had_room, merges_waited, times_are_true,
+}
 import ./src/settings { BadSetting, Settings, near_is_drawn }
 import ./src/shake { Shakes }
 import ./src/shot { Shot, box_is_a_pair, panning_shows }
@@ -106,6 +108,11 @@ export fn Camera.tick(edit self, scene: Scene, elapsed: Micros) -> List<View> fa
 
   claim if succeeds {
     times_are_true(old @rig.seating, @rig.seating, duration_of(elapsed), reach)
+  }
+
+  claim if succeeds { merges_had_room(old @rig.seating, @rig.seating, reach) }
+  claim if succeeds {
+    gaps_are_true(old @rig.seating, @rig.seating, duration_of(@rig.settings.merge_delay))
   }
 
   claim identical(@rig.settings, old @rig.settings)

@@ -56,6 +56,10 @@ pub fn Reach.holds(self, pane: Rect, points: [Vec]) -> Bool {
 
 // Whether the pane holds two players who are this far apart on each axis.
 pub fn Reach.spans(self, pane: Rect, gap: Vec) -> Bool {
+  claim if result and is_sane(self, []) {
+    fits_across(pane.width, self, gap.x) and fits_across(pane.height, self, gap.y)
+  }
+
   gap.x <= @across(pane.width) and gap.y <= @across(pane.height)
 }
 

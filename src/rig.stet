@@ -57,7 +57,7 @@ spec fn Rig.track_of(self, id: PlayerId) -> Track? {
 
 pub fn Rig.next(self, screen: Rect, scene: Scene, elapsed: Duration) -> Rig {
   require scene.players.size <= screen.most_panes()
-  proved require is_valid(scene)
+  proved require is_valid(scene), elapsed >= 0s
 
   claim identical(result.settings, @settings)
   claim identical(

@@ -1,9 +1,9 @@
 // Carries the grouping from tick to tick, as players come, go, part and meet again.
 
 import ./geometry { Vec }
-import ./grouping { Grouping, Reach, arrange, fit_in, is_sane, still_fit_in }
+import ./grouping { Grouping, Reach, arrange, fit_in, fits_across, is_sane, still_fit_in }
 import ./tiling { Rect }
-import ./wait { Wait }
+import ./wait { Wait, is_gap }
 
 pub type PlayerId = Int
 pub data Player { id: PlayerId, position: Vec }
@@ -88,6 +88,30 @@ pub spec fn merges_waited(before: Seating, after: Seating, delay: Duration) -> B
   }
 }
 
+// Each two players who come to share a view have a tenth of its pane to spare, at their widest gap.
+pub spec fn merges_had_room(before: Seating, after: Seating, reach: Reach) -> Bool {
+  every a in 0..after.players.size, b in 0..a {
+    if before.are_apart(after.players[a].id, after.players[b].id) {
+      after.had_room(after.grouping, a, b, reach)
+    }
+  }
+}
+
+spec fn Seating.had_room(self, later: Grouping, a: Size, b: Size, reach: Reach) -> Bool {
+  if later.view_of[a] != later.view_of[b] { return true }
+
+  pane = later.panes[later.view_of[a]]
+  @waits[a][b] is some(wait)
+    and fits_across(pane.width, less_a_tenth(reach), wait.widest_gap().x)
+    and fits_across(pane.height, less_a_tenth(reach), wait.widest_gap().y)
+}
+
+spec fn Seating.all_had_room(self, later: Grouping, reach: Reach) -> Bool {
+  later.view_of.size == @players.size and every a in 0..@players.size, b in 0..a {
+    if @grouping.view_of[a] != @grouping.view_of[b] { @had_room(later, a, b, reach) }
+  }
+}
+
 // To fit at this reach is to fit in a pane that's a tenth smaller, with the same margins.
 pub spec fn less_a_tenth(reach: Reach) -> Reach {
   Reach { min_zoom: reach.min_zoom / 0.9, margin: reach.margin }
@@ -110,6 +134,35 @@ pub spec fn times_are_true(
   }
 }
 
+// A wait remembers this tick's gap between its players, and all that it remembered before.
+pub spec fn gaps_are_true(before: Seating, after: Seating, delay: Duration) -> Bool {
+  every a in 0..after.players.size, b in 0..a {
+    (one, other) = (after.players[a], after.players[b])
+    gap = one.position.gap_to(other.position)
+    if after.waits[a][b] is some(wait) {
+      before.leads_to(wait, before.find(one.id), before.find(other.id), gap, delay)
+    }
+  }
+}
+
+spec fn Seating.leads_to(self, wait: Wait, a: Size?, b: Size?, gap: Vec, delay: Duration) -> Bool {
+  opaque
+  wait.remembers(gap, wait.time, delay)
+    and if @last_wait(a, b) is some(earlier) { wait.remembers_all(earlier, delay) }
+}
+
+spec fn Seating.next_time(self, a: Size?, b: Size?, elapsed: Duration) -> Duration {
+  if @last_wait(a, b) is some(earlier) { earlier.time + elapsed } else { 0s }
+}
+
+spec fn Seating.last_wait(self, a: Size?, b: Size?) -> Wait? {
+  if a is some(first) and b is some(second) and max(first, second) < @players.size {
+    @wait(first, second)
+  } else {
+    none
+  }
+}
+
 pub fn Seating.next(
   self,
   screen: Rect,
@@ -119,13 +172,15 @@ pub fn Seating.next(
   delay: Duration,
 ) -> Seating {
   require players.size <= screen.most_panes()
-  proved require have_different_ids(players)
+  proved require have_different_ids(players), elapsed >= 0s
   proved require is_sane(reach, players.map(player => player.position))
     and reach.min_zoom <= 10_000.0
 
   claim identical(result.players, players) and result.grouping.screen == screen
   claim result.grouping.holds_everyone(players.map(player => player.position), reach)
   claim merges_waited(self, result, delay)
+  claim merges_had_room(self, result, reach)
+  claim gaps_are_true(self, result, delay)
   claim times_are_true(self, result, elapsed, reach)
 
   positions = players.map(player => player.position)
@@ -136,12 +191,7 @@ pub fn Seating.next(
   }
 
   ideal = ideal_grouping(screen, positions, reach)
-  waits = List.filled_by(players.size, a => List.filled_by(a, b => {
-    if ideal.view_of[a] != ideal.view_of[b] { return none }
-
-    @longer_wait(places[a], places[b], positions[a].gap_to(positions[b]), elapsed, delay)
-  }))
-
+  waits = @next_waits(ideal, places, positions, elapsed, delay)
   waiting = Seating { players, grouping: kept, waits }
   next = Seating { ..waiting, grouping: waiting.regrouped(reach, delay) }
   prove every a, player in players { next.find(player.id) == a }
@@ -152,10 +202,11 @@ pub fn Seating.next(
 // Makes this tick's merges and splits. A merge may spare a view its split, and a split may free a
 // player who has already waited for another view.
 fn Seating.regrouped(self, reach: Reach, delay: Duration) -> Grouping {
-  proved require is_sane(reach, @positions())
+  proved require is_sane(reach, @positions()) and reach.min_zoom <= 10_000.0
 
   claim result.screen == @grouping.screen and result.holds_everyone(@positions(), reach)
   claim @may_be_grouped(result.view_of, delay)
+  claim @all_had_room(result, reach)
 
   if @due_merge(reach, delay) is some(merged) { return merged }
 
@@ -216,6 +267,34 @@ fn ideal_grouping(screen: Rect, positions: [Vec], reach: Reach) -> Grouping {
   ideal
 }
 
+// Two players have a wait for as long as they share a view in the ideal grouping.
+fn Seating.next_waits(
+  self,
+  ideal: Grouping,
+  places: [Size?],
+  positions: [Vec],
+  elapsed: Duration,
+  delay: Duration,
+) -> List<List<Wait?>> {
+  require places.size == positions.size == ideal.view_of.size, @are_places(places)
+  proved require positions.all(position => position.is_in_world()), elapsed >= 0s
+
+  claim result.size == places.size and every a, row in result { row.size == a }
+  claim every a in 0..places.size, b in 0..a {
+    if result[a][b] is some(wait) {
+      ideal.view_of[a] == ideal.view_of[b]
+        and wait.time == @next_time(places[a], places[b], elapsed)
+        and @leads_to(wait, places[a], places[b], positions[a].gap_to(positions[b]), delay)
+    }
+  }
+
+  List.filled_by(places.size, a => List.filled_by(a, b => {
+    gap = positions[a].gap_to(positions[b])
+    is_waiting = ideal.view_of[a] == ideal.view_of[b]
+    if is_waiting { @longer_wait(places[a], places[b], gap, elapsed, delay) } else { none }
+  }))
+}
+
 fn Seating.longer_wait(
   self,
   a: Size?,
@@ -225,6 +304,9 @@ fn Seating.longer_wait(
   delay: Duration,
 ) -> Wait {
   require @is_place(a), @is_place(b)
+  proved require is_gap(gap), elapsed >= 0s
+
+  claim @leads_to(result, a, b, gap, delay) and result.time == @next_time(a, b, elapsed)
 
   if a is some(first) and b is some(second) and @wait(first, second) is some(wait) {
     return wait.next(gap, elapsed, delay)
@@ -235,33 +317,52 @@ fn Seating.longer_wait(
 
 // Returns what `merged` does, if the players who'd merge have fit in their new panes all along.
 fn Seating.due_merge(self, reach: Reach, delay: Duration) -> Grouping? {
+  proved require is_sane(reach, []) and reach.min_zoom <= 10_000.0
+
+  claim if result is some(later) { @all_had_room(later, reach) }
+
   grouping = try @merged(reach, delay)
-  has_fit = @all_merging(grouping, (a, b, pane) => {
-    @wait(a, b) is some(wait)
-      and wait.time >= delay
-      and reach_to_merge(reach).spans(pane, wait.widest_gap())
+  has_fit = @merging_pairs(grouping).all(((a, b)) => {
+    @has_fit_in(grouping.panes[grouping.view_of[a]], a, b, reach)
   })
 
   if has_fit { grouping } else { none }
 }
 
-// Tests each two players who'd share a view of `later` that's made from several of the present
-// ones.
-fn Seating.all_merging(self, later: Grouping, passes: fn(Size, Size, Rect) -> Bool) -> Bool {
+fn Seating.has_fit_in(self, pane: Rect, a: Size, b: Size, reach: Reach) -> Bool {
+  require a < @players.size, b < @players.size
+
+  @wait(a, b) is some(wait) and reach_to_merge(reach).spans(pane, wait.widest_gap())
+}
+
+// Lists each two players who'd share a view of `later` that's made from several present ones.
+fn Seating.merging_pairs(self, later: Grouping) -> List<(Size, Size)> {
   require later.view_of.size == @players.size
 
+  claim every pair in result { pair.1 < pair.0 < @players.size }
+  claim every a in 0..@players.size, b in 0..a {
+    if @come_together(later, a, b) { result.has((a, b)) }
+  }
+
+  var pairs = List<(Size, Size)>()
   for a, view in later.view_of {
     if not @gains_company(later, a) { continue }
     for b in 0..a {
-      if later.view_of[b] == view and not passes(a, b, later.panes[view]) { return false }
+      if later.view_of[b] == view { pairs.push((a, b)) }
     }
   }
 
-  true
+  pairs
+}
+
+spec fn Seating.come_together(self, later: Grouping, a: Size, b: Size) -> Bool {
+  later.view_of[a] == later.view_of[b] and @grouping.view_of[a] != @grouping.view_of[b]
 }
 
 fn Seating.gains_company(self, later: Grouping, player: Size) -> Bool {
   require player < later.view_of.size == @players.size
+
+  claim result == any other in 0..@players.size { @come_together(later, player, other) }
 
   for other, view in later.view_of {
     if view == later.view_of[player] and @grouping.view_of[other] != @grouping.view_of[player] {
@@ -302,7 +403,8 @@ pub fn Seating.merged(self, reach: Reach, delay: Duration) -> Grouping? {
 
   positions = @positions()
   grouping = arrange(@grouping.screen, labels, positions)
-  has_spare = @all_merging(grouping, (a, b, pane) => {
+  has_spare = @merging_pairs(grouping).all(((a, b)) => {
+    pane = grouping.panes[grouping.view_of[a]]
     reach_to_merge(reach).spans(pane, positions[a].gap_to(positions[b]))
   })
 

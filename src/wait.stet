@@ -13,13 +13,42 @@ pub type Wait {
   this_lap: Vec,
   last_lap: Vec,
 }
+  claim 0s <= @lap_start <= @time and is_gap(@this_lap) and is_gap(@last_lap)
+
+// The wait still counts a gap that it was given at the time `at`, unless that's over a lap ago.
+pub spec fn Wait.remembers(self, gap: Vec, at: Duration, delay: Duration) -> Bool {
+  opaque
+  at <= @time
+    and (is_within(gap, @this_lap)
+      or (at <= @lap_start and is_within(gap, @last_lap))
+      or at.micros() + delay.micros() <= @lap_start.micros())
+}
+
+pub spec fn Wait.remembers_all(self, earlier: Wait, delay: Duration) -> Bool {
+  opaque
+  every gap: Vec, at: Duration {
+    if earlier.remembers(gap, at, delay) { @remembers(gap, at, delay) }
+  }
+}
+
+spec fn is_within(gap: Vec, limit: Vec) -> Bool { gap.x <= limit.x and gap.y <= limit.y }
+pub spec fn is_gap(gap: Vec) -> Bool { gap.x >= 0.0 and gap.y >= 0.0 }
 
 // A wait starts at zero, since we don't know when in the last tick the two came to fit.
 pub fn Wait.new(gap: Vec) -> Wait {
+  proved require is_gap(gap)
+
+  claim every delay: Duration { result.remembers(gap, result.time, delay) }
+
   Wait { time: 0s, lap_start: 0s, this_lap: gap, last_lap: gap }
 }
 
 pub fn Wait.next(self, gap: Vec, elapsed: Duration, delay: Duration) -> Wait {
+  proved require is_gap(gap), elapsed >= 0s
+
+  claim result.time == @time + elapsed and result.remembers(gap, result.time, delay)
+  claim result.remembers_all(self, delay)
+
   time = @time + elapsed
   this_lap = @this_lap.at_least(gap)
   if time - @lap_start < delay { return Wait { ..self, time, this_lap } }
@@ -27,4 +56,10 @@ pub fn Wait.next(self, gap: Vec, elapsed: Duration, delay: Duration) -> Wait {
   Wait { time, lap_start: time, this_lap: gap, last_lap: if delay > 0s { this_lap } else { gap } }
 }
 
-pub fn Wait.widest_gap(self) -> Vec { @this_lap.at_least(@last_lap) }
+pub fn Wait.widest_gap(self) -> Vec {
+  claim every gap: Vec, at: Duration, delay: Duration {
+    if @remembers(gap, at, delay) and @time - at < delay { is_within(gap, result) }
+  }
+
+  @this_lap.at_least(@last_lap)
+}
