@@ -86,7 +86,8 @@ pub fn expect_inside_rooms(view: View, players: [Vec], outlines: [Bounds], setti
   var rooms = List<Area>()
   for player in players {
     around = outlines.map(area_of).filter(room => room.has(player.x, player.y))
-    rooms.push(around.min_by(room => room.x.size() * room.y.size()) else return)
+    from_left = around.sorted_by(room => (room.x.from, room.y.from, room.x.to))
+    rooms.push(from_left.min_by(room => room.x.size() * room.y.size()) else return)
   }
 
   passages = outlines.map(area_of).filter_map(other => {

@@ -331,3 +331,10 @@ test "a view rests inside two rooms when its players need more than their dead z
   var game = Game(Settings { margin: 0.0, ease_time: 0, merge_delay: 0 }, 0.0, 20.0)
   game.play_all([:place(2, 0, 3), :place(0, 0, 17), :place(2, -1, -2), :bad_tick])
 }
+
+test "a view rests in the leftmost of two rooms of the same area" {
+  var game = Game(Settings {}, 0.0, 150.0)
+  game.rooms = [game.room(0, 0, 9, 6), game.room(-4, -3, 5, 3)]
+  game.put(0, game.at(0, 2))
+  game.rest()
+}
