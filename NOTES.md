@@ -1,10 +1,13 @@
 # Notes
 
 ## Open questions about the spec
-- **What shape is a room's outline?** It's taken to be an upright rectangle, as a view is. An L-shaped room is two rectangles that overlap. "Our rooms" in rule 6 are those that the view's players are in, taken together.
+- **What shape is a room's outline?** It's taken to be an upright rectangle, as a view is. An L-shaped room is two rectangles that overlap. "Our rooms" in rule 6 are those that the view's players are in, and any between them, taken together. If a gap parts those rooms, as a thick wall with no doorway room does, the view may show any of the box around them. It could show as little of the outside as possible instead.
 - **Which wins when the players and the room's edges disagree?** The players. If they can only be held by zooming out past the room's edges, the camera does so.
-- **Is it a merge when a player joins the game?** No. They have no view to merge, so they share one at once if they fit in it. A player who's left out of one tick has left, and joins afresh.
+- **Is it a merge when a player joins the game?** No. They have no view to merge, so they share the nearest player's at once if they fit in it. Otherwise they get their own, even if another view had room. A player who's left out of one tick has left, and joins afresh, so they skip the wait.
 - **What is fitting together?** Fitting, with the margins, in nine tenths of the pane that they'd share if everyone were grouped afresh, and of the one that they really get. Without the spare tenth, the next step back would split it again.
+- **Which wins when a fidget and a room's edges disagree?** The fidget, as an exception to rule 6. A player who goes 1 unit into the next room and 41 back leaves the view resting on that room, with them at its edge. Changing rooms at once would swing the view at each fidget in a doorway.
+- **May a merge wait on other players?** Yes, without limit. Two who stand together stay in separate views while the panes after their merge wouldn't hold another group. The camera could split that group instead, or try panes of unequal areas.
+- **How smooth must a split or a merge be?** Panes change in one tick. With two players the picture nearly always stays still, but with more, someone often jumps across the screen. Panes could slide instead.
 
 ## Rules that must always hold
 1. The views cover the screen exactly, with no gaps or overlaps.
@@ -29,6 +32,6 @@
 - A view whose players are in several rooms moves or zooms in by the least that keeps it inside them, or failing that, inside them and the rooms between its players. If only their margins cross an inner corner, it shows that much more. If no view inside the rooms holds the players, it may show any of the box around those rooms.
 - A view with a player who's in no room has no edges. A room that's too small to fill its view at `max_zoom` is centered.
 - Looking ahead and points of interest can zoom a view out, but never split it or take it out of its rooms.
-- A shake moves every view, and may show past a room's edge. It stops short of pushing a player out of view.
+- A shake moves every view, and may show past a room's edge. It stops short of pushing a player out of view. Its time counts from the tick before it, so one that's shorter than the next tick never shows.
 - With no players, there's one view, which stays where the first one was.
 - A time beyond 36,000 years counts as that long, so `INT64_MAX` serves for "never" or "forever".

@@ -58,7 +58,7 @@ Clip to a view's `rect`, and draw each point of the world at the middle of `rect
 | `ease_time` | 0.5 s | How long a move takes to get nine tenths of the way |
 | `merge_delay` | 1 s | How long players have to fit together before their views merge |
 
-A tick with 100 rooms and 100 points of interest takes about 10 µs for 4 players, and 1 ms for 64 who are scattered. It isn't meant for crowds: 1,080 scattered players, the most that a 1080p screen allows, take over a second.
+A tick with 100 rooms and 100 points of interest takes about 15 µs for 4 players who are scattered, and 2 ms for 64. It isn't meant for crowds: 1,080 scattered players, the most that a 1080p screen allows, take about two seconds.
 
 ## What's proved
 These hold for every tick, whatever came before it:
@@ -67,15 +67,17 @@ These hold for every tick, whatever came before it:
 - Each player belongs to exactly one view. No view lists anyone else, and none is empty while anyone is playing.
 - Each player is drawn inside their view, to a hundredth of a pixel, both with and without any shake. The zoom stays within its limits.
 - Any two players who share a view are near enough for its rectangle to show both at `min_zoom`, with their margins. Here and below, the margins count for at most half of the space.
-- Two players in separate views only come to share one after nine tenths of the screen could have shown both at `min_zoom`, with their margins, on every tick for `merge_delay`. That they wait longer when they'd only get part of the screen, and that they do then merge, are only tested.
+- Two players in separate views only come to share one after nine tenths of its rectangle could have shown both at `min_zoom`, with their margins, on every tick for `merge_delay`. The helpers that look up two players' wait and measure their distance are taken as written.
 - A player's look-ahead and dead zone carry on from those of the same id, however the list changes, and a newcomer's start afresh. What the camera does with them is only tested.
-- Shaking changes no view's resting center or zoom, then or later.
+- Shaking changes no view's resting center or zoom, then or later. With no shake running, the picture is exactly at rest.
 - A tick is refused exactly when its time is negative or its scene is invalid, and then it changes nothing. The tests of a valid position, room and point of interest are taken as written.
+- Settings and shakes are refused exactly when they're out of range, and a refused shake changes nothing.
 - No index, sum or internal check in the camera's own code can crash the game. Running out of memory or stack still can, as can a bad pointer.
 
 ## What's only tested
-- **Room edges.** Generated games bring their views to rest, split or not, and search by brute force for a view that would have stayed inside the rooms. That search allows for the dead zone, and skips a view whose player may be fidgeting over a threshold. Other tests cover fidgets, and views that are about to merge. Just one step is proved: each box that the camera finds inside several rooms really is inside them.
-- Views split only when they have to, and group nearby players.
+- **Room edges.** Generated games bring their views to rest, split or not, and search by brute force for a view that would have stayed inside the rooms. That search allows for the dead zone, and skips a view whose player may be fidgeting between two rooms. Other tests cover fidgets, and views that are about to merge. Just one step is proved: each box that the camera finds inside several rooms really is inside them.
+- A view only splits when it's too crowded, along an axis that doesn't fit, and keeps nearby players together.
+- Views do merge in the end, players who already shared one have fit in the merged pane too, and no tick leaves a merge or a split over for the next.
 - Where a view aims and how it gets there: the margins that it keeps on the screen, easing, lining up for a merge, looking ahead, the dead zone and points of interest.
-- How shakes move and fade.
-- The C interface, by hosts/c/tests.c.
+- How shakes move, fade and end, and that a stream of them averages out at the resting place.
+- The C interface, by hosts/c/tests.c. test/hosts.sh checks that no export aborts on an argument's value.

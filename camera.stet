@@ -110,6 +110,7 @@ export fn Camera.tick(edit self, scene: Scene, elapsed: Micros) -> List<View> fa
     times_are_true(old @rig.seating, @rig.seating, duration_of(elapsed), reach)
   }
 
+  // The wait is for the pane that they really get, and not just for the screen.
   claim if succeeds { merges_had_room(old @rig.seating, @rig.seating, reach) }
   claim if succeeds {
     gaps_are_true(old @rig.seating, @rig.seating, duration_of(@rig.settings.merge_delay))
