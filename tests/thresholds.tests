@@ -1,0 +1,115 @@
+// Checks which room the camera goes by, while a player moves about where rooms meet.
+
+import /camera { Camera, View }
+import /src/geometry { Bounds, Vec }
+import /src/scene { Scene }
+import /src/seating { Player }
+import /src/settings { Settings }
+
+fn at(x: Int, y: Int) -> Vec { Vec { x: F64(x), y: F64(y) } }
+
+const hall = Bounds { min: at(0, 0), max: at(1920, 1080) }
+const cellar = Bounds { min: at(0, 1080), max: at(1920, 2160) }
+const yard = Bounds { min: at(1920, 0), max: at(3840, 1080) }
+
+// A game for one player, with their view on each tick so far.
+type Game { camera: Camera, rooms: List<Bounds> = [hall, cellar, yard], views: List<View> = [] }
+
+fn Game.new(settings: Settings = Settings {}) -> Game { Game { camera: Camera(settings) } }
+
+fn Game.tick(edit self, position: Vec, elapsed: Duration = 10ms) {
+  players = [Player { id: 0, position }]
+  rooms = copy @rooms
+  @views.append(@camera.tick(Scene { width: 1920, height: 1080, players, rooms }, elapsed.micros()))
+}
+
+fn Game.stay(edit self, position: Vec, ticks: Int) {
+  for _ in 0..ticks { @tick(position) }
+}
+
+// Ends with a push that takes the player 1 unit into the yard.
+fn Game.walk_into_yard(edit self) {
+  for x in 1001..=1921 by 5 { @tick(at(x, 900)) }
+}
+
+fn Game.view(self) -> View { @views[@views.size - 1] }
+fn is_at(view: View, center: Vec) -> Bool { view.resting_center.distance_to(center) < 0.01 }
+
+fn Game.expect_rest(edit self, position: Vec, center: Vec) {
+  @stay(position, 1000)
+  expect is_at(@view(), center) and @view().zoom == 1.5
+}
+
+test "a hard landing doesn't leave the view on the room below" {
+  var game = Game()
+  for y in 601..=1081 by 10 { game.tick(at(960, y)) }
+  game.expect_rest(at(960, 1079), at(960, 720))
+  expect game.views.all(view => view.resting_center.y <= 760.0)
+}
+
+test "a hop doesn't leave the view on the room above" {
+  var game = Game()
+  for tick in -18..=18 { game.tick(at(960, 1060 + 5 * tick.abs())) }
+  game.expect_rest(at(960, 1150), at(960, 1440))
+}
+
+test "a step through a door and back doesn't leave the view on the next room" {
+  var game = Game()
+  game.walk_into_yard()
+  game.expect_rest(at(1880, 900), at(1280, 720))
+}
+
+test "a small step over a threshold changes rooms after exactly a second" {
+  var game = Game()
+  game.tick(at(1910, 900))
+  game.stay(at(1930, 900), 101)
+  expect game.views[1..101].all(view => is_at(view, at(1290, 720)))
+  expect 1290.01 < game.view().resting_center.x < 1300.0
+  game.expect_rest(at(1930, 900), at(2560, 720))
+}
+
+test "short stays over a threshold don't add up" {
+  var game = Game()
+  game.tick(at(1910, 900))
+  for _ in 0..60 {
+    game.stay(at(1930, 900), 90)
+    game.tick(at(1910, 900))
+  }
+
+  expect game.views.all(view => view.resting_center.x <= 1290.0)
+}
+
+test "coming straight back can't itself be undone" {
+  var game = Game()
+  game.walk_into_yard()
+  for _ in 0..100 {
+    game.stay(at(1910, 900), 30)
+    game.stay(at(1921, 900), 30)
+  }
+
+  expect game.views.all(view => view.resting_center.x <= 1340.0)
+}
+
+test "a player's time in a room follows their id when the list is reordered" {
+  var camera = Camera(Settings {}), views = List<View>()
+  for tick in 0..1102 {
+    var players = [
+      Player { id: 0, position: at(if tick == 0 { 1910 } else { 1930 }, 900) },
+      Player { id: 1, position: at(100, 2000) },
+    ]
+    if tick % 2 == 1 { players.reverse() }
+
+    scene = Scene { width: 1920, height: 1080, players, rooms: [hall, cellar, yard] }
+    views.append(camera.tick(scene, 10ms.micros()))
+  }
+
+  first = views.filter(view => view.players == [0])
+  expect first[1..101].all(view => is_at(view, at(1290, 900)))
+  expect 1290.01 < first[101].resting_center.x < 1300.0
+
+  // The top half of the screen shows 1280 by 360 units, so this is the yard's bottom left corner.
+  expect is_at(first[1101], at(2560, 900)) and first[1101].zoom == 1.5
+
+  second = views.filter(view => view.players == [1])
+  expect second.size == 1102 and second.all(view => view == second[0])
+}
