@@ -199,29 +199,14 @@ fn is_crowded(view: View, players: [Player], settings: Settings) -> Bool {
   }))
 }
 
-fn Game.rooms_at(self, point: Vec) -> List<Bounds> { @rooms.filter(room => room.has(point)) }
-
-// A player who's stayed this near to a spot in another room may still count as being in that one.
-fn Game.may_have_fidgeted(self, id: Int) -> Bool {
-  now = position_of(@players, id) else panic("the player is playing")
-  for frame in reverse @past {
-    before = position_of(frame.players, id) else return false
-    if (now.x - before.x).abs() > 2.0 * @settings.dead_zone.x { return false }
-    if (now.y - before.y).abs() > 2.0 * @settings.dead_zone.y { return false }
-    if not @rooms_at(before).is_empty() and @rooms_at(before) != @rooms_at(now) { return true }
-  }
-
-  false
-}
-
-// Lets every merge happen and every view stop, and then checks where they rest.
+// Lets each player settle, each merge happen and each view stop, and then checks where they rest.
 fn Game.rest(edit self) {
   for _ in 0..=@players.size {
-    @tick((@settings.ease_time * 10 + @settings.merge_delay) * 1us)
+    @tick(max((@settings.ease_time * 10 + @settings.merge_delay) * 1us, 1s))
   }
 
   for view in @past[@past.size - 1].views {
-    if view.players.is_empty() or view.players.any(id => @may_have_fidgeted(id)) { continue }
+    if view.players.is_empty() { continue }
 
     positions = view.players.filter_map(id => position_of(@players, id))
     expect_inside_rooms(view, positions, @rooms, @settings)
@@ -321,6 +306,15 @@ test "views rest inside two rooms and a passage between them" (sides: [Side; 6],
 test "views rest inside a room whose players stray over its walls" (moves: Moves) {
   var game = Game(Settings {}, 0.0, 10.0)
   game.rooms = [each(game.room(-2, -2, 300, 300), game.room(-300, -300, 2, 2))]
+  for (id, x, y) in moves {
+    game.put(id, game.at(x, y))
+    game.rest()
+  }
+}
+
+test "views rest inside their rooms when players fidget over the thresholds" (moves: Moves) {
+  var game = Game(Settings {}, 0.0, 10.0)
+  game.rooms = [game.room(-200, -110, 0, 0), game.room(-200, 0, 0, 110), game.room(0, -110, 200, 0)]
   for (id, x, y) in moves {
     game.put(id, game.at(x, y))
     game.rest()

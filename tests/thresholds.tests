@@ -1,5 +1,6 @@
 // Checks which room the camera goes by, while a player moves about where rooms meet.
 
+import random
 import /camera { Camera, View }
 import /src/geometry { Bounds, Vec }
 import /src/scene { Scene }
@@ -113,3 +114,60 @@ test "a player's time in a room follows their id when the list is reordered" {
   second = views.filter(view => view.players == [1])
   expect second.size == 1102 and second.all(view => view == second[0])
 }
+
+// One tick of a generated game, with the player's room and the view's.
+type Frame { time: Duration, is_push: Bool, stood_in: Bounds?, shown: Bounds? = none }
+
+// The room that NOTES.md calls for. It's found by looking back over the whole game.
+fn room_due(past: [Frame], now: Frame) -> Bounds? {
+  shown = past.last()?.shown
+  if now.is_push or shown is none { return now.stood_in }
+  if now.stood_in is none { return shown }
+
+  if has_stayed(past, now) or is_straight_back(past, now) { now.stood_in } else { shown }
+}
+
+fn has_stayed(past: [Frame], now: Frame) -> Bool {
+  since = past.find_last_where(frame => now.time - frame.time >= 1s) else return false
+  past[since..].all(frame => frame.stood_in == now.stood_in)
+}
+
+fn is_straight_back(past: [Frame], now: Frame) -> Bool {
+  before = past.find_last_where(frame => frame.shown != past.last()?.shown) else return false
+  change = past[before + 1]
+  change.is_push and now.time - change.time < 1s and past[before].shown == now.stood_in
+}
+
+// The three rooms meet here, and the fourth quarter is outdoors.
+const corner = at(1920, 1080)
+
+// These often add up to a second exactly, or miss it by a microsecond.
+const tick_times = [0s, 1us, 250ms, 250ms, 500ms - 1us, 500ms]
+
+test "on each tick, the view is on the room that the player's moves call for" (seed: u32) {
+  var game = Game(Settings { ease_time: 0, look_ahead: 0 }), rng = random.new(seed)
+  var past = List<Frame>(), position = corner, zone_middle = corner, time = 0s
+  for _ in 0..300 {
+    elapsed = tick_times[rng.below(tick_times.size)]
+    time += elapsed
+    rng.shuffle(edit game.rooms)
+    game.tick(position, elapsed)
+
+    pushed_to = zone_middle.kept_near(position, Settings {}.dead_zone)
+    var now = Frame { time, is_push: pushed_to != zone_middle, stood_in: room_with(position) }
+    zone_middle = pushed_to
+
+    // A room's edges keep a view's center far from the corner. With none, it stays on the player.
+    center = game.view().resting_center
+    if center.distance_to(corner) > 200.0 { now.shown = room_with(center) }
+    expect now.shown == room_due(past, now)
+    past.push(now)
+
+    if rng.below(2) == 0 {
+      position = corner.plus(at(rng.below(7) * 10 - 30, rng.below(7) * 20 - 60))
+    }
+  }
+}
+
+// They have the same area, and are in the order that settles a tie.
+fn room_with(point: Vec) -> Bounds? { [hall, cellar, yard].first_where(room => room.has(point)) }
