@@ -5,7 +5,6 @@
 - **Which wins when the players and the room's edges disagree?** The players. If they can only be held by zooming out past the room's edges, the camera does so.
 - **Is it a merge when a player joins the game?** No. They have no view to merge, so they share the nearest player's at once if they fit in it. Otherwise they get their own, even if another view had room. A player who's left out of one tick has left, and joins afresh, so they skip the wait.
 - **What is fitting together?** Fitting, with the margins, in nine tenths of the pane that they'd share if everyone were grouped afresh, and of the one that they really get. Without the spare tenth, the next step back would split it again.
-- **Which wins when a fidget and a room's edges disagree?** The fidget, as an exception to rule 6. A player who goes 1 unit into the next room and 41 back leaves the view resting on that room, with them at its edge. Changing rooms at once would swing the view at each fidget in a doorway.
 - **May a merge wait on other players?** Yes, without limit. Two who stand together stay in separate views while the panes after their merge wouldn't hold another group. The camera could split that group instead, or try panes of unequal areas.
 - **How smooth must a split or a merge be?** Panes change in one tick. With two players the picture nearly always stays still, but with more, someone often jumps across the screen. Panes could slide instead.
 
@@ -17,6 +16,8 @@
 5. I can always see my player, however fast I move and however hard the screen shakes.
 6. The camera doesn't come to rest on what's outside our rooms, unless they're too small to fill the view, or that's the only way to show us all with our margins.
 7. A tick that's refused changes nothing.
+8. Once I've stood in a room for a second, the camera goes by that room, however I got there.
+9. A fidget inside my dead zone that takes me over a threshold for less than a second doesn't swing the view, unless it takes me back to the room that I just left.
 
 ## Other rules
 - A view splits on the first tick that its pane can't hold its players at `min_zoom`, with their margins. The margins never take more than half of a pane. If a player who's split off has already waited long enough with others, they merge in that same tick.
@@ -28,7 +29,10 @@
 - A player who outruns the easing, or teleports, drags the view along at its edge.
 - A margin is measured from the middle of a player's dead zone, so that a fidget doesn't move it.
 - Of two rooms of the same area, a player who's in both is in the one that starts farther left, or else higher up.
-- A player only leaves a room as they push on their dead zone, but one who's in no room enters one at once. A fidget over the threshold shows just enough of the next room to keep them in view.
+- A player *stands* in the smallest room that has their position, and *counts* as in the room that the camera goes by. A push on their dead zone changes rooms at once, and one who counts as in no room enters one at once. A fidget over the threshold shows just enough of the next room to keep them in view.
+- If a push took a player out of a room, and less than a second after that tick they stand in it again, they count as in it at once. Only their latest change of room can be undone so, and only if a push made it. A return that's itself a push can be undone in its turn.
+- A player who has stood in one room on every tick for a second or more counts as in it. That time is zero on their first tick there, and one tick elsewhere starts it again. The second is of the game's elapsed time, and isn't a setting.
+- A player who stands in no room keeps the one that they count as in until their next push, however long they stay.
 - A view whose players are in several rooms moves or zooms in by the least that keeps it inside them, or failing that, inside them and the rooms between its players. If only their margins cross an inner corner, it shows that much more. If no view inside the rooms holds the players, it may show any of the box around those rooms.
 - A view with a player who's in no room has no edges. A room that's too small to fill its view at `max_zoom` is centered.
 - Looking ahead and points of interest can zoom a view out, but never split it or take it out of its rooms.

@@ -497,12 +497,12 @@ test "with a margin that's less than the dead zone, zooming out for a fidget kee
   expect camera.hold(scene)[0].is_inside(hall)
 }
 
-test "a fidget in a doorway doesn't change rooms" {
+test "a fidget in a doorway doesn't change rooms in less than a second" {
   rooms = [room(0.0, 0.0, 2000.0, 1000.0), room(2000.0, 0.0, 4000.0, 1000.0)]
   var camera = Camera(Settings {})
   for x in [1995.0, 2005.0] {
     scene = Scene { ..on_hd(players_at([at(x, 500.0)])), rooms }
-    expect camera.hold(scene)[0].seen().max.x.is_near(max(x, 2000.0), 1e-6)
+    expect camera.hold(scene, 1s)[0].seen().max.x.is_near(max(x, 2000.0), 1e-6)
   }
 }
 

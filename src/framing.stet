@@ -31,10 +31,17 @@ fn framing(tracks: [Track], pane: Rect, scene: Scene, settings: Settings) -> Fra
     wanted: worth_seeing(tracks, scene.interests).padded(settings.margin),
   }
 
-  strides = tracks.map(track => track.last_stride)
-  edges = scene.rooms_at(strides)
+  strides = tracks.map(track => track.presence.last_stride)
+  edges = rooms_of(tracks)
     .map(rooms => subject.edges_in(rooms, scene.rooms, Bounds.around(strides), pane, settings))
   Framing { shot: subject.shot(edges, pane, settings), edges }
+}
+
+// Returns the rooms that the players count as in, once each, or none if one of them is in no room.
+fn rooms_of(tracks: [Track]) -> List<Bounds>? {
+  var rooms = List<Bounds>()
+  for track in tracks { rooms.push_unique(try track.presence.room) }
+  rooms
 }
 
 fn positions_of(tracks: [Track]) -> Bounds {

@@ -28,7 +28,7 @@ test "a view that's about to merge stays in its room, if it and the merged view 
   room = Bounds { min: Vec { x: 0.0, y: 0.0 }, max: size }
   scene = Scene { width: 1920, height: 1080, players: [], rooms: [room] }
   tracks = spots.map(((x, y)) => {
-    Track.starting_at(Vec { x: F64(x) * size.x / 10.0, y: F64(y) * size.y / 10.0 })
+    Track.starting_at(Vec { x: F64(x) * size.x / 10.0, y: F64(y) * size.y / 10.0 }, [room])
   })
 
   own = tracks[..each(1, 2)]

@@ -78,7 +78,7 @@ pub fn Rig.next(self, screen: Rect, scene: Scene, elapsed: Duration) -> Rig {
       if @track_of(player.id) is some(track) {
         track.next(player.position, scene.rooms, elapsed, @settings)
       } else {
-        Track.starting_at(player.position)
+        Track.starting_at(player.position, scene.rooms)
       },
     )
   }
@@ -93,7 +93,7 @@ pub fn Rig.next(self, screen: Rect, scene: Scene, elapsed: Duration) -> Rig {
   places = scene.players.map(player => @seating.find(player.id))
   positions = seating.positions()
   tracks = List.filled_by(positions.size, player => {
-    place = places[player] else return Track.starting_at(positions[player])
+    place = places[player] else return Track.starting_at(positions[player], scene.rooms)
     @tracks[place].next(positions[player], scene.rooms, elapsed, @settings)
   })
 

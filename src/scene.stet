@@ -81,15 +81,9 @@ fn is_interest(interest: Interest) -> Bool {
   interest.position.is_in_world() and is_length(interest.radius) and 0.0 <= interest.weight <= 1.0
 }
 
-// Returns the rooms that the points are in, once each, or none if a point is outside them all.
-pub fn Scene.rooms_at(self, points: [Vec]) -> List<Bounds>? {
-  var rooms = List<Bounds>()
-  for point in points {
-    room = try @rooms.filter(each => each.has(point)).min_by(rank)
-    rooms.push_unique(room)
-  }
-
-  rooms
+// Returns the smallest room that has the point.
+pub fn room_at(point: Vec, rooms: [Bounds]) -> Bounds? {
+  rooms.filter(room => room.has(point)).min_by(rank)
 }
 
 // The smallest room comes first. Its corners settle a tie, so that the list's order doesn't.

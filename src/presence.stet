@@ -1,0 +1,57 @@
+// Decides which room a player counts as in. That can lag behind the one that they stand in, so that
+// a fidget in a doorway doesn't swing the view back and forth.
+
+import ./geometry { Bounds, Vec }
+import ./scene { room_at }
+
+// Staying in a room for this long settles it, and coming back any sooner undoes a push.
+const settle_time = 1s
+
+pub type Presence {
+  // The room that the camera goes by.
+  pub readonly room: Bounds?,
+  // Where the player last pushed on their dead zone or changed rooms. Rooms have no ids, so `room`
+  // is found from this in each scene. While it's in no room, it follows every move.
+  pub readonly last_stride: Vec,
+  // The room that they stand in, and for how long they have.
+  stands_in: Bounds?,
+  stood_for: Duration = 0s,
+  // The room that their latest change took them out of, if a push made it.
+  pushed_out_of: Bounds? = none,
+  since_change: Duration = 0s,
+}
+
+pub fn Presence.starting_at(position: Vec, rooms: [Bounds]) -> Presence {
+  room = room_at(position, rooms)
+  Presence { room, last_stride: position, stands_in: room }
+}
+
+pub fn Presence.next(
+  self,
+  position: Vec,
+  is_push: Bool,
+  rooms: [Bounds],
+  elapsed: Duration,
+) -> Presence {
+  stands_in = room_at(position, rooms)
+  stood_for = if is_same_room(@stands_in, stands_in, rooms) { @stood_for + elapsed } else { 0s }
+  since_change = @since_change + elapsed
+  is_straight_back = since_change < settle_time and is_same_room(@pushed_out_of, stands_in, rooms)
+
+  held = if is_push { none } else { room_at(@last_stride, rooms) }
+  moves_on = held is none or (held != stands_in and (is_straight_back or stood_for >= settle_time))
+  (room, last_stride) = if moves_on { (stands_in, position) } else { (held, @last_stride) }
+
+  next = Presence { ..self, room, last_stride, stands_in, stood_for, since_change }
+  if is_same_room(@room, room, rooms) { return next }
+
+  Presence { ..next, pushed_out_of: if is_push { @room } else { none }, since_change: 0s }
+}
+
+// Whether a room of an earlier scene is this one of `rooms`. A game may move or resize a room, so
+// an outline that's gone lives on in a new one if each has the other's center.
+fn is_same_room(earlier: Bounds?, current: Bounds?, rooms: [Bounds]) -> Bool {
+  before = earlier else return false
+  now = current else return false
+  before == now or (now.has(before.center()) and before.has(now.center()) and not rooms.has(before))
+}
