@@ -115,6 +115,51 @@ test "a player's time in a room follows their id when the list is reordered" {
   expect second.size == 1102 and second.all(view => view == second[0])
 }
 
+test "a stay takes a second in rooms whose outlines change on every tick" {
+  var game = Game()
+  for tick in 0..=300 {
+    for edit room in game.rooms { room.min.y -= 0.01 }
+    game.tick(at(if tick < 200 { 1910 } else { 1930 }, 900))
+  }
+
+  expect game.views[200..300].all(view => is_at(view, at(1290, 720)))
+  expect game.view().resting_center.x > 1290.01
+}
+
+test "a player can come straight back to a room whose outline has changed" {
+  var game = Game()
+  game.walk_into_yard()
+  game.rooms[0].min.x -= 100.0
+  game.expect_rest(at(1880, 900), at(1280, 720))
+  expect game.views.all(view => view.resting_center.x <= 1340.0)
+}
+
+test "a stay starts from zero in a room that appears around a player" {
+  var game = Game()
+
+  // Until then they stand outdoors, or in a taller room with the yard's center.
+  game.rooms = [hall]
+  if each(false, true) {
+    game.rooms.push(Bounds { min: at(1920, -100), max: at(3840, 1180) })
+  }
+
+  game.tick(at(1910, 900))
+  game.stay(at(1930, 900), 50)
+
+  game.rooms.push(yard)
+  game.stay(at(1930, 900), 101)
+  expect game.views[1..151].all(view => is_at(view, at(1290, 720)))
+  expect game.view().resting_center.x > 1290.01
+}
+
+test "the longest ticks settle a stay, and don't overflow its time" {
+  var game = Game()
+  game.tick(at(1910, 900))
+  for _ in 0..20 { game.tick(at(1930, 900), Int.max_value() * 1us) }
+  expect is_at(game.views[1], at(1290, 720))
+  expect game.views[2..].all(view => is_at(view, at(2560, 720)))
+}
+
 // One tick of a generated game, with the player's room and the view's.
 type Frame { time: Duration, is_push: Bool, stood_in: Bounds?, shown: Bounds? = none }
 
