@@ -20,6 +20,7 @@ pub type Presence {
   pushed_out_of: Bounds? = none,
   since_change: Duration = 0s,
 }
+  claim if @stood_for >= 1s { @room == @stands_in }
 
 pub fn Presence.starting_at(position: Vec, rooms: [Bounds]) -> Presence {
   room = room_at(position, rooms)
@@ -33,6 +34,27 @@ pub fn Presence.next(
   rooms: [Bounds],
   elapsed: Duration,
 ) -> Presence {
+  spec here = room_at(position, rooms)
+
+  claim identical(result.stands_in, here)
+  claim if here is not none and here == @stands_in { result.stood_for == @stood_for + elapsed }
+  claim if is_push { identical(result.room, here) }
+
+  // Stepping over a threshold starts the time again.
+  claim if @stands_in is some(before) and rooms.has(before) and here != before {
+    result.stood_for == 0s
+  }
+
+  // A short fidget changes nothing, unless it's back to the room that a push has just left.
+  spec is_short_fidget = not is_push and result.stood_for < 1s
+  spec room_is_still_there = @room is not none and room_at(@last_stride, rooms) == @room
+  spec may_be_back = @since_change + elapsed < 1s
+    and @pushed_out_of is some(left)
+    and (here == left or not rooms.has(left))
+  claim if is_short_fidget and room_is_still_there and not may_be_back {
+    result.room == @room and identical(result.last_stride, @last_stride)
+  }
+
   stands_in = room_at(position, rooms)
   stood_for = if is_same_room(@stands_in, stands_in, rooms) { @stood_for + elapsed } else { 0s }
   since_change = @since_change + elapsed

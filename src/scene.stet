@@ -83,6 +83,9 @@ fn is_interest(interest: Interest) -> Bool {
 
 // Returns the smallest room that has the point.
 pub fn room_at(point: Vec, rooms: [Bounds]) -> Bounds? {
+  claim (result is none) == rooms.all(room => not room.has(point))
+  claim if result is some(room) { room.has(point) and rooms.has(room) }
+
   rooms.filter(room => room.has(point)).min_by(rank)
 }
 
