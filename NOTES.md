@@ -1,12 +1,7 @@
 # Notes
 
 ## Open questions about the spec
-- **What shape is a room's outline?** It's taken to be an upright rectangle, as a view is. An L-shaped room is two rectangles that overlap. "Our rooms" in rule 6 are those that the view's players are in, and any between them, taken together. If a gap parts those rooms, as a thick wall with no doorway room does, the view may show any of the box around them. It could show as little of the outside as possible instead.
-- **Which wins when the players and the room's edges disagree?** The players. If they can only be held by zooming out past the room's edges, the camera does so.
-- **Is it a merge when a player joins the game?** No. They have no view to merge, so they share the nearest player's at once if they fit in it. Otherwise they get their own, even if another view had room. A player who's left out of one tick has left, and joins afresh, so they skip the wait.
-- **What is fitting together?** Fitting, with the margins, in nine tenths of the pane that they'd share if everyone were grouped afresh, and of the one that they really get. Without the spare tenth, the next step back would split it again.
-- **May a merge wait on other players?** Yes, without limit. Two who stand together stay in separate views while the panes after their merge wouldn't hold another group. The camera could split that group instead, or try panes of unequal areas.
-- **How smooth must a split or a merge be?** Panes change in one tick. With two players the picture nearly always stays still, but with more, someone often jumps across the screen. Panes could slide instead.
+- **Is a room that moves or changes size still the same room?** Yes, so a stay in it goes on counting, and a player can come straight back to it. Rooms have no ids, so an outline that's gone from the scene is taken to live on in a new one if each has the other's center. The game could give its rooms ids instead.
 
 ## Rules that must always hold
 1. The views cover the screen exactly, with no gaps or overlaps.
@@ -20,12 +15,16 @@
 9. A fidget inside my dead zone that takes me over a threshold for less than a second doesn't swing the view, unless it takes me back to the room that I just left.
 
 ## Other rules
+- A room is an upright rectangle, so an L-shaped one is two that overlap. "Our rooms" in rule 6 are those that the view's players are in, and any between them, taken together. If a gap parts those rooms, the view may show any of the box around them.
+- The players win over a room's edges. If they can only be held by zooming out past those, the camera does so.
+- A player who joins the game shares the nearest player's view at once if they fit in it. Otherwise they get their own, even if another view had room. A player who's left out of one tick has left, and joins afresh, so they skip the wait.
+- Fitting together means fitting, with the margins, in nine tenths of the pane that the players would share if everyone were grouped afresh, and of the one that they really get.
 - A view splits on the first tick that its pane can't hold its players at `min_zoom`, with their margins. The margins never take more than half of a pane. If a player who's split off has already waited long enough with others, they merge in that same tick.
 - Panes have about equal areas. Two are side by side or stacked, as their players lie, and four on a 16:9 screen are quarters.
 - Panes only move at a split, a merge, a change of screen size or when a view's last player leaves. They don't swap when players pass each other.
-- Grouping is greedy, so it doesn't always find the fewest views. A merge waits for as long as its new panes would force another view to split.
+- Grouping is greedy, so it doesn't always find the fewest views. A merge waits, without limit, for as long as its new panes would force another view to split.
 - A wait starts at zero on the first tick that players fit, and one tick apart starts it again. If they've only lately come near enough for the pane that they really get, the merge can take up to twice `merge_delay` from then.
-- When panes change, the picture stays still if it would still show the view's players. Otherwise that view cuts to them. A view starts to line up with its neighbor two ease times before they merge, as far as the edges of the merged view's rooms allow.
+- Panes change in one tick. The picture stays still if it would still show the view's players. Otherwise that view cuts to them. A view starts to line up with its neighbor two ease times before they merge, as far as the edges of the merged view's rooms allow.
 - A player who outruns the easing, or teleports, drags the view along at its edge.
 - A margin is measured from the middle of a player's dead zone, so that a fidget doesn't move it.
 - Of two rooms of the same area, a player who's in both is in the one that starts farther left, or else higher up.
@@ -36,6 +35,6 @@
 - A view whose players are in several rooms moves or zooms in by the least that keeps it inside them, or failing that, inside them and the rooms between its players. If only their margins cross an inner corner, it shows that much more. If no view inside the rooms holds the players, it may show any of the box around those rooms.
 - A view with a player who's in no room has no edges. A room that's too small to fill its view at `max_zoom` is centered.
 - Looking ahead and points of interest can zoom a view out, but never split it or take it out of its rooms.
-- A shake moves every view, and may show past a room's edge. It stops short of pushing a player out of view. Its time counts from the tick before it, so one that's shorter than the next tick never shows.
+- Shakes add up. A shake moves every view, and may show past a room's edge. It stops short of pushing a player out of view. Its time counts from the tick before it, so one that's shorter than the next tick never shows.
 - With no players, there's one view, which stays where the first one was.
 - A time beyond 36,000 years counts as that long, so `INT64_MAX` serves for "never" or "forever".

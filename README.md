@@ -48,6 +48,10 @@ int main(void) {
 ```
 Clip to a view's `rect`, and draw each point of the world at the middle of `rect` plus `(point - center) * zoom`. In the world, as on the screen, y grows downward, so negate it both ways if yours grows upward. Use a camera from one thread at a time. dist/c/camera.h describes each field and its range.
 
+- **Rooms.** A player changes rooms at once when they push on their dead zone. Without a push, they change after standing in the new room for a second, or at once if a push took them out of it less than a second ago.
+- **Give a doorway in a thick wall a room of its own.** Across a gap between rooms, a view may show any of the box around them.
+- **Don't start a shake on every tick.** Shakes add up, so the result grows with the frame rate.
+
 | Setting | Default | What it is |
 |-|-|-|
 | `min_zoom`, `max_zoom` | 1, 1.5 | Pixels for each unit. A view splits before it would zoom out past the first |
@@ -68,14 +72,16 @@ These hold for every tick, whatever came before it:
 - Each player is drawn inside their view, to a hundredth of a pixel, both with and without any shake. The zoom stays within its limits.
 - Any two players who share a view are near enough for its rectangle to show both at `min_zoom`, with their margins. Here and below, the margins count for at most half of the space.
 - Two players in separate views only come to share one after nine tenths of its rectangle could have shown both at `min_zoom`, with their margins, on every tick for `merge_delay`. The helpers that look up two players' wait and measure their distance are taken as written.
-- A player's look-ahead and dead zone carry on from those of the same id, however the list changes, and a newcomer's start afresh. What the camera does with them is only tested.
+- A player's look-ahead, dead zone and time in a room carry on from those of the same id, however the list changes, and a newcomer's start afresh. What the camera does with the first two is only tested.
+- While the rooms stay the same, a player who has stood in one for a second counts as in it. Less than a second over a threshold, with no push, doesn't change their room, unless it's into the one that they're recorded as just having left. Keeping that record, noticing a push, choosing the smallest of rooms that overlap, and framing the view by the room are only tested.
 - Shaking changes no view's resting center or zoom, then or later. With no shake running, the picture is exactly at rest.
 - A tick is refused exactly when its time is negative or its scene is invalid, and then it changes nothing. The tests of a valid position, room and point of interest are taken as written.
 - Settings and shakes are refused exactly when they're out of range, and a refused shake changes nothing.
 - No index, sum or internal check in the camera's own code can crash the game. Running out of memory or stack still can, as can a bad pointer.
 
 ## What's only tested
-- **Room edges.** Generated games bring their views to rest, split or not, and search by brute force for a view that would have stayed inside the rooms. That search allows for the dead zone, and skips a view whose player may be fidgeting between two rooms. Other tests cover fidgets, and views that are about to merge. Just one step is proved: each box that the camera finds inside several rooms really is inside them.
+- **Room edges.** Generated games bring their views to rest, split or not, and search by brute force for a view that would have stayed inside the rooms. That search allows for the dead zone. Other tests cover views that are about to merge. Just one step is proved: each box that the camera finds inside several rooms really is inside them.
+- **Changing rooms.** A generated game moves a player about where three rooms meet, and checks which one the view is on after each tick. That includes coming straight back. Rooms that appear or change size only have examples.
 - A view only splits when it's too crowded, along an axis that doesn't fit, and keeps nearby players together.
 - Views do merge in the end, players who already shared one have fit in the merged pane too, and no tick leaves a merge or a split over for the next.
 - Where a view aims and how it gets there: the margins that it keeps on the screen, easing, lining up for a merge, looking ahead, the dead zone and points of interest.
