@@ -23,6 +23,9 @@ pub type Presence {
   claim if @stood_for >= 1s { @room == @stands_in }
 
 pub fn Presence.starting_at(position: Vec, rooms: [Bounds]) -> Presence {
+  claim identical(result.stands_in, room_at(position, rooms)) and result.stood_for == 0s
+  claim identical(result.room, room_at(result.last_stride, rooms))
+
   room = room_at(position, rooms)
   Presence { room, last_stride: position, stands_in: room }
 }
@@ -37,10 +40,12 @@ pub fn Presence.next(
   spec here = room_at(position, rooms)
 
   claim identical(result.stands_in, here)
+  claim identical(result.room, room_at(result.last_stride, rooms))
   claim if here is not none and here == @stands_in { result.stood_for == @stood_for + elapsed }
   claim if is_push { identical(result.room, here) }
 
   // Stepping over a threshold starts the time again.
+  claim if @stands_in is none { result.stood_for == 0s }
   claim if @stands_in is some(before) and rooms.has(before) and here != before {
     result.stood_for == 0s
   }
