@@ -1,36 +1,45 @@
 # Notes
 
 ## Open questions about the spec
-- **Is a room that moves or changes size still the same room?** Yes, so a stay in it goes on counting, and a player can come straight back to it. Rooms have no ids, so an outline that's gone from the scene is taken to live on in a new one if each has the other's center. The game could give its rooms ids instead.
+- **What gives way when a view can't zoom out any further for headroom?** First what's ahead or nearby, and then the margin below, until the lowest player has no more space than the jumper. The margin could win instead, which would leave the jumper at the view's edge.
 
 ## Rules that must always hold
 1. The views cover the screen exactly, with no gaps or overlaps.
 2. Each player belongs to exactly one view.
 3. Views merge only after their players have fit together for the set time.
 4. Shaking never shifts the camera's resting position.
-5. I can always see my player, however fast I move and however hard the screen shakes.
+5. I can always see my player, however fast I move, however I jump or fall, and however hard the screen shakes.
 6. The camera doesn't come to rest on what's outside our rooms, unless they're too small to fill the view, or that's the only way to show us all with our margins.
 7. A tick that's refused changes nothing.
 8. Once I've stood in a room for a second, the camera goes by that room, however I got there.
 9. A fidget inside my dead zone that takes me over a threshold for less than a second doesn't swing the view, unless it takes me back to the room that I just left.
+10. Once my view is at rest, a jump on the spot that lasts under a second neither moves it nor splits it, so long as the picture already has room for the jump and its headroom.
 
 ## Other rules
+- A player's *footing* is their y on their latest tick on the ground. An airborne player is in a *jump* while they're at most `jump_height` above it, and at most the dead zone's y below it. Once they pass either limit they're in *flight*, until they land. One who joins the game airborne is in flight.
+- A jumper's *shadow* has their x, and their footing as its y. Anyone else's is their position. The dead zone, the margins, looking ahead and the pull of a point of interest go by the shadow.
+- A view aims to show *headroom*, which is half of `margin`, above a jumper's real position. It moves or zooms out for that by the least that will do, with the usual easing, and never past `min_zoom` or its rooms' edges.
+- In flight, `fall_lead` takes the place of `max_lead`'s y as the limit on looking down.
+- A landing from a flight, or from a jump at a height that pushes on the dead zone, moves the middle of the dead zone to that height, and drops the vertical look-ahead to zero. It counts as a push, and so is never a fidget. Any other landing changes nothing.
+- Players *fit* in a pane if their shadows fit with the margins, and their real positions fit without, both at `min_zoom`.
 - A room is an upright rectangle, so an L-shaped one is two that overlap. "Our rooms" in rule 6 are those that the view's players are in, and any between them, taken together. If a gap parts those rooms, the view may show any of the box around them.
 - The players win over a room's edges. If they can only be held by zooming out past those, the camera does so.
 - A player who joins the game shares the nearest player's view at once if they fit in it. Otherwise they get their own, even if another view had room. A player who's left out of one tick has left, and joins afresh, so they skip the wait.
-- Fitting together means fitting, with the margins, in nine tenths of the pane that the players would share if everyone were grouped afresh, and of the one that they really get.
-- A view splits on the first tick that its pane can't hold its players at `min_zoom`, with their margins. The margins never take more than half of a pane. If a player who's split off has already waited long enough with others, they merge in that same tick.
-- Panes have about equal areas. Two are side by side or stacked, as their players lie, and four on a 16:9 screen are quarters.
+- Fitting together means fitting in nine tenths of the pane that the players would share if everyone were grouped afresh, and of the one that they really get.
+- A view splits on the first tick that its players don't fit in its pane. The margins never take more than half of a pane. If a player who's split off has already waited long enough with others, they merge in that same tick.
+- Panes have about equal areas. Two are side by side or stacked, as their players lie, and four on a 16:9 screen are quarters. That goes by shadows, except in a split that only real positions call for.
 - Panes only move at a split, a merge, a change of screen size or when a view's last player leaves. They don't swap when players pass each other.
 - Grouping is greedy, so it doesn't always find the fewest views. A merge waits, without limit, for as long as its new panes would force another view to split.
 - A wait starts at zero on the first tick that players fit, and one tick apart starts it again. If they've only lately come near enough for the pane that they really get, the merge can take up to twice `merge_delay` from then.
 - Panes change in one tick. The picture stays still if it would still show the view's players. Otherwise that view cuts to them. A view starts to line up with its neighbor two ease times before they merge, as far as the edges of the merged view's rooms allow.
 - A player who outruns the easing, or teleports, drags the view along at its edge.
 - A margin is measured from the middle of a player's dead zone, so that a fidget doesn't move it.
+- A room that moves or changes size stays the same room, so a stay in it goes on counting, and a player can come straight back to it. Rooms have no ids, so an outline that's gone from the scene lives on in a new one if each has the other's center.
 - Of two rooms of the same area, a player who's in both is in the one that starts farther left, or else higher up.
-- A player *stands* in the smallest room that has their position, and *counts* as in the room that the camera goes by. A push on their dead zone changes rooms at once, and one who counts as in no room enters one at once. A fidget over the threshold shows just enough of the next room to keep them in view.
+- A player *stands* in the smallest room that has their real position, and *counts* as in the room that the camera goes by. A push on their dead zone changes rooms at once, and one who counts as in no room enters one at once. A fidget over the threshold shows just enough of the next room to keep them in view.
 - If a push took a player out of a room, and less than a second after that tick they stand in it again, they count as in it at once. Only their latest change of room can be undone so, and only if a push made it. A return that's itself a push can be undone in its turn.
 - A player who has stood in one room on every tick for a second or more counts as in it. That time is zero on their first tick there, and one tick elsewhere starts it again. The second is of the game's elapsed time, and isn't a setting.
+- During a jump, the room that a player counts as in only changes if they and their shadow stand in the same room, or both in none. That goes for a push, for coming straight back, and for entering from no room. A second's stay still settles a room.
 - A player who stands in no room keeps the one that they count as in until their next push, however long they stay.
 - A view whose players are in several rooms moves or zooms in by the least that keeps it inside them, or failing that, inside them and the rooms between its players. If only their margins cross an inner corner, it shows that much more. If no view inside the rooms holds the players, it may show any of the box around those rooms.
 - A view with a player who's in no room has no edges. A room that's too small to fill its view at `max_zoom` is centered.
