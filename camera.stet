@@ -159,6 +159,7 @@ spec fn are_in_range(settings: Settings) -> Bool {
   (zone, lead) = (settings.dead_zone, settings.max_lead)
   0.001 <= settings.min_zoom <= settings.max_zoom <= 10_000.0
     and [settings.margin, zone.x, zone.y, lead.x, lead.y].all(length => 0.0 <= length <= 1e9)
+    and [settings.jump_height, settings.fall_lead].all(length => 0.0 <= length <= 1e9)
     and [settings.look_ahead, settings.ease_time, settings.merge_delay].all(time => time >= 0)
 }
 

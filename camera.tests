@@ -62,6 +62,13 @@ test "settings that are out of range are refused" {
   expect Camera(Settings { merge_delay: -1 }) fails :merge_delay
 }
 
+test "jump_height and fall_lead are lengths from 0 to 1e9" {
+  (good, bad) = (each(0.0, 1e9), each(-1.0, 2e9, F64.nan()))
+  expect Camera(Settings { jump_height: good, fall_lead: good }) succeeds
+  expect Camera(Settings { jump_height: bad }) fails :jump_height
+  expect Camera(Settings { fall_lead: bad }) fails :fall_lead
+}
+
 test "a bad tick is refused" {
   var camera = Camera(Settings {})
   two = players_at([at(0.0, 0.0), at(1.0, 0.0)])

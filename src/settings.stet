@@ -21,12 +21,16 @@ pub data Settings {
   dead_zone: Vec = Vec { x: 24.0, y: 48.0 },
   // The camera aims at where a moving player will be after this long.
   look_ahead: Micros = 600_000,
-  // The farthest that it aims ahead, on each axis. A small y keeps jumps from rocking the view.
+  // The farthest that it aims ahead, on each axis. A small y keeps climbs from rocking the view.
   max_lead: Vec = Vec { x: 320.0, y: 60.0 },
   // How long a view takes to go nine tenths of the way to where it should be. With 0, it jumps.
   ease_time: Micros = 500_000,
   // How long the players of separate views have to fit together before those merge.
   merge_delay: Micros = 1_000_000,
+  // How far above their footing an airborne player can rise before the camera follows them.
+  jump_height: F64 = 240.0,
+  // The farthest that it aims below a player who's in flight, in place of max_lead's y.
+  fall_lead: F64 = 720.0,
 }
 
 // Names the setting that's out of range.
@@ -39,6 +43,8 @@ pub type BadSetting =
   | max_lead
   | ease_time
   | merge_delay
+  | jump_height
+  | fall_lead
 
 pub fn Settings.problem(self) -> BadSetting? {
   if not 0.001 <= @min_zoom <= 10_000.0 { return :min_zoom }
@@ -49,6 +55,8 @@ pub fn Settings.problem(self) -> BadSetting? {
   if not (is_length(@max_lead.x) and is_length(@max_lead.y)) { return :max_lead }
   if @ease_time < 0 { return :ease_time }
   if @merge_delay < 0 { return :merge_delay }
+  if not is_length(@jump_height) { return :jump_height }
+  if not is_length(@fall_lead) { return :fall_lead }
   none
 }
 
