@@ -1,4 +1,5 @@
 import ./geometry { Vec }
+import ./seating { Player }
 
 // The panes of one, two and three views.
 table Pane  | x: Int | y: Int | width: Int | height: Int {
@@ -28,7 +29,8 @@ test "a view that's about to merge stays in its room, if it and the merged view 
   room = Bounds { min: Vec { x: 0.0, y: 0.0 }, max: size }
   scene = Scene { width: 1920, height: 1080, players: [], rooms: [room] }
   tracks = spots.map(((x, y)) => {
-    Track.starting_at(Vec { x: F64(x) * size.x / 10.0, y: F64(y) * size.y / 10.0 }, [room])
+    position = Vec { x: F64(x) * size.x / 10.0, y: F64(y) * size.y / 10.0 }
+    Track.starting_as(Player { id: 0, position }, [room])
   })
 
   own = tracks[..each(1, 2)]

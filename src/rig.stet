@@ -76,9 +76,9 @@ pub fn Rig.next(self, screen: Rect, scene: Scene, elapsed: Duration) -> Rig {
     identical(
       result.tracks[place],
       if @track_of(player.id) is some(track) {
-        track.next(player.position, scene.rooms, elapsed, @settings)
+        track.next(player, scene.rooms, elapsed, @settings)
       } else {
-        Track.starting_at(player.position, scene.rooms)
+        Track.starting_as(player, scene.rooms)
       },
     )
   }
@@ -93,8 +93,8 @@ pub fn Rig.next(self, screen: Rect, scene: Scene, elapsed: Duration) -> Rig {
   places = scene.players.map(player => @seating.find(player.id))
   positions = seating.positions()
   tracks = List.filled_by(positions.size, player => {
-    place = places[player] else return Track.starting_at(positions[player], scene.rooms)
-    @tracks[place].next(positions[player], scene.rooms, elapsed, @settings)
+    place = places[player] else return Track.starting_as(scene.players[player], scene.rooms)
+    @tracks[place].next(scene.players[player], scene.rooms, elapsed, @settings)
   })
 
   ease_time = duration_of(@settings.ease_time)

@@ -6,7 +6,13 @@ import ./tiling { Rect }
 import ./wait { Wait, is_gap }
 
 pub type PlayerId = Int
-pub data Player { id: PlayerId, position: Vec }
+
+pub data Player {
+  id: PlayerId,
+  position: Vec,
+  // Whether they're jumping or falling. A ladder, a lift or water counts as ground.
+  airborne: Bool = false,
+}
 
 pub spec fn have_different_ids(players: [Player]) -> Bool {
   every a in 0..players.size, b in 0..a { players[a].id != players[b].id }

@@ -4,45 +4,63 @@ import ./geometry { Bounds, Vec }
 import ./glide { Pace }
 import ./micros { duration_of }
 import ./presence { Presence }
+import ./seating { Player }
 import ./settings { Settings }
+import ./stance { Stance }
 
 pub data Track {
   position: Vec,
-  // The middle of the dead zone, which only moves when the player pushes on its edge.
+  stance: Stance,
+  // The middle of the dead zone, which only moves when the shadow pushes on its edge, or at a
+  // landing.
   anchor: Vec,
   presence: Presence,
   // How far beyond the anchor to look.
   lead: Vec,
 }
 
-pub fn Track.starting_at(position: Vec, rooms: [Bounds]) -> Track {
-  presence = Presence.starting_at(position, rooms)
-  Track { position, anchor: position, presence, lead: Vec { x: 0.0, y: 0.0 } }
+pub fn Track.starting_as(player: Player, rooms: [Bounds]) -> Track {
+  position = player.position
+  Track {
+    position,
+    stance: Stance.starting_as(player),
+    anchor: position,
+    presence: Presence.starting_at(position, rooms),
+    lead: Vec { x: 0.0, y: 0.0 },
+  }
 }
 
 pub fn Track.ahead(self) -> Vec { @anchor.plus(@lead) }
 
 pub fn Track.next(
   self,
-  position: Vec,
+  player: Player,
   rooms: [Bounds],
   elapsed: Duration,
   settings: Settings,
 ) -> Track {
-  anchor = @anchor.kept_near(position, settings.dead_zone)
-  is_push = anchor != @anchor
+  position = player.position
+  stance = @stance.next(player, settings)
+  var anchor = @anchor.kept_near(stance.shadow, settings.dead_zone)
+  var lead = @lead_toward(anchor, elapsed, settings)
+
+  is_new_level = stance.phase == :ground
+    and (@stance.phase == :flight or (@stance.phase == :jump and anchor.y != @anchor.y))
+  if is_new_level { (anchor.y, lead.y) = (position.y, 0.0) }
+
+  is_push = is_new_level or anchor != @anchor
   presence = @presence.next(position, is_push, rooms, elapsed)
-  if elapsed == 0s { return Track { position, anchor, presence, lead: @lead } }
+  lead = lead.kept_near(Vec { x: 0.0, y: 0.0 }, settings.max_lead)
+  Track { position, stance, anchor, presence, lead }
+}
+
+// Returns the look-ahead, before its limits, once the dead zone has moved to `anchor`.
+fn Track.lead_toward(self, anchor: Vec, elapsed: Duration, settings: Settings) -> Vec {
+  if elapsed == 0s { return @lead }
 
   // This is the anchor's speed and not the player's, so that a fidget has none.
   wanted = anchor.minus(@anchor)
     .times(duration_of(settings.look_ahead).float_seconds() / elapsed.float_seconds())
   kept = Pace.over(elapsed, duration_of(settings.ease_time)).kept
-  lead = @lead.times(kept).plus(wanted.times(1.0 - kept))
-  Track {
-    position,
-    anchor,
-    presence,
-    lead: lead.kept_near(Vec { x: 0.0, y: 0.0 }, settings.max_lead),
-  }
+  @lead.times(kept).plus(wanted.times(1.0 - kept))
 }

@@ -1,0 +1,154 @@
+// Checks how the camera follows players who jump and fall.
+
+import /camera { Camera, View }
+import /src/geometry { Bounds, Vec }
+import /src/scene { Interest, Scene }
+import /src/seating { Player }
+import /src/settings { Settings }
+
+fn at(x: Int, y: Int) -> Vec { Vec { x: F64(x), y: F64(y) } }
+
+// A game in which one player moves and any others stand still, with the views of each tick so far.
+type Game {
+  camera: Camera,
+  width: Int = 1920,
+  height: Int = 1080,
+  rooms: List<Bounds> = [],
+  interests: List<Interest> = [],
+  others: List<Vec> = [],
+  player: Player = Player { id: 0, position: at(0, 0) },
+  ticks: List<List<View>> = [],
+}
+
+fn Game.new(settings: Settings = Settings {}) -> Game { Game { camera: Camera(settings) } }
+
+fn Game.tick(edit self, elapsed: Duration = 10ms) {
+  var players: List<Player> = [@player]
+  for position in @others { players.push(Player { id: players.size, position }) }
+
+  (rooms, interests) = (copy @rooms, copy @interests)
+  scene = Scene { width: @width, height: @height, players, rooms, interests }
+  @ticks.push(@camera.tick(scene, elapsed.micros()))
+}
+
+fn Game.stand(edit self, position: Vec, elapsed: Duration = 10ms) {
+  @player = Player { id: 0, position }
+  @tick(elapsed)
+}
+
+fn Game.hang(edit self, position: Vec, elapsed: Duration = 10ms) {
+  @player = Player { id: 0, position, airborne: true }
+  @tick(elapsed)
+}
+
+// Goes up to one height and lands at another, by 10 a tick, and across by `run` a tick.
+fn Game.jump(edit self, top: Int, landing: Int, run: Int = 0) {
+  while @player.position.y > F64(top) { @hang(@player.position.plus(at(run, -10))) }
+  while @player.position.y + 10.0 < F64(landing) { @hang(@player.position.plus(at(run, 10))) }
+  @stand(@player.position.plus(at(run, 10)))
+}
+
+// The moving player's view, on each tick and on the latest.
+fn Game.views(self) -> List<View> { @ticks.map(views => views[0]) }
+fn Game.view(self) -> View { @ticks[@ticks.size - 1][0] }
+
+fn Game.first_move(self) -> Int? { @ticks.find_where(views => views != @ticks[0]) }
+
+fn is_at(view: View, center: Vec) -> Bool { view.resting_center.distance_to(center) < 0.01 }
+
+fn Game.wait(edit self, ticks: Int = 1000) {
+  for _ in 0..ticks { @tick() }
+}
+
+fn Game.expect_rest(edit self, center: Vec, zoom: F64 = 1.5) {
+  @wait()
+  expect is_at(@view(), center) and @view().zoom.is_near(zoom, 1e-6)
+}
+
+test "a jump of jump_height doesn't move the view" {
+  var game = Game()
+  game.stand(at(0, 0))
+  game.jump(-240, 0)
+  game.expect_rest(at(0, 0))
+  expect game.first_move() is none
+}
+
+test "a higher one is followed from the tick that it passes that, and back down" {
+  var game = Game()
+  game.stand(at(0, 0))
+  game.jump(-250, 0)
+  game.expect_rest(at(0, 0))
+  expect game.first_move() == 25
+}
+
+test "landing on a ledge moves the view to its height" {
+  var game = Game()
+  game.stand(at(0, 0))
+  game.jump(-200, -150)
+  game.expect_rest(at(0, -150))
+  expect game.first_move() == 25
+  expect game.views().all(view => view.resting_center.y >= -150.0)
+}
+
+test "landing inside the dead zone changes nothing" {
+  var game = Game()
+  game.stand(at(0, 0))
+  game.jump(-200, each(-40, 40))
+  game.wait()
+  expect game.first_move() is none
+}
+
+test "a player who joins airborne is in flight" {
+  var game = Game()
+  for tick in 0..=20 { game.hang(at(0, -10 * tick)) }
+  game.expect_rest(at(0, -152))
+  expect game.first_move() == 5
+}
+
+test "a flight goes on until the landing, though it comes back to the footing" {
+  var game = Game()
+  game.stand(at(0, 0))
+  game.hang(at(0, each(-241, 49)))
+  game.hang(at(0, -100))
+  game.hang(at(0, 0))
+  game.hang(at(0, -200))
+  game.expect_rest(at(0, -152))
+}
+
+test "a drop is a jump as far as the dead zone's y, and then a flight" {
+  (drop, center) = each((48, 0), (49, 49))
+  var game = Game()
+  game.stand(at(0, 0))
+  game.hang(at(0, drop))
+  game.stand(at(0, drop))
+  game.expect_rest(at(0, center))
+}
+
+test "a landing from a flight centers the dead zone, on a tick of any length" {
+  var game = Game()
+  game.stand(at(0, 0))
+  for tick in 1..=40 { game.hang(at(0, -10 * tick)) }
+  game.stand(at(0, -390), each(0s, 1us, 1h))
+  game.expect_rest(at(0, -390))
+  expect game.views().all(view => view.resting_center.y > -390.01)
+}
+
+test "running jumps are followed exactly as a run is, even past a point of interest" {
+  var jumper = Game(), runner = Game()
+  jumper.interests = [Interest { position: at(600, -200), radius: 500.0, weight: 0.5 }]
+  runner.interests = jumper.interests
+  jumper.stand(at(0, 0))
+  for _ in 0..5 { jumper.jump(-200, 0, run: 5) }
+  jumper.jump(-200, -40, run: 5)
+  for tick in 0..jumper.ticks.size { runner.stand(at(5 * tick, 0)) }
+  expect jumper.ticks == runner.ticks
+}
+
+test "a landing leaves the look-ahead across as it was" {
+  var jumper = Game(), runner = Game()
+  jumper.stand(at(0, 0))
+  jumper.jump(-300, -100, run: 5)
+  jumper.jump(-300, -200, run: 5)
+  for tick in 0..jumper.ticks.size { runner.stand(at(5 * tick, 0)) }
+  expect jumper.views().map(view => view.center.x) == runner.views().map(view => view.center.x)
+}
