@@ -6,7 +6,7 @@ import ./micros { duration_of }
 import ./presence { Presence }
 import ./seating { Player }
 import ./settings { Settings }
-import ./stance { Stance }
+import ./stance { Phase, Stance }
 
 pub data Track {
   position: Vec,
@@ -50,8 +50,13 @@ pub fn Track.next(
 
   is_push = is_new_level or anchor != @anchor
   presence = @presence.next(position, is_push, rooms, elapsed)
-  lead = lead.kept_near(Vec { x: 0.0, y: 0.0 }, settings.max_lead)
-  Track { position, stance, anchor, presence, lead }
+  Track { position, stance, anchor, presence, lead: limited(lead, stance.phase, settings) }
+}
+
+fn limited(lead: Vec, phase: Phase, settings: Settings) -> Vec {
+  limit = settings.max_lead
+  down = if phase == :flight { settings.fall_lead } else { limit.y }
+  lead.kept_between(Vec { x: 0.0, y: 0.0 }.minus(limit), Vec { x: limit.x, y: down })
 }
 
 // Returns the look-ahead, before its limits, once the dead zone has moved to `anchor`.

@@ -152,3 +152,52 @@ test "a landing leaves the look-ahead across as it was" {
   for tick in 0..jumper.ticks.size { runner.stand(at(5 * tick, 0)) }
   expect jumper.views().map(view => view.center.x) == runner.views().map(view => view.center.x)
 }
+
+// The part of the world that a game would draw.
+fn seen(view: View) -> Bounds {
+  half = at(view.rect.width, view.rect.height).times(0.5 / view.zoom)
+  Bounds { min: view.center.minus(half), max: view.center.plus(half) }
+}
+
+fn is_inside(view: View, room: Bounds) -> Bool { room.padded(1e-6).has_all(seen(view)) }
+
+test "a long fall shows what's below, and the view doesn't sink far past the landing" {
+  var game = Game()
+  game.stand(at(0, 0))
+  for tick in 1..=400 { game.hang(at(0, 15 * tick)) }
+  expect game.view().zoom.is_near(1.125, 0.001) and seen(game.view()).max.y >= 6400.0
+
+  game.stand(at(0, 6000))
+  game.expect_rest(at(0, 6000))
+  expect game.views().all(view => view.resting_center.y <= 6050.0)
+}
+
+// The view's center is the middle of the dead zone plus the limit on looking ahead.
+const at_the_limit = Settings { dead_zone: at(0, 0), look_ahead: 1h.micros(), ease_time: 0 }
+
+test "fall_lead only limits looking down in flight, whether it's more or less than max_lead" {
+  fall_lead = each(0, 200)
+  (airborne, step, lead) = each((true, 10, fall_lead), (true, -10, -60), (false, 10, 60))
+  var game = Game(Settings { ..at_the_limit, fall_lead: F64(fall_lead), jump_height: 0.0 })
+  game.stand(at(0, 0))
+  game.player = Player { id: 0, position: at(10, step), airborne }
+  game.tick()
+  expect is_at(game.view(), at(330, step + lead))
+}
+
+test "a flight that starts on a tick of no time has its own limit at once" {
+  var game = Game(Settings { ..at_the_limit, fall_lead: 20.0 })
+  game.stand(at(0, 0))
+  game.stand(at(0, 10))
+  game.hang(at(0, 20), 0s)
+  expect is_at(game.view(), at(0, 40))
+}
+
+test "looking down a fall neither splits the view nor takes it out of its room" {
+  shaft = Bounds { min: at(-650, -1000), max: at(650, 800) }
+  var game = Game(Settings { fall_lead: 1e9, look_ahead: 1h.micros() })
+  (game.rooms, game.others) = ([shaft], [at(100, 300)])
+  game.stand(at(0, 0))
+  for tick in 1..=150 { game.hang(at(0, 5 * tick)) }
+  expect game.ticks.all(views => views.size == 1 and is_inside(views[0], shaft))
+}
