@@ -31,7 +31,7 @@ fn framing(tracks: [Track], pane: Rect, scene: Scene, settings: Settings) -> Fra
     wanted: worth_seeing(tracks, scene.interests).padded(settings.margin),
   }
 
-  strides = tracks.map(track => track.presence.last_stride)
+  strides = tracks.map(track => track.foothold(settings.dead_zone))
   edges = rooms_of(tracks)
     .map(rooms => subject.edges_in(rooms, scene.rooms, Bounds.around(strides), pane, settings))
   Framing { shot: subject.shot(edges, pane, settings), edges }

@@ -10,8 +10,9 @@ const settle_time = 1s
 pub type Presence {
   // The room that the camera goes by.
   pub readonly room: Bounds?,
-  // Where the player last pushed on their dead zone or changed rooms. Rooms have no ids, so `room`
-  // is found from this in each scene. While it's in no room, it follows every move.
+  // Where the player last pushed on their dead zone or changed rooms, or where their shadow did if
+  // it's in that room. Rooms have no ids, so `room` is found from this in each scene. While it's in
+  // no room, it follows every move.
   pub readonly last_stride: Vec,
   // The room that they stand in, and for how long they have.
   stands_in: Bounds?,
@@ -30,19 +31,23 @@ pub fn Presence.starting_at(position: Vec, rooms: [Bounds]) -> Presence {
   Presence { room, last_stride: position, stands_in: room }
 }
 
+// `shadow` is none unless the player is in a jump.
 pub fn Presence.next(
   self,
   position: Vec,
+  shadow: Vec?,
   is_push: Bool,
   rooms: [Bounds],
   elapsed: Duration,
 ) -> Presence {
   spec here = room_at(position, rooms)
+  spec shadow_is_elsewhere = shadow is some(point) and room_at(point, rooms) != here
 
   claim identical(result.stands_in, here)
   claim identical(result.room, room_at(result.last_stride, rooms))
   claim if here is not none and here == @stands_in { result.stood_for == @stood_for + elapsed }
-  claim if is_push { identical(result.room, here) }
+  claim if is_push and shadow is none { identical(result.room, here) }
+  claim if is_push and not shadow_is_elsewhere { result.room == here }
 
   // Stepping over a threshold starts the time again.
   claim if @stands_in is none { result.stood_for == 0s }
@@ -64,15 +69,35 @@ pub fn Presence.next(
   stood_for = if is_same_room(@stands_in, stands_in, rooms) { @stood_for + elapsed } else { 0s }
   since_change = @since_change + elapsed
   is_straight_back = since_change < settle_time and is_same_room(@pushed_out_of, stands_in, rooms)
+  has_stayed = stood_for >= settle_time
 
-  held = if is_push { none } else { room_at(@last_stride, rooms) }
-  moves_on = held is none or (held != stands_in and (is_straight_back or stood_for >= settle_time))
-  (room, last_stride) = if moves_on { (stands_in, position) } else { (held, @last_stride) }
+  shadow_in = if shadow is some(point) { room_at(point, rooms) } else { stands_in }
+  (room, last_stride) = if shadow_in == stands_in {
+    held = if is_push { none } else { room_at(@last_stride, rooms) }
+    moves_on = held is none or (held != stands_in and (is_straight_back or has_stayed))
+    if moves_on { (shadow_in, shadow else position) } else { (held, @last_stride) }
+  } else {
+    stride = @stride_in_own_room(shadow else position, position, rooms)
+    held = room_at(stride, rooms)
+    if held != stands_in and has_stayed { (stands_in, position) } else { (held, stride) }
+  }
 
   next = Presence { ..self, room, last_stride, stands_in, stood_for, since_change }
   if is_same_room(@room, room, rooms) { return next }
 
-  Presence { ..next, pushed_out_of: if is_push { @room } else { none }, since_change: 0s }
+  was_pushed = is_push and shadow_in == stands_in
+  Presence { ..next, pushed_out_of: if was_pushed { @room } else { none }, since_change: 0s }
+}
+
+// Returns a point that's still in the room that a jumper counts as in. That's their last stride,
+// unless the game has moved the room off it.
+fn Presence.stride_in_own_room(self, shadow: Vec, position: Vec, rooms: [Bounds]) -> Vec {
+  for point in [@last_stride, shadow, position] {
+    room = room_at(point, rooms)
+    if room == @room or is_same_room(@room, room, rooms) { return point }
+  }
+
+  @last_stride
 }
 
 // Whether a room of an earlier scene is this one of `rooms`. A game may move or resize a room, so

@@ -28,3 +28,7 @@ pub fn Stance.next(self, player: Player, settings: Settings) -> Stance {
     Stance { phase: :flight, shadow: position }
   }
 }
+
+pub fn Stance.jump_shadow(self) -> Vec? {
+  if @phase == :jump { @shadow } else { none }
+}

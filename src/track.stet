@@ -32,6 +32,16 @@ pub fn Track.starting_as(player: Player, rooms: [Bounds]) -> Track {
 
 pub fn Track.ahead(self) -> Vec { @anchor.plus(@lead) }
 
+// The point of their room that a view's edges have to take in. It's their last stride, unless a
+// jump has left that outside the dead zone, and then it's as near as the room allows.
+pub fn Track.foothold(self, dead_zone: Vec) -> Vec {
+  stride = @presence.last_stride
+  room = @presence.room else return stride
+  if @anchor.kept_near(stride, dead_zone) == @anchor { return stride }
+
+  stride.kept_near(@anchor, dead_zone).kept_between(room.min, room.max)
+}
+
 pub fn Track.next(
   self,
   player: Player,
@@ -49,7 +59,7 @@ pub fn Track.next(
   if is_new_level { (anchor.y, lead.y) = (position.y, 0.0) }
 
   is_push = is_new_level or anchor != @anchor
-  presence = @presence.next(position, is_push, rooms, elapsed)
+  presence = @presence.next(position, stance.jump_shadow(), is_push, rooms, elapsed)
   Track { position, stance, anchor, presence, lead: limited(lead, stance.phase, settings) }
 }
 

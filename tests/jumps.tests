@@ -201,3 +201,96 @@ test "looking down a fall neither splits the view nor takes it out of its room" 
   for tick in 1..=150 { game.hang(at(0, 5 * tick)) }
   expect game.ticks.all(views => views.size == 1 and is_inside(views[0], shaft))
 }
+
+const hall = Bounds { min: at(0, 0), max: at(1920, 1080) }
+const cellar = Bounds { min: at(0, 1080), max: at(1920, 2160) }
+
+fn in_cellar(start: Vec) -> Game {
+  var game = Game()
+  game.rooms = [hall, cellar]
+  game.stand(start)
+  game
+}
+
+test "a running jump through the ceiling doesn't change rooms" {
+  var game = in_cellar(at(700, 1250))
+  game.jump(1050, 1250, run: 5)
+  expect game.player.position == at(900, 1250)
+  game.expect_rest(at(876, 1440))
+  expect game.views().all(view => view.resting_center.y >= 1410.0)
+}
+
+test "landing in the room above does" {
+  var game = in_cellar(at(960, 1250))
+  game.jump(1050, 1070)
+  game.expect_rest(at(960, 720))
+}
+
+test "so does hanging there for a second" {
+  var game = in_cellar(at(960, 1250))
+  for _ in 1..=101 { game.hang(at(960, 1050)) }
+  expect game.views()[1..=100].all(view => is_at(view, at(960, 1410)))
+  expect 1400.0 < game.view().resting_center.y < 1409.99
+  game.expect_rest(at(960, 720))
+}
+
+test "a jumper's stay can't be undone by coming straight back, though they pushed during it" {
+  var game = in_cellar(at(700, 1250))
+  for tick in 1..=101 { game.hang(at(700 + tick, 1050)) }
+  game.hang(at(801, 1090))
+  game.wait(90)
+  expect game.view().resting_center.y < 800.0
+}
+
+test "a jump isn't a way of coming straight back" {
+  var game = in_cellar(at(960, 1000))
+  game.stand(at(960, 1100))
+  game.wait(20)
+  game.hang(at(960, 1075))
+  game.wait(90)
+  expect game.view().resting_center.y > 1430.0
+}
+
+test "a jump isn't a way into a room from outdoors" {
+  var game = Game()
+  game.rooms = [hall]
+  game.stand(at(960, 1250))
+  game.jump(1050, 1250)
+  game.wait()
+  expect game.first_move() is none
+}
+
+test "a jumper who goes through a door with their shadow changes rooms as a runner does" {
+  var jumper = Game(), runner = Game()
+  jumper.rooms = [hall]
+  if each(false, true) {
+    jumper.rooms.push(Bounds { min: at(1920, 0), max: at(3840, 1080) })
+  }
+
+  runner.rooms = jumper.rooms
+  jumper.stand(at(1900, 900))
+  jumper.jump(800, 900, run: 5)
+  for tick in 0..jumper.ticks.size { runner.stand(at(1900 + 5 * tick, 900)) }
+  expect jumper.ticks == runner.ticks
+}
+
+test "a jumper keeps a room that moves off the place where they last pushed" {
+  var game = in_cellar(at(10, 1250))
+  game.hang(at(30, 1070))
+  game.rooms[1].min.x = 20.0
+  game.wait(90)
+  expect game.view().resting_center.distance_to(at(660, 1430)) < 0.5
+}
+
+test "a room that was settled at the top of a jump is framed from where the player lands" {
+  low = Bounds { min: at(0, 0), max: at(3000, 1100) }
+  tall = Bounds { min: at(3000, -3000), max: at(5000, 1100) }
+  pit = Bounds { min: at(3000, 190), max: at(3200, 1100) }
+  var game = Game()
+  (game.rooms, game.others) = ([low, tall, pit], [at(2900, 200)])
+  game.stand(at(3100, 200))
+  game.hang(at(3100, -30))
+  game.wait(150)
+  game.stand(at(3100, 180))
+  game.expect_rest(at(3000, 360))
+}
