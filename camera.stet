@@ -118,9 +118,9 @@ export fn Camera.tick(edit self, scene: Scene, elapsed: Micros) -> List<View> fa
 
   claim identical(@rig.settings, old @rig.settings)
 
-  // Players only share a view if it can hold them, with their margins.
+  // Players only share a view if it can hold them, and their shadows with the margins.
   claim if succeeds {
-    @rig.seating.grouping.holds_everyone(@rig.seating.positions(), reach)
+    @rig.seating.grouping.fits_everyone(@rig.seating.shadows, @rig.seating.positions(), reach)
   }
 
   // **Resting position.** The next one comes from the last and the scene, and from no shake.

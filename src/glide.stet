@@ -47,7 +47,9 @@ fn shifted(shot: Shot, from: Shot, to: Shot, share: F64) -> Shot {
 pub fn Glide.showing(self, players: [Vec], pane: Rect, settings: Settings) -> Glide {
   require not players.is_empty()
   proved require settings.problem() is none, players.all(player => player.is_in_world())
-  proved require every a in players, b in players { fit_in(pane, settings.reach(), a, b) }
+  proved require every a in players, b in players {
+    fit_in(pane, settings.reach().without_margins(), a, b)
+  }
 
   claim result.shot.holds(players, pane) and settings.allows_scale(result.shot.scale)
 

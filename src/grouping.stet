@@ -8,6 +8,9 @@ import ./tiling { Pixels, Rect, cover_exactly, tile, widest_axis }
 // What limits how far apart the players of one view can be.
 pub data Reach { min_zoom: F64, margin: F64 }
 
+// The margins go by shadows, so real positions only have to fit at this reach.
+pub fn Reach.without_margins(self) -> Reach { Reach { ..self, margin: 0.0 } }
+
 // How far apart players can be along a pane's side. The margins never take more than half of it,
 // so that players who stand together fit in any pane.
 fn Reach.across(self, pixels: Pixels) -> F64 {
@@ -170,7 +173,12 @@ fn in_view<T: Copy>(items: [T], view_of: [Size], view: Int) -> List<T> {
   chosen
 }
 
-// Any two players who share a view fit in its pane, with their margins.
+// In each pane, the shadows fit with their margins, and the real positions fit without.
+pub spec fn Grouping.fits_everyone(self, shadows: [Vec], positions: [Vec], reach: Reach) -> Bool {
+  @holds_everyone(shadows, reach) and @holds_everyone(positions, reach.without_margins())
+}
+
+// Any two players who share a view fit in its pane, with the reach's margins.
 pub spec fn Grouping.holds_everyone(self, positions: [Vec], reach: Reach) -> Bool {
   positions.size == @view_of.size and every a in 0..positions.size, b in 0..positions.size {
     if @view_of[a] == @view_of[b] {
@@ -197,12 +205,13 @@ pub fn Grouping.crowded_view(self, positions: [Vec], reach: Reach) -> Int? {
 }
 
 // Splits views until each one holds its players. A split shrinks every pane, so it may cause more.
-pub fn Grouping.split_to_fit(self, positions: [Vec], reach: Reach) -> Grouping {
-  require positions.size == @view_of.size <= @screen.most_panes()
-  proved require is_sane(reach, positions)
+// Shadows go first, so a jump can only add to the splits that they call for.
+pub fn Grouping.split_to_fit(self, shadows: [Vec], positions: [Vec], reach: Reach) -> Grouping {
+  require shadows.size == positions.size, positions.size == @view_of.size <= @screen.most_panes()
+  proved require is_sane(reach, shadows), is_sane(reach, positions)
 
   claim result.screen == @screen and result.view_of.size == @view_of.size
-  claim result.holds_everyone(positions, reach)
+  claim result.fits_everyone(shadows, positions, reach)
 
   // It never brings players together.
   claim every a in 0..positions.size, b in 0..positions.size {
@@ -214,8 +223,12 @@ pub fn Grouping.split_to_fit(self, positions: [Vec], reach: Reach) -> Grouping {
     // Each split adds a view, and there can't be more views than players.
     decreases max(positions.size - grouping.panes.size, 0)
 
-    crowded = grouping.crowded_view(positions, reach) else return grouping
-    grouping = grouping.split(crowded, positions, reach)
+    if grouping.crowded_view(shadows, reach) is some(crowded) {
+      grouping = grouping.split(crowded, shadows, reach)
+    } else {
+      crowded = grouping.crowded_view(positions, reach.without_margins()) else return grouping
+      grouping = grouping.split(crowded, positions, reach.without_margins())
+    }
   }
 }
 

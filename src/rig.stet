@@ -51,6 +51,8 @@ pub fn Rig.new(settings: Settings) -> Rig {
   Rig { settings, seating, tracks: [], glides: [Glide.resting(shot)] }
 }
 
+pub spec fn Rig.shadows(self) -> [Vec] { @tracks.map(track => track.stance.shadow) }
+
 spec fn Rig.track_of(self, id: PlayerId) -> Track? {
   if @seating.find(id) is some(place) { @tracks[place] } else { none }
 }
@@ -65,6 +67,7 @@ pub fn Rig.next(self, screen: Rect, scene: Scene, elapsed: Duration) -> Rig {
     @seating.next(
       screen,
       scene.players,
+      result.shadows(),
       elapsed,
       @settings.reach(),
       duration_of(@settings.merge_delay),
@@ -83,20 +86,21 @@ pub fn Rig.next(self, screen: Rect, scene: Scene, elapsed: Duration) -> Rig {
     )
   }
 
-  merge_delay = duration_of(@settings.merge_delay)
-  seating = @seating.next(screen, scene.players, elapsed, @settings.reach(), merge_delay)
-  if scene.players.is_empty() {
-    return Rig { settings: @settings, seating, tracks: [], glides: [@glides[0]] }
-  }
-
-  grouping = seating.grouping
   places = scene.players.map(player => @seating.find(player.id))
-  positions = seating.positions()
-  tracks = List.filled_by(positions.size, player => {
+  tracks = List.filled_by(places.size, player => {
     place = places[player] else return Track.starting_as(scene.players[player], scene.rooms)
     @tracks[place].next(scene.players[player], scene.rooms, elapsed, @settings)
   })
 
+  shadows = tracks.map(track => track.stance.shadow)
+  merge_delay = duration_of(@settings.merge_delay)
+  seating = @seating.next(screen, scene.players, shadows, elapsed, @settings.reach(), merge_delay)
+  if scene.players.is_empty() {
+    return Rig { settings: @settings, seating, tracks, glides: [@glides[0]] }
+  }
+
+  grouping = seating.grouping
+  positions = seating.positions()
   ease_time = duration_of(@settings.ease_time)
   pace = Pace.over(elapsed, ease_time)
 
@@ -125,7 +129,7 @@ fn Rig.with_players_shown(
     identical(positions[place], player.position) and player.position.is_in_world()
   }
 
-  proved require seating.grouping.holds_everyone(positions, @settings.reach())
+  proved require seating.grouping.holds_everyone(positions, @settings.reach().without_margins())
 
   claim holds_view(result.shot, seating, view) and @settings.allows_scale(result.shot.scale)
 

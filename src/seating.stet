@@ -1,9 +1,9 @@
 // Carries the grouping from tick to tick, as players come, go, part and meet again.
 
 import ./geometry { Vec }
-import ./grouping { Grouping, Reach, arrange, fit_in, fits_across, is_sane, still_fit_in }
+import ./grouping { Grouping, Reach, arrange, fit_in, fits_across, is_sane, screen_holds_everyone }
 import ./tiling { Rect }
-import ./wait { Wait, is_gap }
+import ./wait { Gap, Wait, is_gap }
 
 pub type PlayerId = Int
 
@@ -26,19 +26,25 @@ fn reach_to_merge(reach: Reach) -> Reach {
   Reach { ..reach, min_zoom: reach.min_zoom / merge_share }
 }
 
+fn has_room_to_merge(pane: Rect, gap: Gap, reach: Reach) -> Bool {
+  tighter = reach_to_merge(reach)
+  tighter.spans(pane, gap.shadows) and tighter.without_margins().spans(pane, gap.positions)
+}
+
 pub type Seating {
   pub readonly players: List<Player>,
+  pub readonly shadows: List<Vec>,
   pub readonly grouping: Grouping,
   // There's one for each two players who fit together. It's at `[a][b]`, for b < a.
   waits: List<List<Wait?>>,
 }
-  where players.size == grouping.view_of.size == waits.size,
+  where players.size == shadows.size == grouping.view_of.size == waits.size,
     players.size <= grouping.screen.most_panes(),
     every a, row in waits { row.size == a }
   claim have_different_ids(@players)
 
 pub fn Seating.empty(screen: Rect) -> Seating {
-  Seating { players: [], grouping: arrange(screen, [], []), waits: [] }
+  Seating { players: [], shadows: [], grouping: arrange(screen, [], []), waits: [] }
 }
 
 // Returns a player's place in `players`.
@@ -108,8 +114,12 @@ spec fn Seating.had_room(self, later: Grouping, a: Size, b: Size, reach: Reach) 
 
   pane = later.panes[later.view_of[a]]
   @waits[a][b] is some(wait)
-    and fits_across(pane.width, less_a_tenth(reach), wait.widest_gap().x)
-    and fits_across(pane.height, less_a_tenth(reach), wait.widest_gap().y)
+    and gap_fits(pane, less_a_tenth(reach), wait.widest_gap().shadows)
+    and gap_fits(pane, less_a_tenth(reach).without_margins(), wait.widest_gap().positions)
+}
+
+spec fn gap_fits(pane: Rect, reach: Reach, gap: Vec) -> Bool {
+  fits_across(pane.width, reach, gap.x) and fits_across(pane.height, reach, gap.y)
 }
 
 spec fn Seating.all_had_room(self, later: Grouping, reach: Reach) -> Bool {
@@ -123,17 +133,20 @@ pub spec fn less_a_tenth(reach: Reach) -> Reach {
   Reach { min_zoom: reach.min_zoom / 0.9, margin: reach.margin }
 }
 
-// Two players only have a time while they fit in nine tenths of the screen, with their margins. It
-// starts at zero, and grows by just the time that passes.
+// Two players only have a time while they fit in nine tenths of the screen, their shadows with the
+// margins. It starts at zero, and grows by just the time that passes.
 pub spec fn times_are_true(
   before: Seating,
   after: Seating,
   elapsed: Duration,
   reach: Reach,
 ) -> Bool {
-  every a in after.players, b in after.players {
+  (screen, tighter) = (after.grouping.screen, less_a_tenth(reach))
+  every first in 0..after.players.size, second in 0..after.players.size {
+    (a, b) = (after.players[first], after.players[second])
     if after.fit_time(a.id, b.id) is some(time) {
-      fit_in(after.grouping.screen, less_a_tenth(reach), a.position, b.position)
+      fit_in(screen, tighter, after.shadows[first], after.shadows[second])
+        and fit_in(screen, tighter.without_margins(), a.position, b.position)
         and time
           == if before.fit_time(a.id, b.id) is some(earlier) { earlier + elapsed } else { 0s }
     }
@@ -144,14 +157,18 @@ pub spec fn times_are_true(
 pub spec fn gaps_are_true(before: Seating, after: Seating, delay: Duration) -> Bool {
   every a in 0..after.players.size, b in 0..a {
     (one, other) = (after.players[a], after.players[b])
-    gap = one.position.gap_to(other.position)
+    gap = Gap {
+      shadows: after.shadows[a].gap_to(after.shadows[b]),
+      positions: one.position.gap_to(other.position),
+    }
+
     if after.waits[a][b] is some(wait) {
       before.leads_to(wait, before.find(one.id), before.find(other.id), gap, delay)
     }
   }
 }
 
-spec fn Seating.leads_to(self, wait: Wait, a: Size?, b: Size?, gap: Vec, delay: Duration) -> Bool {
+spec fn Seating.leads_to(self, wait: Wait, a: Size?, b: Size?, gap: Gap, delay: Duration) -> Bool {
   opaque
   wait.remembers(gap, wait.time, delay)
     and if @last_wait(a, b) is some(earlier) { wait.remembers_all(earlier, delay) }
@@ -173,17 +190,19 @@ pub fn Seating.next(
   self,
   screen: Rect,
   players: [Player],
+  shadows: [Vec],
   elapsed: Duration,
   reach: Reach,
   delay: Duration,
 ) -> Seating {
-  require players.size <= screen.most_panes()
+  require players.size == shadows.size <= screen.most_panes()
   proved require have_different_ids(players), elapsed >= 0s
   proved require is_sane(reach, players.map(player => player.position))
-    and reach.min_zoom <= 10_000.0
+  proved require is_sane(reach, shadows) and reach.min_zoom <= 10_000.0
 
   claim identical(result.players, players) and result.grouping.screen == screen
-  claim result.grouping.holds_everyone(players.map(player => player.position), reach)
+  claim identical(result.shadows, shadows)
+  claim result.grouping.fits_everyone(shadows, players.map(player => player.position), reach)
   claim merges_waited(self, result, delay)
   claim merges_had_room(self, result, reach)
   claim gaps_are_true(self, result, delay)
@@ -191,14 +210,14 @@ pub fn Seating.next(
 
   positions = players.map(player => player.position)
   places = players.map(player => @find(player.id))
-  kept = @grouping.reseat(screen, @carried_views(places, positions), positions)
+  kept = @grouping.reseat(screen, @carried_views(places, positions), shadows)
   prove every a in 0..players.size, b in 0..players.size {
     if @are_apart(players[a].id, players[b].id) { kept.view_of[a] != kept.view_of[b] }
   }
 
-  ideal = ideal_grouping(screen, positions, reach)
-  waits = @next_waits(ideal, places, positions, elapsed, delay)
-  waiting = Seating { players, grouping: kept, waits }
+  ideal = ideal_grouping(screen, shadows, positions, reach)
+  waits = @next_waits(ideal, places, shadows, positions, elapsed, delay)
+  waiting = Seating { players, shadows, grouping: kept, waits }
   next = Seating { ..waiting, grouping: waiting.regrouped(reach, delay) }
   prove every a, player in players { next.find(player.id) == a }
 
@@ -208,15 +227,15 @@ pub fn Seating.next(
 // Makes this tick's merges and splits. A merge may spare a view its split, and a split may free a
 // player who has already waited for another view.
 fn Seating.regrouped(self, reach: Reach, delay: Duration) -> Grouping {
-  proved require is_sane(reach, @positions()) and reach.min_zoom <= 10_000.0
+  proved require is_sane(reach, @shadows), is_sane(reach, @positions()), reach.min_zoom <= 10_000.0
 
-  claim result.screen == @grouping.screen and result.holds_everyone(@positions(), reach)
+  claim result.screen == @grouping.screen and result.fits_everyone(@shadows, @positions(), reach)
   claim @may_be_grouped(result.view_of, delay)
   claim @all_had_room(result, reach)
 
   if @due_merge(reach, delay) is some(merged) { return merged }
 
-  split = @grouping.split_to_fit(@positions(), reach)
+  split = @grouping.split_to_fit(@shadows, @positions(), reach)
   if split.panes.size == @grouping.panes.size { return split }
 
   Seating { ..self, grouping: split }.due_merge(reach, delay) else split
@@ -248,28 +267,25 @@ fn Seating.carried_views(self, places: [Size?], positions: [Vec]) -> List<Size> 
 }
 
 // How the players would be grouped if they had no past. Those who share a view there fit together.
-fn ideal_grouping(screen: Rect, positions: [Vec], reach: Reach) -> Grouping {
-  require positions.size <= screen.most_panes()
+fn ideal_grouping(screen: Rect, shadows: [Vec], positions: [Vec], reach: Reach) -> Grouping {
+  require shadows.size == positions.size <= screen.most_panes()
 
-  proved require is_sane(reach, positions) and reach.min_zoom <= 10_000.0
+  proved require is_sane(reach, shadows), is_sane(reach, positions), reach.min_zoom <= 10_000.0
 
   claim result.view_of.size == positions.size
-  claim result.holds_everyone(positions, less_a_tenth(reach))
+  claim result.fits_everyone(shadows, positions, less_a_tenth(reach))
   claim every a in 0..positions.size, b in 0..positions.size {
     if result.view_of[a] == result.view_of[b] {
-      fit_in(screen, less_a_tenth(reach), positions[a], positions[b])
+      fit_in(screen, less_a_tenth(reach), shadows[a], shadows[b])
+        and fit_in(screen, less_a_tenth(reach).without_margins(), positions[a], positions[b])
     }
   }
 
   tighter = reach_to_merge(reach)
-  ideal =
-    arrange(screen, List.filled(positions.size, 0), positions).split_to_fit(positions, tighter)
-  prove every a in 0..positions.size, b in 0..positions.size {
-    if ideal.view_of[a] == ideal.view_of[b] { fit_in(screen, tighter, positions[a], positions[b]) }
-  } by {
-    still_fit_in(ideal.panes[ideal.view_of[a]], screen, tighter, positions[a], positions[b])
-  }
-
+  together = arrange(screen, List.filled(shadows.size, 0), shadows)
+  ideal = together.split_to_fit(shadows, positions, tighter)
+  proof screen_holds_everyone(ideal, shadows, tighter)
+  proof screen_holds_everyone(ideal, positions, tighter.without_margins())
   ideal
 }
 
@@ -278,11 +294,13 @@ fn Seating.next_waits(
   self,
   ideal: Grouping,
   places: [Size?],
+  shadows: [Vec],
   positions: [Vec],
   elapsed: Duration,
   delay: Duration,
 ) -> List<List<Wait?>> {
-  require places.size == positions.size == ideal.view_of.size, @are_places(places)
+  require places.size == shadows.size == positions.size == ideal.view_of.size, @are_places(places)
+  proved require shadows.all(shadow => shadow.is_in_world())
   proved require positions.all(position => position.is_in_world()), elapsed >= 0s
 
   claim result.size == places.size and every a, row in result { row.size == a }
@@ -290,14 +308,14 @@ fn Seating.next_waits(
     if result[a][b] is some(wait) {
       ideal.view_of[a] == ideal.view_of[b]
         and wait.time == @next_time(places[a], places[b], elapsed)
-        and @leads_to(wait, places[a], places[b], positions[a].gap_to(positions[b]), delay)
+        and @leads_to(wait, places[a], places[b], Gap.between(shadows, positions, a, b), delay)
     }
   }
 
   List.filled_by(places.size, a => List.filled_by(a, b => {
-    gap = positions[a].gap_to(positions[b])
-    is_waiting = ideal.view_of[a] == ideal.view_of[b]
-    if is_waiting { @longer_wait(places[a], places[b], gap, elapsed, delay) } else { none }
+    if ideal.view_of[a] != ideal.view_of[b] { return none }
+
+    @longer_wait(places[a], places[b], Gap.between(shadows, positions, a, b), elapsed, delay)
   }))
 }
 
@@ -305,7 +323,7 @@ fn Seating.longer_wait(
   self,
   a: Size?,
   b: Size?,
-  gap: Vec,
+  gap: Gap,
   elapsed: Duration,
   delay: Duration,
 ) -> Wait {
@@ -338,7 +356,7 @@ fn Seating.due_merge(self, reach: Reach, delay: Duration) -> Grouping? {
 fn Seating.has_fit_in(self, pane: Rect, a: Size, b: Size, reach: Reach) -> Bool {
   require a < @players.size, b < @players.size
 
-  @wait(a, b) is some(wait) and reach_to_merge(reach).spans(pane, wait.widest_gap())
+  @wait(a, b) is some(wait) and has_room_to_merge(pane, wait.widest_gap(), reach)
 }
 
 // Lists each two players who'd share a view of `later` that's made from several present ones.
@@ -388,8 +406,8 @@ pub fn Seating.merged(self, reach: Reach, delay: Duration) -> Grouping? {
   }
 
   claim if result is some(grouping) { @may_be_grouped(grouping.view_of, delay) }
-  claim if result is some(grouping) and is_sane(reach, @positions()) {
-    grouping.holds_everyone(@positions(), reach)
+  claim if result is some(grouping) and is_sane(reach, @shadows) and is_sane(reach, @positions()) {
+    grouping.fits_everyone(@shadows, @positions(), reach)
   }
 
   var labels = copy @grouping.view_of
@@ -408,13 +426,16 @@ pub fn Seating.merged(self, reach: Reach, delay: Duration) -> Grouping? {
   if labels == @grouping.view_of { return none }
 
   positions = @positions()
-  grouping = arrange(@grouping.screen, labels, positions)
+  grouping = arrange(@grouping.screen, labels, @shadows)
   has_spare = @merging_pairs(grouping).all(((a, b)) => {
     pane = grouping.panes[grouping.view_of[a]]
-    reach_to_merge(reach).spans(pane, positions[a].gap_to(positions[b]))
+    has_room_to_merge(pane, Gap.between(@shadows, positions, a, b), reach)
   })
 
-  if has_spare and grouping.crowded_view(positions, reach) is none { grouping } else { none }
+  fits = has_spare
+    and grouping.crowded_view(@shadows, reach) is none
+    and grouping.crowded_view(positions, reach.without_margins()) is none
+  if fits { grouping } else { none }
 }
 
 // Any two players with the same label already share a view, or have waited.

@@ -4,15 +4,19 @@ const delay = 1s
 
 fn player(id: PlayerId, x: F64, y: F64 = 0.0) -> Player { Player { id, position: Vec { x, y } } }
 
+fn Seating.after(self, players: [Player], elapsed: Duration) -> Seating {
+  @next(hd, players, players.map(each => each.position), elapsed, reach, delay)
+}
+
 // Plays some ticks of 100 ms, and returns each player's view.
 fn Seating.play(edit self, players: [Player], ticks: Int = 1) -> List<Size> {
-  for _ in 0..ticks { self = @next(hd, players, 100ms, reach, delay) }
+  for _ in 0..ticks { self = @after(players, 100ms) }
   @grouping.view_of
 }
 
 fn row(xs: [F64]) -> List<Player> { List.filled_by(xs.size, id => player(id, xs[id])) }
 
-fn seated(players: [Player]) -> Seating { Seating.empty(hd).next(hd, players, 0s, reach, delay) }
+fn seated(players: [Player]) -> Seating { Seating.empty(hd).after(players, 0s) }
 
 test "views merge when the delay is over, and not a tick before" {
   var seating = seated(row([0.0, 5000.0]))
@@ -29,7 +33,7 @@ test "one tick apart starts the wait again" {
 }
 
 test "a long tick in which players first fit doesn't count" {
-  seating = seated(row([0.0, 5000.0])).next(hd, row([0.0, 10.0]), 1h, reach, delay)
+  seating = seated(row([0.0, 5000.0])).after(row([0.0, 10.0]), 1h)
   expect seating.grouping.view_of == [0, 1]
 }
 

@@ -3,6 +3,19 @@
 
 import ./geometry { Vec }
 
+// How far apart two players are on each axis, by their shadows and by their real positions.
+pub data Gap { shadows: Vec, positions: Vec }
+
+pub fn Gap.between(shadows: [Vec], positions: [Vec], a: Size, b: Size) -> Gap {
+  require max(a, b) < shadows.size == positions.size
+
+  Gap { shadows: shadows[a].gap_to(shadows[b]), positions: positions[a].gap_to(positions[b]) }
+}
+
+fn Gap.at_least(self, other: Gap) -> Gap {
+  Gap { shadows: @shadows.at_least(other.shadows), positions: @positions.at_least(other.positions) }
+}
+
 // A wait is cut into laps, each as long as the merge delay or a little more. So this lap and the
 // one before it reach back by at least the delay, and by no more than about two.
 pub type Wait {
@@ -10,13 +23,13 @@ pub type Wait {
   // The `time` at which this lap began.
   lap_start: Duration,
   // The players' greatest distance on each axis.
-  this_lap: Vec,
-  last_lap: Vec,
+  this_lap: Gap,
+  last_lap: Gap,
 }
   claim 0s <= @lap_start <= @time and is_gap(@this_lap) and is_gap(@last_lap)
 
 // The wait still counts a gap that it was given at the time `at`, unless that's over a lap ago.
-pub spec fn Wait.remembers(self, gap: Vec, at: Duration, delay: Duration) -> Bool {
+pub spec fn Wait.remembers(self, gap: Gap, at: Duration, delay: Duration) -> Bool {
   opaque
   at <= @time
     and (is_within(gap, @this_lap)
@@ -26,16 +39,24 @@ pub spec fn Wait.remembers(self, gap: Vec, at: Duration, delay: Duration) -> Boo
 
 pub spec fn Wait.remembers_all(self, earlier: Wait, delay: Duration) -> Bool {
   opaque
-  every gap: Vec, at: Duration {
+  every gap: Gap, at: Duration {
     if earlier.remembers(gap, at, delay) { @remembers(gap, at, delay) }
   }
 }
 
-spec fn is_within(gap: Vec, limit: Vec) -> Bool { gap.x <= limit.x and gap.y <= limit.y }
-pub spec fn is_gap(gap: Vec) -> Bool { gap.x >= 0.0 and gap.y >= 0.0 }
+spec fn is_within(gap: Gap, limit: Gap) -> Bool {
+  is_at_most(gap.shadows, limit.shadows) and is_at_most(gap.positions, limit.positions)
+}
+
+pub spec fn is_gap(gap: Gap) -> Bool {
+  zero = Vec { x: 0.0, y: 0.0 }
+  is_at_most(zero, gap.shadows) and is_at_most(zero, gap.positions)
+}
+
+spec fn is_at_most(a: Vec, b: Vec) -> Bool { a.x <= b.x and a.y <= b.y }
 
 // A wait starts at zero, since we don't know when in the last tick the two came to fit.
-pub fn Wait.new(gap: Vec) -> Wait {
+pub fn Wait.new(gap: Gap) -> Wait {
   proved require is_gap(gap)
 
   claim every delay: Duration { result.remembers(gap, result.time, delay) }
@@ -43,7 +64,7 @@ pub fn Wait.new(gap: Vec) -> Wait {
   Wait { time: 0s, lap_start: 0s, this_lap: gap, last_lap: gap }
 }
 
-pub fn Wait.next(self, gap: Vec, elapsed: Duration, delay: Duration) -> Wait {
+pub fn Wait.next(self, gap: Gap, elapsed: Duration, delay: Duration) -> Wait {
   proved require is_gap(gap), elapsed >= 0s
 
   claim result.time == @time + elapsed and result.remembers(gap, result.time, delay)
@@ -56,8 +77,8 @@ pub fn Wait.next(self, gap: Vec, elapsed: Duration, delay: Duration) -> Wait {
   Wait { time, lap_start: time, this_lap: gap, last_lap: if delay > 0s { this_lap } else { gap } }
 }
 
-pub fn Wait.widest_gap(self) -> Vec {
-  claim every gap: Vec, at: Duration, delay: Duration {
+pub fn Wait.widest_gap(self) -> Gap {
+  claim every gap: Gap, at: Duration, delay: Duration {
     if @remembers(gap, at, delay) and @time - at < delay { is_within(gap, result) }
   }
 

@@ -294,3 +294,74 @@ test "a room that was settled at the top of a jump is framed from where the play
   game.stand(at(3100, 180))
   game.expect_rest(at(3000, 360))
 }
+
+fn Game.view_counts(self) -> List<Int> { @ticks.map(views => views.size) }
+
+test "a jump doesn't split a view that can show it" {
+  var game = Game()
+  game.others = [at(0, 0)]
+  game.stand(at(300, -700))
+  game.jump(-900, -700)
+  game.wait(200)
+  expect game.view_counts().all(count => count == 1)
+}
+
+test "one that's too high splits it, until the players have fit in nine tenths for the delay" {
+  var game = Game(Settings { jump_height: 500.0 })
+  game.others = [at(0, 0)]
+  game.stand(at(300, -700))
+  game.jump(-1100, -700)
+  game.wait(200)
+  for tick, count in game.view_counts() {
+    expect count == if 39 <= tick <= 152 { 2 } else { 1 }
+  }
+}
+
+test "a jumper's shadow needs its margin, though they've come nearer to the others" {
+  var game = Game()
+  game.others = [at(0, -840)]
+  game.stand(at(0, 0))
+  game.hang(at(0, -200))
+  game.others[0].y -= 1.0
+  game.tick()
+  expect game.view_counts() == [1, 1, 2]
+}
+
+test "a newcomer shares a jumper's view if the shadows fit with margins, and the players without" {
+  (y, count) = each((580, 1), (581, 2), (-840, 1), (-841, 2))
+  var game = Game(Settings { jump_height: 500.0 })
+  game.stand(at(0, 0))
+  game.hang(at(0, -500))
+  game.others = [at(0, y)]
+  game.tick()
+  expect game.view_counts() == [1, 1, count]
+}
+
+test "jumps don't hold up a merge, if they fit in nine tenths of the pane" {
+  (top, count) = each((-272, 1), (-273, 2))
+  var game = Game(Settings { jump_height: 500.0 })
+  game.others = [at(0, 5000)]
+  game.stand(at(0, 0))
+  game.others = [at(0, 700)]
+  for _ in 0..=50 {
+    game.hang(at(0, top))
+    game.stand(at(0, 0))
+  }
+
+  expect game.view_counts()[100..] == [2, count, count]
+}
+
+test "a jump that the whole screen could show doesn't count toward a merge into half of it" {
+  var game = Game(Settings { jump_height: 500.0 })
+  game.others = [at(0, 5000), at(0, 9000)]
+  game.stand(at(0, 0))
+  game.others = [at(0, 100), at(0, 200)]
+  game.wait(50)
+  game.hang(at(0, -400))
+  game.others[1] = at(0, 9000)
+  game.stand(at(0, 0))
+  game.wait(98)
+  expect game.view_counts().all(count => count == 3)
+  game.wait(100)
+  expect game.view_counts().last() == 2
+}

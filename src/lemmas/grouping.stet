@@ -8,7 +8,7 @@ proof fn still_fits_across(pixels: Pixels, more: Pixels, reach: Reach, distance:
   claim fits_across(more, reach, distance)
 }
 
-pub proof fn still_fit_in(pane: Rect, larger: Rect, reach: Reach, a: Vec, b: Vec) {
+proof fn still_fit_in(pane: Rect, larger: Rect, reach: Reach, a: Vec, b: Vec) {
   require pane.width <= larger.width, pane.height <= larger.height
   require is_sane(reach, []), fit_in(pane, reach, a, b)
 
@@ -19,6 +19,19 @@ pub proof fn still_fit_in(pane: Rect, larger: Rect, reach: Reach, a: Vec, b: Vec
   still_fits_across(pane.width, larger.width, reach, b.x - a.x)
   still_fits_across(pane.height, larger.height, reach, a.y - b.y)
   still_fits_across(pane.height, larger.height, reach, b.y - a.y)
+}
+
+// Those who fit in their pane would fit in the whole screen.
+pub proof fn screen_holds_everyone(grouping: Grouping, points: [Vec], reach: Reach) {
+  require is_sane(reach, []), grouping.holds_everyone(points, reach)
+
+  claim every a in 0..points.size, b in 0..points.size {
+    if grouping.view_of[a] == grouping.view_of[b] {
+      fit_in(grouping.screen, reach, points[a], points[b])
+    }
+  } by {
+    still_fit_in(grouping.panes[grouping.view_of[a]], grouping.screen, reach, points[a], points[b])
+  }
 }
 
 // Players with different labels are in different views, so there are as many views as labels.

@@ -21,7 +21,8 @@ proof fn slack_is_small(offset: F64, pixels: F64, scale: F64, zoom: F64) {
 }
 
 pub proof fn fit_is_allowed(distance: F64, pixels: Pixels, settings: Settings) {
-  require settings.problem() is none, pixels >= 1, fits_across(pixels, settings.reach(), distance)
+  require settings.problem() is none, pixels >= 1
+  require fits_across(pixels, settings.reach().without_margins(), distance)
 
   claim if distance / F64(pixels) >= 1e-5 { settings.allows_scale(distance / F64(pixels)) }
 
