@@ -1,20 +1,23 @@
 // Chooses the shot that a view should come to rest on.
 
 import ./geometry { Bounds }
+import ./headroom { Headroom }
 import ./rooms { boxes_inside }
 import ./scene { Interest, Scene }
 import ./settings { Settings }
-import ./shot { Shot, scale_to_fill, scale_to_show }
+import ./shot { Shot, scale_to_fill, scale_to_show, scale_within }
 import ./tiling { Rect }
 import ./track { Track }
 
-// What a view is to show, with the margins: its players, and what's ahead of them or nearby.
-type Subject { players: Bounds, wanted: Bounds }
+// What a view is to show, with the margins: its players' shadows, and what's ahead of them or
+// nearby. The headroom is only there once a jump is known to need it.
+type Subject { players: Bounds, wanted: Bounds, headroom: Headroom? = none }
 
 // A shot, and the edges that it was kept to. There are none if a player is in no room.
 type Framing { shot: Shot, edges: Bounds? }
 
-// Holding the players matters most, then the room's edges, and then what's ahead or nearby.
+// Holding the players matters most, then the room's edges, then headroom, and then what's ahead or
+// nearby.
 pub fn frame(tracks: [Track], pane: Rect, scene: Scene, settings: Settings) -> Shot {
   require not tracks.is_empty()
 
@@ -24,17 +27,34 @@ pub fn frame(tracks: [Track], pane: Rect, scene: Scene, settings: Settings) -> S
 fn framing(tracks: [Track], pane: Rect, scene: Scene, settings: Settings) -> Framing {
   require not tracks.is_empty()
 
-  // A margin that's less than the dead zone doesn't reach to where a player really is.
-  anchors = Bounds.around(tracks.map(track => track.anchor))
   subject = Subject {
-    players: anchors.padded(settings.margin).union(positions_of(tracks)),
+    players: with_margins(tracks, settings),
     wanted: worth_seeing(tracks, scene.interests).padded(settings.margin),
   }
 
+  // This knows nothing of any jumps, so one that it has room for can't move the view.
+  steady = subject.framed(tracks, pane, scene, settings)
+  headroom = Headroom.of(tracks, settings) else return steady
+  if headroom.is_shown(steady.shot, pane) { return steady }
+
+  Subject { ..subject, headroom }.framed(tracks, pane, scene, settings)
+}
+
+fn with_margins(tracks: [Track], settings: Settings) -> Bounds {
+  require not tracks.is_empty()
+
+  // A margin that's less than the dead zone doesn't reach to where a shadow really is.
+  anchors = Bounds.around(tracks.map(track => track.anchor))
+  anchors.padded(settings.margin).union(shadows_of(tracks))
+}
+
+fn Subject.framed(self, tracks: [Track], pane: Rect, scene: Scene, settings: Settings) -> Framing {
+  require not tracks.is_empty()
+
   strides = tracks.map(track => track.foothold(settings.dead_zone))
   edges = rooms_of(tracks)
-    .map(rooms => subject.edges_in(rooms, scene.rooms, Bounds.around(strides), pane, settings))
-  Framing { shot: subject.shot(edges, pane, settings), edges }
+    .map(rooms => @edges_in(rooms, scene.rooms, Bounds.around(strides), pane, settings))
+  Framing { shot: @shot(edges, pane, settings), edges }
 }
 
 // Returns the rooms that the players count as in, once each, or none if one of them is in no room.
@@ -44,22 +64,27 @@ fn rooms_of(tracks: [Track]) -> List<Bounds>? {
   rooms
 }
 
-fn positions_of(tracks: [Track]) -> Bounds {
+fn shadows_of(tracks: [Track]) -> Bounds {
   require not tracks.is_empty()
 
-  Bounds.around(tracks.map(track => track.position))
+  Bounds.around(tracks.map(track => track.stance.shadow))
+}
+
+// The shadows with their margins, and the real positions.
+fn Subject.held(self) -> Bounds {
+  if @headroom is some(headroom) { @players.union(headroom.positions) } else { @players }
 }
 
 fn Subject.shot(self, edges: Bounds?, pane: Rect, settings: Settings) -> Shot {
-  var scale = scale_to_show(@players.union(@wanted), pane)
-  if edges is some(room) {
-    scale =
-      max(min(scale, scale_to_fill(room, pane)), scale_to_show(@players.clipped_to(room), pane))
+  all = @players.union(@wanted)
+  scale = settings.limit_scale(scale_within(edges, @players, all, pane))
+  loose = Shot { center: @wanted.center(), scale }.panned_to(@players, pane)
+  shot = if edges is some(room) { loose.inside(room, pane) } else { loose }
+  if @headroom is some(headroom) {
+    headroom.added_to(shot, all, edges, pane, settings)
+  } else {
+    shot
   }
-
-  shot =
-    Shot { center: @wanted.center(), scale: settings.limit_scale(scale) }.panned_to(@players, pane)
-  if edges is some(room) { shot.inside(room, pane) } else { shot }
 }
 
 // Chooses the box to keep a view in: one inside the players' rooms, or else inside those and the
@@ -80,7 +105,7 @@ fn Subject.edges_in(
   own = @best_of(boxes_inside(rooms, strides), around, pane, settings)
   if own is some(choice) and not choice.is_stretched { return choice.edges }
 
-  reached = @players.union(strides)
+  reached = @held().union(strides)
   nearby = level.filter(room => room.touches(reached)).map(room => room.clipped_to(around))
   @best_of(boxes_inside(nearby, strides), around, pane, settings)?.edges else around
 }
@@ -93,7 +118,7 @@ fn Subject.best_of(
   pane: Rect,
   settings: Settings,
 ) -> Choice? {
-  needed = @players.clipped_to(around)
+  needed = @held().clipped_to(around)
   loose = @shot(around, pane, settings).seen(pane)
   choices = boxes.filter_map(box => {
     edges = box.union(needed)
@@ -155,13 +180,29 @@ pub fn frame_before_merge(
 
   // This pane may reach beyond the merged one, where that shot would go on past the room's edges.
   edges = merged.edges.map(room => room.union(merged.shot.seen(merged_pane)))
-  players = positions_of(own)
+  players = shadows_of(own)
   lined_up = kept_to(merged.shot.under(merged_pane, pane), edges, players, pane, settings)
   shot = lined_up.showing(players, pane)
-  if shot.center.distance_to(lined_up.center) <= settings.margin { return shot }
+  if shot.center.distance_to(lined_up.center) <= settings.margin {
+    return with_headroom(shot, own, edges, pane, settings)
+  }
 
   zoomed = Shot { ..frame(own, pane, scene, settings), scale: lined_up.scale }
-  if merged.edges is some(room) { zoomed.inside(room, pane) } else { zoomed }
+  kept = if merged.edges is some(room) { zoomed.inside(room, pane) } else { zoomed }
+  with_headroom(kept, own, merged.edges, pane, settings)
+}
+
+fn with_headroom(
+  shot: Shot,
+  tracks: [Track],
+  edges: Bounds?,
+  pane: Rect,
+  settings: Settings,
+) -> Shot {
+  require not tracks.is_empty()
+
+  headroom = Headroom.of(tracks, settings) else return shot
+  headroom.added_to(shot, with_margins(tracks, settings), edges, pane, settings)
 }
 
 // Zooms and moves by the least that leaves the pane inside the edges, and large enough for the

@@ -18,6 +18,14 @@ pub fn scale_to_fill(bounds: Bounds, pane: Rect) -> F64 {
   min(bounds.width() / F64(pane.width), bounds.height() / F64(pane.height))
 }
 
+// The scale that shows what's wanted, as far as the edges allow. Only what's needed can take it
+// past them.
+pub fn scale_within(edges: Bounds?, needed: Bounds, wanted: Bounds, pane: Rect) -> F64 {
+  scale = scale_to_show(wanted, pane)
+  room = edges else return scale
+  max(min(scale, scale_to_fill(room, pane)), scale_to_show(needed.clipped_to(room), pane))
+}
+
 // How far it is from the shot's center to the pane's edges.
 fn Shot.half_size(self, pane: Rect) -> Vec {
   Vec { x: F64(pane.width) / 2.0 * @scale, y: F64(pane.height) / 2.0 * @scale }

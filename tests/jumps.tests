@@ -365,3 +365,107 @@ test "a jump that the whole screen could show doesn't count toward a merge into 
   game.wait(100)
   expect game.view_counts().last() == 2
 }
+
+// At the closest zoom, this shows 640 by 360 units.
+fn on_small_screen(settings: Settings = Settings {}) -> Game {
+  Game { ..Game(settings), width: 960, height: 540 }
+}
+
+test "a view moves for headroom, and then zooms out, by the least that will do" {
+  (y, center, zoom) = each((-120, 0, 1.5), (-160, -40, 1.5), (-220, -80, 1.35))
+  var game = on_small_screen()
+  game.stand(at(0, 0))
+  game.hang(at(0, y))
+  expect game.view().resting_center.y > -50.0
+  game.expect_rest(at(0, center), zoom)
+}
+
+test "it eases there" {
+  var game = on_small_screen()
+  game.stand(at(0, 0))
+  for _ in 0..50 { game.hang(at(0, -160)) }
+  expect -1.0 < game.views()[1].center.y < 0.0 and -37.0 < game.view().center.y < -36.0
+}
+
+test "at min_zoom, the margin below gives way to headroom" {
+  var game = on_small_screen(Settings { min_zoom: 1.5 })
+  game.stand(at(0, 0))
+  game.hang(at(0, -220))
+  game.expect_rest(at(0, -100))
+}
+
+test "but it leaves the lowest player as much space as the jumper" {
+  var game = Game()
+  game.others = [at(0, 840)]
+  game.stand(at(0, 0))
+  game.hang(at(0, -200))
+  game.expect_rest(at(0, 320), 1.0)
+}
+
+test "what's nearby stays in view while there's zoom to spare, and then gives way to headroom" {
+  (lever, center, zoom) = each((260, 60, 1.0), (200, 30, 1.125), (900, 60, 1.0))
+  var game = on_small_screen(Settings { margin: 60.0 })
+  game.interests = [Interest { position: at(0, lever + 10), radius: 1e6, weight: 1.0 }]
+  game.stand(at(0, 0))
+  game.hang(at(0, -180))
+  game.expect_rest(at(0, center), zoom)
+}
+
+test "headroom doesn't zoom a view out past its room's walls" {
+  shaft = Bounds { min: at(-320, -2000), max: at(320, 2000) }
+  var game = on_small_screen()
+  game.rooms = [shaft]
+  game.stand(at(0, 0))
+  game.hang(at(0, -220))
+  game.expect_rest(at(0, -100))
+  expect game.views().all(view => is_inside(view, shaft))
+}
+
+test "nor does it move or zoom one for what's above the ceiling" {
+  var game = on_small_screen()
+  game.rooms = [Bounds { min: at(-2000, -230), max: at(2000, 2000) }]
+  game.stand(at(0, 0))
+  game.hang(at(0, -220))
+  game.expect_rest(at(0, -50))
+}
+
+test "nor does it show above the lower ceiling of two rooms" {
+  var game = Game()
+  game.rooms = [
+    Bounds { min: at(0, 0), max: at(3000, 1100) },
+    Bounds { min: at(3000, -3000), max: at(5000, 1100) },
+  ]
+  game.others = [at(2900, 200)]
+  game.stand(at(3100, 200))
+  game.hang(at(3100, 10))
+  game.expect_rest(at(3000, 360))
+}
+
+test "a jumper who rises out of one arm of an L is framed in the other" {
+  shaft = Bounds { min: at(2000, -3000), max: at(4000, 200) }
+  var game = Game()
+  game.rooms = [Bounds { min: at(0, 0), max: at(4000, 1500) }, shaft]
+  game.others = [at(2200, 250)]
+  game.stand(at(2200, 150))
+  expect is_at(game.view(), at(2200, 360))
+  game.hang(at(2200, -50))
+  game.expect_rest(at(2640, 200))
+}
+
+test "the margin that a floor cuts off doesn't count against a jump" {
+  var game = on_small_screen(Settings { jump_height: 300.0 })
+  game.rooms = [hall]
+  game.stand(at(960, 1080))
+  game.jump(780, 1080)
+  expect game.first_move() is none
+}
+
+test "a view that's lining up for a merge has headroom too" {
+  var game = Game(Settings { merge_delay: 60s.micros(), ease_time: 30s.micros() })
+  game.others = [at(0, -5000)]
+  game.stand(at(0, 0))
+  game.others = [at(0, -400)]
+  game.tick(0s)
+  game.hang(at(0, -200), 59s)
+  expect game.ticks[2].size == 2 and -260.0 <= seen(game.view()).min.y < -259.0
+}
