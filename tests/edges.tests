@@ -82,7 +82,13 @@ fn Span.between(self, players: [F64], rooms: [Span]) -> Span? {
   Span { from: max(@from, walls.from), to: min(@to, walls.to) }
 }
 
-pub fn expect_inside_rooms(view: View, players: [Vec], outlines: [Bounds], settings: Settings) {
+pub fn expect_inside_rooms(
+  view: View,
+  players: [Vec],
+  shadows: [Vec],
+  outlines: [Bounds],
+  settings: Settings,
+) {
   var rooms = List<Area>()
   for player in players {
     around = outlines.map(area_of).filter(room => room.has(player.x, player.y))
@@ -105,9 +111,10 @@ pub fn expect_inside_rooms(view: View, players: [Vec], outlines: [Bounds], setti
     y: Span { from: center.y - down, to: center.y + down },
   }
 
-  if could_be_indoors(view, players, rooms, settings) {
+  held = players + shadows
+  if could_be_indoors(view, held, rooms, settings) {
     expect is_indoors(seen, rooms)
-  } else if could_be_indoors(view, players, rooms + passages, settings) {
+  } else if could_be_indoors(view, held, rooms + passages, settings) {
     expect is_indoors(seen, outlines.map(area_of))
   }
 }

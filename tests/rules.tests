@@ -16,11 +16,14 @@ type Length = Int where 0 <= it <= 400
 table Screen | width: Int | height: Int {
   hd         | 1920       | 1080
   portrait   | 607        | 1081
+  small      | 960        | 540
   tiny       | 7          | 5
 }
 
 type Step =
   | place(Id, i8, i8)
+  | leap(Id, i8, i8)
+  | land(Id)
   | gather(Id, Id)
   | leave(Id)
   | wait(Length)
@@ -28,7 +31,14 @@ type Step =
   | shake(u16, Length)
   | bad_tick
 
-type Frame { time: Duration, screen: Screen, players: List<Player>, views: List<View> }
+type Frame {
+  time: Duration,
+  screen: Screen,
+  players: List<Player>,
+  // The same players, at their shadows.
+  shadows: List<Player>,
+  views: List<View>,
+}
 
 type Game {
   settings: Settings,
@@ -58,14 +68,42 @@ fn Game.room(self, left: Int, top: Int, right: Int, bottom: Int) -> Bounds {
   Bounds { min: @at(left, top), max: @at(right, bottom) }
 }
 
-fn Game.put(edit self, id: Id, position: Vec) {
+fn Game.put(edit self, id: Id, position: Vec, airborne: Bool = false) {
   @players.retain(player => player.id != id)
-  @players.push(Player { id, position })
+  @players.push(Player { id, position, airborne })
+}
+
+// Moves a player through the air by eighths of a unit, or has them join there.
+fn Game.leap(edit self, id: Id, x: Int, y: Int) {
+  from = position_of(@players, id) else @at(0, 0)
+  to = from.plus(Vec { x: F64(x), y: F64(y) }.times(@unit / 8.0))
+  @put(id, to, airborne: true)
+}
+
+// The shadow that NOTES.md calls for. It's found by looking back for the player's footing.
+fn Game.shadow_of(self, player: Player) -> Player {
+  var heights = List<F64>(), then = player, tick = @past.size
+  while then.airborne {
+    heights.push(then.position.y)
+    tick -= 1
+    then = @past.get(tick)?.players.first_where(each => each.id == player.id) else return player
+  }
+
+  footing = then.position.y
+  is_jump =
+    heights.all(y => footing - y <= @settings.jump_height and y - footing <= @settings.dead_zone.y)
+  if is_jump {
+    Player { ..player, position: Vec { x: player.position.x, y: footing } }
+  } else {
+    player
+  }
 }
 
 fn Game.play(edit self, step: Step) {
   match step {
     :place(id, x, y) => @put(id, @at(x, y))
+    :leap(id, x, y) => @leap(id, x, y)
+    :land(id) => if position_of(@players, id) is some(there) { @put(id, there) }
     :gather(id, other) => if position_of(@players, other) is some(there) { @put(id, there) }
     :leave(id) => @players.retain(player => player.id != id)
     :wait(ms) => for _ in 0..3 { @tick(ms * 1ms) }
@@ -93,7 +131,8 @@ fn Game.tick(edit self, elapsed: Duration) {
     == @calm.tick(scene, elapsed.micros())
 
   time = (@past.last()?.time else 0s) + elapsed
-  frame = Frame { time, screen: @screen, players, views }
+  shadows = players.map(player => @shadow_of(player))
+  frame = Frame { time, screen: @screen, players, shadows, views }
   expect_exact_cover(frame)
   expect_everyone_seen(frame, @settings)
   @past.push(frame)
@@ -148,12 +187,23 @@ fn leaves_margins(distance: F64, pixels: F64, settings: Settings) -> Bool {
   distance.abs() * settings.min_zoom + margins <= pixels + 1e-6
 }
 
+// Their shadows fit in this many pixels with the margins, and their real positions fit without.
+fn Frame.fit(self, a: Int, b: Int, pixels: Vec, settings: Settings) -> Bool {
+  are_within(@shadows, a, b, pixels, settings)
+    and are_within(@players, a, b, pixels, Settings { ..settings, margin: 0.0 })
+}
+
+fn are_within(players: [Player], a: Int, b: Int, pixels: Vec, settings: Settings) -> Bool {
+  first = position_of(players, a) else return false
+  second = position_of(players, b) else return false
+  leaves_margins(first.x - second.x, pixels.x, settings)
+    and leaves_margins(first.y - second.y, pixels.y, settings)
+}
+
 // They fit in nine tenths of the pane, and of this frame's screen.
 fn Frame.fit_together(self, a: Int, b: Int, pane: Rect, settings: Settings) -> Bool {
-  first = position_of(@players, a) else return false
-  second = position_of(@players, b) else return false
-  leaves_margins(first.x - second.x, 0.9 * F64(min(@screen.width, pane.width)), settings)
-    and leaves_margins(first.y - second.y, 0.9 * F64(min(@screen.height, pane.height)), settings)
+  pixels = Vec { x: F64(min(@screen.width, pane.width)), y: F64(min(@screen.height, pane.height)) }
+  @fit(a, b, pixels.times(0.9), settings)
 }
 
 // All the players of a view that has just merged fit together in every frame back to the delay.
@@ -185,18 +235,14 @@ fn expect_splits_needed(past: [Frame], settings: Settings) {
     and now.players.size == before.players.size
     and now.players.all(player => before.view_of(player.id) is not none)
   if is_same_game and now.views.size > before.views.size {
-    expect before.views.any(view => is_crowded(view, now.players, settings))
+    expect before.views.any(view => is_crowded(view, now, settings))
   }
 }
 
-fn is_crowded(view: View, players: [Player], settings: Settings) -> Bool {
-  positions = view.players.filter_map(id => position_of(players, id))
-
+fn is_crowded(view: View, now: Frame, settings: Settings) -> Bool {
   // This is a hair smaller than the pane, since rounding may decide an exact fit either way.
-  (width, height) = (F64(view.rect.width) - 0.01, F64(view.rect.height) - 0.01)
-  positions.any(a => positions.any(b => {
-    not (leaves_margins(a.x - b.x, width, settings) and leaves_margins(a.y - b.y, height, settings))
-  }))
+  pixels = Vec { x: F64(view.rect.width) - 0.01, y: F64(view.rect.height) - 0.01 }
+  view.players.any(a => view.players.any(b => not now.fit(a, b, pixels, settings)))
 }
 
 // Lets each player settle, each merge happen and each view stop, and then checks where they rest.
@@ -205,11 +251,13 @@ fn Game.rest(edit self) {
     @tick(max((@settings.ease_time * 10 + @settings.merge_delay) * 1us, 1s))
   }
 
-  for view in @past[@past.size - 1].views {
+  now = @past[@past.size - 1]
+  for view in now.views {
     if view.players.is_empty() { continue }
 
     positions = view.players.filter_map(id => position_of(@players, id))
-    expect_inside_rooms(view, positions, @rooms, @settings)
+    shadows = view.players.filter_map(id => position_of(now.shadows, id))
+    expect_inside_rooms(view, positions, shadows, @rooms, @settings)
   }
 }
 
@@ -220,7 +268,7 @@ fn Game.play_all(edit self, steps: [Step]) {
 
   // Whatever happened, players who stand together end up in one view.
   middle = @at(0, 0)
-  for edit player in @players { player.position = middle }
+  for edit player in @players { player = Player { id: player.id, position: middle } }
   @tick(0s)
   @tick(@settings.merge_delay * 1us)
   expect @past[@past.size - 1].views.size == 1
@@ -252,6 +300,8 @@ test "the rules hold with the largest settings" (steps: List<Step>) {
     look_ahead: 1_000_000h.micros(),
     max_lead: far,
     ease_time: each(1, 1_000_000h.micros()),
+    jump_height: 1e9,
+    fall_lead: 1e9,
   }
 
   var game = Game(settings, 0.0, 20_000.0)
@@ -264,6 +314,21 @@ test "the rules hold while players wander in and out of reach" (seed: u32) {
   count = each(3, 4, 5)
   for _ in 0..100 {
     game.put(rng.below(count), game.at(rng.below(36), rng.below(20)))
+    game.tick(rng.below(700) * 1ms)
+  }
+}
+
+test "the rules hold while players jump in and out of reach" (seed: u32) {
+  var game = Game(Settings { jump_height: 600.0 }, 0.0, 50.0), rng = random.new(seed)
+  count = each(2, 3, 4)
+  for _ in 0..100 {
+    id = rng.below(count)
+    if rng.below(3) == 0 {
+      game.put(id, game.at(rng.below(20), rng.below(20)))
+    } else {
+      game.leap(id, rng.below(21) - 10, rng.below(90) - 80)
+    }
+
     game.tick(rng.below(700) * 1ms)
   }
 }
@@ -286,6 +351,28 @@ test "views rest inside rooms of any size" (sides: [Side; 8], fifth: [Offset; 2]
   ]
   for (id, x, y) in moves {
     game.put(id, game.at(x, y))
+    game.rest()
+  }
+}
+
+test "views rest inside their rooms while players hang in the air, and once they land" (seed: u32) {
+  var game = Game(Settings { margin: each(40.0, 120.0) }, 0.0, 20.0), rng = random.new(seed)
+  game.screen = each(Screen.hd, :small)
+  sides = List.filled_by(8, _ => 10 + rng.below(80))
+  game.rooms = [
+    game.room(-sides[0], -sides[1], 0, 0),
+    game.room(0, -sides[2], sides[3], 0),
+    game.room(-sides[4], 0, 0, sides[5]),
+    game.room(0, 0, sides[6], sides[7]),
+  ]
+  for _ in 0..20 {
+    id = rng.below(3)
+    game.play(match rng.below(4) {
+      0 => :place(id, i8(rng.below(41) - 20), i8(rng.below(41) - 20))
+      1 => :land(id)
+      else => :leap(id, i8(rng.below(81) - 40), i8(rng.below(140) - 90))
+    })
+
     game.rest()
   }
 }
