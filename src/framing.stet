@@ -35,7 +35,16 @@ fn framing(tracks: [Track], pane: Rect, scene: Scene, settings: Settings) -> Fra
   // This knows nothing of any jumps, so one that it has room for can't move the view.
   steady = subject.framed(tracks, pane, scene, settings)
   headroom = Headroom.of(tracks, settings) else return steady
-  if headroom.is_shown(steady.shot, pane) { return steady }
+
+  // A player who stood just outside that shot had dragged the view, which mustn't slide back now.
+  footings = tracks.map(track => if track.presence.has_left_shadow {
+    track.position
+  } else {
+    track.stance.shadow
+  })
+
+  shot = steady.shot.showing(Bounds.around(footings), pane)
+  if headroom.is_shown(shot, pane) { return Framing { ..steady, shot } }
 
   Subject { ..subject, headroom }.framed(tracks, pane, scene, settings)
 }

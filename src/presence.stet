@@ -20,6 +20,8 @@ pub type Presence {
   // The room that their latest change took them out of, if a push made it.
   pushed_out_of: Bounds? = none,
   since_change: Duration = 0s,
+  // Whether a stay during this jump has settled them in a room that their shadow isn't in.
+  pub readonly has_left_shadow: Bool = false,
 }
   claim if @stood_for >= 1s { @room == @stands_in }
 
@@ -82,7 +84,8 @@ pub fn Presence.next(
     if held != stands_in and has_stayed { (stands_in, position) } else { (held, stride) }
   }
 
-  next = Presence { ..self, room, last_stride, stands_in, stood_for, since_change }
+  has_left_shadow = shadow is not none and room != shadow_in and (has_stayed or @has_left_shadow)
+  next = Presence { ..self, room, last_stride, stands_in, stood_for, since_change, has_left_shadow }
   if is_same_room(@room, room, rooms) { return next }
 
   was_pushed = is_push and shadow_in == stands_in

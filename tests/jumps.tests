@@ -469,3 +469,21 @@ test "a view that's lining up for a merge has headroom too" {
   game.hang(at(0, -200), 59s)
   expect game.ticks[2].size == 2 and -260.0 <= seen(game.view()).min.y < -259.0
 }
+
+test "a player who has sunk into the floor can jump without moving the view" {
+  var game = Game()
+  game.rooms = [hall]
+  game.stand(at(960, 1070))
+  game.stand(at(960, 1100))
+  game.expect_rest(at(960, 740))
+  game.jump(900, 1100)
+  expect game.views()[1..].all(view => is_at(view, at(960, 740)))
+}
+
+test "once a stay has settled the room above, a dip below its floor only shows the player" {
+  var game = in_cellar(at(960, 1250))
+  game.hang(at(960, 1050))
+  game.expect_rest(at(960, 720))
+  for _ in 0..90 { game.hang(at(960, 1090)) }
+  expect is_at(game.view(), at(960, 730))
+}

@@ -121,9 +121,13 @@ fn Game.play(edit self, step: Step) {
   @tick(16ms)
 }
 
+fn Game.interest(self) -> Interest {
+  Interest { position: @at(20, 20), radius: 90.0 * @unit, weight: 0.7 }
+}
+
 fn Game.tick(edit self, elapsed: Duration) {
   rooms = copy @rooms
-  interests = [Interest { position: @at(20, 20), radius: 90.0 * @unit, weight: 0.7 }]
+  interests = [@interest()]
   players = copy @players
   scene = Scene { width: @screen.width, height: @screen.height, players, rooms, interests }
   views = @camera.tick(scene, elapsed.micros())
@@ -261,6 +265,44 @@ fn Game.rest(edit self) {
   }
 }
 
+// Has each player of a game that's at rest jump on the spot, as high as their picture has room for.
+fn Game.expect_steady_jumps(self) {
+  resting = @past[@past.size - 1].views
+  interests = [@interest()]
+  for view in resting {
+    top = view.resting_center.y - F64(view.rect.height) / 2.0 / view.zoom
+    for player in @players.filter(each => view.players.has(each.id) and not each.airborne) {
+      height = min(player.position.y - top - @settings.margin / 2.0, @settings.jump_height) - 1e-6
+      if height <= 0.0 { continue }
+
+      var camera = copy @camera
+      for share in [0.5, 1.0, 1.0, 0.5, 0.0, 0.0] {
+        position = player.position.minus(Vec { x: 0.0, y: height * share })
+        jumper = Player { ..player, position, airborne: share > 0.0 }
+        players = @players.map(each => if each.id == player.id { jumper } else { each })
+        scene = Scene {
+          width: @screen.width,
+          height: @screen.height,
+          players,
+          rooms: @rooms,
+          interests,
+        }
+
+        expect_unmoved(camera.tick(scene, 199ms.micros()), resting)
+      }
+    }
+  }
+}
+
+fn expect_unmoved(views: [View], resting: [View]) {
+  expect views.map(view => (view.rect, view.players))
+    == resting.map(view => (view.rect, view.players))
+  for index, view in views {
+    expect view.resting_center.distance_to(resting[index].resting_center) < 0.001
+    expect view.zoom.is_near(resting[index].zoom, 1e-6)
+  }
+}
+
 fn Game.play_all(edit self, steps: [Step]) {
   for id in 0..5 { @put(id, @at(id * 60 - 120, id % 2 * 90)) }
   for step in steps { @play(step) }
@@ -374,6 +416,27 @@ test "views rest inside their rooms while players hang in the air, and once they
     })
 
     game.rest()
+  }
+}
+
+// They come near enough to each other to share views, and to the rooms' edges to fidget over them.
+test "a jump on the spot doesn't move a resting view that has room for it" (seed: u32) {
+  settings = Settings { margin: each(0.0, 40.0, 120.0), jump_height: 600.0 }
+  var game = Game(settings, 0.0, 10.0), rng = random.new(seed)
+  game.screen = each(Screen.hd, :small)
+  sides = List.filled_by(6, _ => 20 + rng.below(160))
+  game.rooms = [
+    game.room(-sides[0], -sides[1], 0, 0),
+    game.room(0, -sides[2], sides[3], 0),
+    game.room(0, 0, sides[4], sides[5]),
+  ]
+  (count, spread) = (1 + rng.below(5), [3, 30, 120][rng.below(3)])
+  for _ in 0..15 {
+    (x, y) = (rng.below(2 * spread + 1) - spread, rng.below(2 * spread + 1) - spread)
+    game.put(rng.below(count), game.at(x, y))
+    game.rest()
+    game.rest()
+    game.expect_steady_jumps()
   }
 }
 
