@@ -77,7 +77,7 @@ fn Game.put(edit self, id: Id, position: Vec, airborne: Bool = false) {
 fn Game.leap(edit self, id: Id, x: Int, y: Int) {
   from = position_of(@players, id) else @at(0, 0)
   to = from.plus(Vec { x: F64(x), y: F64(y) }.times(@unit / 8.0))
-  @put(id, to, airborne: true)
+  if to.is_in_world() { @put(id, to, airborne: true) }
 }
 
 // The shadow that NOTES.md calls for. It's found by looking back for the player's footing.
