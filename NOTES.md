@@ -29,7 +29,7 @@
 - A view splits on the first tick that its players don't fit in its pane. The margins never take more than half of a pane. If a player who's split off has already waited long enough with others, they merge in that same tick.
 - Panes have about equal areas. Two are side by side or stacked, as their players lie, and four on a 16:9 screen are quarters. That goes by shadows, except in a split that only real positions call for.
 - Panes only move at a split, a merge, a change of screen size or when a view's last player leaves. They don't swap when players pass each other.
-- Grouping is greedy, so it doesn't always find the fewest views. A merge waits, without limit, for as long as its new panes would force another view to split.
+- Grouping is greedy, so it doesn't always find the fewest views. A merge waits, without limit, for as long as its new panes would force another view to split. Merges that are held up together stay so when a jump interrupts the wait for one of them.
 - A wait starts at zero on the first tick that players fit, and one tick apart starts it again. If they've only lately come near enough for the pane that they really get, the merge can take up to twice `merge_delay` from then.
 - Panes change in one tick. The picture stays still if it would still show the view's players. Otherwise that view cuts to them. A view starts to line up with its neighbor two ease times before they merge, as far as the edges of the merged view's rooms allow.
 - A player who outruns the easing, or teleports, drags the view along at its edge.

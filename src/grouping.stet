@@ -205,13 +205,12 @@ pub fn Grouping.crowded_view(self, positions: [Vec], reach: Reach) -> Int? {
 }
 
 // Splits views until each one holds its players. A split shrinks every pane, so it may cause more.
-// Shadows go first, so a jump can only add to the splits that they call for.
-pub fn Grouping.split_to_fit(self, shadows: [Vec], positions: [Vec], reach: Reach) -> Grouping {
-  require shadows.size == positions.size, positions.size == @view_of.size <= @screen.most_panes()
-  proved require is_sane(reach, shadows), is_sane(reach, positions)
+pub fn Grouping.split_to_fit(self, positions: [Vec], reach: Reach) -> Grouping {
+  require positions.size == @view_of.size <= @screen.most_panes()
+  proved require is_sane(reach, positions)
 
   claim result.screen == @screen and result.view_of.size == @view_of.size
-  claim result.fits_everyone(shadows, positions, reach)
+  claim result.holds_everyone(positions, reach) and result.panes.size >= @panes.size
 
   // It never brings players together.
   claim every a in 0..positions.size, b in 0..positions.size {
@@ -223,12 +222,30 @@ pub fn Grouping.split_to_fit(self, shadows: [Vec], positions: [Vec], reach: Reac
     // Each split adds a view, and there can't be more views than players.
     decreases max(positions.size - grouping.panes.size, 0)
 
-    if grouping.crowded_view(shadows, reach) is some(crowded) {
-      grouping = grouping.split(crowded, shadows, reach)
-    } else {
-      crowded = grouping.crowded_view(positions, reach.without_margins()) else return grouping
-      grouping = grouping.split(crowded, positions, reach.without_margins())
-    }
+    crowded = grouping.crowded_view(positions, reach) else return grouping
+    grouping = grouping.split(crowded, positions, reach)
+  }
+}
+
+// Given views that hold their shadows, splits them further until they hold the real positions too.
+pub fn Grouping.split_for_jumps(self, shadows: [Vec], positions: [Vec], reach: Reach) -> Grouping {
+  require shadows.size == positions.size, positions.size == @view_of.size <= @screen.most_panes()
+  proved require is_sane(reach, shadows), is_sane(reach, positions), @holds_everyone(shadows, reach)
+
+  claim result.screen == @screen and result.view_of.size == @view_of.size
+  claim result.fits_everyone(shadows, positions, reach)
+  claim every a in 0..positions.size, b in 0..positions.size {
+    if result.view_of[a] == result.view_of[b] { @view_of[a] == @view_of[b] }
+  }
+
+  var grouping = self
+  loop {
+    decreases max(positions.size - grouping.panes.size, 0)
+    invariant grouping.holds_everyone(shadows, reach)
+
+    crowded = grouping.crowded_view(positions, reach.without_margins()) else return grouping
+    grouping =
+      grouping.split(crowded, positions, reach.without_margins()).split_to_fit(shadows, reach)
   }
 }
 

@@ -4,7 +4,7 @@ const hd = Rect { x: 0, y: 0, width: 1920, height: 1080 }
 const reach = Reach { min_zoom: 1.0, margin: 100.0 }
 
 fn split(positions: [Vec]) -> Grouping {
-  arrange(hd, positions.map(_ => 0), positions).split_to_fit(positions, positions, reach)
+  arrange(hd, positions.map(_ => 0), positions).split_to_fit(positions, reach)
 }
 
 fn views_in_a_row(xs: [F64]) -> List<Size> { split(xs.map(x => Vec { x, y: 0.0 })).view_of }

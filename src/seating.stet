@@ -37,10 +37,18 @@ pub type Seating {
   pub readonly grouping: Grouping,
   // There's one for each two players who fit together. It's at `[a][b]`, for b < a.
   waits: List<List<Wait?>>,
+  // The times that those waits would have if only shadows counted. They're only kept once a jump
+  // has interrupted a wait, until the waits have caught up.
+  shadow_times: List<List<Duration?>>? = none,
 }
   where players.size == shadows.size == grouping.view_of.size == waits.size,
     players.size <= grouping.screen.most_panes(),
-    every a, row in waits { row.size == a }
+    every a, row in waits { row.size == a },
+    if shadow_times is some(rows) {
+      rows.size == waits.size and every a, row in rows { row.size == a }
+    } else {
+      true
+    }
   claim have_different_ids(@players)
 
 pub fn Seating.empty(screen: Rect) -> Seating {
@@ -76,6 +84,13 @@ pub fn Seating.wait(self, a: Size, b: Size) -> Wait? {
   require a < @players.size, b < @players.size
 
   if a == b { none } else { @waits[max(a, b)][min(a, b)] }
+}
+
+fn Seating.shadow_time(self, a: Size, b: Size) -> Duration? {
+  require a < @players.size, b < @players.size
+
+  rows = @shadow_times else return @wait(a, b)?.time
+  if a == b { none } else { rows[max(a, b)][min(a, b)] }
 }
 
 pub spec fn Seating.are_apart(self, a: PlayerId, b: PlayerId) -> Bool {
@@ -215,9 +230,12 @@ pub fn Seating.next(
     if @are_apart(players[a].id, players[b].id) { kept.view_of[a] != kept.view_of[b] }
   }
 
-  ideal = ideal_grouping(screen, shadows, positions, reach)
+  (by_shadows, ideal) = ideal_groupings(screen, shadows, positions, reach)
   waits = @next_waits(ideal, places, shadows, positions, elapsed, delay)
-  waiting = Seating { players, shadows, grouping: kept, waits }
+  is_interrupted = ideal.view_of != by_shadows.view_of
+    or (@shadow_times is not none and not are_all_over(waits, delay))
+  shadow_times = if is_interrupted { @next_shadow_times(by_shadows, places, elapsed) } else { none }
+  waiting = Seating { players, shadows, grouping: kept, waits, shadow_times }
   next = Seating { ..waiting, grouping: waiting.regrouped(reach, delay) }
   prove every a, player in players { next.find(player.id) == a }
 
@@ -235,7 +253,7 @@ fn Seating.regrouped(self, reach: Reach, delay: Duration) -> Grouping {
 
   if @due_merge(reach, delay) is some(merged) { return merged }
 
-  split = @grouping.split_to_fit(@shadows, @positions(), reach)
+  split = @grouping.split_to_fit(@shadows, reach).split_for_jumps(@shadows, @positions(), reach)
   if split.panes.size == @grouping.panes.size { return split }
 
   Seating { ..self, grouping: split }.due_merge(reach, delay) else split
@@ -266,27 +284,33 @@ fn Seating.carried_views(self, places: [Size?], positions: [Vec]) -> List<Size> 
   })
 }
 
-// How the players would be grouped if they had no past. Those who share a view there fit together.
-fn ideal_grouping(screen: Rect, shadows: [Vec], positions: [Vec], reach: Reach) -> Grouping {
+// How the players would be grouped if they had no past, by their shadows alone and then with their
+// jumps. Those who share a view in the second fit together.
+fn ideal_groupings(
+  screen: Rect,
+  shadows: [Vec],
+  positions: [Vec],
+  reach: Reach,
+) -> (Grouping, Grouping) {
   require shadows.size == positions.size <= screen.most_panes()
 
   proved require is_sane(reach, shadows), is_sane(reach, positions), reach.min_zoom <= 10_000.0
 
-  claim result.view_of.size == positions.size
-  claim result.fits_everyone(shadows, positions, less_a_tenth(reach))
+  claim result.0.view_of.size == result.1.view_of.size == positions.size
+  claim result.1.fits_everyone(shadows, positions, less_a_tenth(reach))
   claim every a in 0..positions.size, b in 0..positions.size {
-    if result.view_of[a] == result.view_of[b] {
+    if result.1.view_of[a] == result.1.view_of[b] {
       fit_in(screen, less_a_tenth(reach), shadows[a], shadows[b])
         and fit_in(screen, less_a_tenth(reach).without_margins(), positions[a], positions[b])
     }
   }
 
   tighter = reach_to_merge(reach)
-  together = arrange(screen, List.filled(shadows.size, 0), shadows)
-  ideal = together.split_to_fit(shadows, positions, tighter)
+  by_shadows = arrange(screen, List.filled(shadows.size, 0), shadows).split_to_fit(shadows, tighter)
+  ideal = by_shadows.split_for_jumps(shadows, positions, tighter)
   proof screen_holds_everyone(ideal, shadows, tighter)
   proof screen_holds_everyone(ideal, positions, tighter.without_margins())
-  ideal
+  (by_shadows, ideal)
 }
 
 // Two players have a wait for as long as they share a view in the ideal grouping.
@@ -337,6 +361,29 @@ fn Seating.longer_wait(
   }
 
   Wait.new(gap)
+}
+
+fn are_all_over(waits: [List<Wait?>], delay: Duration) -> Bool {
+  waits.all(row => row.all(each => not (each is some(wait) and wait.time < delay)))
+}
+
+fn Seating.next_shadow_times(
+  self,
+  by_shadows: Grouping,
+  places: [Size?],
+  elapsed: Duration,
+) -> List<List<Duration?>> {
+  require places.size == by_shadows.view_of.size, @are_places(places)
+
+  claim result.size == places.size and every a, row in result { row.size == a }
+
+  List.filled_by(places.size, a => List.filled_by(a, b => {
+    if by_shadows.view_of[a] != by_shadows.view_of[b] { return none }
+
+    first = places[a] else return 0s
+    second = places[b] else return 0s
+    if @shadow_time(first, second) is some(time) { time + elapsed } else { 0s }
+  }))
 }
 
 // Returns what `merged` does, if the players who'd merge have fit in their new panes all along.
@@ -410,22 +457,47 @@ pub fn Seating.merged(self, reach: Reach, delay: Duration) -> Grouping? {
     grouping.fits_everyone(@shadows, @positions(), reach)
   }
 
+  labels = @merged_labels(:players, delay)
+  if labels == @grouping.view_of { return none }
+
+  // If several merges are held up together, a jump that interrupts one mustn't set off the others.
+  // That would move views that were at rest.
+  if @shadow_times is not none
+      and @laid_out(@merged_labels(:shadows, delay), @shadows, reach) is none {
+    return none
+  }
+
+  @laid_out(labels, @positions(), reach)
+}
+
+// Whose time together counts toward a merge.
+type Waiters = players | shadows
+
+// Returns a label for each player, which is the same for the views that have waited together.
+fn Seating.merged_labels(self, waiters: Waiters, delay: Duration) -> List<Size> {
+  claim result.size == @players.size and if waiters == :players { @may_be_grouped(result, delay) }
+
   var labels = copy @grouping.view_of
   for view in 0..@grouping.panes.size {
     // A view has to have waited with all that's been merged so far, and not just a part of it.
-    invariant @may_be_grouped(labels, delay)
+    invariant labels.size == @players.size
+      and if waiters == :players { @may_be_grouped(labels, delay) }
 
     for earlier in 0..view {
-      if labels.has(earlier) and @have_all_waited(labels, earlier, view, delay) {
+      if labels.has(earlier) and @have_all_waited(waiters, labels, earlier, view, delay) {
         labels = labels.map(label => if label == view { earlier } else { label })
         break
       }
     }
   }
 
-  if labels == @grouping.view_of { return none }
+  labels
+}
 
-  positions = @positions()
+// Returns a view for each label, if the players would fit in those at these positions.
+fn Seating.laid_out(self, labels: [Size], positions: [Vec], reach: Reach) -> Grouping? {
+  require labels.size == positions.size == @players.size
+
   grouping = arrange(@grouping.screen, labels, @shadows)
   has_spare = @merging_pairs(grouping).all(((a, b)) => {
     pane = grouping.panes[grouping.view_of[a]]
@@ -447,23 +519,39 @@ pub spec fn Seating.may_be_grouped(self, labels: [Size], delay: Duration) -> Boo
   }
 }
 
-fn Seating.have_all_waited(self, labels: [Size], one: Size, other: Size, delay: Duration) -> Bool {
+fn Seating.have_all_waited(
+  self,
+  waiters: Waiters,
+  labels: [Size],
+  one: Size,
+  other: Size,
+  delay: Duration,
+) -> Bool {
   require labels.size == @players.size
 
   claim result == every a, first in labels {
     every b, second in labels {
-      if first == one and second == other { @has_waited(a, b, delay) }
+      if first == one and second == other { @have_waited(waiters, a, b, delay) }
     }
   }
 
   for a, first in labels {
     if first != one { continue }
     for b, second in labels {
-      if second == other and not @has_waited(a, b, delay) { return false }
+      if second == other and not @have_waited(waiters, a, b, delay) { return false }
     }
   }
 
   true
+}
+
+fn Seating.have_waited(self, waiters: Waiters, a: Size, b: Size, delay: Duration) -> Bool {
+  require a < @players.size, b < @players.size
+
+  match waiters {
+    :players => @has_waited(a, b, delay)
+    :shadows => @shadow_time(a, b) is some(time) and time >= delay
+  }
 }
 
 pub fn Seating.has_waited(self, a: Size, b: Size, delay: Duration) -> Bool {

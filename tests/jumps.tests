@@ -487,3 +487,16 @@ test "once a stay has settled the room above, a dip below its floor only shows t
   for _ in 0..90 { game.hang(at(960, 1090)) }
   expect is_at(game.view(), at(960, 730))
 }
+
+// Two merges are due among these six, and wait because the new panes wouldn't hold everyone.
+test "a jump that interrupts one wait doesn't set off a merge that was held up with it" {
+  var game = Game(Settings { margin: 20.0, jump_height: 600.0 })
+  game.others = [at(2200, 1600), at(1700, 450), at(1250, 1700), at(2250, 1150), at(1750, 1550)]
+  game.stand(at(2350, 750))
+  game.others[4] = at(2100, 950)
+  game.wait()
+  game.ticks = [game.ticks[1000]]
+  game.jump(370, 750)
+  game.wait(200)
+  expect game.ticks.all(views => views.size == 5 and is_at(views[0], game.ticks[0][0].center))
+}
