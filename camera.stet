@@ -123,6 +123,12 @@ export fn Camera.tick(edit self, scene: Scene, elapsed: Micros) -> List<View> fa
     @rig.seating.grouping.fits_everyone(@rig.seating.shadows, @rig.seating.positions(), reach)
   }
 
+  claim if succeeds {
+    every place, player in scene.players {
+      if not player.airborne { identical(@rig.seating.shadows[place], player.position) }
+    }
+  }
+
   // **Resting position.** The next one comes from the last and the scene, and from no shake.
   claim if succeeds {
     identical(@rig, (old @rig).next(scene.check(), scene, duration_of(elapsed)))

@@ -67,6 +67,11 @@ pub fn Presence.next(
     result.room == @room and identical(result.last_stride, @last_stride)
   }
 
+  // Only a second's stay takes a jumper to a room that their shadow isn't in.
+  claim if shadow_is_elsewhere and result.stood_for < 1s and room_at(@last_stride, rooms) == @room {
+    result.room == @room
+  }
+
   stands_in = room_at(position, rooms)
   stood_for = if is_same_room(@stands_in, stands_in, rooms) { @stood_for + elapsed } else { 0s }
   since_change = @since_change + elapsed

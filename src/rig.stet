@@ -74,6 +74,10 @@ pub fn Rig.next(self, screen: Rect, scene: Scene, elapsed: Duration) -> Rig {
     ),
   )
 
+  claim every place, player in scene.players {
+    if not player.airborne { identical(result.seating.shadows[place], player.position) }
+  }
+
   // A player's track carries on from the one that had their id, wherever they are in the list.
   claim every place, player in scene.players {
     identical(
@@ -93,6 +97,7 @@ pub fn Rig.next(self, screen: Rect, scene: Scene, elapsed: Duration) -> Rig {
   })
 
   shadows = tracks.map(track => track.stance.shadow)
+  prove every shadow in shadows { shadow.is_in_world() }
   merge_delay = duration_of(@settings.merge_delay)
   seating = @seating.next(screen, scene.players, shadows, elapsed, @settings.reach(), merge_delay)
   if scene.players.is_empty() {

@@ -337,9 +337,9 @@ fn Seating.next_waits(
   }
 
   List.filled_by(places.size, a => List.filled_by(a, b => {
-    if ideal.view_of[a] != ideal.view_of[b] { return none }
-
-    @longer_wait(places[a], places[b], Gap.between(shadows, positions, a, b), elapsed, delay)
+    gap = Gap.between(shadows, positions, a, b)
+    is_waiting = ideal.view_of[a] == ideal.view_of[b]
+    if is_waiting { @longer_wait(places[a], places[b], gap, elapsed, delay) } else { none }
   }))
 }
 

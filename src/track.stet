@@ -20,6 +20,8 @@ pub data Track {
 }
 
 pub fn Track.starting_as(player: Player, rooms: [Bounds]) -> Track {
+  proved require player.position.is_in_world()
+
   position = player.position
   Track {
     position,
@@ -49,6 +51,11 @@ pub fn Track.next(
   elapsed: Duration,
   settings: Settings,
 ) -> Track {
+  proved require player.position.is_in_world()
+
+  claim identical(result.stance, @stance.next(player, settings))
+  claim if @stance.phase == :flight and not player.airborne { result.anchor.y == player.position.y }
+
   position = player.position
   stance = @stance.next(player, settings)
   var anchor = @anchor.kept_near(stance.shadow, settings.dead_zone)

@@ -9,6 +9,10 @@ pub data Gap { shadows: Vec, positions: Vec }
 pub fn Gap.between(shadows: [Vec], positions: [Vec], a: Size, b: Size) -> Gap {
   require max(a, b) < shadows.size == positions.size
 
+  claim if [shadows[a], shadows[b], positions[a], positions[b]].all(point => point.is_in_world()) {
+    is_gap(result)
+  }
+
   Gap { shadows: shadows[a].gap_to(shadows[b]), positions: positions[a].gap_to(positions[b]) }
 }
 
