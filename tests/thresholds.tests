@@ -18,8 +18,8 @@ type Game { camera: Camera, rooms: List<Bounds> = [hall, cellar, yard], views: L
 
 fn Game.new(settings: Settings = Settings {}) -> Game { Game { camera: Camera(settings) } }
 
-fn Game.tick(edit self, position: Vec, elapsed: Duration = 10ms) {
-  players = [Player { id: 0, position }]
+fn Game.tick(edit self, position: Vec, elapsed: Duration = 10ms, airborne: Bool = false) {
+  players = [Player { id: 0, position, airborne }]
   rooms = copy @rooms
   @views.append(@camera.tick(Scene { width: 1920, height: 1080, players, rooms }, elapsed.micros()))
 }
@@ -161,11 +161,22 @@ test "the longest ticks settle a stay, and don't overflow its time" {
 }
 
 // One tick of a generated game, with the player's room and the view's.
-type Frame { time: Duration, is_push: Bool, stood_in: Bounds?, shown: Bounds? = none }
+type Frame {
+  time: Duration,
+  airborne: Bool,
+  is_push: Bool,
+  stood_in: Bounds?,
+  shadow_in: Bounds?,
+  shown: Bounds? = none,
+}
 
 // The room that NOTES.md calls for. It's found by looking back over the whole game.
 fn room_due(past: [Frame], now: Frame) -> Bounds? {
   shown = past.last()?.shown
+  if now.shadow_in != now.stood_in {
+    return if now.stood_in is not none and has_stayed(past, now) { now.stood_in } else { shown }
+  }
+
   if now.is_push or shown is none { return now.stood_in }
   if now.stood_in is none { return shown }
 
@@ -180,7 +191,10 @@ fn has_stayed(past: [Frame], now: Frame) -> Bool {
 fn is_straight_back(past: [Frame], now: Frame) -> Bool {
   before = past.find_last_where(frame => frame.shown != past.last()?.shown) else return false
   change = past[before + 1]
-  change.is_push and now.time - change.time < 1s and past[before].shown == now.stood_in
+  change.is_push
+    and change.shadow_in == change.stood_in
+    and now.time - change.time < 1s
+    and past[before].shown == now.stood_in
 }
 
 // The three rooms meet here, and the fourth quarter is outdoors.
@@ -190,16 +204,36 @@ const corner = at(1920, 1080)
 const tick_times = [0s, 1us, 250ms, 250ms, 500ms - 1us, 500ms]
 
 test "on each tick, the view is on the room that the player's moves call for" (seed: u32) {
-  var game = Game(Settings { ease_time: 0, look_ahead: 0 }), rng = random.new(seed)
+  can_jump = each(false, true)
+  var game = Game(Settings { ease_time: 0, look_ahead: 0, jump_height: 80.0 })
+  var rng = random.new(seed)
   var past = List<Frame>(), position = corner, zone_middle = corner, time = 0s
+  var airborne = false, is_flying = false, footing = corner.y
   for _ in 0..300 {
     elapsed = tick_times[rng.below(tick_times.size)]
     time += elapsed
     rng.shuffle(edit game.rooms)
-    game.tick(position, elapsed)
+    game.tick(position, elapsed, airborne)
 
-    pushed_to = zone_middle.kept_near(position, Settings {}.dead_zone)
-    var now = Frame { time, is_push: pushed_to != zone_middle, stood_in: room_with(position) }
+    was_airborne = past.last()?.airborne else false
+    is_new_level =
+      was_airborne and not airborne and (is_flying or (position.y - zone_middle.y).abs() > 48.0)
+    if not airborne { footing = position.y }
+    is_flying = airborne and (is_flying or not footing - 80.0 <= position.y <= footing + 48.0)
+    shadow = if is_flying { position } else { Vec { x: position.x, y: footing } }
+
+    var pushed_to = zone_middle.kept_near(shadow, Settings {}.dead_zone)
+    if is_new_level { pushed_to.y = position.y }
+
+    is_push = is_new_level or pushed_to != zone_middle
+    var now = Frame {
+      time,
+      airborne,
+      is_push,
+      stood_in: room_with(position),
+      shadow_in: room_with(shadow),
+    }
+
     zone_middle = pushed_to
 
     // A room's edges keep a view's center far from the corner. With none, it stays on the player.
@@ -210,6 +244,7 @@ test "on each tick, the view is on the room that the player's moves call for" (s
 
     if rng.below(2) == 0 {
       position = corner.plus(at(rng.below(7) * 10 - 30, rng.below(7) * 20 - 60))
+      airborne = can_jump and rng.below(3) > 0
     }
   }
 }
