@@ -1,5 +1,5 @@
-// Three players walk through a small level, part, and meet again. The "game" draws each view in
-// text. In a terminal it's animated, and otherwise it prints a frame every two seconds.
+// Three players run, jump and fall through a small level, part, and meet again. The "game" draws
+// each view in text. In a terminal it's animated, and otherwise it prints a frame every two seconds.
 #include <math.h>
 #include <stdio.h>
 #include <time.h>
@@ -11,6 +11,8 @@
 enum { WIDTH = 1920, HEIGHT = 1080, COLUMNS = 78, ROWS = 22 };
 enum { TICKS_PER_SECOND = 50, TICK_MICROS = 1000000 / TICKS_PER_SECOND };
 enum { PLAYERS = 3, LEG_TICKS = 4 * TICKS_PER_SECOND, SHAKE_TICK = 19 * TICKS_PER_SECOND };
+enum { JUMP_HEIGHT = 200, JUMP_TICKS = 36, TICKS_BETWEEN_JUMPS = 75 };
+enum { CLIMBER = 1, FALL_LEG = 3, FALL_START = 30, FALL_TICKS = 150 };
 
 // A hall, a shaft that goes up from its middle, and a vault at its right end.
 static const camera_Bounds rooms[] = {
@@ -21,7 +23,8 @@ static const camera_Bounds rooms[] = {
 
 static const camera_Interest treasure = {.position = {4900, 700}, .radius = 900, .weight = 0.8};
 
-// Where the players are every four seconds. They go in straight lines between these.
+// Where the players are every four seconds. They go in straight lines between these, but for
+// their jumps and falls.
 static const camera_Vec route[][PLAYERS] = {
   {{200, 900}, {350, 900}, {500, 900}},
   {{700, 900}, {1500, 900}, {2000, 700}},
@@ -32,10 +35,26 @@ static const camera_Vec route[][PLAYERS] = {
   {{4500, 700}, {4400, 700}, {4800, 700}},
 };
 
-static camera_Vec position_at(int player, int tick) {
-  camera_Vec from = route[tick / LEG_TICKS][player], to = route[tick / LEG_TICKS + 1][player];
-  double share = (double)(tick % LEG_TICKS) / LEG_TICKS;
-  return (camera_Vec){from.x + (to.x - from.x) * share, from.y + (to.y - from.y) * share};
+// B climbs the shaft by a ladder, which counts as ground, and then drops down it. A and C jump.
+static camera_Player player_at(int index, int tick) {
+  int leg = tick / LEG_TICKS, leg_tick = tick % LEG_TICKS;
+  camera_Vec from = route[leg][index], to = route[leg + 1][index];
+  double share = (double)leg_tick / LEG_TICKS;
+  camera_Player player = {
+    .id = 'A' + index,
+    .position = {from.x + (to.x - from.x) * share, from.y + (to.y - from.y) * share},
+  };
+
+  if (index != CLIMBER) {
+    double jumped = (double)((tick + 20 * index) % TICKS_BETWEEN_JUMPS) / JUMP_TICKS;
+    player.airborne = 0 < jumped && jumped < 1;
+    if (player.airborne) player.position.y -= JUMP_HEIGHT * 4 * jumped * (1 - jumped);
+  } else if (leg == FALL_LEG) {
+    double fallen = fmin(fmax((double)(leg_tick - FALL_START) / FALL_TICKS, 0), 1);
+    player.airborne = 0 < fallen && fallen < 1;
+    player.position.y = from.y + (to.y - from.y) * fallen * fallen;
+  }
+  return player;
 }
 
 static bool is_indoors(camera_Vec point) {
@@ -84,6 +103,9 @@ static void draw(camera_ViewList views, const camera_Player *players, int tick) 
     for (size_t j = 0; j < ids.size; j++) putchar((char)ids.data[j]);
     printf(" at zoom %.2f", views.data[i].zoom);
   }
+  for (int i = 0; i < PLAYERS; i++) {
+    if (players[i].airborne) printf("  (%c airborne)", (char)players[i].id);
+  }
   putchar('\n');
 
   for (int row = 0; row < ROWS; row++) {
@@ -108,9 +130,7 @@ int main(void) {
   bool is_animated = isatty(STDOUT_FILENO);
   for (int tick = 0; tick < (int)(COUNT(route) - 1) * LEG_TICKS; tick++) {
     camera_Player players[PLAYERS];
-    for (int i = 0; i < PLAYERS; i++) {
-      players[i] = (camera_Player){.id = 'A' + i, .position = position_at(i, tick)};
-    }
+    for (int i = 0; i < PLAYERS; i++) players[i] = player_at(i, tick);
 
     if (tick == SHAKE_TICK) {
       if (camera_Camera_shake(&camera, 80, 1200000).kind != camera_NothingOrBadShake_ok) return 1;

@@ -79,6 +79,21 @@ static void test_rooms_interests_and_shakes(void) {
   camera_drop_Camera(&camera);
 }
 
+static void test_jump_and_landing(void) {
+  camera_Camera camera = new_camera();
+  camera_Player player = {.id = 1};
+  camera_Scene scene = on_hd(&player, 1);
+  for (int frame = 0; frame <= 10; frame++) {
+    player.position.y = -20 * frame;
+    player.airborne = 0 < frame && frame < 10;
+    camera_ViewList views = tick(&camera, &scene);
+    EXPECT((views.data[0].center.y == 0) == (frame < 10));
+    camera_drop_ViewList(&views);
+  }
+
+  camera_drop_Camera(&camera);
+}
+
 // The most players that this screen allows, each in a view of their own, and then all in one.
 static void test_largest_crowd(void) {
   enum { CROWD = 1080 };
@@ -95,6 +110,12 @@ static void test_largest_crowd(void) {
   EXPECT(views.kind == camera_ViewListOrBadTick_ok);
   EXPECT(views.ok.size == 1 && views.ok.data[0].players.size == CROWD);
   camera_drop_ViewList(&views.ok);
+
+  for (int i = 0; i < CROWD; i++) {
+    players[i].airborne = true;
+    players[i].position.y = -(i % 240);
+  }
+  EXPECT(count_views(&camera, &scene) == 1);
   camera_drop_Camera(&camera);
 }
 
@@ -103,6 +124,13 @@ static void test_bad_input_is_refused(void) {
   camera_CameraOrBadSetting made = camera_Camera_new(&zeroed);
   EXPECT(made.kind == camera_CameraOrBadSetting_failed);
   EXPECT(made.failed == camera_BadSetting_min_zoom);
+
+  camera_Settings settings = camera_default_settings();
+  EXPECT(settings.jump_height == 240 && settings.fall_lead == 720);
+  settings.fall_lead = NAN;
+  made = camera_Camera_new(&settings);
+  EXPECT(made.kind == camera_CameraOrBadSetting_failed);
+  EXPECT(made.failed == camera_BadSetting_fall_lead);
 
   camera_Camera camera = new_camera();
   camera_Player players[] = {{.id = 1}, {.id = 2, .position = {NAN, 0}}};
@@ -142,6 +170,7 @@ static void test_longest_times(void) {
 int main(void) {
   test_split_and_merge();
   test_rooms_interests_and_shakes();
+  test_jump_and_landing();
   test_largest_crowd();
   test_bad_input_is_refused();
   test_longest_times();
