@@ -1,14 +1,14 @@
 # camera
 A camera for a cooperative 2D game in C. Each tick, the game sends its players' positions, its rooms and its points of interest, and gets back a screen rectangle, a center and a zoom for each view. The game does the drawing.
 
-The camera looks ahead of movement, ignores fidgets, stays inside rooms, eases between them, and adds shakes that fade. When one view can't hold everyone, it splits the screen among groups of nearby players, and merges them again once they've stayed together.
+The camera looks ahead of movement, ignores fidgets, holds steady through jumps, looks down falls, stays inside rooms, eases between them, and adds shakes that fade. When one view can't hold everyone, it splits the screen among groups of nearby players, and merges them again once they've stayed together.
 
 ## Build it, and watch the demo
     stet build --lib c camera.stet -o dist/c
     cc -O2 -iquote dist/c hosts/c/demo.c dist/c/libcamera.a -pthread -lm -o dist/demo
     dist/demo
 
-The demo draws three players in a terminal as they part and meet. To ship the library, write `release` in place of `build`, which also checks the proofs and runs the tests.
+The demo draws three players in a terminal as they jump, fall, part and meet. To ship the library, write `release` in place of `build`, which also checks the proofs and runs the tests.
 
 ## Call it
 ```c
@@ -26,7 +26,10 @@ int main(void) {
   if (camera_Camera_shake(&camera, 12, 400000).kind != camera_NothingOrBadShake_ok) return 1;
 
   // Each tick:
-  camera_Player players[] = {{.id = 1, .position = {100, 900}}, {.id = 2, .position = {3000, 900}}};
+  camera_Player players[] = {
+    {.id = 1, .position = {100, 900}},
+    {.id = 2, .position = {3000, 800}, .airborne = true},
+  };
   camera_Bounds hall = {.min = {0, 0}, .max = {4000, 1000}};
   camera_Interest lever = {.position = {3200, 900}, .radius = 600, .weight = 0.5};
   camera_Scene scene = {
@@ -48,7 +51,10 @@ int main(void) {
 ```
 Clip to a view's `rect`, and draw each point of the world at the middle of `rect` plus `(point - center) * zoom`. In the world, as on the screen, y grows downward, so negate it both ways if yours grows upward. Use a camera from one thread at a time. dist/c/camera.h describes each field and its range.
 
-- **Rooms.** A player changes rooms at once when they push on their dead zone. Without a push, they change after standing in the new room for a second, or at once if a push took them out of it less than a second ago.
+- **Set `airborne` while a player is jumping or falling,** from the tick that they leave the ground, and clear it on the tick that they land. A ladder, a lift or water counts as ground. A game that leaves it false has every move followed alike.
+- **Jumps.** The camera follows a jumper's *shadow*, which stays at the height that they took off from, and only moves to keep half of `margin` above them. Once they rise more than `jump_height`, or drop more than the dead zone's y, they're in *flight*, and are followed until they land.
+- **Falls.** A view trails its aim by half of `ease_time`, so a fast fall in a short pane can still outrun it. A shorter `ease_time` or a lower `min_zoom` shows more below.
+- **Rooms.** A player changes rooms at once when they push on their dead zone. Without a push, they change after standing in the new room for a second, or at once if a push took them out of it less than a second ago. During a jump, only a second's stay takes them to a room that their shadow isn't in.
 - **Give a doorway in a thick wall a room of its own.** Across a gap between rooms, a view may show any of the box around them.
 - **Don't start a shake on every tick.** Shakes add up, so the result grows with the frame rate.
 
@@ -61,6 +67,8 @@ Clip to a view's `rect`, and draw each point of the world at the middle of `rect
 | `max_lead` | 320, 60 | The limit on that, in x and y |
 | `ease_time` | 0.5 s | How long a move takes to get nine tenths of the way |
 | `merge_delay` | 1 s | How long players have to fit together before their views merge |
+| `jump_height` | 240 | How far a player can rise in the air before the camera follows |
+| `fall_lead` | 720 | The limit on looking down in flight, in place of `max_lead`'s y |
 
 A tick with 100 rooms and 100 points of interest takes about 15 µs for 4 players who are scattered, and 2 ms for 64. It isn't meant for crowds: 1,080 scattered players, the most that a 1080p screen allows, take about two seconds.
 
@@ -70,10 +78,11 @@ These hold for every tick, whatever came before it:
 - Each pixel of the screen is in exactly one view, and no view reaches outside the screen.
 - Each player belongs to exactly one view. No view lists anyone else, and none is empty while anyone is playing.
 - Each player is drawn inside their view, to a hundredth of a pixel, both with and without any shake. The zoom stays within its limits.
-- Any two players who share a view are near enough for its rectangle to show both at `min_zoom`, with their margins. Here and below, the margins count for at most half of the space.
-- Two players in separate views only come to share one after nine tenths of its rectangle could have shown both at `min_zoom`, with their margins, on every tick for `merge_delay`. The helpers that look up two players' wait and measure their distance are taken as written.
-- A player's look-ahead, dead zone and time in a room carry on from those of the same id, however the list changes, and a newcomer's start afresh. What the camera does with the first two is only tested.
-- While the rooms stay the same, a player who has stood in one for a second counts as in it. Less than a second over a threshold, with no push, doesn't change their room, unless it's into the one that they're recorded as just having left. Keeping that record, noticing a push, choosing the smallest of rooms that overlap, and framing the view by the room are only tested.
+- Any two players who share a view are near enough for its rectangle to show both at `min_zoom`: their shadows with the margins, and their real positions without. Here and below, the margins count for at most half of the space.
+- Two players in separate views only come to share one after nine tenths of its rectangle could have shown both in that way on every tick for `merge_delay`. The helpers that look up two players' wait and measure their distance are taken as written.
+- An airborne player is in a jump exactly while they've stayed within both limits since leaving the ground, and otherwise in flight. A jumper's shadow has their x and the height that they took off from, and anyone else's is their position.
+- A player's look-ahead, dead zone, jump and time in a room carry on from those of the same id, however the list changes, and a newcomer's start afresh. What the camera does with the first two is only tested.
+- While the rooms stay the same, a player who has stood in one for a second counts as in it. Less than a second over a threshold, with no push, doesn't change their room, unless it's into the one that they're recorded as just having left. Nor does anything but a second's stay change the room of a jumper whose shadow stands elsewhere. Keeping that record, noticing a push, choosing the smallest of rooms that overlap, and framing the view by the room are only tested.
 - Shaking changes no view's resting center or zoom, then or later. With no shake running, the picture is exactly at rest.
 - A tick is refused exactly when its time is negative or its scene is invalid, and then it changes nothing. The tests of a valid position, room and point of interest are taken as written.
 - Settings and shakes are refused exactly when they're out of range, and a refused shake changes nothing.
@@ -81,7 +90,9 @@ These hold for every tick, whatever came before it:
 
 ## What's only tested
 - **Room edges.** Generated games bring their views to rest, split or not, and search by brute force for a view that would have stayed inside the rooms. That search allows for the dead zone. Other tests cover views that are about to merge. Just one step is proved: each box that the camera finds inside several rooms really is inside them.
-- **Changing rooms.** A generated game moves a player about where three rooms meet, and checks which one the view is on after each tick. That includes coming straight back. Rooms that appear or change size only have examples.
+- **Changing rooms.** A generated game moves a player about where three rooms meet, and checks which one the view is on after each tick. That includes coming straight back, jumps and landings. Rooms that appear or change size only have examples.
+- **Steady jumps.** Generated games come to rest, and then each player jumps on the spot as high as their picture has room for. No view may move or split.
+- Headroom, looking down a fall, and what a landing does to the view have examples.
 - A view only splits when it's too crowded, along an axis that doesn't fit, and keeps nearby players together.
 - Views do merge in the end, players who already shared one have fit in the merged pane too, and no tick leaves a merge or a split over for the next.
 - Where a view aims and how it gets there: the margins that it keeps on the screen, easing, lining up for a merge, looking ahead, the dead zone and points of interest.
