@@ -1,5 +1,6 @@
 // Three players run, jump and fall through a small level, part, and meet again. The "game" draws
-// each view in text. In a terminal it's animated, and otherwise it prints a frame every two seconds.
+// each view in text. In a terminal it's animated, and otherwise it prints a frame every two
+// seconds.
 #include <math.h>
 #include <stdio.h>
 #include <time.h>
