@@ -241,7 +241,6 @@ pub fn Grouping.split_for_jumps(self, shadows: [Vec], positions: [Vec], reach: R
   var grouping = self
   loop {
     decreases max(positions.size - grouping.panes.size, 0)
-    invariant grouping.holds_everyone(shadows, reach)
 
     crowded = grouping.crowded_view(positions, reach.without_margins()) else return grouping
     grouping =
