@@ -111,12 +111,37 @@ fn Subject.edges_in(
   for room in rooms { around = around.union(room) }
   if rooms.size == 1 { return around }
 
-  own = @best_of(boxes_inside(rooms, strides), around, pane, settings)
-  if own is some(choice) and not choice.is_stretched { return choice.edges }
+  best = @best_around(strides, rooms, level, around, pane, settings)
+  if best is some(choice) and not choice.is_stretched { return choice.edges }
 
-  reached = @held().union(strides)
+  // With a small margin, a stride can lie beyond all that the view has to show, and rule out every
+  // box that would do.
+  core = strides.clipped_to(@held())
+  if core != strides
+      and @best_around(core, rooms, level, around, pane, settings) is some(choice)
+      and not choice.is_stretched {
+    return choice.edges
+  }
+
+  best?.edges else around
+}
+
+// Chooses among the boxes that have all of `core`, and tries the players' own rooms first.
+fn Subject.best_around(
+  self,
+  core: Bounds,
+  rooms: [Bounds],
+  level: [Bounds],
+  around: Bounds,
+  pane: Rect,
+  settings: Settings,
+) -> Choice? {
+  own = @best_of(boxes_inside(rooms, core), around, pane, settings)
+  if own is some(choice) and not choice.is_stretched { return choice }
+
+  reached = @held().union(core)
   nearby = level.filter(room => room.touches(reached)).map(room => room.clipped_to(around))
-  @best_of(boxes_inside(nearby, strides), around, pane, settings)?.edges else around
+  @best_of(boxes_inside(nearby, core), around, pane, settings)
 }
 
 // Of the boxes that can fill the view, takes the one whose shot is most like that in `around`.

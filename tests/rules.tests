@@ -476,6 +476,11 @@ test "a view rests inside two rooms when its players need more than their dead z
   game.play_all([:place(2, 0, 3), :place(0, 0, 17), :place(2, -1, -2), :bad_tick])
 }
 
+test "a view rests inside two rooms when a player has stepped back from where they last pushed" {
+  var game = Game(Settings { margin: 0.0, ease_time: 0, merge_delay: 0 }, 0.0, 20.0)
+  game.play_all([:place(1, 10, 0), :place(0, 0, 10), :place(0, 0, 6)])
+}
+
 test "a view rests in the leftmost of two rooms of the same area" {
   var game = Game(Settings {}, 0.0, 150.0)
   game.rooms = [game.room(0, 0, 9, 6), game.room(-4, -3, 5, 3)]
