@@ -1,7 +1,8 @@
 # Notes
 
 ## Open questions about the spec
-- **What gives way when a view can't zoom out any further for headroom?** First what's ahead or nearby, and then the margin below, until the lowest player has no more space than the jumper. The margin could win instead, which would leave the jumper at the view's edge.
+- **Should a view cut when one player teleports into it and its only other player joins on that tick?** It eases, since the newcomer didn't teleport, and their field makes no difference. A cut would spare them both the slide.
+- **With a `merge_delay` of 0, should a view that a player teleports into start from their friend's picture alone?** It eases as usual, which for a merge is from midway between the two old pictures. After a long teleport, that puts the players at its edge. With any other delay, the teleporter's own view has cut before they merge.
 
 ## Rules that must always hold
 1. The views cover the screen exactly, with no gaps or overlaps.
@@ -14,11 +15,16 @@
 8. Once I've stood in a room for a second, the camera goes by that room, however I got there.
 9. A fidget inside my dead zone that takes me over a threshold for less than a second doesn't swing the view, unless it takes me back to the room that I just left.
 10. Once my view is at rest, a jump on the spot that lasts under a second neither moves it nor splits it, so long as the picture already has room for the jump and its headroom.
+11. When I play alone, teleport and stand still, my view is at rest from that very tick, whatever I was doing before. Only a shake still moves it.
 
 ## Other rules
+- A player *teleports* on a tick that has their `teleported` set, however short the tick or the distance, unless they join on it. They're followed afresh, as a newcomer is: their dead zone is centered on them, and they have no look-ahead. They count as in the room that they stand in, or in none, with no room to come straight back to. If they're airborne, they're in flight. It's never a fidget or a jump.
+- A view whose players have all teleported cuts: its center and zoom go straight to its aim, with no motion left over. That goes by who's in it when the tick ends. Any other view eases as usual, and shakes carry on.
+- A teleport doesn't skip or restart the wait for a merge (rule 3), and one within a room doesn't restart the player's stay in it (rule 8).
 - A player's *footing* is their y on their latest tick on the ground. An airborne player is in a *jump* while they're at most `jump_height` above it, and at most the dead zone's y below it. Once they pass either limit they're in *flight*, until they land. One who joins the game airborne is in flight.
 - A jumper's *shadow* has their x, and their footing as its y. Anyone else's is their position. The dead zone, the margins, looking ahead and the pull of a point of interest go by the shadow.
 - A view aims to show *headroom*, which is half of `margin`, above a jumper's real position. It moves or zooms out for that by the least that will do, with the usual easing, and never past `min_zoom` or its rooms' edges.
+- When a view can't zoom out any further for headroom, what's ahead or nearby gives way first, and then the margin below, until the lowest player has no more space than the jumper.
 - In flight, `fall_lead` takes the place of `max_lead`'s y as the limit on looking down.
 - A landing from a flight, or from a jump at a height that pushes on the dead zone, moves the middle of the dead zone to that height, and drops the vertical look-ahead to zero. It counts as a push, and so is never a fidget. Any other landing changes nothing.
 - Players *fit* in a pane if their shadows fit with the margins, and their real positions fit without, both at `min_zoom`.
@@ -32,7 +38,7 @@
 - Grouping is greedy, so it doesn't always find the fewest views. A merge waits, without limit, for as long as its new panes would force another view to split. Merges that are held up together stay so when a jump interrupts the wait for one of them.
 - A wait starts at zero on the first tick that players fit, and one tick apart starts it again. If they've only lately come near enough for the pane that they really get, the merge can take up to twice `merge_delay` from then.
 - Panes change in one tick. The picture stays still if it would still show the view's players. Otherwise that view cuts to them. A view starts to line up with its neighbor two ease times before they merge, as far as the edges of the merged view's rooms allow.
-- A player who outruns the easing, or teleports, drags the view along at its edge.
+- A player who outruns the easing drags the view along at its edge. So does one who teleports, if their view doesn't cut.
 - A margin is measured from the middle of a player's dead zone, so that a fidget doesn't move it.
 - A room that moves or changes size stays the same room, so a stay in it goes on counting, and a player can come straight back to it. Rooms have no ids, so an outline that's gone from the scene lives on in a new one if each has the other's center.
 - Of two rooms of the same area, a player who's in both is in the one that starts farther left, or else higher up.
