@@ -12,6 +12,8 @@ pub data Player {
   position: Vec,
   // Whether they're jumping or falling. A ladder, a lift or water counts as ground.
   airborne: Bool = false,
+  // Set this for the one tick on which the game has put them somewhere new, as at a respawn.
+  teleported: Bool = false,
 }
 
 pub spec fn have_different_ids(players: [Player]) -> Bool {

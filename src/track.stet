@@ -53,8 +53,10 @@ pub fn Track.next(
 ) -> Track {
   proved require player.position.is_in_world()
 
-  claim identical(result.stance, @stance.next(player, settings))
+  claim if not player.teleported { identical(result.stance, @stance.next(player, settings)) }
   claim if @stance.phase == :flight and not player.airborne { result.anchor.y == player.position.y }
+
+  if player.teleported { return Track.starting_as(player, rooms) }
 
   position = player.position
   stance = @stance.next(player, settings)
