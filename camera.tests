@@ -133,7 +133,7 @@ test "a player who outruns the easing stays at the view's edge" {
   expect camera.step([at(1e6, 0.0)])[0].pixel_of(at(1e6, 0.0)).x.is_near(1920.0, 1e-6)
 }
 
-test "after a teleport, the view eases in from its edge and not from where it was" {
+test "after an unmarked teleport, the view eases in from its edge and not from where it was" {
   var camera = Camera(exact)
   _ = camera.step([at(0.0, 0.0)])
   expect camera.hold(on_hd(players_at([at(1e6, 0.0)])), 1s)[0].center.x.is_near(1e6, 5.0)

@@ -6,7 +6,7 @@ import ./glide { Glide, Pace }
 import ./grouping { Grouping }
 import ./micros { duration_of }
 import ./scene { Scene, is_valid }
-import ./seating { PlayerId, Seating }
+import ./seating { Player, PlayerId, Seating }
 import ./settings { Settings }
 import ./shot { Shot }
 import ./tiling { Rect }
@@ -114,11 +114,19 @@ pub fn Rig.next(self, screen: Rect, scene: Scene, elapsed: Duration) -> Rig {
   glides = List.filled_by(grouping.panes.size, view => {
     pane = grouping.panes[view]
     goal = @goal(grouping, upcoming, view, tracks, scene)
-    start = @carried_glide(grouping.select(places, view), screen, pane) else Glide.resting(goal)
+    own_places = grouping.select(places, view)
+    cuts = have_all_teleported(grouping.select(scene.players, view), own_places)
+    carried = if cuts { none } else { @carried_glide(own_places, screen, pane) }
+    start = carried else Glide.resting(goal)
     @with_players_shown(start.toward(goal, pace), seating, positions, view)
   })
 
   Rig { settings: @settings, seating, tracks, glides }
+}
+
+// A player who had no place in the last tick has joined, which is never a teleport.
+fn have_all_teleported(players: [Player], places: [Size?]) -> Bool {
+  players.all(player => player.teleported) and places.all(place => place is not none)
 }
 
 // Whatever the goal and the easing came to, this last step keeps the view's players in it.
