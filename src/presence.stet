@@ -33,6 +33,17 @@ pub fn Presence.starting_at(position: Vec, rooms: [Bounds]) -> Presence {
   Presence { room, last_stride: position, stands_in: room }
 }
 
+// Starts afresh, except that a stay goes on if the player is still in the same room.
+pub fn Presence.teleported_to(self, position: Vec, rooms: [Bounds], elapsed: Duration) -> Presence {
+  fresh = Presence.starting_at(position, rooms)
+  Presence { ..fresh, stood_for: @stay_in(fresh.stands_in, rooms, elapsed) }
+}
+
+// How long they've stood in the room, if that's where they stand on the next tick.
+fn Presence.stay_in(self, room: Bounds?, rooms: [Bounds], elapsed: Duration) -> Duration {
+  if is_same_room(@stands_in, room, rooms) { @stood_for + elapsed } else { 0s }
+}
+
 // `shadow` is none unless the player is in a jump.
 pub fn Presence.next(
   self,
@@ -73,7 +84,7 @@ pub fn Presence.next(
   }
 
   stands_in = room_at(position, rooms)
-  stood_for = if is_same_room(@stands_in, stands_in, rooms) { @stood_for + elapsed } else { 0s }
+  stood_for = @stay_in(stands_in, rooms, elapsed)
   since_change = @since_change + elapsed
   is_straight_back = since_change < settle_time and is_same_room(@pushed_out_of, stands_in, rooms)
   has_stayed = stood_for >= settle_time

@@ -56,9 +56,12 @@ pub fn Track.next(
   claim if not player.teleported { identical(result.stance, @stance.next(player, settings)) }
   claim if @stance.phase == :flight and not player.airborne { result.anchor.y == player.position.y }
 
-  if player.teleported { return Track.starting_as(player, rooms) }
-
   position = player.position
+  if player.teleported {
+    presence = @presence.teleported_to(position, rooms, elapsed)
+    return Track { ..Track.starting_as(player, rooms), presence }
+  }
+
   stance = @stance.next(player, settings)
   var anchor = @anchor.kept_near(stance.shadow, settings.dead_zone)
   var lead = @lead_toward(anchor, elapsed, settings)
