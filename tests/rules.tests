@@ -24,6 +24,7 @@ type Step =
   | place(Id, i8, i8)
   | leap(Id, i8, i8)
   | land(Id)
+  | teleport(Id, i8, i8, Bool)
   | gather(Id, Id)
   | leave(Id)
   | wait(Length)
@@ -73,6 +74,11 @@ fn Game.put(edit self, id: Id, position: Vec, airborne: Bool = false) {
   @players.push(Player { id, position, airborne })
 }
 
+fn Game.teleport(edit self, id: Id, position: Vec, airborne: Bool) {
+  @players.retain(player => player.id != id)
+  @players.push(Player { id, position, airborne, teleported: true })
+}
+
 // Moves a player through the air by eighths of a unit, or has them join there.
 fn Game.leap(edit self, id: Id, x: Int, y: Int) {
   from = position_of(@players, id) else @at(0, 0)
@@ -84,6 +90,8 @@ fn Game.leap(edit self, id: Id, x: Int, y: Int) {
 fn Game.shadow_of(self, player: Player) -> Player {
   var heights = List<F64>(), then = player, tick = @past.size
   while then.airborne {
+    if then.teleported { return player }
+
     heights.push(then.position.y)
     tick -= 1
     then = @past.get(tick)?.players.first_where(each => each.id == player.id) else return player
@@ -104,6 +112,7 @@ fn Game.play(edit self, step: Step) {
     :place(id, x, y) => @put(id, @at(x, y))
     :leap(id, x, y) => @leap(id, x, y)
     :land(id) => if position_of(@players, id) is some(there) { @put(id, there) }
+    :teleport(id, x, y, airborne) => @teleport(id, @at(x, y), airborne)
     :gather(id, other) => if position_of(@players, other) is some(there) { @put(id, there) }
     :leave(id) => @players.retain(player => player.id != id)
     :wait(ms) => for _ in 0..3 { @tick(ms * 1ms) }
@@ -143,6 +152,7 @@ fn Game.tick(edit self, elapsed: Duration) {
   expect_merges_waited(@past, @settings)
   expect_splits_needed(@past, @settings)
   expect_panes_settled(@camera, scene, views)
+  for edit player in @players { player.teleported = false }
 }
 
 // No layout lasts for just one frame, to be replaced though nothing has moved and no time has
@@ -303,9 +313,31 @@ fn expect_unmoved(views: [View], resting: [View]) {
   }
 }
 
+// Has one player teleport as any others leave, and then stand still. From that tick on, their view
+// rests just where a new camera's would.
+fn Game.expect_rest_after_teleport(take self, id: Id, position: Vec, airborne: Bool) {
+  if position_of(@players, id) is none { @play(:place(id, 0, 0)) }
+  @players = []
+  @teleport(id, position, airborne)
+
+  (players, rooms, interests) = (copy @players, copy @rooms, [@interest()])
+  scene = Scene { width: @screen.width, height: @screen.height, players, rooms, interests }
+  var new_camera = Camera(@settings)
+  [due] = new_camera.tick(scene, 0) else panic("a lone player has one view")
+  for elapsed in [0s, 1us, 16ms, 500ms, 500ms, 1h] {
+    @tick(elapsed)
+    expect @past[@past.size - 1].views.map(view => (view.resting_center, view.zoom))
+      == [(due.resting_center, due.zoom)]
+  }
+}
+
 fn Game.play_all(edit self, steps: [Step]) {
   for id in 0..5 { @put(id, @at(id * 60 - 120, id % 2 * 90)) }
   for step in steps { @play(step) }
+  for id in 0..4 {
+    @expect_rest_after_teleport(id, @at(id * 9 - 9, id * 9 - 18), id == 2)
+  }
+
   @rest()
 
   // Whatever happened, players who stand together end up in one view.
@@ -372,6 +404,24 @@ test "the rules hold while players jump in and out of reach" (seed: u32) {
     }
 
     game.tick(rng.below(700) * 1ms)
+  }
+}
+
+// They run, jump and fall near the rooms' thresholds first, and often teleport only a little way.
+test "a lone player who teleports and stands still has a view at rest from that tick" (seed: u32) {
+  var game = Game(Settings { margin: each(0.0, 120.0) }, 0.0, 10.0), rng = random.new(seed)
+  game.screen = each(Screen.hd, :small)
+  spread = [3, 30, 127][rng.below(3)]
+  for _ in 0..30 {
+    (x, y) = (rng.below(2 * spread + 1) - spread, rng.below(2 * spread + 1) - spread)
+    game.play(match rng.below(6) {
+      0 | 1 => :place(0, i8(x), i8(y))
+      2 => :land(0)
+      3 => :shake(40, 300)
+      else => :leap(0, i8(x), i8(y))
+    })
+
+    game.expect_rest_after_teleport(0, game.at(y, x), rng.below(2) == 0)
   }
 }
 

@@ -18,8 +18,14 @@ type Game { camera: Camera, rooms: List<Bounds> = [hall, cellar, yard], views: L
 
 fn Game.new(settings: Settings = Settings {}) -> Game { Game { camera: Camera(settings) } }
 
-fn Game.tick(edit self, position: Vec, elapsed: Duration = 10ms, airborne: Bool = false) {
-  players = [Player { id: 0, position, airborne }]
+fn Game.tick(
+  edit self,
+  position: Vec,
+  elapsed: Duration = 10ms,
+  airborne: Bool = false,
+  teleported: Bool = false,
+) {
+  players = [Player { id: 0, position, airborne, teleported }]
   rooms = copy @rooms
   @views.append(@camera.tick(Scene { width: 1920, height: 1080, players, rooms }, elapsed.micros()))
 }
@@ -164,6 +170,7 @@ test "the longest ticks settle a stay, and don't overflow its time" {
 type Frame {
   time: Duration,
   airborne: Bool,
+  teleported: Bool,
   is_push: Bool,
   stood_in: Bounds?,
   shadow_in: Bounds?,
@@ -172,6 +179,8 @@ type Frame {
 
 // The room that NOTES.md calls for. It's found by looking back over the whole game.
 fn room_due(past: [Frame], now: Frame) -> Bounds? {
+  if now.teleported { return now.stood_in }
+
   shown = past.last()?.shown
   if now.shadow_in != now.stood_in {
     return if now.stood_in is not none and has_stayed(past, now) { now.stood_in } else { shown }
@@ -192,6 +201,7 @@ fn is_straight_back(past: [Frame], now: Frame) -> Bool {
   before = past.find_last_where(frame => frame.shown != past.last()?.shown) else return false
   change = past[before + 1]
   change.is_push
+    and not past[before + 1..].any(frame => frame.teleported)
     and change.shadow_in == change.stood_in
     and now.time - change.time < 1s
     and past[before].shown == now.stood_in
@@ -204,7 +214,7 @@ const corner = at(1920, 1080)
 const tick_times = [0s, 1us, 250ms, 250ms, 500ms - 1us, 500ms]
 
 test "on each tick, the view is on the room that the player's moves call for" (seed: u32) {
-  can_jump = each(false, true)
+  (can_jump, can_teleport) = (each(false, true), each(false, true))
   var game = Game(Settings { ease_time: 0, look_ahead: 0, jump_height: 80.0 })
   var rng = random.new(seed)
   var past = List<Frame>(), position = corner, zone_middle = corner, time = 0s
@@ -213,7 +223,9 @@ test "on each tick, the view is on the room that the player's moves call for" (s
     elapsed = tick_times[rng.below(tick_times.size)]
     time += elapsed
     rng.shuffle(edit game.rooms)
-    game.tick(position, elapsed, airborne)
+    teleported = can_teleport and rng.below(8) == 0
+    game.tick(position, elapsed, airborne, teleported)
+    if teleported { (zone_middle, is_flying) = (position, airborne) }
 
     was_airborne = past.last()?.airborne else false
     is_new_level =
@@ -229,6 +241,7 @@ test "on each tick, the view is on the room that the player's moves call for" (s
     var now = Frame {
       time,
       airborne,
+      teleported,
       is_push,
       stood_in: room_with(position),
       shadow_in: room_with(shadow),
