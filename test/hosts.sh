@@ -17,6 +17,7 @@ dist/tests
 build demo
 dist/demo >dist/demo.txt
 grep -q '^ 0.0 s:  ABC at' dist/demo.txt
+grep -q '^10.0 s:  A at.*(A respawns)' dist/demo.txt
 grep -q '^12.0 s:  A at.*  B at.*  C at' dist/demo.txt
 grep -q '^14.0 s: .*(A airborne)  (B airborne)' dist/demo.txt
 grep -q '^22.0 s:  ABC at' dist/demo.txt

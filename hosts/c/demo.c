@@ -1,5 +1,5 @@
-// Three players run, jump and fall through a small level, part, and meet again. The "game" draws
-// each view in text. In a terminal it's animated, and otherwise it prints a frame every two
+// Three players run, jump, fall and respawn in a small level, part, and meet again. The "game"
+// draws each view in text. In a terminal it's animated, and otherwise it prints a frame every two
 // seconds.
 #include <math.h>
 #include <stdio.h>
@@ -14,6 +14,7 @@ enum { TICKS_PER_SECOND = 50, TICK_MICROS = 1000000 / TICKS_PER_SECOND };
 enum { PLAYERS = 3, LEG_TICKS = 4 * TICKS_PER_SECOND, SHAKE_TICK = 19 * TICKS_PER_SECOND };
 enum { JUMP_HEIGHT = 200, JUMP_TICKS = 36, TICKS_BETWEEN_JUMPS = 75 };
 enum { CLIMBER = 1, FALL_LEG = 3, FALL_START = 30, FALL_TICKS = 150 };
+enum { RESPAWNER = 0, RESPAWN_LEG = 2, RESPAWN_AT = 100 };
 
 // A hall, a shaft that goes up from its middle, and a vault at its right end.
 static const camera_Bounds rooms[] = {
@@ -23,9 +24,10 @@ static const camera_Bounds rooms[] = {
 };
 
 static const camera_Interest treasure = {.position = {4900, 700}, .radius = 900, .weight = 0.8};
+static const camera_Vec checkpoint = {200, 900};
 
 // Where the players are every four seconds. They go in straight lines between these, but for
-// their jumps and falls.
+// their jumps, falls and respawns.
 static const camera_Vec route[][PLAYERS] = {
   {{200, 900}, {350, 900}, {500, 900}},
   {{700, 900}, {1500, 900}, {2000, 700}},
@@ -37,13 +39,21 @@ static const camera_Vec route[][PLAYERS] = {
 };
 
 // B climbs the shaft by a ladder, which counts as ground, and then drops down it. A and C jump.
+// A respawns at the checkpoint once, and has to hurry from there.
 static camera_Player player_at(int index, int tick) {
   int leg = tick / LEG_TICKS, leg_tick = tick % LEG_TICKS;
   camera_Vec from = route[leg][index], to = route[leg + 1][index];
   double share = (double)leg_tick / LEG_TICKS;
+  bool has_respawned = index == RESPAWNER && leg == RESPAWN_LEG && leg_tick >= RESPAWN_AT;
+  if (has_respawned) {
+    from = checkpoint;
+    share = (double)(leg_tick - RESPAWN_AT) / (LEG_TICKS - RESPAWN_AT);
+  }
+
   camera_Player player = {
     .id = 'A' + index,
     .position = {from.x + (to.x - from.x) * share, from.y + (to.y - from.y) * share},
+    .teleported = has_respawned && leg_tick == RESPAWN_AT,
   };
 
   if (index != CLIMBER) {
@@ -106,6 +116,7 @@ static void draw(camera_ViewList views, const camera_Player *players, int tick) 
   }
   for (int i = 0; i < PLAYERS; i++) {
     if (players[i].airborne) printf("  (%c airborne)", (char)players[i].id);
+    if (players[i].teleported) printf("  (%c respawns)", (char)players[i].id);
   }
   putchar('\n');
 

@@ -94,6 +94,23 @@ static void test_jump_and_landing(void) {
   camera_drop_Camera(&camera);
 }
 
+static void test_teleport(void) {
+  camera_Camera camera = new_camera();
+  camera_Player player = {.id = 1};
+  camera_Scene scene = on_hd(&player, 1);
+  EXPECT(count_views(&camera, &scene) == 1);
+
+  player.position = (camera_Vec){5000, 300};
+  for (int frame = 0; frame < 10; frame++) {
+    player.teleported = frame == 0;
+    camera_ViewList views = tick(&camera, &scene);
+    EXPECT(views.data[0].center.x == 5000 && views.data[0].center.y == 300);
+    camera_drop_ViewList(&views);
+  }
+
+  camera_drop_Camera(&camera);
+}
+
 // The most players that this screen allows, each in a view of their own, and then all in one.
 static void test_largest_crowd(void) {
   enum { CROWD = 1080 };
@@ -116,6 +133,13 @@ static void test_largest_crowd(void) {
     players[i].position.y = -(i % 240);
   }
   EXPECT(count_views(&camera, &scene) == 1);
+
+  for (int i = 0; i < CROWD; i++) {
+    players[i] = (camera_Player){.id = i, .position = {5000 + i, 0}, .teleported = true};
+  }
+  camera_ViewList cut = tick(&camera, &scene);
+  EXPECT(cut.size == 1 && cut.data[0].center.x == 5000 + (CROWD - 1) / 2.0);
+  camera_drop_ViewList(&cut);
   camera_drop_Camera(&camera);
 }
 
@@ -171,6 +195,7 @@ int main(void) {
   test_split_and_merge();
   test_rooms_interests_and_shakes();
   test_jump_and_landing();
+  test_teleport();
   test_largest_crowd();
   test_bad_input_is_refused();
   test_longest_times();
