@@ -35,6 +35,16 @@ pub fn Presence.starting_at(position: Vec, rooms: [Bounds]) -> Presence {
 
 // Starts afresh, except that a stay goes on if the player is still in the same room.
 pub fn Presence.teleported_to(self, position: Vec, rooms: [Bounds], elapsed: Duration) -> Presence {
+  spec here = room_at(position, rooms)
+
+  claim identical(result.room, here) and identical(result.stands_in, here)
+  claim identical(result.last_stride, position) and result.pushed_out_of is none
+  claim if here is not none and here == @stands_in { result.stood_for == @stood_for + elapsed }
+  claim if @stands_in is none { result.stood_for == 0s }
+  claim if @stands_in is some(before) and rooms.has(before) and here != before {
+    result.stood_for == 0s
+  }
+
   fresh = Presence.starting_at(position, rooms)
   Presence { ..fresh, stood_for: @stay_in(fresh.stands_in, rooms, elapsed) }
 }

@@ -56,6 +56,18 @@ pub fn Track.next(
   claim if not player.teleported { identical(result.stance, @stance.next(player, settings)) }
   claim if @stance.phase == :flight and not player.airborne { result.anchor.y == player.position.y }
 
+  // Nothing of the move, or of what came before it, is left to shift the view after a teleport.
+  claim if player.teleported {
+    identical(result.anchor, player.position)
+      and result.lead == Vec { x: 0.0, y: 0.0 }
+      and identical(result.stance.shadow, player.position)
+      and result.stance.phase == if player.airborne { Phase.flight } else { Phase.ground }
+  }
+
+  claim if player.teleported {
+    identical(result.presence, @presence.teleported_to(player.position, rooms, elapsed))
+  }
+
   position = player.position
   if player.teleported {
     presence = @presence.teleported_to(position, rooms, elapsed)
