@@ -1,14 +1,14 @@
 # camera
 A camera for a cooperative 2D game in C. Each tick, the game sends its players' positions, its rooms and its points of interest, and gets back a screen rectangle, a center and a zoom for each view. The game does the drawing.
 
-The camera looks ahead of movement, ignores fidgets, holds steady through jumps, looks down falls, stays inside rooms, eases between them, and adds shakes that fade. When one view can't hold everyone, it splits the screen among groups of nearby players, and merges them again once they've stayed together.
+The camera looks ahead of movement, ignores fidgets, holds steady through jumps, looks down falls, cuts to players who respawn, stays inside rooms, eases between them, and adds shakes that fade. When one view can't hold everyone, it splits the screen among groups of nearby players, and merges them again once they've stayed together.
 
 ## Build it, and watch the demo
     stet build --lib c camera.stet -o dist/c
     cc -O2 -iquote dist/c hosts/c/demo.c dist/c/libcamera.a -pthread -lm -o dist/demo
     dist/demo
 
-The demo draws three players in a terminal as they jump, fall, part and meet. To ship the library, write `release` in place of `build`, which also checks the proofs and runs the tests.
+The demo draws three players in a terminal as they jump, fall, respawn, part and meet. To ship the library, write `release` in place of `build`, which also checks the proofs and runs the tests.
 
 ## Call it
 ```c
@@ -54,7 +54,8 @@ Clip to a view's `rect`, and draw each point of the world at the middle of `rect
 - **Set `airborne` while a player is jumping or falling,** from the tick that they leave the ground, and clear it on the tick that they land. A ladder, a lift or water counts as ground. A game that leaves it false has every move followed alike.
 - **Jumps.** The camera follows a jumper's *shadow*, which stays at the height that they took off from, and only moves to keep half of `margin` above them. Once they rise more than `jump_height`, or drop more than the dead zone's y, they're in *flight*, and are followed until they land.
 - **Falls.** A view trails its aim by half of `ease_time`, so a fast fall in a short pane can still outrun it. A shorter `ease_time` or a lower `min_zoom` shows more below.
-- **Rooms.** A player changes rooms at once when they push on their dead zone. Without a push, they change after standing in the new room for a second, or at once if a push took them out of it less than a second ago. During a jump, only a second's stay takes them to a room that their shadow isn't in.
+- **Set `teleported` for the one tick on which the game puts a player somewhere new,** as at a respawn or a warp door, and clear it on the next. The camera follows them afresh, and their view cuts if everyone in it has teleported. One who respawns beside a friend in another view still waits for `merge_delay`. A game that leaves it false has the move followed as a very fast run.
+- **Rooms.** A player changes rooms at once when they push on their dead zone, or teleport. Otherwise, they change after standing in the new room for a second, or at once if a push took them out of it less than a second ago. During a jump, only a second's stay takes them to a room that their shadow isn't in.
 - **Give a doorway in a thick wall a room of its own.** Across a gap between rooms, a view may show any of the box around them.
 - **Don't start a shake on every tick.** Shakes add up, so the result grows with the frame rate.
 
@@ -80,9 +81,10 @@ These hold for every tick, whatever came before it:
 - Each player is drawn inside their view, to a hundredth of a pixel, both with and without any shake. The zoom stays within its limits.
 - Any two players who share a view are near enough for its rectangle to show both at `min_zoom`: their shadows with the margins, and their real positions without. Here and below, the margins count for at most half of the space.
 - Two players in separate views only come to share one after nine tenths of its rectangle could have shown both in that way on every tick for `merge_delay`. The helpers that look up two players' wait and measure their distance are taken as written.
-- An airborne player is in a jump exactly while they've stayed within both limits since leaving the ground, and otherwise in flight. A jumper's shadow has their x and the height that they took off from, and anyone else's is their position.
-- A player's look-ahead, dead zone, jump and time in a room carry on from those of the same id, however the list changes, and a newcomer's start afresh. What the camera does with the first two is only tested.
-- While the rooms stay the same, a player who has stood in one for a second counts as in it. Less than a second over a threshold, with no push, doesn't change their room, unless it's into the one that they're recorded as just having left. Nor does anything but a second's stay change the room of a jumper whose shadow stands elsewhere. Keeping that record, noticing a push, choosing the smallest of rooms that overlap, and framing the view by the room are only tested.
+- An airborne player is in a jump exactly while they've stayed within both limits since leaving the ground, without teleporting, and otherwise in flight. A jumper's shadow has their x and the height that they took off from, and anyone else's is their position.
+- A player's look-ahead, dead zone, jump and time in a room carry on from those of the same id, however the list changes, unless they teleport, and a newcomer's start afresh. What the camera does with the first two is only tested.
+- A player who teleports has their dead zone centered on them, no look-ahead and no room to come straight back to, and is in flight if they're airborne. They count as in the room that they stand in, and their time there carries on if they already stood in it. That their view cuts is only tested.
+- While the rooms stay the same, a player who has stood in one for a second counts as in it. Less than a second over a threshold, with no push or teleport, doesn't change their room, unless it's into the one that they're recorded as just having left. Nor does anything but a second's stay change the room of a jumper whose shadow stands elsewhere. Keeping that record, noticing a push, choosing the smallest of rooms that overlap, and framing the view by the room are only tested.
 - Shaking changes no view's resting center or zoom, then or later. With no shake running, the picture is exactly at rest.
 - A tick is refused exactly when its time is negative or its scene is invalid, and then it changes nothing. The tests of a valid position, room and point of interest are taken as written.
 - Settings and shakes are refused exactly when they're out of range, and a refused shake changes nothing.
@@ -90,8 +92,9 @@ These hold for every tick, whatever came before it:
 
 ## What's only tested
 - **Room edges.** Generated games bring their views to rest, split or not, and search by brute force for a view that would have stayed inside the rooms. That search allows for the dead zone. Other tests cover views that are about to merge. Just one step is proved: each box that the camera finds inside several rooms really is inside them.
-- **Changing rooms.** A generated game moves a player about where three rooms meet, and checks which one the view is on after each tick. That includes coming straight back, jumps and landings. Rooms that appear or change size only have examples.
+- **Changing rooms.** A generated game moves a player about where three rooms meet, and checks which one the view is on after each tick. That includes coming straight back, jumps, landings and teleports. Rooms that appear or change size only have examples.
 - **Steady jumps.** Generated games come to rest, and then each player jumps on the spot as high as their picture has room for. No view may move or split.
+- **Teleports.** After generated games, a lone player teleports and stands still. From that tick on, their view has to rest exactly where a new camera's would. Which shared views cut, and that a shake carries on, have examples.
 - Headroom, looking down a fall, and what a landing does to the view have examples.
 - A view only splits when it's too crowded, along an axis that doesn't fit, and keeps nearby players together.
 - Views do merge in the end, players who already shared one have fit in the merged pane too, and no tick leaves a merge or a split over for the next.
