@@ -74,19 +74,33 @@ Clip to a view's `rect`, and draw each point of the world at the middle of `rect
 A tick with 100 rooms and 100 points of interest takes about 15 µs for 4 players who are scattered, and 2 ms for 64. It isn't meant for crowds: 1,080 scattered players, the most that a 1080p screen allows, take about two seconds.
 
 ## What's proved
-These hold for every tick, whatever came before it:
-- The tick ends. How long it takes is only measured.
+These hold for every tick, whatever came before it.
+
+**Views**
 - Each pixel of the screen is in exactly one view, and no view reaches outside the screen.
 - Each player belongs to exactly one view. No view lists anyone else, and none is empty while anyone is playing.
-- Each player is drawn inside their view, to a hundredth of a pixel, both with and without any shake. The zoom stays within its limits.
-- Any two players who share a view are near enough for its rectangle to show both at `min_zoom`: their shadows with the margins, and their real positions without. Here and below, the margins count for at most half of the space.
-- Two players in separate views only come to share one after nine tenths of its rectangle could have shown both in that way on every tick for `merge_delay`. The helpers that look up two players' wait and measure their distance are taken as written.
-- An airborne player is in a jump exactly while they've stayed within both limits since leaving the ground, without teleporting, and otherwise in flight. A jumper's shadow has their x and the height that they took off from, and anyone else's is their position.
-- A player's look-ahead, dead zone, jump and time in a room carry on from those of the same id, however the list changes, unless they teleport, and a newcomer's start afresh. What the camera does with the first two is only tested.
-- A player who teleports has their dead zone centered on them, no look-ahead and no room to come straight back to, and is in flight if they're airborne. They count as in the room that they stand in, and their time there carries on if they already stood in it. That their view cuts is only tested.
-- While the rooms stay the same, a player who has stood in one for a second counts as in it. Less than a second over a threshold, with no push or teleport, doesn't change their room, unless it's into the one that they're recorded as just having left. Nor does anything but a second's stay change the room of a jumper whose shadow stands elsewhere. Keeping that record, noticing a push, choosing the smallest of rooms that overlap, and framing the view by the room are only tested.
-- Shaking changes no view's resting center or zoom, then or later. With no shake running, the picture is exactly at rest.
-- A tick is refused exactly when its time is negative or its scene is invalid, and then it changes nothing. The tests of a valid position, room and point of interest are taken as written.
+- Each player's position is drawn inside their view, to a hundredth of a pixel, with or without a shake. It may be on the very edge. The zoom stays within its limits.
+- Any two players who share a view *fit* in its rectangle: at `min_zoom`, it could show their shadows with the margins, and their real positions without. The margins count for at most half of the space.
+- Two players in separate views only come to share one after they've fit in nine tenths of its rectangle on every tick for `merge_delay`. One who joins, or comes back after missing a tick, doesn't have to wait. Looking up two players' wait and measuring their distance are only tested.
+- Shaking changes no view's `resting_center` or zoom, then or later. With no shake running, `center` is exactly `resting_center`.
+
+**Players**
+- An airborne player is in a jump exactly while, since leaving the ground, they haven't teleported, risen more than `jump_height` or dropped more than the dead zone's y. Otherwise they're in flight. A jumper's shadow has their x and the height that they took off from, and anyone else's is their position.
+- However the list changes, nobody gets another player's look-ahead, dead zone, jump or time in a room, and a newcomer's start afresh. The list's order can still affect who shares a view.
+- A player who teleports has their dead zone centered on them, no look-ahead and no room to come straight back to. They count as in the room that they stand in, and their time there carries on if they already stood in it. That their view cuts is only tested.
+
+**Changing rooms**
+
+These are proved of the step that picks a player's room, and only while no room moves, appears or goes:
+- A player who has stood in a room for a second counts as in it.
+- With no push or teleport, less than a second over a threshold doesn't take a player out of their room, unless it's back to the one that they just left. One who counts as in no room enters one at once.
+- While a jumper and their shadow stand in different rooms, only a second's stay changes the jumper's room.
+
+What's around that step is only tested: giving it each tick's position, shadow and time, noticing a push, remembering which room was just left, choosing the smallest of rooms that overlap, and framing the view by the room.
+
+**Calls**
+- A tick always ends. How long it takes is only measured.
+- A tick is refused exactly when its time is negative or its scene is invalid, and then it changes nothing. What makes a position, a room or a point of interest valid is only tested.
 - Settings and shakes are refused exactly when they're out of range, and a refused shake changes nothing.
 - No index, sum or internal check in the camera's own code can crash the game. Running out of memory or stack still can, as can a bad pointer.
 
