@@ -40,3 +40,43 @@ These follow NOTES.md or README.md, but could hurt a player.
 - **Should a jump through a doorway count as a push?** If the jumper and their shadow pass into different rooms, and they drop straight down at the end, they land 185 units into the next room and stay on the picture's edge for a second.
 - **Should a merge wait without limit?** With two players sharing a view at 9000 and 10000, two others who meet at 0 from separate views still had one each after a minute on the same spot.
 - NOTES.md's two open questions both happen as described, and leave a player on the very edge of the view.
+
+## 2027-01-07, second review, of 35987ae
+The code is the same as above, so I looked where that review didn't: points of interest, players who join and leave, changes of screen size, uneven ticks, an `ease_time` of 0, margins smaller than the dead zone, and shared views that barely fit their rooms. I called the library from C++, by hand and with generated scenes and games.
+
+These showed nothing wrong: mirroring a level, changing its units, shuffling its rooms and points of interest, four cameras on four threads, one camera passed between threads, a 64 KB fiber, and a caller that traps on floats or changes their rounding. Moving a whole level 9e8 units away changed 4 games of 1,500, by at most 21 units, and I didn't find out why. `stet release` passes, and its library showed the same five bugs.
+
+The cases have the same defaults as above.
+
+### Bugs, worst first
+1. **A point of interest takes a shared view far outside its rooms.**
+   - Input: the rooms are from (0, 0) to (1600, 800), and from (1600, 0) to (3400, 1400). The players rest at (450, 400) and (1650, 400), where their margins need 1% of the picture to be outside. Then a point of interest appears in the second room at (1950, 1150), with a radius of 2000 and a weight of 1.
+   - Right: no more than that 1% is outside. By NOTES.md, points of interest "never split it or take it out of its rooms". With the first player at (500, 400), the same point leaves the view wholly inside.
+   - Seen: the view goes from (1050, 405) to rest at (1200, 775), with 35% of the picture outside.
+2. **With a margin smaller than the dead zone, a fidget swings a shared view.**
+   - Input: `margin` is 32. The rooms are from (0, 0) to (2800, 800), and from (600, 800) to (2000, 2400). A is at (810, 240) and B at (650, 960). Every half second, A steps between a y of 240 and 200, inside their dead zone of 48.
+   - Right: the view gives the 8 units that keep A in it, and no more, since the camera "ignores small fidgets". With no rooms, its center moves by 4, and only in y.
+   - Seen: the center's x swings between 779 and 1248 on every step. There's one view throughout, and nobody crosses a threshold. Generated scenes did the same with the default margin and a dead zone of 160 by 160.
+3. **With an `ease_time` of 0, a steady walk shakes the picture.**
+   - Input: `ease_time` is 0, which camera.h allows. A player walks right on whole units, so that on tick t their x is 1.5 t, rounded down.
+   - Right: the view goes steadily right, as the player does. No shake was asked for.
+   - Seen: on ticks 101 to 104 the player is at 151, 153, 154 and 156, and the center is at 187, 249, 190 and 252, and so on. In a game that ticks the camera at 120 Hz, and moves a player by 5 on every other tick, it goes back and forth by 320 units. With an `ease_time` of 20 ms, that's still 56.
+4. **A point of interest that can't be shown hides one that can.**
+   - Input: the rooms are from (0, 0) to (4000, 720), and from (-2000, 0) to (0, 720). A player is at (700, 600). A lever at (1400, 600) has a radius of 1500, and a boss behind the wall at (-300, 600) has one of 2000. Both have a weight of 1, and are at their full pull.
+   - Right: the lever is in view, as it is with no boss, when the center's x is 1050. camera.h has it "framed like a player, if the view has room", and the room's edge rules out showing the boss.
+   - Seen: the view rests on x from 0 to 1280, and shows neither. With no rooms, a player at 0, a lever at 400 (radius 1000) and a boss at -2000 (radius 4000), it shows neither too.
+5. **Views that a smaller screen splits don't cut to their players.**
+   - Input: A at 0 and B at 1600 share a view, and then the screen becomes 1280 by 720.
+   - Right: the two views cut to 0 and 1600. By NOTES.md, when panes change, a view cuts if its picture wouldn't still show its players. Each pane is 640 wide, and the old center is 800 units from either player.
+   - Seen: the centers are 306 and 1294, with each player on the screen's very edge, and the views slide for most of a second.
+
+### For the owner to decide
+These follow NOTES.md or README.md, or are left open by them, but could hurt a player.
+- **Should a doorway's own room take the view?** README.md advises giving it one. Take halls from (0, 0) to (1920, 1080) and from (2000, 0) to (3920, 1080), and a doorway from (1920, 880) to (2000, 1080). A lone player who walks through by 2 a tick, at a y of 1070, has the view dip by 220 units, until a third of the picture is outside the rooms.
+- **When the margins don't quite fit in the rooms, should the view show as little outside as it can?** Take a hall from (0, 0) to (3000, 1000) and a shaft from (1100, 1000) to (2400, 3000). Players at (1250, 720) and (1250, 1200) get a view that's wholly inside. With the second 20 units lower, it rests 490 units to the left, with 18% outside, where under 1% would do.
+- **Should looking down a fall come before a point of interest?** A player falls from (0, 0), with a y of 0.05 t² on tick t, under a point at (0, -600) with a radius of 3000 and a weight of 1. They're on the picture's bottom edge for 36 of 150 ticks. With no such point, they're never lower than 647 pixels of the 1080.
+- **Should one player's leaving split two others?** Players stand at 0, 5000, 5900 and (5400, 3000), and the middle two share a view. When the last leaves, those two are split and stay so, and there are three views still.
+- **Should a pane that grows keep to its room?** In a hall from (0, 0) to (4000, 1080), a player at (100, 1000) has the right half of the screen, having passed the other player. When that one leaves, half of the picture is outside the hall, and it slides for over half a second.
+- **Should panes swap before a merge, if their players have passed each other?** A is at 0 in the left pane, and B walks from -3000 to -600 by 5 a tick in the right one. On the tick of the merge, each leaps over 1,100 pixels across the screen, and they change sides.
+- **Should two who join side by side share a view?** With players at 0 and 5000, two who join together at 2490 and 2510 get a quarter of the screen each for a second.
+- **Should a move on a tick of no time count toward looking ahead?** A game that reports each move with no time, and then ticks again with the time, gets no look-ahead at all.
