@@ -1,0 +1,85 @@
+// Checks what fidgets do to split views whose players nearly fit together.
+
+import /camera { Camera, View }
+import /src/geometry { Bounds, Vec }
+import /src/scene { Scene }
+import /src/seating { Player }
+import /src/settings { Settings }
+
+fn at(x: Int, y: Int = 0) -> Vec { Vec { x: F64(x), y: F64(y) } }
+
+// A game whose players stay put until they're moved, with the views of its latest tick.
+type Game {
+  camera: Camera,
+  width: Int = 1920,
+  rooms: List<Bounds> = [],
+  players: List<Player>,
+  views: List<View> = [],
+}
+
+// Plays tick 0. The players' ids count from 0.
+fn Game.new(starts: [Vec], settings: Settings = Settings {}) -> Game {
+  players = List.filled_by(starts.size, id => Player { id, position: starts[id] })
+  var game = Game { camera: Camera(settings), players }
+  game.tick()
+  game
+}
+
+fn Game.tick(edit self, elapsed: Duration = 10ms) {
+  (players, rooms) = (copy @players, copy @rooms)
+  @views = @camera.tick(Scene { width: @width, height: 1080, players, rooms }, elapsed.micros())
+  for edit player in @players { player.teleported = false }
+}
+
+fn Game.wait(edit self, ticks: Int = 1000) {
+  for _ in 0..ticks { @tick() }
+}
+
+// This takes effect on the next tick.
+fn Game.move(edit self, id: Size, position: Vec) { @players[id].position = position }
+
+// Where on the screen a game would draw the player.
+fn Game.pixel_of(self, id: Size) -> Vec {
+  view = @views.first_where(each => each.players.has(id)) else panic("every player has a view")
+  middle = at(2 * view.rect.x + view.rect.width, 2 * view.rect.y + view.rect.height).times(0.5)
+  middle.plus(@players[id].position.minus(view.center).times(view.zoom))
+}
+
+fn is_at(view: View, center: Vec, zoom: F64) -> Bool {
+  view.resting_center.distance_to(center) < 0.01 and (view.zoom - zoom).abs() < 0.005
+}
+
+// These two would fit together if either came 7 units nearer.
+fn just_apart(settings: Settings = Settings {}) -> Game {
+  var game = Game([at(0), at(2000)], settings)
+  game.move(1, at(1495))
+  game.wait()
+  expect game.is_just_apart()
+  game
+}
+
+fn Game.is_just_apart(self) -> Bool {
+  @views.size == 2 and is_at(@views[0], at(0), 1.5) and is_at(@views[1], at(1519), 1.5)
+}
+
+test "steps that let two players fit for half a second at a time don't move their views" {
+  var game = just_apart()
+  for tick in 0..1000 {
+    game.move(0, at(if tick % 100 < 50 { 10 } else { 0 }))
+    game.tick()
+    expect game.is_just_apart()
+  }
+}
+
+test "a step that goes on letting them fit merges their views, with nobody near the edge" {
+  var game = just_apart()
+  game.move(0, at(10))
+  for tick in 1..=1000 {
+    game.tick()
+    if tick <= 100 { expect game.views.size == 2 }
+    if tick >= 201 { expect game.views.size == 1 }
+    expect [0, 1].all(id => 100.0 < game.pixel_of(id).x < 1820.0)
+  }
+
+  expect is_at(game.views[0], Vec { x: 759.5, y: 0.0 }, 1.09)
+}
