@@ -1,5 +1,6 @@
 // Checks what fidgets do to split views whose players nearly fit together.
 
+import random
 import /camera { Camera, View }
 import /src/geometry { Bounds, Vec }
 import /src/scene { Scene }
@@ -82,4 +83,56 @@ test "a step that goes on letting them fit merges their views, with nobody near 
   }
 
   expect is_at(game.views[0], Vec { x: 759.5, y: 0.0 }, 1.09)
+}
+
+// Lets each merge happen and each view stop.
+fn Game.settle(edit self) {
+  for _ in 0..=@players.size + 1 { @tick(1h) }
+}
+
+// Returns the game at rest after a teleport, which puts the player in the middle of their dead
+// zone.
+fn Game.with_player_at(take self, id: Size, position: Vec) -> Game {
+  @players[id] = Player { id, position, teleported: true }
+  @settle()
+  self
+}
+
+// Brings one player toward another, and stops a few units short of where some views would merge.
+fn Game.at_the_brink(self, id: Size, other: Size) -> Game {
+  var far = @players[id].position, near = @players[other].position
+  while far.distance_to(near) > 8.0 {
+    middle = far.plus(near).times(0.5)
+    if @with_player_at(id, middle).views.size < @views.size { near = middle } else { far = middle }
+  }
+
+  @with_player_at(id, far)
+}
+
+fn panes_of(views: [View]) -> List<(Int, Int, List<Int>)> {
+  views.map(view => (view.rect.x, view.rect.y, view.players))
+}
+
+// Some fidgets last for less than the delay, and some for a little more.
+test "no fidget moves a resting view, unless it really merges or splits one" (seed: u32) {
+  var rng = random.new(seed)
+  (delay, ease_time) = each((1s, 500ms), (1s, 100ms), (5s, 500ms), (300ms, 500ms))
+  settings = Settings { merge_delay: delay.micros(), ease_time: ease_time.micros() }
+  count = rng.between(2, 5)
+  starts = List.filled_by(count, _ => at(rng.below(4000), rng.below(1 + 1500 * (seed % 2))))
+  var game = Game(starts, settings).at_the_brink(0, rng.between(1, count - 1))
+  (middles, resting) = (game.players.map(player => player.position), copy game.views)
+
+  for _ in 0..40 {
+    id = rng.below(count)
+    game.move(id, middles[id].plus(at(rng.between(-1, 1) * 23, rng.between(-1, 1) * 47)))
+    for _ in 0..rng.between(1, 12) {
+      game.tick(delay / 10)
+      if panes_of(game.views) != panes_of(resting) { return }
+
+      for index, view in game.views {
+        expect is_at(view, resting[index].center, resting[index].zoom)
+      }
+    }
+  }
 }
