@@ -16,10 +16,11 @@
 9. A fidget inside my dead zone that takes me over a threshold for less than a second doesn't swing the view, unless it takes me back to the room that I just left.
 10. Once my view is at rest, a jump on the spot that lasts under a second neither moves it nor splits it, so long as the picture already has room for the jump and its headroom.
 11. When I play alone, teleport and stand still, my view is at rest from that very tick, whatever I was doing before. Only a shake still moves it.
+12. Once our split views are at rest, fidgeting never draws them toward a merge that doesn't come.
 
 ## Other rules
 - A player *teleports* on a tick that has their `teleported` set, however short the tick or the distance, unless they join on it. They're followed afresh, as a newcomer is: their dead zone is centered on them, and they have no look-ahead. They count as in the room that they stand in, or in none, with no room to come straight back to. If they're airborne, they're in flight. It's never a fidget or a jump.
-- A view whose players have all teleported cuts: its center and zoom go straight to its aim, with no motion left over. That goes by who's in it when the tick ends. Any other view eases as usual, and shakes carry on.
+- A view whose players have all teleported cuts: its center and zoom go straight to its aim, with no motion left over. That goes by who's in it when the tick ends. A teleport cuts no other view, and shakes carry on.
 - A teleport doesn't skip or restart the wait for a merge (rule 3), and one within a room doesn't restart the player's stay in it (rule 8).
 - A player's *footing* is their y on their latest tick on the ground. An airborne player is in a *jump* while they're at most `jump_height` above it, and at most the dead zone's y below it. Once they pass either limit they're in *flight*, until they land. One who joins the game airborne is in flight.
 - A jumper's *shadow* has their x, and their footing as its y. Anyone else's is their position. The dead zone, the margins, looking ahead and the pull of a point of interest go by the shadow.
@@ -38,6 +39,8 @@
 - Grouping is greedy, so it doesn't always find the fewest views. A merge waits, without limit, for as long as its new panes would force another view to split. Merges that are held up together stay so when a jump interrupts the wait for one of them.
 - A wait starts at zero on the first tick that players fit, and one tick apart starts it again. If they've only lately come near enough for the pane that they really get, the merge can take up to twice `merge_delay` from then.
 - Panes change in one tick. The picture stays still if it would still show the view's players. Otherwise that view cuts to them. A view starts to line up with its neighbor two ease times before they merge, as far as the edges of the merged view's rooms allow.
+- A merge is *in doubt* if it came within reach on a tick when someone fidgeted, and none of those who'd merge pushed or teleported. Views don't line up for it. If their players go on fitting, they merge as soon as any others would, and the merged view cuts to its aim.
+- A push or a teleport by one of those players ends the doubt, and their views line up from then on, unless it comes with less than an ease time of `merge_delay` left. A merge that a new screen size, a newcomer or someone's leaving brings within reach is never in doubt.
 - A player who outruns the easing drags the view along at its edge. So does one who teleports, if their view doesn't cut.
 - A margin is measured from the middle of a player's dead zone, so that a fidget doesn't move it.
 - A room that moves or changes size stays the same room, so a stay in it goes on counting, and a player can come straight back to it. Rooms have no ids, so an outline that's gone from the scene lives on in a new one if each has the other's center.

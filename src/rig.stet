@@ -1,5 +1,6 @@
 // Moves the views from one tick to the next.
 
+import ./doubt { Doubts }
 import ./framing { frame, frame_before_merge }
 import ./geometry { Bounds, Vec }
 import ./glide { Glide, Pace }
@@ -15,6 +16,7 @@ import ./track { Track }
 pub type Rig {
   pub readonly settings: Settings,
   pub readonly seating: Seating,
+  doubts: Doubts,
   // One for each player.
   tracks: List<Track>,
   // One for each view.
@@ -48,7 +50,7 @@ pub fn Rig.new(settings: Settings) -> Rig {
   // The first tick brings the real screen.
   seating = Seating.empty(Rect { x: 0, y: 0, width: 1, height: 1 })
   shot = Shot { center: Vec { x: 0.0, y: 0.0 }, scale: 1.0 / settings.max_zoom }
-  Rig { settings, seating, tracks: [], glides: [Glide.resting(shot)] }
+  Rig { settings, seating, doubts: Doubts.new(), tracks: [], glides: [Glide.resting(shot)] }
 }
 
 pub spec fn Rig.shadows(self) -> [Vec] { @tracks.map(track => track.stance.shadow) }
@@ -100,8 +102,10 @@ pub fn Rig.next(self, screen: Rect, scene: Scene, elapsed: Duration) -> Rig {
   prove every shadow in shadows { shadow.is_in_world() }
   merge_delay = duration_of(@settings.merge_delay)
   seating = @seating.next(screen, scene.players, shadows, elapsed, @settings.reach(), merge_delay)
+  moves = tracks.map(track => track.move)
+  doubts = @doubts.next(@seating, seating, places, moves, elapsed, @settings)
   if scene.players.is_empty() {
-    return Rig { settings: @settings, seating, tracks, glides: [@glides[0]] }
+    return Rig { settings: @settings, seating, doubts, tracks, glides: [@glides[0]] }
   }
 
   grouping = seating.grouping
@@ -113,15 +117,16 @@ pub fn Rig.next(self, screen: Rect, scene: Scene, elapsed: Duration) -> Rig {
   upcoming = seating.merged(@settings.reach(), merge_delay - ease_time * 2)
   glides = List.filled_by(grouping.panes.size, view => {
     pane = grouping.panes[view]
-    goal = @goal(grouping, upcoming, view, tracks, scene)
+    goal = @goal(grouping, upcoming, doubts, view, tracks, scene)
     own_places = grouping.select(places, view)
-    cuts = have_all_teleported(grouping.select(scene.players, view), own_places)
+    cuts = doubts.were_within(view)
+      or have_all_teleported(grouping.select(scene.players, view), own_places)
     carried = if cuts { none } else { @carried_glide(own_places, screen, pane) }
     start = carried else Glide.resting(goal)
     @with_players_shown(start.toward(goal, pace), seating, positions, view)
   })
 
-  Rig { settings: @settings, seating, tracks, glides }
+  Rig { settings: @settings, seating, doubts, tracks, glides }
 }
 
 // A player who had no place in the last tick has joined, which is never a teleport.
@@ -153,6 +158,7 @@ fn Rig.goal(
   self,
   grouping: Grouping,
   upcoming: Grouping?,
+  doubts: Doubts,
   view: Size,
   tracks: [Track],
   scene: Scene,
@@ -164,7 +170,12 @@ fn Rig.goal(
   own = grouping.select(tracks, view)
   if upcoming is some(later) {
     later_view = grouping.select(later.view_of, view)[0]
-    all = later.select(tracks, later_view)
+    var all = List<Track>()
+    for player, other in grouping.view_of {
+      is_coming = later.view_of[player] == later_view and not doubts.are_between(view, other)
+      if other == view or is_coming { all.push(tracks[player]) }
+    }
+
     if all.size > own.size {
       return frame_before_merge(own, pane, all, later.panes[later_view], scene, @settings)
     }

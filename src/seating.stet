@@ -95,6 +95,13 @@ fn Seating.shadow_time(self, a: Size, b: Size) -> Duration? {
   if a == b { none } else { rows[max(a, b)][min(a, b)] }
 }
 
+// Whether two players fit together, or would if nobody were in a jump.
+pub fn Seating.shadows_fit(self, a: Size, b: Size) -> Bool {
+  require a < @players.size, b < @players.size
+
+  @shadow_time(a, b) is not none
+}
+
 pub spec fn Seating.are_apart(self, a: PlayerId, b: PlayerId) -> Bool {
   @view_of(a) is some(first) and @view_of(b) is some(second) and first != second
 }

@@ -8,6 +8,9 @@ import ./seating { Player }
 import ./settings { Settings }
 import ./stance { Phase, Stance }
 
+// What a player's shadow did on a tick. Joining or teleporting counts as a push.
+pub type Move = still | fidget | push
+
 pub data Track {
   position: Vec,
   stance: Stance,
@@ -17,6 +20,7 @@ pub data Track {
   presence: Presence,
   // How far beyond the anchor to look.
   lead: Vec,
+  move: Move,
 }
 
 pub fn Track.starting_as(player: Player, rooms: [Bounds]) -> Track {
@@ -29,6 +33,7 @@ pub fn Track.starting_as(player: Player, rooms: [Bounds]) -> Track {
     anchor: position,
     presence: Presence.starting_at(position, rooms),
     lead: Vec { x: 0.0, y: 0.0 },
+    move: :push,
   }
 }
 
@@ -84,7 +89,15 @@ pub fn Track.next(
 
   is_push = is_new_level or anchor != @anchor
   presence = @presence.next(position, stance.jump_shadow(), is_push, rooms, elapsed)
-  Track { position, stance, anchor, presence, lead: limited(lead, stance.phase, settings) }
+  move: Move = if is_push {
+    :push
+  } else if stance.shadow == @stance.shadow {
+    :still
+  } else {
+    :fidget
+  }
+
+  Track { position, stance, anchor, presence, lead: limited(lead, stance.phase, settings), move }
 }
 
 fn limited(lead: Vec, phase: Phase, settings: Settings) -> Vec {

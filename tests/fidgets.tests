@@ -85,6 +85,117 @@ test "a step that goes on letting them fit merges their views, with nobody near 
   expect is_at(game.views[0], Vec { x: 759.5, y: 0.0 }, 1.09)
 }
 
+test "views that a fidget merges never show what's outside their room" {
+  hall = Bounds { min: at(-500, -1000), max: at(2000, 80) }
+  var game = just_apart()
+  game.rooms = [hall]
+  game.wait()
+  game.move(0, at(10))
+  for _ in 0..300 {
+    game.tick()
+    expect game.views.all(view => view.center.y + F64(view.rect.height) / 2.0 / view.zoom < 80.01)
+  }
+
+  expect game.views.size == 1
+}
+
+// Plays up to the tick of a merge, and returns the farthest that it moves anyone on the screen.
+fn Game.leap_at_merge(edit self) -> F64 {
+  count = @views.size
+  for _ in 0..1000 {
+    before = @players.map(player => @pixel_of(player.id))
+    @tick()
+    if @views.size < count {
+      return @players.map(player => @pixel_of(player.id).distance_to(before[player.id])).max()
+        else 0.0
+    }
+  }
+
+  panic("the views never merged")
+}
+
+test "a walk that starts inside the dead zone lines the views up from its first push" {
+  var game = just_apart()
+  for x in 5..=100 by 5 {
+    game.move(0, at(x))
+    game.tick()
+    expect game.is_just_apart() == (x <= 24)
+  }
+
+  expect game.leap_at_merge() < 5.0
+}
+
+test "whenever a push follows the fidget, the merge is on time and leaves nobody near the edge" {
+  (push_tick, merge_delay) = each((2, 100), (51, 100), (52, 100), (100, 100), (101, 100), (2, 0))
+  var game = just_apart(Settings { merge_delay: merge_delay * 10ms.micros() })
+  for tick in 1..=300 {
+    game.move(0, at(if tick < push_tick { 10 } else { 30 }))
+    game.tick()
+    expect game.views.size == if tick <= merge_delay { 2 } else { 1 }
+    expect [0, 1].all(id => 100.0 < game.pixel_of(id).x < 1820.0)
+  }
+}
+
+test "views go on lining up for a push, though their players fidget afterward" {
+  var game = just_apart()
+  game.move(0, at(100))
+  for tick in 0..90 {
+    game.tick()
+    game.move(1, at(1495 + tick % 2 * 10))
+  }
+
+  expect game.leap_at_merge() < 5.0
+}
+
+test "a push that a fidget undid doesn't let later fidgets move the views" {
+  var game = just_apart()
+  game.move(0, at(24 + 10))
+  game.tick()
+  game.move(0, at(0))
+  game.wait()
+  resting = copy game.views
+  game.move(0, at(34))
+  game.wait(90)
+  expect is_at(game.views[0], resting[0].center, 1.5) and game.views.size == 2
+}
+
+test "views line up when a wider screen lets their players fit, though one fidgets on that tick" {
+  var game = just_apart()
+  game.width = 2000
+  game.move(0, at(-10))
+  game.wait(20)
+  expect game.leap_at_merge() < 5.0
+}
+
+test "a jump that restarts the wait doesn't let a fidget move the views" {
+  var game =
+    Game([at(0), at(0, 2000)], Settings { jump_height: 500.0, margin: 200.0, max_zoom: 1.0 })
+  game.move(1, at(0, 580))
+  game.wait()
+  resting = copy game.views
+  game.move(0, at(0, 10))
+  game.wait(20)
+  game.players[0] = Player { id: 0, position: at(0, -400), airborne: true }
+  game.tick()
+  game.players[0] = Player { id: 0, position: at(0, 10) }
+  game.wait(90)
+  expect game.views.size == 2 and is_at(game.views[1], resting[1].center, 1.0)
+}
+
+test "a third player's run doesn't let a fidget move the views" {
+  var game = Game([at(0), at(2000), at(9000)])
+  game.move(1, at(630))
+  game.wait()
+  resting = copy game.views
+  for tick in 0..300 {
+    game.move(0, at(if tick % 100 < 50 { 10 } else { 0 }))
+    game.move(2, at(9100 + 5 * tick))
+    game.tick()
+    expect game.views.size == 3
+    expect [0, 1].all(view => is_at(game.views[view], resting[view].center, 1.5))
+  }
+}
+
 // Lets each merge happen and each view stop.
 fn Game.settle(edit self) {
   for _ in 0..=@players.size + 1 { @tick(1h) }

@@ -1,0 +1,132 @@
+// Remembers which merges are in doubt. Those are the ones that only a fidget has brought near, and
+// that the next fidget may call off. Views don't line up for them, and cut if they do come.
+
+import ./micros { duration_of }
+import ./seating { PlayerId, Seating }
+import ./settings { Settings }
+import ./track { Move }
+
+pub type Doubts {
+  // For two players who were in separate views, the time since the fidget. The lower id is first.
+  times: Map<(PlayerId, PlayerId), Duration> = Map(),
+  // The views that those players have now, both ways round.
+  views: Set<(Int, Int)> = Set(),
+}
+
+pub fn Doubts.new() -> Doubts { Doubts {} }
+
+pub fn Doubts.are_between(self, view: Int, other: Int) -> Bool { @views.has((view, other)) }
+
+// Whether the view has just been made by a merge that was in doubt.
+pub fn Doubts.were_within(self, view: Int) -> Bool { @are_between(view, view) }
+
+// `places` has each player's place in `before`, and `moves` has what they've just done.
+pub fn Doubts.next(
+  self,
+  before: Seating,
+  after: Seating,
+  places: [Size?],
+  moves: [Move],
+  elapsed: Duration,
+  settings: Settings,
+) -> Doubts {
+  require places.size == moves.size == after.players.size, before.are_places(places)
+
+  var next = Doubts {}
+  cause = cause_of_change(before, after, places, moves)
+  if cause != :fidget and @times.is_empty() { return next }
+
+  pairs = pairs_in_reach(before, after, places, moves)
+  if pairs.is_empty() { return next }
+
+  // This is how they'd have been grouped in the end, if nobody had moved on this tick.
+  prospect = before.merged(settings.reach(), 0s) else before.grouping
+  for pair in pairs {
+    (a, b) = pair.now
+    (one, other) = (after.players[a].id, after.players[b].id)
+    ids = (min(one, other), max(one, other))
+    was_near = prospect.view_of[pair.before.0] == prospect.view_of[pair.before.1]
+    earlier = @times.get(ids).map(time => time + elapsed)
+    next.times[ids] = next_time(earlier, was_near, pair.is_pushed, cause, settings) else continue
+
+    (view, other_view) = (after.grouping.view_of[a], after.grouping.view_of[b])
+    next.views.add((view, other_view))
+    next.views.add((other_view, view))
+  }
+
+  next
+}
+
+// How long a merge has been in doubt, if it is.
+fn next_time(
+  earlier: Duration?,
+  was_near: Bool,
+  is_pushed: Bool,
+  cause: Cause,
+  settings: Settings,
+) -> Duration? {
+  if was_near {
+    // A push that leaves too little time to line up would have the players meet at the edges.
+    time = try earlier
+    is_in_time = time + duration_of(settings.ease_time) <= duration_of(settings.merge_delay)
+    return if is_pushed and is_in_time { none } else { time }
+  }
+
+  if is_pushed { return none }
+
+  match cause {
+    :fidget => 0s
+    :other => none
+    :nothing => earlier
+  }
+}
+
+// What's to blame if a merge comes near on this tick. Grouping is greedy, so anyone's move may be.
+type Cause = fidget | other | nothing
+
+fn cause_of_change(before: Seating, after: Seating, places: [Size?], moves: [Move]) -> Cause {
+  is_same_game = after.grouping.screen == before.grouping.screen
+    and places.size == before.players.size
+    and places.all(place => place is not none)
+  if not is_same_game { return :other }
+  if moves.has(:fidget) { return :fidget }
+  if moves.has(:push) { :other } else { :nothing }
+}
+
+// Two players' places, and whether they or anyone who fits together with them has just pushed.
+type Pair { now: (Size, Size), before: (Size, Size), is_pushed: Bool }
+
+// Lists each two players who were in separate views, and whose shadows fit together.
+fn pairs_in_reach(before: Seating, after: Seating, places: [Size?], moves: [Move]) -> List<Pair> {
+  require places.size == moves.size == after.players.size, before.are_places(places)
+
+  claim every pair in result {
+    max(pair.now.0, pair.now.1) < after.players.size
+      and max(pair.before.0, pair.before.1) < before.players.size
+  }
+
+  var pairs = List<Pair>()
+  for a, place in places {
+    first = place else continue
+    is_pushed = is_pushed_near(a, after, moves)
+    for b in 0..a {
+      second = places[b] else continue
+      were_apart = before.grouping.view_of[first] != before.grouping.view_of[second]
+      if were_apart and after.shadows_fit(a, b) {
+        pairs.push(Pair { now: (a, b), before: (first, second), is_pushed })
+      }
+    }
+  }
+
+  pairs
+}
+
+fn is_pushed_near(player: Size, seating: Seating, moves: [Move]) -> Bool {
+  require player < moves.size == seating.players.size
+
+  for other, move in moves {
+    if move == :push and (other == player or seating.shadows_fit(player, other)) { return true }
+  }
+
+  false
+}
