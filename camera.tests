@@ -438,6 +438,20 @@ test "in the corner of an L, the view keeps to the arm that moves it less" {
   expect first_view_in(rooms, [at(2600.0, 1250.0), at(2600.0, 1350.0)]).center == at(2640.0, 1300.0)
 }
 
+const alcoves = [room(400.0, 880.0, 700.0, 1080.0), room(1200.0, 880.0, 1500.0, 1080.0)]
+
+test "players in two alcoves don't see below the floor of the hall between them" {
+  rooms = [room(0.0, 0.0, 1920.0, 1080.0), alcoves[0], alcoves[1]]
+  view = first_view_in(rooms, [at(550.0, 1000.0), at(1350.0, 1000.0)])
+  expect view.center == at(950.0, 720.0) and view.zoom == 1.5
+}
+
+test "a view whose players are all in one alcove is centered on it" {
+  rooms = [room(0.0, 0.0, 1920.0, 1080.0), alcoves[0], alcoves[1]]
+  positions = [at(550.0, 1000.0), at(690.0, 900.0)]
+  expect first_view_in(rooms, positions[..each(1, 2)]).center == at(550.0, 980.0)
+}
+
 test "a view zooms out past a low room's edges only as far as its players need" {
   corridor = room(0.0, 0.0, 9000.0, 720.0)
   expect first_view_in([corridor], [at(0.0, 700.0), at(1160.0, 700.0)]).is_inside(corridor)
