@@ -74,12 +74,34 @@ fn extent(stops: [F64]) -> Span {
   }
 }
 
-// If this lies between the players, returns its part that's within their rooms' outermost walls.
-fn Span.between(self, players: [F64], rooms: [Span]) -> Span? {
-  if players.all(at => at <= @from) or players.all(at => at >= @to) { return none }
+fn Span.is_between(self, players: [F64]) -> Bool {
+  players.any(at => at > @from) and players.any(at => at < @to)
+}
 
+// Returns the part that's within the rooms' outermost walls.
+fn Span.within(self, rooms: [Span]) -> Span {
   walls = extent(rooms.flat_map(room => [room.from, room.to]))
   Span { from: max(@from, walls.from), to: min(@to, walls.to) }
+}
+
+// The room that each player stands in. It's none if one of them is outdoors.
+fn own_rooms(players: [Vec], outlines: [Bounds]) -> List<Area>? {
+  var rooms = List<Area>()
+  for player in players {
+    around = outlines.map(area_of).filter(room => room.has(player.x, player.y))
+    from_left = around.sorted_by(room => (room.x.from, room.y.from, room.x.to))
+    rooms.push(try from_left.min_by(room => room.x.size() * room.y.size()))
+  }
+
+  rooms
+}
+
+// Players who are all in one room have nothing between them.
+fn passages_between(players: [Vec], own: [Area], outlines: [Bounds]) -> List<Area> {
+  if own.all(room => room == own[0]) { return [] }
+
+  (xs, ys) = (players.map(player => player.x), players.map(player => player.y))
+  outlines.map(area_of).filter(room => room.x.is_between(xs) and room.y.is_between(ys))
 }
 
 pub fn expect_inside_rooms(
@@ -89,17 +111,13 @@ pub fn expect_inside_rooms(
   outlines: [Bounds],
   settings: Settings,
 ) {
-  var rooms = List<Area>()
-  for player in players {
-    around = outlines.map(area_of).filter(room => room.has(player.x, player.y))
-    from_left = around.sorted_by(room => (room.x.from, room.y.from, room.x.to))
-    rooms.push(from_left.min_by(room => room.x.size() * room.y.size()) else return)
-  }
+  rooms = own_rooms(players, outlines) else return
+  passages = passages_between(players, rooms, outlines)
 
-  passages = outlines.map(area_of).filter_map(other => {
-    x = try other.x.between(players.map(player => player.x), rooms.map(room => room.x))
-    y = try other.y.between(players.map(player => player.y), rooms.map(room => room.y))
-    Area { x, y }
+  // Margins end at the outermost walls, so a view may fit in these and not in the whole passages.
+  near_parts = passages.map(room => Area {
+    x: room.x.within(rooms.map(own => own.x)),
+    y: room.y.within(rooms.map(own => own.y)),
   })
 
   // This leaves out a fiftieth of a pixel at each edge.
@@ -114,7 +132,8 @@ pub fn expect_inside_rooms(
   held = players + shadows
   if could_be_indoors(view, held, rooms, settings) {
     expect is_indoors(seen, rooms)
-  } else if could_be_indoors(view, held, rooms + passages, settings) {
+  } else if could_be_indoors(view, held, rooms + passages, settings)
+      or could_be_indoors(view, held, rooms + near_parts, settings) {
     expect is_indoors(seen, outlines.map(area_of))
   }
 }

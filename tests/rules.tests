@@ -503,6 +503,25 @@ test "views rest inside two rooms and a passage between them" (sides: [Side; 6],
   }
 }
 
+// Each player is put in a small room of their own, which may be inside a hall or stick out of it.
+test "views rest inside the halls between small rooms" (seed: u32) {
+  var game = Game(Settings { margin: each(40.0, 120.0) }, 0.0, 100.0), rng = random.new(seed)
+  game.screen = each(Screen.hd, :small)
+  for _ in 0..10 {
+    game.rooms = List.filled_by(rng.between(1, 2), _ => {
+      game.room(-rng.between(1, 12), -rng.between(1, 8), rng.between(1, 12), rng.between(1, 8))
+    })
+
+    for id in 0..rng.between(2, 3) {
+      (x, y) = (rng.between(-7, 7), rng.between(-4, 4))
+      game.rooms.push(game.room(x - rng.between(1, 3), y - rng.between(1, 3), x + 1, y + 1))
+      game.teleport(id, game.at(x, y), false)
+    }
+
+    game.rest()
+  }
+}
+
 test "views rest inside a room whose players stray over its walls" (moves: Moves) {
   var game = Game(Settings {}, 0.0, 10.0)
   game.rooms = [each(game.room(-2, -2, 300, 300), game.room(-300, -300, 2, 2))]
