@@ -29,7 +29,7 @@
 - In flight, `fall_lead` takes the place of `max_lead`'s y as the limit on looking down.
 - A landing from a flight, or from a jump at a height that pushes on the dead zone, moves the middle of the dead zone to that height, and drops the vertical look-ahead to zero. It counts as a push, and so is never a fidget. Any other landing changes nothing.
 - Players *fit* in a pane if their shadows fit with the margins, and their real positions fit without, both at `min_zoom`.
-- A room is an upright rectangle, so an L-shaped one is two that overlap. "Our rooms" in rule 6 are those that the view's players are in, and any between them, taken together. If a gap parts those rooms, the view may show any of the box around them.
+- A room is an upright rectangle, so an L-shaped one is two that overlap. "Our rooms" in rule 6 are those that the view's players are in, and the whole of any between them, taken together. A room is *between* them if it reaches into the box around them, and they aren't all in one room. If a gap parts those rooms, the view may show any of the box around them.
 - The players win over a room's edges. If they can only be held by zooming out past those, the camera does so.
 - A player who joins the game shares the nearest player's view at once if they fit in it. Otherwise they get their own, even if another view had room. A player who's left out of one tick has left, and joins afresh, so they skip the wait.
 - Fitting together means fitting in nine tenths of the pane that the players would share if everyone were grouped afresh, and of the one that they really get.
@@ -51,7 +51,7 @@
 - During a jump, the room that a player counts as in only changes if they and their shadow stand in the same room, or both in none. That goes for a push, for coming straight back, and for entering from no room. A second's stay still settles a room.
 - A player who stands in no room keeps the one that they count as in until their next push, however long they stay.
 - A view whose players are in several rooms moves or zooms in by the least that keeps it inside them, or failing that, inside them and the rooms between its players. If only their margins cross an inner corner, it shows that much more. If no view inside the rooms holds the players, it may show any of the box around those rooms.
-- A view with a player who's in no room has no edges. A room that's too small to fill its view at `max_zoom` is centered.
+- A view with a player who's in no room has no edges. A room that's too small to fill its view at `max_zoom` is centered if all the view's players are in it, even inside a larger one.
 - Looking ahead and points of interest can zoom a view out, but never split it or take it out of its rooms.
 - Shakes add up. A shake moves every view, and may show past a room's edge. It stops short of pushing a player out of view. Its time counts from the tick before it, so one that's shorter than the next tick never shows.
 - With no players, there's one view, which stays where the first one was.

@@ -446,6 +446,24 @@ test "players in two alcoves don't see below the floor of the hall between them"
   expect view.center == at(950.0, 720.0) and view.zoom == 1.5
 }
 
+test "nor do they if they stand exactly on it, above a cellar" {
+  halls = [room(0.0, 0.0, 1920.0, 1080.0), room(0.0, 1080.0, 1920.0, 2160.0)]
+  view = first_view_in(halls[..] + alcoves[..], [at(550.0, 1080.0), at(1350.0, 1080.0)])
+  expect view.center == at(950.0, 720.0)
+}
+
+test "a hall between them that's too low to fill the view is centered" {
+  rooms = [room(0.0, 480.0, 1920.0, 1080.0), alcoves[0], alcoves[1]]
+  view = first_view_in(rooms, [at(550.0, 1000.0), at(1350.0, 1000.0)])
+  expect view.center.distance_to(at(950.0, 780.0)) < 1e-6
+}
+
+test "their margins end at the alcoves' walls, if the hall is too low to show more" {
+  hall = room(0.0, 0.0, 9000.0, 720.0)
+  rooms = [hall, room(1000.0, 0.0, 1200.0, 720.0), room(2080.0, 0.0, 2280.0, 720.0)]
+  expect first_view_in(rooms, [at(1010.0, 700.0), at(2270.0, 700.0)]).is_inside(hall)
+}
+
 test "a view whose players are all in one alcove is centered on it" {
   rooms = [room(0.0, 0.0, 1920.0, 1080.0), alcoves[0], alcoves[1]]
   positions = [at(550.0, 1000.0), at(690.0, 900.0)]

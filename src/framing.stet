@@ -60,9 +60,11 @@ fn with_margins(tracks: [Track], settings: Settings) -> Bounds {
 fn Subject.framed(self, tracks: [Track], pane: Rect, scene: Scene, settings: Settings) -> Framing {
   require not tracks.is_empty()
 
-  strides = tracks.map(track => track.foothold(settings.dead_zone))
-  edges = rooms_of(tracks)
-    .map(rooms => @edges_in(rooms, scene.rooms, Bounds.around(strides), pane, settings))
+  own = rooms_of(tracks) else return Framing { shot: @shot(none, pane, settings), edges: none }
+  strides = Bounds.around(tracks.map(track => track.foothold(settings.dead_zone)))
+  spread = if @headroom is some(headroom) { strides.union(headroom.positions) } else { strides }
+  rooms = Indoors.of(own, strides, spread, scene.rooms)
+  edges = @edges_in(rooms, scene.rooms, strides, pane, settings)
   Framing { shot: @shot(edges, pane, settings), edges }
 }
 
@@ -96,64 +98,92 @@ fn Subject.shot(self, edges: Bounds?, pane: Rect, settings: Settings) -> Shot {
   }
 }
 
+// The rooms that a view goes by.
+type Indoors {
+  own: List<Bounds>,
+  // The box around those, whose walls are as far as the players' margins have to reach.
+  around: Bounds,
+  // The rooms that lie between the players, and the box around all of these.
+  between: List<Bounds>,
+  extent: Bounds,
+}
+
+// `spread` is the box around the players. If they're all in one room, nothing is between them.
+fn Indoors.of(take own: List<Bounds>, strides: Bounds, spread: Bounds, level: [Bounds]) -> Indoors {
+  around = strides.union_all(own)
+  if own.size == 1 { return Indoors { own, around, between: [], extent: around } }
+
+  // The room below isn't between players who stand exactly on their floor.
+  between = level.filter(room => room.touches(spread) and room.overlaps(around))
+  Indoors { own, around, extent: around.union_all(between), between }
+}
+
 // Chooses the box to keep a view in: one inside the players' rooms, or else inside those and the
 // rooms between them. It only stretches a box for the margins if all need that. The box around the
 // rooms may have corners that are in none of them, so it's the last resort.
 fn Subject.edges_in(
   self,
-  rooms: [Bounds],
+  rooms: Indoors,
   level: [Bounds],
   strides: Bounds,
   pane: Rect,
   settings: Settings,
 ) -> Bounds {
-  var around = strides
-  for room in rooms { around = around.union(room) }
-  if rooms.size == 1 { return around }
+  if rooms.own.size == 1 { return rooms.around }
 
-  best = @best_around(strides, rooms, level, around, pane, settings)
+  best = @best_around(strides, rooms, level, pane, settings)
   if best is some(choice) and not choice.is_stretched { return choice.edges }
 
   // With a small margin, a stride can lie beyond all that the view has to show, and rule out every
   // box that would do.
   core = strides.clipped_to(@held())
   if core != strides
-      and @best_around(core, rooms, level, around, pane, settings) is some(choice)
+      and @best_around(core, rooms, level, pane, settings) is some(choice)
       and not choice.is_stretched {
     return choice.edges
   }
 
-  best?.edges else around
+  if best is some(choice) { return choice.edges }
+
+  // A view that's larger than the box around its own rooms spills toward those between them.
+  spilled = @shot(rooms.around, pane, settings).inside(rooms.extent, pane).seen(pane)
+  rooms.around.union(spilled.clipped_to(rooms.extent))
 }
 
 // Chooses among the boxes that have all of `core`, and tries the players' own rooms first.
 fn Subject.best_around(
   self,
   core: Bounds,
-  rooms: [Bounds],
+  rooms: Indoors,
   level: [Bounds],
-  around: Bounds,
   pane: Rect,
   settings: Settings,
 ) -> Choice? {
-  own = @best_of(boxes_inside(rooms, core), around, pane, settings)
+  around = rooms.around
+  own = @best_of(boxes_inside(rooms.own, core), around, around, pane, settings)
   if own is some(choice) and not choice.is_stretched { return choice }
 
   reached = @held().union(core)
   nearby = level.filter(room => room.touches(reached)).map(room => room.clipped_to(around))
-  @best_of(boxes_inside(nearby, core), around, pane, settings)
+  beyond = rooms.between.filter(room => not around.has_all(room))
+  var boxes = boxes_inside(nearby + beyond, core)
+
+  // A larger box takes in more of the margins, and may be too narrow for a view that shows those.
+  boxes.append(boxes.filter(box => not around.has_all(box)).map(box => box.clipped_to(around)))
+  @best_of(boxes, around, rooms.extent, pane, settings)
 }
 
-// Of the boxes that can fill the view, takes the one whose shot is most like that in `around`.
+// Of the boxes that can fill the view, takes the one whose shot is most like that in `extent`.
 fn Subject.best_of(
   self,
   boxes: [Bounds],
   around: Bounds,
+  extent: Bounds,
   pane: Rect,
   settings: Settings,
 ) -> Choice? {
   needed = @held().clipped_to(around)
-  loose = @shot(around, pane, settings).seen(pane)
+  loose = @shot(extent, pane, settings).seen(pane)
   choices = boxes.filter_map(box => {
     edges = box.union(needed)
     shot = @shot(edges, pane, settings)

@@ -90,6 +90,12 @@ pub fn Bounds.union(self, other: Bounds) -> Bounds {
   }
 }
 
+pub fn Bounds.union_all(self, others: [Bounds]) -> Bounds {
+  var all = self
+  for other in others { all = all.union(other) }
+  all
+}
+
 // Moves each edge that's outside the other box onto that box's edge.
 pub fn Bounds.clipped_to(self, other: Bounds) -> Bounds {
   Bounds {
@@ -130,4 +136,9 @@ pub fn Bounds.touches(self, other: Bounds) -> Bool {
     and other.min.x <= @max.x
     and @min.y <= other.max.y
     and other.min.y <= @max.y
+}
+
+// They share more than an edge.
+pub fn Bounds.overlaps(self, other: Bounds) -> Bool {
+  @min.x < other.max.x and other.min.x < @max.x and @min.y < other.max.y and other.min.y < @max.y
 }
