@@ -624,6 +624,32 @@ test "an interest doesn't pull the view out of the room" {
   expect camera.tick(scene, frame_time)[0].is_inside(hall)
 }
 
+const low_and_deep = [room(0.0, 0.0, 1600.0, 800.0), room(1600.0, 0.0, 3400.0, 1400.0)]
+const chest = Interest { position: at(1950.0, 1150.0), radius: 2000.0, weight: 1.0 }
+
+fn View.is_near(self, center: Vec, zoom: F64) -> Bool {
+  @center.distance_to(center) < 0.01 and (@zoom - zoom).abs() < 0.005
+}
+
+test "an interest doesn't take a view farther outside its rooms than the margins need" {
+  var camera = Camera(Settings {})
+  players = players_at([at(450.0, 400.0), at(1650.0, 400.0)])
+  scene = Scene { ..on_hd(players), rooms: low_and_deep }
+  before = camera.hold(scene)
+  expect before[0].is_near(at(1050.0, 405.0), 1.33)
+  for _ in 0..500 {
+    expect camera.tick(Scene { ..scene, interests: [chest] }, frame_time) == before
+  }
+}
+
+test "it still pulls a view that stays inside them" {
+  var camera = Camera(Settings {})
+  players = players_at([at(500.0, 400.0), at(1650.0, 400.0)])
+  scene = Scene { ..on_hd(players), rooms: low_and_deep }
+  expect camera.hold(scene)[0].is_near(at(1075.0, 400.0), 1.38)
+  expect camera.hold(Scene { ..scene, interests: [chest] })[0].is_near(at(1091.11, 400.0), 1.35)
+}
+
 test "a bad interest is refused" {
   good = Interest { position: at(0.0, 0.0), radius: 0.0, weight: 1.0 }
   bad = each(
