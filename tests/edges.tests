@@ -10,6 +10,7 @@ type Span { from: F64, to: F64 }
 type Area { x: Span, y: Span }
 
 fn Span.size(self) -> F64 { @to - @from }
+fn Span.middle(self) -> F64 { (@from + @to) / 2.0 }
 fn Span.has(self, at: F64) -> Bool { @from <= at <= @to }
 fn Area.has(self, x: F64, y: F64) -> Bool { @x.has(x) and @y.has(y) }
 
@@ -20,17 +21,17 @@ fn area_of(room: Bounds) -> Area {
   }
 }
 
-// Cuts the span at each wall, and returns a point in each piece.
-fn samples(span: Span, rooms: [Span]) -> List<F64> {
+// Cuts the span at each wall.
+fn pieces(span: Span, rooms: [Span]) -> List<Span> {
   walls = rooms.flat_map(room => [room.from, room.to]).filter(at => span.has(at))
   cuts = (walls + [span.from, span.to]).sorted_by(at => at)
-  List.filled_by(cuts.size - 1, index => (cuts[index] + cuts[index + 1]) / 2.0)
+  List.filled_by(cuts.size - 1, index => Span { from: cuts[index], to: cuts[index + 1] })
 }
 
 fn is_indoors(area: Area, rooms: [Area]) -> Bool {
-  ys = samples(area.y, rooms.map(room => room.y))
-  samples(area.x, rooms.map(room => room.x))
-    .all(x => ys.all(y => rooms.any(room => room.has(x, y))))
+  ys = pieces(area.y, rooms.map(room => room.y))
+  pieces(area.x, rooms.map(room => room.x))
+    .all(x => ys.all(y => rooms.any(room => room.has(x.middle(), y.middle()))))
 }
 
 // The players and the space around them, as far as the rooms' outermost walls.
@@ -104,6 +105,17 @@ fn passages_between(players: [Vec], own: [Area], outlines: [Bounds]) -> List<Are
   outlines.map(area_of).filter(room => room.x.is_between(xs) and room.y.is_between(ys))
 }
 
+// What a resting view shows, less some pixels at each edge.
+fn area_seen(view: View, trimmed: F64) -> Area {
+  across = (F64(view.rect.width) / 2.0 - trimmed) / view.zoom
+  down = (F64(view.rect.height) / 2.0 - trimmed) / view.zoom
+  center = view.resting_center
+  Area {
+    x: Span { from: center.x - across, to: center.x + across },
+    y: Span { from: center.y - down, to: center.y + down },
+  }
+}
+
 pub fn expect_inside_rooms(
   view: View,
   players: [Vec],
@@ -120,15 +132,7 @@ pub fn expect_inside_rooms(
     y: room.y.within(rooms.map(own => own.y)),
   })
 
-  // This leaves out a fiftieth of a pixel at each edge.
-  across = (F64(view.rect.width) / 2.0 - 0.02) / view.zoom
-  down = (F64(view.rect.height) / 2.0 - 0.02) / view.zoom
-  center = view.resting_center
-  seen = Area {
-    x: Span { from: center.x - across, to: center.x + across },
-    y: Span { from: center.y - down, to: center.y + down },
-  }
-
+  seen = area_seen(view, 0.02)
   held = players + shadows
   if could_be_indoors(view, held, rooms, settings) {
     expect is_indoors(seen, rooms)
@@ -136,4 +140,19 @@ pub fn expect_inside_rooms(
       or could_be_indoors(view, held, rooms + near_parts, settings) {
     expect is_indoors(seen, outlines.map(area_of))
   }
+}
+
+// The share of a view that's outside its rooms. It's none if one of its players is outdoors.
+pub fn share_outdoors(view: View, players: [Vec], outlines: [Bounds]) -> F64? {
+  own = try own_rooms(players, outlines)
+  rooms = own + passages_between(players, own, outlines)
+  seen = area_seen(view, 0.0)
+  var outdoors = 0.0
+  for x in pieces(seen.x, rooms.map(room => room.x)) {
+    for y in pieces(seen.y, rooms.map(room => room.y)) {
+      if not rooms.any(room => room.has(x.middle(), y.middle())) { outdoors += x.size() * y.size() }
+    }
+  }
+
+  outdoors / (seen.x.size() * seen.y.size())
 }
