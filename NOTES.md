@@ -17,6 +17,7 @@
 10. Once my view is at rest, a jump on the spot that lasts under a second neither moves it nor splits it, so long as the picture already has room for the jump and its headroom.
 11. When I play alone, teleport and stand still, my view is at rest from that very tick, whatever I was doing before. Only a shake still moves it.
 12. Once our split views are at rest, fidgeting never draws them toward a merge that doesn't come.
+13. A point of interest never leaves more of my picture resting outside our rooms.
 
 ## Other rules
 - A player *teleports* on a tick that has their `teleported` set, however short the tick or the distance, unless they join on it. They're followed afresh, as a newcomer is: their dead zone is centered on them, and they have no look-ahead. They count as in the room that they stand in, or in none, with no room to come straight back to. If they're airborne, they're in flight. It's never a fidget or a jump.
@@ -52,7 +53,8 @@
 - A player who stands in no room keeps the one that they count as in until their next push, however long they stay.
 - A view whose players are in several rooms moves or zooms in by the least that keeps it inside them, or failing that, inside them and the rooms between its players. If only their margins cross an inner corner, it shows that much more. If no view inside the rooms holds the players, it may show any of the box around those rooms.
 - A view with a player who's in no room has no edges. A room that's too small to fill its view at `max_zoom` is centered if all the view's players are in it, even inside a larger one.
-- Looking ahead and points of interest can zoom a view out, but never split it or take it out of its rooms.
+- Looking ahead and points of interest can zoom a view out, but never split it, or take it out of its rooms if it can stay inside them.
+- If points of interest would add to the share of a view that's outside its rooms, it ignores them all. Rule 13 doesn't cover a view that has no edges, and a view that has room for a jump still sits it out (rule 10).
 - Shakes add up. A shake moves every view, and may show past a room's edge. It stops short of pushing a player out of view. Its time counts from the tick before it, so one that's shorter than the next tick never shows.
 - With no players, there's one view, which stays where the first one was.
 - A time beyond 36,000 years counts as that long, so `INT64_MAX` serves for "never" or "forever".

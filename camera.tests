@@ -650,6 +650,15 @@ test "it still pulls a view that stays inside them" {
   expect camera.hold(Scene { ..scene, interests: [chest] })[0].is_near(at(1091.11, 400.0), 1.35)
 }
 
+test "it also pulls one along a gap between its rooms, which shows no more of that" {
+  rooms = [room(0.0, 0.0, 1000.0, 3000.0), room(1100.0, 0.0, 3000.0, 3000.0)]
+  players = players_at([at(900.0, 1000.0), at(1200.0, 1000.0)])
+  interests = [Interest { position: at(1200.0, 1333.0), radius: 2000.0, weight: 1.0 }]
+  var camera = Camera(Settings {})
+  views = camera.tick(Scene { ..on_hd(players), rooms, interests }, frame_time)
+  expect views[0].is_near(at(1050.0, 1166.5), 1.5)
+}
+
 test "a bad interest is refused" {
   good = Interest { position: at(0.0, 0.0), radius: 0.0, weight: 1.0 }
   bad = each(

@@ -2,16 +2,16 @@
 
 import ./geometry { Bounds }
 import ./headroom { Headroom }
-import ./rooms { boxes_inside }
+import ./rooms { boxes_inside, share_outside }
 import ./scene { Interest, Scene }
 import ./settings { Settings }
 import ./shot { Shot, scale_to_fill, scale_to_show, scale_within }
 import ./tiling { Rect }
 import ./track { Track }
 
-// What a view is to show, with the margins: its players' shadows, and what's ahead of them or
-// nearby. The headroom is only there once a jump is known to need it.
-type Subject { players: Bounds, wanted: Bounds, headroom: Headroom? = none }
+// What a view is to show, with the margins: its players' shadows, what's ahead of them, and that
+// with what's nearby. The headroom is only there once a jump is known to need it.
+type Subject { players: Bounds, ahead: Bounds, wanted: Bounds, headroom: Headroom? = none }
 
 // A shot, and the edges that it was kept to. There are none if a player is in no room.
 type Framing { shot: Shot, edges: Bounds? }
@@ -27,9 +27,11 @@ pub fn frame(tracks: [Track], pane: Rect, scene: Scene, settings: Settings) -> S
 fn framing(tracks: [Track], pane: Rect, scene: Scene, settings: Settings) -> Framing {
   require not tracks.is_empty()
 
+  ahead = Bounds.around(tracks.map(track => track.ahead()))
   subject = Subject {
     players: with_margins(tracks, settings),
-    wanted: worth_seeing(tracks, scene.interests).padded(settings.margin),
+    ahead: ahead.padded(settings.margin),
+    wanted: worth_seeing(ahead, tracks, scene.interests).padded(settings.margin),
   }
 
   // This knows nothing of any jumps, so one that it has room for can't move the view.
@@ -64,7 +66,27 @@ fn Subject.framed(self, tracks: [Track], pane: Rect, scene: Scene, settings: Set
   strides = Bounds.around(tracks.map(track => track.foothold(settings.dead_zone)))
   spread = if @headroom is some(headroom) { strides.union(headroom.positions) } else { strides }
   rooms = Indoors.of(own, strides, spread, scene.rooms)
-  edges = @edges_in(rooms, scene.rooms, strides, pane, settings)
+  pulled = @framed_in(rooms, scene.rooms, pane, settings)
+
+  // A single room's edges already stop a pull. Those of several may have corners that are in none.
+  if rooms.own.size == 1 or @wanted == @ahead { return pulled }
+
+  // A hundredth of a pixel is allowed for rounding, so that a pull along a wall isn't lost.
+  outside = rooms.share_outdoors(pulled.shot, pane) - 0.01 / F64(max(pane.width, pane.height))
+  if outside <= 0.0 { return pulled }
+
+  plain = Subject { ..self, wanted: @ahead }.framed_in(rooms, scene.rooms, pane, settings)
+  if outside <= rooms.share_outdoors(plain.shot, pane) { pulled } else { plain }
+}
+
+fn Subject.framed_in(
+  self,
+  rooms: Indoors,
+  level: [Bounds],
+  pane: Rect,
+  settings: Settings,
+) -> Framing {
+  edges = @edges_in(rooms, level, pane, settings)
   Framing { shot: @shot(edges, pane, settings), edges }
 }
 
@@ -101,7 +123,9 @@ fn Subject.shot(self, edges: Bounds?, pane: Rect, settings: Settings) -> Shot {
 // The rooms that a view goes by.
 type Indoors {
   own: List<Bounds>,
-  // The box around those, whose walls are as far as the players' margins have to reach.
+  // The box around the players' footholds in those.
+  strides: Bounds,
+  // The box around their rooms, whose walls are as far as the players' margins have to reach.
   around: Bounds,
   // The rooms that lie between the players, and the box around all of these.
   between: List<Bounds>,
@@ -111,11 +135,17 @@ type Indoors {
 // `spread` is the box around the players. If they're all in one room, nothing is between them.
 fn Indoors.of(take own: List<Bounds>, strides: Bounds, spread: Bounds, level: [Bounds]) -> Indoors {
   around = strides.union_all(own)
-  if own.size == 1 { return Indoors { own, around, between: [], extent: around } }
+  if own.size == 1 {
+    return Indoors { own, strides, around, between: [], extent: around }
+  }
 
   // The room below isn't between players who stand exactly on their floor.
   between = level.filter(room => room.touches(spread) and room.overlaps(around))
-  Indoors { own, around, extent: around.union_all(between), between }
+  Indoors { own, strides, around, extent: around.union_all(between), between }
+}
+
+fn Indoors.share_outdoors(self, shot: Shot, pane: Rect) -> F64 {
+  share_outside(shot.seen(pane), @own + @between)
 }
 
 // Chooses the box to keep a view in: one inside the players' rooms, or else inside those and the
@@ -125,12 +155,12 @@ fn Subject.edges_in(
   self,
   rooms: Indoors,
   level: [Bounds],
-  strides: Bounds,
   pane: Rect,
   settings: Settings,
 ) -> Bounds {
   if rooms.own.size == 1 { return rooms.around }
 
+  strides = rooms.strides
   best = @best_around(strides, rooms, level, pane, settings)
   if best is some(choice) and not choice.is_stretched { return choice.edges }
 
@@ -199,11 +229,8 @@ fn Subject.best_of(
 
 type Choice { edges: Bounds, is_stretched: Bool, change: F64 }
 
-// The box around where the players are heading, stretched toward each interest by its pull.
-fn worth_seeing(tracks: [Track], interests: [Interest]) -> Bounds {
-  require not tracks.is_empty()
-
-  ahead = Bounds.around(tracks.map(track => track.ahead()))
+// Stretches the box around where the players are heading toward each interest, by its pull.
+fn worth_seeing(ahead: Bounds, tracks: [Track], interests: [Interest]) -> Bounds {
   var stretched = ahead
   for interest in interests {
     edge = interest.position.kept_between(ahead.min, ahead.max)

@@ -1,4 +1,5 @@
-// Finds the upright boxes that lie inside some rooms, taken together.
+// Finds the upright boxes that lie inside some rooms, taken together, and measures those that
+// don't.
 
 import ./geometry { Bounds, Vec }
 
@@ -75,6 +76,27 @@ fn joined(left: Bounds, right: Bounds) -> Bounds {
     min: Vec { x: left.min.x, y: max(left.min.y, right.min.y) },
     max: Vec { x: right.max.x, y: min(left.max.y, right.max.y) },
   }
+}
+
+// How much of the box's area is in none of the rooms, from 0 to 1.
+pub fn share_outside(box: Bounds, rooms: [Bounds]) -> F64 {
+  parts = rooms.map(room => room.clipped_to(box)).sorted_by(part => part.min.y)
+  var walls = parts.flat_map(part => [part.min.x, part.max.x]).sorted_by(x => x)
+  walls.dedup()
+
+  var inside = 0.0
+  for right in 1..walls.size {
+    // Each part of this column counts from as far down as the earlier ones reach.
+    var reached = box.min.y
+    for part in parts {
+      if part.min.x <= walls[right - 1] and walls[right] <= part.max.x and reached < part.max.y {
+        inside += (walls[right] - walls[right - 1]) * (part.max.y - max(part.min.y, reached))
+        reached = part.max.y
+      }
+    }
+  }
+
+  1.0 - inside / (box.width() * box.height())
 }
 
 spec fn is_column(box: Bounds, rooms: [Bounds], left: F64, right: F64) -> Bool {

@@ -46,3 +46,13 @@ test "a box can cross rooms that are stacked, and stops at a gap" {
   expect boxes_inside(rooms, box(2, 1, 2, 2)) == [box(1, 1, 3, 3)]
   expect boxes_inside(rooms, box(2, 2, 2, 4)).is_empty()
 }
+
+test "the share outside the rooms is that of the cells which none of them has" (plan: Plan) {
+  rooms = plan.map(((x, y, u, v)) => box(min(x, u), min(y, v), max(x, u) + 1, max(y, v) + 1))
+  cells = grid_boxes().filter(cell => cell.width() == 1.0 and cell.height() == 1.0)
+  for view in grid_boxes() {
+    seen = cells.filter(cell => view.has_all(cell))
+    outside = seen.count(cell => not has_only_cells_of(cell, rooms))
+    expect share_outside(view, rooms).is_near(F64(outside) / F64(seen.size), 1e-12)
+  }
+}
