@@ -458,6 +458,12 @@ test "a hall between them that's too low to fill the view is centered" {
   expect view.center.distance_to(at(950.0, 780.0)) < 1e-6
 }
 
+test "a room whose ceiling the lower player stands on isn't between them" {
+  cellar = room(0.0, 1000.0, 1920.0, 2160.0)
+  view = first_view_in([cellar, alcoves[0], alcoves[1]], [at(550.0, 990.0), at(1350.0, 1000.0)])
+  expect view.center == at(950.0, 980.0)
+}
+
 test "their margins end at the alcoves' walls, if the hall is too low to show more" {
   hall = room(0.0, 0.0, 9000.0, 720.0)
   rooms = [hall, room(1000.0, 0.0, 1200.0, 720.0), room(2080.0, 0.0, 2280.0, 720.0)]

@@ -1,6 +1,6 @@
 // Chooses the shot that a view should come to rest on.
 
-import ./geometry { Bounds }
+import ./geometry { Axis, Bounds }
 import ./headroom { Headroom }
 import ./rooms { boxes_inside, share_outside }
 import ./scene { Interest, Scene }
@@ -139,9 +139,17 @@ fn Indoors.of(take own: List<Bounds>, strides: Bounds, spread: Bounds, level: [B
     return Indoors { own, strides, around, between: [], extent: around }
   }
 
-  // The room below isn't between players who stand exactly on their floor.
-  between = level.filter(room => room.touches(spread) and room.overlaps(around))
+  between = level.filter(room => Axis.all.all(axis => is_between(room, spread, around, axis)))
   Indoors { own, strides, around, extent: around.union_all(between), between }
+}
+
+// Players who are level with each other may all be on a room's edge, as when they stand exactly on
+// its floor. Then it's between them if it's on the same side as their own rooms.
+fn is_between(room: Bounds, spread: Bounds, around: Bounds, axis: Axis) -> Bool {
+  (first, last) = (spread.min.along(axis), spread.max.along(axis))
+  if first < last { return room.overlaps_along(spread, axis) }
+
+  room.min.along(axis) <= first <= room.max.along(axis) and room.overlaps_along(around, axis)
 }
 
 fn Indoors.share_outdoors(self, shot: Shot, pane: Rect) -> F64 {

@@ -138,7 +138,7 @@ pub fn Bounds.touches(self, other: Bounds) -> Bool {
     and other.min.y <= @max.y
 }
 
-// They share more than an edge.
-pub fn Bounds.overlaps(self, other: Bounds) -> Bool {
-  @min.x < other.max.x and other.min.x < @max.x and @min.y < other.max.y and other.min.y < @max.y
+// They share more than an edge on that axis.
+pub fn Bounds.overlaps_along(self, other: Bounds, axis: Axis) -> Bool {
+  @min.along(axis) < other.max.along(axis) and other.min.along(axis) < @max.along(axis)
 }

@@ -75,8 +75,11 @@ fn extent(stops: [F64]) -> Span {
   }
 }
 
-fn Span.is_between(self, players: [F64]) -> Bool {
-  players.any(at => at > @from) and players.any(at => at < @to)
+// If the players are all exactly on its edge, it goes by which side their own rooms are on.
+fn Span.is_between(self, players: [F64], own: [Span]) -> Bool {
+  on_edge = players.all(at => at == @from) or players.all(at => at == @to)
+  stops = if on_edge { own.flat_map(room => [room.from, room.to]) } else { players }
+  stops.any(at => at > @from) and stops.any(at => at < @to)
 }
 
 // Returns the part that's within the rooms' outermost walls.
@@ -102,7 +105,9 @@ fn passages_between(players: [Vec], own: [Area], outlines: [Bounds]) -> List<Are
   if own.all(room => room == own[0]) { return [] }
 
   (xs, ys) = (players.map(player => player.x), players.map(player => player.y))
-  outlines.map(area_of).filter(room => room.x.is_between(xs) and room.y.is_between(ys))
+  (own_xs, own_ys) = (own.map(room => room.x), own.map(room => room.y))
+  outlines.map(area_of)
+    .filter(room => room.x.is_between(xs, own_xs) and room.y.is_between(ys, own_ys))
 }
 
 // What a resting view shows, less some pixels at each edge.
