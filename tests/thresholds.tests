@@ -264,3 +264,60 @@ test "on each tick, the view is on the room that the player's moves call for" (s
 
 // They have the same area, and are in the order that settles a tie.
 fn room_with(point: Vec) -> Bounds? { [hall, cellar, yard].first_where(room => room.has(point)) }
+
+const tower = Bounds { min: at(0, 0), max: at(1920, 2160) }
+
+// A lift is too small to fill the view, and so is centered.
+fn lift_at(top: F64) -> Bounds {
+  Bounds { min: Vec { x: 1620.0, y: top }, max: Vec { x: 1920.0, y: top + 300.0 } }
+}
+
+// Plays tick 0.
+fn in_tower(position: Vec, lifts: [Bounds]) -> Game {
+  var game = Game()
+  game.rooms = [tower] + lifts
+  game.tick(position)
+  game
+}
+
+test "a player keeps the lift that they're riding" {
+  var game = in_tower(at(1700, 2150), [lift_at(1860.0)])
+  for tick in 1..=400 {
+    game.rooms[1] = lift_at(1860.0 - 0.5 * F64(tick))
+    game.tick(Vec { x: 1700.0, y: 2150.0 - 0.5 * F64(tick) })
+  }
+
+  expect game.views.all(view => view.resting_center.x.is_near(1770.0, 0.01))
+}
+
+test "a lift that leaves without a player lets them go at once" {
+  var game = in_tower(at(1700, 2150), [lift_at(1860.0)])
+  for tick in 1..=300 {
+    game.rooms[1] = lift_at(1860.0 - 3.0 * F64(tick))
+    game.tick(at(1700, 2150))
+  }
+
+  expect game.views.find_where(view => view.resting_center.x < 1769.99) == 4
+  game.expect_rest(at(1700, 2150), at(1280, 1800))
+}
+
+test "a lift that passes over a player doesn't take the view" {
+  var game = in_tower(at(1700, 1500), [lift_at(1000.0)])
+  game.stay(at(1700, 1500), 500)
+  for tick in 1..=140 {
+    game.rooms[1] = lift_at(1000.0 + 6.0 * F64(tick))
+    game.tick(at(1700, 1500))
+  }
+
+  expect game.views.all(view => is_at(view, at(1280, 1500)))
+}
+
+test "a room that appears over a player takes the view after a second" {
+  var game = in_tower(at(1700, 1500), [])
+  game.stay(at(1700, 1500), 500)
+  game.rooms.push(lift_at(1300.0))
+  game.stay(at(1700, 1500), 101)
+  expect game.views[..=600].all(view => is_at(view, at(1280, 1500)))
+  expect game.view().resting_center.x > 1280.01
+  game.expect_rest(at(1700, 1500), at(1770, 1450))
+}
