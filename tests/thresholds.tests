@@ -321,3 +321,67 @@ test "a room that appears over a player takes the view after a second" {
   expect game.view().resting_center.x > 1280.01
   game.expect_rest(at(1700, 1500), at(1770, 1450))
 }
+
+// A player at the tower's middle shares it with a small lift, which either may move without the
+// other. Here the lift is known by its first outline, wherever it has gone since.
+test "on each tick, the view is on the room that a lift's moves call for" (seed: u32) {
+  var game = Game(Settings { ease_time: 0, look_ahead: 0 }), rng = random.new(seed)
+  first = Bounds { min: at(900, 1020), max: at(1020, 1140) }
+  var past = List<Frame>(), time = 0s, lift = first, is_there = true
+  var position = at(961, 1081), zone_middle = position
+  for _ in 0..200 {
+    elapsed = tick_times[rng.below(tick_times.size)]
+    time += elapsed
+    step = at(rng.between(-2, 2) * 8, rng.between(-2, 2) * 16)
+    (last_lift, move) = (lift, if past.is_empty() { 0 } else { rng.below(8) })
+    if move is 1 | 2 | 3 | 4 and first.padded(100.0).has(lift.center().plus(step)) {
+      lift = Bounds { min: lift.min.plus(step), max: lift.max.plus(step) }
+    }
+
+    if move is 3 | 4 | 5 and first.padded(100.0).has(position.plus(step)) {
+      position = position.plus(step)
+    }
+
+    // It waits to appear until nobody could be coming straight back to it.
+    if move == 6 and is_there and rng.below(4) == 0 { is_there = false }
+    if move == 7 and not is_there and has_stayed_in_tower(past) { is_there = true }
+
+    game.rooms = if is_there { [tower, lift] } else { [tower] }
+    rng.shuffle(edit game.rooms)
+    game.tick(position, elapsed)
+
+    pushed_to = zone_middle.kept_near(position, Settings {}.dead_zone)
+    stood_in = if is_there and lift.has(position) { first } else { tower }
+    now = Frame {
+      time,
+      airborne: false,
+      teleported: false,
+      is_push: pushed_to != zone_middle,
+      stood_in,
+      shadow_in: stood_in,
+      shown: if is_there and is_at(game.view(), lift.center()) { first } else { tower },
+    }
+
+    zone_middle = pushed_to
+
+    // A lift that moves away from a player may let them go, and has to once it's out of their
+    // reach.
+    is_left = distance(position, lift) > distance(position, last_lift)
+    is_gone = not is_there or not lift.padded(96.0).has(position)
+    if is_gone {
+      expect now.shown == tower
+    } else {
+      expect now.shown == room_due(past, now) or (is_left and now.shown == tower)
+    }
+
+    past.push(now)
+  }
+}
+
+fn distance(point: Vec, room: Bounds) -> F64 {
+  point.distance_to(point.kept_between(room.min, room.max))
+}
+
+fn has_stayed_in_tower(past: [Frame]) -> Bool {
+  past.last() is some(last) and last.stood_in == tower and has_stayed(past, last)
+}
