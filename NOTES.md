@@ -44,7 +44,10 @@
 - A push or a teleport by one of those players ends the doubt, and their views line up from then on, unless it comes with less than an ease time of `merge_delay` left. A merge that a new screen size, a newcomer or someone's leaving brings within reach is never in doubt.
 - A player who outruns the easing drags the view along at its edge. So does one who teleports, if their view doesn't cut.
 - A margin is measured from the middle of a player's dead zone, so that a fidget doesn't move it.
-- A room that moves or changes size stays the same room, so a stay in it goes on counting, and a player can come straight back to it. Rooms have no ids, so an outline that's gone from the scene lives on in a new one if each has the other's center.
+- A room that moves or changes size stays the same room, so a stay in it goes on counting, and a player can come straight back to it. Rooms have no ids, so an outline that's gone from the scene lives on in a new one if each has the other's center, and in the nearest if several do.
+- A player who counts as in a room, and stands in it, keeps it however it moves. If it moves too far in a tick to be known by its center, it's the new outline that they stand in.
+- A room that moves or appears over a player who counts as in another only takes them as a step over its threshold would: by a push, by coming straight back, or by a second's stay.
+- A room lets a player go at once if it goes, or if it moves away from them and off the place where they last pushed.
 - Of two rooms of the same area, a player who's in both is in the one that starts farther left, or else higher up.
 - A player *stands* in the smallest room that has their real position, and *counts* as in the room that the camera goes by. A push on their dead zone changes rooms at once, and one who counts as in no room enters one at once. A fidget over the threshold shows just enough of the next room to keep them in view.
 - If a push took a player out of a room, and less than a second after that tick they stand in it again, they count as in it at once. Only their latest change of room can be undone so, and only if a push made it. A return that's itself a push can be undone in its turn.

@@ -5,6 +5,7 @@ import ./framing { frame, frame_before_merge }
 import ./geometry { Bounds, Vec }
 import ./glide { Glide, Pace }
 import ./grouping { Grouping }
+import ./level { Level }
 import ./micros { duration_of }
 import ./scene { Scene, is_valid }
 import ./seating { Player, PlayerId, Seating }
@@ -17,6 +18,7 @@ pub type Rig {
   pub readonly settings: Settings,
   pub readonly seating: Seating,
   doubts: Doubts,
+  rooms: List<Bounds>,
   // One for each player.
   tracks: List<Track>,
   // One for each view.
@@ -50,7 +52,14 @@ pub fn Rig.new(settings: Settings) -> Rig {
   // The first tick brings the real screen.
   seating = Seating.empty(Rect { x: 0, y: 0, width: 1, height: 1 })
   shot = Shot { center: Vec { x: 0.0, y: 0.0 }, scale: 1.0 / settings.max_zoom }
-  Rig { settings, seating, doubts: Doubts.new(), tracks: [], glides: [Glide.resting(shot)] }
+  Rig {
+    settings,
+    seating,
+    doubts: Doubts.new(),
+    rooms: [],
+    tracks: [],
+    glides: [Glide.resting(shot)],
+  }
 }
 
 pub spec fn Rig.shadows(self) -> [Vec] { @tracks.map(track => track.stance.shadow) }
@@ -85,17 +94,18 @@ pub fn Rig.next(self, screen: Rect, scene: Scene, elapsed: Duration) -> Rig {
     identical(
       result.tracks[place],
       if @track_of(player.id) is some(track) {
-        track.next(player, scene.rooms, elapsed, @settings)
+        track.next(player, Level { rooms: scene.rooms, earlier: @rooms }, elapsed, @settings)
       } else {
         Track.starting_as(player, scene.rooms)
       },
     )
   }
 
+  level = Level { rooms: scene.rooms, earlier: @rooms }
   places = scene.players.map(player => @seating.find(player.id))
   tracks = List.filled_by(places.size, player => {
     place = places[player] else return Track.starting_as(scene.players[player], scene.rooms)
-    @tracks[place].next(scene.players[player], scene.rooms, elapsed, @settings)
+    @tracks[place].next(scene.players[player], level, elapsed, @settings)
   })
 
   shadows = tracks.map(track => track.stance.shadow)
@@ -105,7 +115,14 @@ pub fn Rig.next(self, screen: Rect, scene: Scene, elapsed: Duration) -> Rig {
   moves = tracks.map(track => track.move)
   doubts = @doubts.next(@seating, seating, places, moves, elapsed, @settings)
   if scene.players.is_empty() {
-    return Rig { settings: @settings, seating, doubts, tracks, glides: [@glides[0]] }
+    return Rig {
+      settings: @settings,
+      seating,
+      doubts,
+      rooms: scene.rooms,
+      tracks,
+      glides: [@glides[0]],
+    }
   }
 
   grouping = seating.grouping
@@ -126,7 +143,7 @@ pub fn Rig.next(self, screen: Rect, scene: Scene, elapsed: Duration) -> Rig {
     @with_players_shown(start.toward(goal, pace), seating, positions, view)
   })
 
-  Rig { settings: @settings, seating, doubts, tracks, glides }
+  Rig { settings: @settings, seating, doubts, rooms: scene.rooms, tracks, glides }
 }
 
 // A player who had no place in the last tick has joined, which is never a teleport.

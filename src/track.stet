@@ -2,6 +2,7 @@
 
 import ./geometry { Bounds, Vec }
 import ./glide { Pace }
+import ./level { Level }
 import ./micros { duration_of }
 import ./presence { Presence }
 import ./seating { Player }
@@ -52,7 +53,7 @@ pub fn Track.foothold(self, dead_zone: Vec) -> Vec {
 pub fn Track.next(
   self,
   player: Player,
-  rooms: [Bounds],
+  level: Level,
   elapsed: Duration,
   settings: Settings,
 ) -> Track {
@@ -70,13 +71,13 @@ pub fn Track.next(
   }
 
   claim if player.teleported {
-    identical(result.presence, @presence.teleported_to(player.position, rooms, elapsed))
+    identical(result.presence, @presence.teleported_to(player.position, level, elapsed))
   }
 
   position = player.position
   if player.teleported {
-    presence = @presence.teleported_to(position, rooms, elapsed)
-    return Track { ..Track.starting_as(player, rooms), presence }
+    presence = @presence.teleported_to(position, level, elapsed)
+    return Track { ..Track.starting_as(player, level.rooms), presence }
   }
 
   stance = @stance.next(player, settings)
@@ -88,7 +89,7 @@ pub fn Track.next(
   if is_new_level { (anchor.y, lead.y) = (position.y, 0.0) }
 
   is_push = is_new_level or anchor != @anchor
-  presence = @presence.next(position, stance.jump_shadow(), is_push, rooms, elapsed)
+  presence = @presence.next(position, stance.jump_shadow(), is_push, level, elapsed)
   move: Move = if is_push {
     :push
   } else if stance.shadow == @stance.shadow {

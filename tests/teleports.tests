@@ -233,16 +233,15 @@ test "a player who respawns beside a friend waits for the merge" {
 }
 
 // The lift is too small to fill the view, and so is centered. It rises off the place that the
-// player teleported to, and then only their stay keeps them in it.
-test "a teleport within a room doesn't restart the stay in it" {
+// player teleported to.
+test "a player who teleports within a lift, or into one, keeps it as it rises" {
   lift = Bounds { min: at(800, 400), max: at(1200, 800) }
-  (start, center) = each((at(900, 800), at(1000, 590)), (at(700, 800), at(1100, 720)))
-  var game = Game([start], [hall, lift], Settings { ease_time: 0 })
+  var game = Game([each(at(900, 800), at(700, 800))], [hall, lift], Settings { ease_time: 0 })
   game.wait(98)
   game.teleport(0, at(1100, 800))
   game.tick()
   game.rooms[1] = Bounds { min: at(800, 390), max: at(1200, 790) }
   game.move(0, at(1100, 790))
   game.tick()
-  expect are_at(game.ticks[99..=99], at(1000, 600)) and are_at(game.ticks[100..], center)
+  expect are_at(game.ticks[99..=99], at(1000, 600)) and are_at(game.ticks[100..], at(1000, 590))
 }

@@ -322,6 +322,52 @@ test "a room that appears over a player takes the view after a second" {
   game.expect_rest(at(1700, 1500), at(1770, 1450))
 }
 
+test "a player keeps a small lift that moves by more than half its size in a tick" {
+  var game = in_tower(at(1700, 2150), [Bounds { min: at(1680, 2120), max: at(1720, 2160) }])
+  for top in [2090, 2120, 2090] {
+    game.rooms[1] = Bounds { min: at(1680, top), max: at(1720, top + 40) }
+    game.tick(at(1700, top + 30))
+  }
+
+  expect game.views.all(view => view.resting_center.x.is_near(1700.0, 0.01))
+}
+
+test "a rider's fidget over the lift's threshold doesn't swing the view" {
+  var game = in_tower(at(1625, 2155), [lift_at(1860.0)])
+  for tick in 1..=90 {
+    game.rooms[1] = lift_at(1860.0 - 0.5 * F64(tick))
+    game.tick(Vec { x: if tick < 80 { 1615.0 } else { 1625.0 }, y: 2155.0 - 0.5 * F64(tick) })
+  }
+
+  expect game.views.all(view => view.resting_center.x.is_near(1770.0, 0.01))
+}
+
+test "a lift that catches up with a player who has just pushed out of it takes them straight back" {
+  var game = in_tower(at(1700, 1290), [lift_at(1000.0)])
+  for tick in 1..=60 {
+    game.rooms[1] = lift_at(1000.0 + 6.0 * F64(tick))
+    game.tick(at(1700, 1600))
+  }
+
+  game.tick(at(1700, 1600), 500ms)
+  expect game.view().resting_center.x > 1700.0
+}
+
+test "a room that goes lets a player go at once, and isn't taken for the tower around it" {
+  closet = Bounds { min: at(900, 1020), max: at(1020, 1140) }
+  var game = in_tower(at(960, 1080), [Bounds { min: at(900, 700), max: at(1300, 1100) }, closet])
+  game.rooms.truncate(2)
+  game.tick(at(960, 1080), 900ms)
+  expect game.view().resting_center.distance_to(at(1100, 900)) < 2.0
+}
+
+test "a player who counts as in no room enters one that appears over them at once" {
+  var game = in_tower(at(-100, 1500), [])
+  game.rooms.push(Bounds { min: at(-400, 1300), max: at(0, 1600) })
+  game.tick(at(-100, 1500), 900ms)
+  expect game.view().resting_center.distance_to(at(-200, 1450)) < 2.0
+}
+
 // A player at the tower's middle shares it with a small lift, which either may move without the
 // other. Here the lift is known by its first outline, wherever it has gone since.
 test "on each tick, the view is on the room that a lift's moves call for" (seed: u32) {

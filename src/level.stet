@@ -1,0 +1,37 @@
+// Follows rooms from one scene to the next. They have no ids, and a game may move or resize them.
+
+import ./geometry { Bounds }
+
+// The outlines of this tick's rooms, and of the last one's.
+pub data Level { rooms: [Bounds], earlier: [Bounds] }
+
+pub fn Level.is_new(self, outline: Bounds) -> Bool { not @earlier.has(outline) }
+
+// Returns the outline that an earlier room has now, or none if it has gone. One that's no longer in
+// the scene lives on in the nearest new one, of those where each has the other's center.
+pub fn Level.outline_of(self, room: Bounds?) -> Bounds? {
+  claim if room is some(before) and @rooms.has(before) { identical(result, room) }
+  claim (result is not none)
+    == (room is some(before) and @rooms.any(now => now == before or @may_have_become(before, now)))
+  claim if result is some(now) {
+    @rooms.has(now) and room is some(before) and (now == before or @may_have_become(before, now))
+  }
+
+  before = try room
+  if @rooms.has(before) { return before }
+
+  // The corners settle a tie, so that the list's order doesn't.
+  @rooms.filter(now => @may_have_become(before, now)).min_by(now => {
+    shift = now.min.distance_to(before.min) + now.max.distance_to(before.max)
+    (shift, now.min.x, now.min.y, now.max.x, now.max.y)
+  })
+}
+
+fn Level.may_have_become(self, before: Bounds, now: Bounds) -> Bool {
+  now.has(before.center()) and before.has(now.center()) and @is_new(now)
+}
+
+// Whether an earlier room is this one of the present ones.
+pub fn Level.is_same_room(self, earlier: Bounds?, current: Bounds?) -> Bool {
+  current is not none and (earlier == current or @outline_of(earlier) == current)
+}
