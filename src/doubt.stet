@@ -6,19 +6,29 @@ import ./seating { PlayerId, Seating }
 import ./settings { Settings }
 import ./track { Move }
 
-pub type Doubts {
-  // For two players who were in separate views, the time since the fidget. The lower id is first.
-  times: Map<(PlayerId, PlayerId), Duration> = Map(),
-  // The views that those players have now, both ways round.
-  views: Set<(Int, Int)> = Set(),
+// Two players who were in separate views, with the lower id first, and the views that they have
+// now.
+type Doubt { ids: (PlayerId, PlayerId), views: (Int, Int), since_fidget: Duration }
+
+pub type Doubts { all: List<Doubt> }
+
+pub fn Doubts.new() -> Doubts { Doubts { all: [] } }
+
+// Returns the views whose merge with this one is in doubt.
+pub fn Doubts.about(self, view: Int) -> Set<Int> {
+  var others = Set<Int>()
+  for doubt in @all {
+    if doubt.views.0 == view { others.add(doubt.views.1) }
+    if doubt.views.1 == view { others.add(doubt.views.0) }
+  }
+
+  others
 }
 
-pub fn Doubts.new() -> Doubts { Doubts {} }
-
-pub fn Doubts.are_between(self, view: Int, other: Int) -> Bool { @views.has((view, other)) }
-
 // Whether the view has just been made by a merge that was in doubt.
-pub fn Doubts.were_within(self, view: Int) -> Bool { @are_between(view, view) }
+pub fn Doubts.were_within(self, view: Int) -> Bool {
+  @all.any(doubt => doubt.views == (view, view))
+}
 
 // `places` has each player's place in `before`, and `moves` has what they've just done.
 pub fn Doubts.next(
@@ -32,26 +42,25 @@ pub fn Doubts.next(
 ) -> Doubts {
   require places.size == moves.size == after.players.size, before.are_places(places)
 
-  var next = Doubts {}
+  var next = Doubts.new()
   cause = cause_of_change(before, after, places, moves)
-  if cause != :fidget and @times.is_empty() { return next }
+  if cause != :fidget and @all.is_empty() { return next }
 
   pairs = pairs_in_reach(before, after, places, moves)
   if pairs.is_empty() { return next }
 
   // This is how they'd have been grouped in the end, if nobody had moved on this tick.
   prospect = before.merged(settings.reach(), 0s) else before.grouping
+  times = Map.of(@all, doubt => (doubt.ids, doubt.since_fidget))
   for pair in pairs {
     (a, b) = pair.now
     (one, other) = (after.players[a].id, after.players[b].id)
     ids = (min(one, other), max(one, other))
     was_near = prospect.view_of[pair.before.0] == prospect.view_of[pair.before.1]
-    earlier = @times.get(ids).map(time => time + elapsed)
-    next.times[ids] = next_time(earlier, was_near, pair.is_pushed, cause, settings) else continue
-
-    (view, other_view) = (after.grouping.view_of[a], after.grouping.view_of[b])
-    next.views.add((view, other_view))
-    next.views.add((other_view, view))
+    earlier = times.get(ids).map(time => time + elapsed)
+    since_fidget = next_time(earlier, was_near, pair.is_pushed, cause, settings) else continue
+    views = (after.grouping.view_of[a], after.grouping.view_of[b])
+    next.all.push(Doubt { ids, views, since_fidget })
   }
 
   next

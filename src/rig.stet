@@ -101,11 +101,9 @@ pub fn Rig.next(self, screen: Rect, scene: Scene, elapsed: Duration) -> Rig {
     )
   }
 
-  level = Level { rooms: scene.rooms, earlier: @rooms }
   places = scene.players.map(player => @seating.find(player.id))
   tracks = List.filled_by(places.size, player => {
-    place = places[player] else return Track.starting_as(scene.players[player], scene.rooms)
-    @tracks[place].next(scene.players[player], level, elapsed, @settings)
+    @next_track(places[player], scene.players[player], scene.rooms, elapsed)
   })
 
   shadows = tracks.map(track => track.stance.shadow)
@@ -144,6 +142,14 @@ pub fn Rig.next(self, screen: Rect, scene: Scene, elapsed: Duration) -> Rig {
   })
 
   Rig { settings: @settings, seating, doubts, rooms: scene.rooms, tracks, glides }
+}
+
+fn Rig.next_track(self, place: Size?, player: Player, rooms: [Bounds], elapsed: Duration) -> Track {
+  require @seating.is_place(place)
+  proved require player.position.is_in_world()
+
+  known = place else return Track.starting_as(player, rooms)
+  @tracks[known].next(player, Level { rooms, earlier: @rooms }, elapsed, @settings)
 }
 
 // A player who had no place in the last tick has joined, which is never a teleport.
@@ -187,9 +193,10 @@ fn Rig.goal(
   own = grouping.select(tracks, view)
   if upcoming is some(later) {
     later_view = grouping.select(later.view_of, view)[0]
+    doubtful = doubts.about(view)
     var all = List<Track>()
     for player, other in grouping.view_of {
-      is_coming = later.view_of[player] == later_view and not doubts.are_between(view, other)
+      is_coming = later.view_of[player] == later_view and not doubtful.has(other)
       if other == view or is_coming { all.push(tracks[player]) }
     }
 

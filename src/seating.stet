@@ -69,7 +69,7 @@ pub fn Seating.find(self, id: PlayerId) -> Size? {
 }
 
 // Whether `find` could have returned this.
-fn Seating.is_place(self, place: Size?) -> Bool {
+pub fn Seating.is_place(self, place: Size?) -> Bool {
   place is none or (place is some(at) and at < @players.size)
 }
 
