@@ -30,6 +30,34 @@ pub fn shaking_never_shifts_rest(
   )
 }
 
+// Two cameras that are alike still are after ticks that list the same players in different orders,
+// and their views have the same panes, resting centers, zooms and players.
+pub fn order_never_matters(
+  take camera: Camera,
+  scene: Scene,
+  reordered: [Player],
+  elapsed: Micros,
+) -> ProofOnly<Bool> {
+  proved require is_permutation(reordered, scene.players)
+
+  claim if succeeds { result }
+
+  var twin = copy camera
+  views = camera.tick(scene, elapsed)
+  twin_views = twin.tick(Scene { ..scene, players: reordered }, elapsed)
+  proof_only(identical(camera.rig, twin.rig) and look_alike(views, twin_views))
+}
+
+spec fn look_alike(views: [View], others: [View]) -> Bool {
+  views.size == others.size and every index, view in views {
+    other = others[index]
+    view.rect == other.rect
+      and identical(view.resting_center, other.resting_center)
+      and identical(view.zoom, other.zoom)
+      and every id: PlayerId { view.players.has(id) == other.players.has(id) }
+  }
+}
+
 proof fn counted_once(views: [View], id: PlayerId, only: Int) {
   require every index, view in views { view.players.has(id) == (index == only) }
 

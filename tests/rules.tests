@@ -49,6 +49,8 @@ type Game {
   camera: Camera,
   // This one gets no shakes and no bad ticks.
   calm: Camera,
+  // This one gets the players by rising id.
+  orderly: Camera,
   screen: Screen = :hd,
   players: List<Player> = [],
   rooms: List<Bounds> = [],
@@ -56,7 +58,8 @@ type Game {
 }
 
 fn Game.new(settings: Settings, origin: F64, unit: F64) -> Game {
-  var game = Game { settings, origin, unit, camera: Camera(settings), calm: Camera(settings) }
+  camera = Camera(settings)
+  var game = Game { settings, origin, unit, camera, calm: camera, orderly: camera }
   game.rooms = [game.room(-128, -30, 0, 30), game.room(0, -9, 9, 99), game.room(0, -128, 127, 9)]
   game
 }
@@ -117,7 +120,10 @@ fn Game.play(edit self, step: Step) {
     :leave(id) => @players.retain(player => player.id != id)
     :wait(ms) => for _ in 0..3 { @tick(ms * 1ms) }
     :resize(screen) => @screen = screen
-    :shake(strength, ms) => @camera.shake(F64(strength), ms * 1000)
+    :shake(strength, ms) => {
+      @camera.shake(F64(strength), ms * 1000)
+      @orderly.shake(F64(strength), ms * 1000)
+    }
     :bad_tick => {
       lost = Player { id: 0, position: Vec { x: F64.nan(), y: 0.0 } }
       expect @camera.tick(
@@ -142,6 +148,13 @@ fn Game.tick(edit self, elapsed: Duration) {
   views = @camera.tick(scene, elapsed.micros())
   expect views.map(view => View { ..view, center: view.resting_center })
     == @calm.tick(scene, elapsed.micros())
+
+  by_id = players.sorted_by(player => player.id)
+  expect views.map(view => View { ..view, players: view.players.sorted() })
+    == @orderly.tick(Scene { ..scene, players: by_id }, elapsed.micros())
+  for view in views {
+    expect view.players == players.map(player => player.id).filter(id => view.players.has(id))
+  }
 
   time = (@past.last()?.time else 0s) + elapsed
   shadows = players.map(player => @shadow_of(player))
