@@ -18,6 +18,7 @@
 11. When I play alone, teleport and stand still, my view is at rest from that very tick, whatever I was doing before. Only a shake still moves it.
 12. Once our split views are at rest, fidgeting never draws them toward a merge that doesn't come.
 13. A point of interest never leaves more of my picture resting outside our rooms.
+14. The order in which the game lists us never changes what anyone sees.
 
 ## Other rules
 - A player *teleports* on a tick that has their `teleported` set, however short the tick or the distance, unless they join on it. They're followed afresh, as a newcomer is: their dead zone is centered on them, and they have no look-ahead. They count as in the room that they stand in, or in none, with no room to come straight back to. If they're airborne, they're in flight. It's never a fidget or a jump.
@@ -37,6 +38,7 @@
 - A view splits on the first tick that its players don't fit in its pane. The margins never take more than half of a pane. If a player who's split off has already waited long enough with others, they merge in that same tick.
 - Panes have about equal areas. Two are side by side or stacked, as their players lie, and four on a 16:9 screen are quarters. That goes by shadows, except in a split that only real positions call for.
 - Panes only move at a split, a merge, a change of screen size or when a view's last player leaves. They don't swap when players pass each other.
+- Any tie between players goes by their ids. The views also come in the order that a list by rising id gives.
 - Grouping is greedy, so it doesn't always find the fewest views. A merge waits, without limit, for as long as its new panes would force another view to split. Merges that are held up together stay so when a jump interrupts the wait for one of them.
 - A wait starts at zero on the first tick that players fit, and one tick apart starts it again. If they've only lately come near enough for the pane that they really get, the merge can take up to twice `merge_delay` from then.
 - Panes change in one tick. The picture stays still if it would still show the view's players. Otherwise that view cuts to them. A view starts to line up with its neighbor two ease times before they merge, as far as the edges of the merged view's rooms allow.

@@ -10,7 +10,7 @@ import ./src/geometry { Bounds, Vec, is_length }
 import ./src/grouping { Reach }
 import ./src/micros { Micros, duration_of }
 import ./src/rig { Rig }
-import ./src/scene { BadTick, Scene, is_valid }
+import ./src/scene { BadTick, Scene, have_rising_ids, is_valid }
 import ./src/seating {
   Player, PlayerId, Seating, gaps_are_true, merges_had_room, merges_waited, times_are_true,
 }
@@ -57,8 +57,8 @@ export fn Camera.new(settings: Settings) -> Camera fails BadSetting {
   Camera { rig: Rig.new(settings), shakes: Shakes.new() }
 }
 
-// Moves the camera on by the microseconds since the last tick, and returns the views to draw. A
-// tick that's refused changes nothing.
+// Moves the camera on by the microseconds since the last tick, and returns the views to draw. They
+// don't depend on the order of the scene's players. A tick that's refused changes nothing.
 export fn Camera.tick(edit self, scene: Scene, elapsed: Micros) -> List<View> fails BadTick {
   spec reach = Reach { min_zoom: old @rig.settings.min_zoom, margin: old @rig.settings.margin }
 
@@ -99,7 +99,7 @@ export fn Camera.tick(edit self, scene: Scene, elapsed: Micros) -> List<View> fa
 
   // **Merge delay.** The views are those of the rig's seating, which keeps the time for each pair.
   claim if succeeds {
-    identical(@rig.seating.players, scene.players) and are_seated_as(result, @rig.seating)
+    identical(@rig.seating.players, scene.players_by_id()) and are_seated_as(result, @rig.seating)
   }
 
   claim if succeeds {
@@ -124,14 +124,15 @@ export fn Camera.tick(edit self, scene: Scene, elapsed: Micros) -> List<View> fa
   }
 
   claim if succeeds {
-    every place, player in scene.players {
+    every place, player in @rig.seating.players {
       if not player.airborne { identical(@rig.seating.shadows[place], player.position) }
     }
   }
 
   // **Resting position.** The next one comes from the last and the scene, and from no shake.
   claim if succeeds {
-    identical(@rig, (old @rig).next(scene.check(), scene, duration_of(elapsed)))
+    in_order = Scene { ..scene, players: scene.players_by_id() }
+    identical(@rig, (old @rig).next(scene.check(), in_order, duration_of(elapsed)))
       and rest_as(result, @rig)
   }
 
@@ -143,9 +144,10 @@ export fn Camera.tick(edit self, scene: Scene, elapsed: Micros) -> List<View> fa
   if elapsed < 0 { fail :negative_time }
   screen = scene.check()
 
-  @rig = @rig.next(screen, scene, duration_of(elapsed))
+  players = scene.players_by_id()
+  @rig = @rig.next(screen, Scene { ..scene, players }, duration_of(elapsed))
   @shakes.advance(duration_of(elapsed))
-  describe_all(@rig, @shakes.offset())
+  describe_all(@rig, scene.players.map(player => player.id), @shakes.offset())
 }
 
 // Starts a shake of every view, which fades to nothing over `duration` microseconds. `strength` is
@@ -201,7 +203,14 @@ spec fn rests_on(view: View, shot: Shot, settings: Settings) -> Bool {
   identical(view.resting_center, shot.center) and identical(view.zoom, settings.zoom_at(shot.scale))
 }
 
-fn describe_all(rig: Rig, shake_offset: Vec?) -> List<View> {
+spec fn lists_everyone(listed: [PlayerId], seating: Seating) -> Bool {
+  every player in seating.players { listed.has(player.id) }
+}
+
+// `listed` has the players' ids in the order that the game gave them.
+fn describe_all(rig: Rig, listed: [PlayerId], shake_offset: Vec?) -> List<View> {
+  proved require lists_everyone(listed, rig.seating)
+
   spec grouping = rig.seating.grouping
 
   claim rest_as(result, rig)
@@ -227,7 +236,7 @@ fn describe_all(rig: Rig, shake_offset: Vec?) -> List<View> {
     every view in result { not view.players.is_empty() }
   }
 
-  views = List.filled_by(rig.glides.size, view => describe(rig, view, shake_offset))
+  views = List.filled_by(rig.glides.size, view => describe(rig, view, listed, shake_offset))
   prove views.map(view => view.rect) == grouping.panes
   prove every id: PlayerId {
     views.count(view => view.players.has(id)) == Int(rig.seating.view_of(id) is not none)
@@ -238,7 +247,7 @@ fn describe_all(rig: Rig, shake_offset: Vec?) -> List<View> {
   views
 }
 
-fn describe(rig: Rig, view: Size, shake_offset: Vec?) -> View {
+fn describe(rig: Rig, view: Size, listed: [PlayerId], shake_offset: Vec?) -> View {
   require view < rig.glides.size
 
   claim rests_on(result, rig.glides[view].shot, rig.settings)
@@ -246,8 +255,13 @@ fn describe(rig: Rig, view: Size, shake_offset: Vec?) -> View {
   claim shows_its_players(result, rig.seating.players)
   claim rig.settings.min_zoom <= result.zoom <= rig.settings.max_zoom
   claim result.rect == rig.seating.grouping.panes[view]
-  claim every id: PlayerId { result.players.has(id) == (rig.seating.view_of(id) == view) }
-  claim rig.seating.players.is_empty() or not result.players.is_empty()
+  claim if lists_everyone(listed, rig.seating) {
+    every id: PlayerId { result.players.has(id) == (rig.seating.view_of(id) == view) }
+  }
+
+  claim if lists_everyone(listed, rig.seating) {
+    rig.seating.players.is_empty() or not result.players.is_empty()
+  }
 
   grouping = rig.seating.grouping
   rect = grouping.panes[view]
@@ -272,7 +286,7 @@ fn describe(rig: Rig, view: Size, shake_offset: Vec?) -> View {
     center: shot.center,
     resting_center: rest.center,
     zoom: rig.settings.zoom_at(rest.scale),
-    players: members.map(player => player.id),
+    players: listed.filter(id => members.any(player => player.id == id)),
   }
 }
 

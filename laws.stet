@@ -44,7 +44,10 @@ pub fn order_never_matters(
 
   var twin = copy camera
   views = camera.tick(scene, elapsed)
-  twin_views = twin.tick(Scene { ..scene, players: reordered }, elapsed)
+  twin_scene = Scene { ..scene, players: reordered }
+  twin_views = twin.tick(twin_scene, elapsed)
+  proof rises_one_way(scene.players_by_id(), scene.players, reordered, twin_scene.players_by_id())
+  prove identical(camera.rig, twin.rig)
   proof_only(identical(camera.rig, twin.rig) and look_alike(views, twin_views))
 }
 
@@ -56,6 +59,22 @@ spec fn look_alike(views: [View], others: [View]) -> Bool {
       and identical(view.zoom, other.zoom)
       and every id: PlayerId { view.players.has(id) == other.players.has(id) }
   }
+}
+
+proof fn rises_one_way(
+  sorted: [Player],
+  listed: [Player],
+  reordered: [Player],
+  resorted: [Player],
+) {
+  require is_permutation(sorted, listed), is_permutation(reordered, listed)
+  require is_permutation(resorted, reordered), have_rising_ids(sorted), have_rising_ids(resorted)
+
+  claim identical(sorted, resorted)
+
+  permutation_transitive(resorted, reordered, listed)
+  permutation_transitive(resorted, listed, sorted)
+  permutation_sorted(resorted, sorted, (a, b) => a.id < b.id)
 }
 
 proof fn counted_once(views: [View], id: PlayerId, only: Int) {

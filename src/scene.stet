@@ -73,6 +73,18 @@ pub fn Scene.check(self) -> Rect fails BadTick {
   screen
 }
 
+// Ties are settled by a player's place in the list, so the camera always lists them the same way.
+pub fn Scene.players_by_id(self) -> List<Player> {
+  claim is_permutation(result, @players)
+  claim if have_different_ids(@players) { have_rising_ids(result) }
+
+  @players.sorted_by(player => player.id)
+}
+
+pub spec fn have_rising_ids(players: [Player]) -> Bool {
+  every a in 0..players.size, b in 0..a { players[b].id < players[a].id }
+}
+
 fn is_room(room: Bounds) -> Bool {
   room.min.is_in_world() and room.max.is_in_world() and room.width() > 0.0 and room.height() > 0.0
 }

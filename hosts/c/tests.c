@@ -45,7 +45,7 @@ static void test_split_and_merge(void) {
 
   camera_ViewList views = tick(&camera, &scene);
   EXPECT(views.size == 2);
-  camera_View right = views.data[0];
+  camera_View right = views.data[1];
   EXPECT(right.players.size == 1 && right.players.data[0] == 7);
   EXPECT(right.rect.x == 960 && right.rect.y == 0);
   EXPECT(right.rect.width == 960 && right.rect.height == 1080);
