@@ -139,17 +139,18 @@ fn Indoors.of(take own: List<Bounds>, strides: Bounds, spread: Bounds, level: [B
     return Indoors { own, strides, around, between: [], extent: around }
   }
 
-  between = level.filter(room => Axis.all.all(axis => is_between(room, spread, around, axis)))
+  between = level.filter(room => {
+    room.touches(spread) and Axis.all.all(axis => is_between(room, spread, around, axis))
+  })
+
   Indoors { own, strides, around, extent: around.union_all(between), between }
 }
 
-// Players who are level with each other may all be on a room's edge, as when they stand exactly on
-// its floor. Then it's between them if it's on the same side as their own rooms.
+// A room that touches the players' spread has to reach into it. But if they're level with each
+// other, as on its floor, it only has to be on the same side as their own rooms.
 fn is_between(room: Bounds, spread: Bounds, around: Bounds, axis: Axis) -> Bool {
-  (first, last) = (spread.min.along(axis), spread.max.along(axis))
-  if first < last { return room.overlaps_along(spread, axis) }
-
-  room.min.along(axis) <= first <= room.max.along(axis) and room.overlaps_along(around, axis)
+  are_level = spread.min.along(axis) == spread.max.along(axis)
+  room.overlaps_along(if are_level { around } else { spread }, axis)
 }
 
 fn Indoors.share_outdoors(self, shot: Shot, pane: Rect) -> F64 {
