@@ -9,7 +9,8 @@ pub data Interest {
   position: Vec,
   // Its pull starts when a player is this near, and is full at half of that.
   radius: F64,
-  // From 0 to 1. At 1, its full pull has it framed like a player, if the view has room.
+  // From 0 to 1. At 1, its full pull has it framed like a player, if the view has room for
+  // it and for all the others that pull, and would show no more outside its rooms.
   weight: F64,
 }
 
