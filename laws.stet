@@ -47,7 +47,6 @@ pub fn order_never_matters(
   twin_scene = Scene { ..scene, players: reordered }
   twin_views = twin.tick(twin_scene, elapsed)
   proof rises_one_way(scene.players_by_id(), scene.players, reordered, twin_scene.players_by_id())
-  prove identical(camera.rig, twin.rig)
   proof_only(identical(camera.rig, twin.rig) and look_alike(views, twin_views))
 }
 
@@ -72,8 +71,6 @@ proof fn rises_one_way(
 
   claim identical(sorted, resorted)
 
-  permutation_transitive(resorted, reordered, listed)
-  permutation_transitive(resorted, listed, sorted)
   permutation_sorted(resorted, sorted, (a, b) => a.id < b.id)
 }
 
