@@ -1,8 +1,5 @@
 # Notes
 
-## Open questions about the spec
-- **Is a cut right for a merge that only a fidget brings about?** The players leap across the screen, by about 350 pixels for two who only just fit. Lining up after `merge_delay`, and merging two ease times later, would be smoother. But a fidget could still call that merge off, against rule 12.
-
 ## Rules that must always hold
 1. The views cover the screen exactly, with no gaps or overlaps.
 2. Each player belongs to exactly one view.
@@ -45,7 +42,7 @@
 - Panes change in one tick. On the same screen, the picture stays still if it would still show the view's players where they were on the last tick, and otherwise that view cuts to them. A pane that grows may show what's outside the rooms until it has eased back.
 - When the screen changes size, no view cuts for that. Each starts from its old center and zoom, even if it's split, and is dragged by any player who'd be out of it.
 - A view starts to line up with its neighbor two ease times before they merge, as far as the edges of the merged view's rooms allow. That keeps its players in view, but not their margins.
-- A merge is *in doubt* if it came within reach on a tick when someone fidgeted, and none of those who'd merge pushed or teleported. Views don't line up for it. If their players go on fitting, they merge as soon as any others would, and the merged view cuts to its aim.
+- A merge is *in doubt* if it came within reach on a tick when someone fidgeted, and none of those who'd merge pushed or teleported. Views don't line up for it. If their players go on fitting, they merge as soon as any others would, and the merged view cuts to its aim, though that makes its players leap across the screen.
 - A push or a teleport by one of those players ends the doubt, and their views line up from then on, unless it comes with less than an ease time of `merge_delay` left. A merge that a new screen size, a newcomer or someone's leaving brings within reach is never in doubt.
 - A player who outruns the easing drags the view along at its edge. So does one who teleports, if their view doesn't cut.
 - A margin is measured from the middle of a player's dead zone, so that a fidget doesn't move it. If it's smaller than the dead zone, a fidget can pass it, and then moves the view and may change which rooms it keeps to.
