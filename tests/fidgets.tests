@@ -1,58 +1,14 @@
 // Checks what fidgets do to split views whose players nearly fit together.
 
 import random
-import /camera { Camera, View }
-import /src/geometry { Bounds, Vec }
-import /src/scene { Scene }
-import /src/seating { Player }
+import ./helpers { Game, at, is_at, room, seen }
+import /camera { View }
+import /src/geometry { Vec }
 import /src/settings { Settings }
-
-fn at(x: Int, y: Int = 0) -> Vec { Vec { x: F64(x), y: F64(y) } }
-
-// A game whose players stay put until they're moved, with the views of its latest tick.
-type Game {
-  camera: Camera,
-  width: Int = 1920,
-  rooms: List<Bounds> = [],
-  players: List<Player>,
-  views: List<View> = [],
-}
-
-// Plays tick 0. The players' ids count from 0.
-fn Game.new(starts: [Vec], settings: Settings = Settings {}) -> Game {
-  players = List.filled_by(starts.size, id => Player { id, position: starts[id] })
-  var game = Game { camera: Camera(settings), players }
-  game.tick()
-  game
-}
-
-fn Game.tick(edit self, elapsed: Duration = 10ms) {
-  (players, rooms) = (copy @players, copy @rooms)
-  @views = @camera.tick(Scene { width: @width, height: 1080, players, rooms }, elapsed.micros())
-  for edit player in @players { player.teleported = false }
-}
-
-fn Game.wait(edit self, ticks: Int = 1000) {
-  for _ in 0..ticks { @tick() }
-}
-
-// This takes effect on the next tick.
-fn Game.move(edit self, id: Size, position: Vec) { @players[id].position = position }
-
-// Where on the screen a game would draw the player.
-fn Game.pixel_of(self, id: Size) -> Vec {
-  view = @views.first_where(each => each.players.has(id)) else panic("every player has a view")
-  middle = at(2 * view.rect.x + view.rect.width, 2 * view.rect.y + view.rect.height).times(0.5)
-  middle.plus(@players[id].position.minus(view.center).times(view.zoom))
-}
-
-fn is_at(view: View, center: Vec, zoom: F64) -> Bool {
-  view.resting_center.distance_to(center) < 0.01 and (view.zoom - zoom).abs() < 0.005
-}
 
 // These two would fit together if either came 7 units nearer.
 fn just_apart(settings: Settings = Settings {}) -> Game {
-  var game = Game([at(0), at(2000)], settings)
+  var game = Game([at(0), at(2000)], settings: settings)
   game.move(1, at(1495))
   game.wait()
   expect game.is_just_apart()
@@ -60,7 +16,8 @@ fn just_apart(settings: Settings = Settings {}) -> Game {
 }
 
 fn Game.is_just_apart(self) -> Bool {
-  @views.size == 2 and is_at(@views[0], at(0), 1.5) and is_at(@views[1], at(1519), 1.5)
+  views = @views()
+  views.size == 2 and is_at(views[0], at(0)) and is_at(views[1], at(1519))
 }
 
 test "steps that let two players fit for half a second at a time don't move their views" {
@@ -77,37 +34,36 @@ test "a step that goes on letting them fit merges their views, with nobody near 
   game.move(0, at(10))
   for tick in 1..=1000 {
     game.tick()
-    if tick <= 100 { expect game.views.size == 2 }
-    if tick >= 201 { expect game.views.size == 1 }
-    expect [0, 1].all(id => 100.0 < game.pixel_of(id).x < 1820.0)
+    if tick <= 100 { expect game.views().size == 2 }
+    if tick >= 201 { expect game.views().size == 1 }
+    expect game.pixels().all(pixel => 100.0 < pixel.x < 1820.0)
   }
 
-  expect is_at(game.views[0], Vec { x: 759.5, y: 0.0 }, 1.09)
+  expect is_at(game.view(), Vec { x: 759.5, y: 0.0 }, 1920.0 / 1759.0)
 }
 
 test "views that a fidget merges never show what's outside their room" {
-  hall = Bounds { min: at(-500, -1000), max: at(2000, 80) }
   var game = just_apart()
-  game.rooms = [hall]
+  game.rooms = [room(-500, -1000, 2000, 80)]
   game.wait()
   game.move(0, at(10))
   for _ in 0..300 {
     game.tick()
-    expect game.views.all(view => view.center.y + F64(view.rect.height) / 2.0 / view.zoom < 80.01)
+    expect game.views().all(view => seen(view).max.y < 80.01)
   }
 
-  expect game.views.size == 1
+  expect game.views().size == 1
 }
 
 // Plays up to the tick of a merge, and returns the farthest that it moves anyone on the screen.
 fn Game.leap_at_merge(edit self) -> F64 {
-  count = @views.size
+  count = @views().size
   for _ in 0..1000 {
-    before = @players.map(player => @pixel_of(player.id))
+    before = @pixels()
     @tick()
-    if @views.size < count {
-      return @players.map(player => @pixel_of(player.id).distance_to(before[player.id])).max()
-        else 0.0
+    if @views().size < count {
+      after = @pixels()
+      return @players.map(player => after[player.id].distance_to(before[player.id])).max() else 0.0
     }
   }
 
@@ -131,8 +87,8 @@ test "whenever a push follows the fidget, the merge is on time and leaves nobody
   for tick in 1..=300 {
     game.move(0, at(if tick < push_tick { 10 } else { 30 }))
     game.tick()
-    expect game.views.size == if tick <= merge_delay { 2 } else { 1 }
-    expect [0, 1].all(id => 100.0 < game.pixel_of(id).x < 1820.0)
+    expect game.views().size == if tick <= merge_delay { 2 } else { 1 }
+    expect game.pixels().all(pixel => 100.0 < pixel.x < 1820.0)
   }
 }
 
@@ -153,10 +109,10 @@ test "a push that a fidget undid doesn't let later fidgets move the views" {
   game.tick()
   game.move(0, at(0))
   game.wait()
-  resting = copy game.views
+  resting = game.views()
   game.move(0, at(34))
   game.wait(90)
-  expect is_at(game.views[0], resting[0].center, 1.5) and game.views.size == 2
+  expect is_at(game.views()[0], resting[0].center) and game.views().size == 2
 }
 
 test "views line up when a wider screen lets their players fit, though one fidgets on that tick" {
@@ -168,31 +124,31 @@ test "views line up when a wider screen lets their players fit, though one fidge
 }
 
 test "a jump that restarts the wait doesn't let a fidget move the views" {
-  var game =
-    Game([at(0), at(0, 2000)], Settings { jump_height: 500.0, margin: 200.0, max_zoom: 1.0 })
+  settings = Settings { jump_height: 500.0, margin: 200.0, max_zoom: 1.0 }
+  var game = Game([at(0), at(0, 2000)], settings: settings)
   game.move(1, at(0, 580))
   game.wait()
-  resting = copy game.views
+  resting = game.views()
   game.move(0, at(0, 10))
   game.wait(20)
-  game.players[0] = Player { id: 0, position: at(0, -400), airborne: true }
+  game.move(0, at(0, -400), airborne: true)
   game.tick()
-  game.players[0] = Player { id: 0, position: at(0, 10) }
+  game.move(0, at(0, 10))
   game.wait(90)
-  expect game.views.size == 2 and is_at(game.views[1], resting[1].center, 1.0)
+  expect game.views().size == 2 and is_at(game.views()[1], resting[1].center, 1.0)
 }
 
 test "a third player's run doesn't let a fidget move the views" {
   var game = Game([at(0), at(2000), at(9000)])
   game.move(1, at(630))
   game.wait()
-  resting = copy game.views
+  resting = game.views()
   for tick in 0..300 {
     game.move(0, at(if tick % 100 < 50 { 10 } else { 0 }))
     game.move(2, at(9100 + 5 * tick))
     game.tick()
-    expect game.views.size == 3
-    expect [0, 1].all(view => is_at(game.views[view], resting[view].center, 1.5))
+    expect game.views().size == 3
+    expect [0, 1].all(view => is_at(game.views()[view], resting[view].center))
   }
 }
 
@@ -204,7 +160,7 @@ fn Game.settle(edit self) {
 // Returns the game at rest after a teleport, which puts the player in the middle of their dead
 // zone.
 fn Game.with_player_at(take self, id: Size, position: Vec) -> Game {
-  @players[id] = Player { id, position, teleported: true }
+  @teleport(id, position)
   @settle()
   self
 }
@@ -214,7 +170,11 @@ fn Game.at_the_brink(self, id: Size, other: Size) -> Game {
   var far = @players[id].position, near = @players[other].position
   while far.distance_to(near) > 8.0 {
     middle = far.plus(near).times(0.5)
-    if @with_player_at(id, middle).views.size < @views.size { near = middle } else { far = middle }
+    if @with_player_at(id, middle).views().size < @views().size {
+      near = middle
+    } else {
+      far = middle
+    }
   }
 
   @with_player_at(id, far)
@@ -231,17 +191,17 @@ test "no fidget moves a resting view, unless it really merges or splits one" (se
   settings = Settings { merge_delay: delay.micros(), ease_time: ease_time.micros() }
   count = rng.between(2, 5)
   starts = List.filled_by(count, _ => at(rng.below(4000), rng.below(1 + 1500 * (seed % 2))))
-  var game = Game(starts, settings).at_the_brink(0, rng.between(1, count - 1))
-  (middles, resting) = (game.players.map(player => player.position), copy game.views)
+  var game = Game(starts, settings: settings).at_the_brink(0, rng.between(1, count - 1))
+  (middles, resting) = (game.players.map(player => player.position), game.views())
 
   for _ in 0..40 {
     id = rng.below(count)
     game.move(id, middles[id].plus(at(rng.between(-1, 1) * 23, rng.between(-1, 1) * 47)))
     for _ in 0..rng.between(1, 12) {
       game.tick(delay / 10)
-      if panes_of(game.views) != panes_of(resting) { return }
+      if panes_of(game.views()) != panes_of(resting) { return }
 
-      for index, view in game.views {
+      for index, view in game.views() {
         expect is_at(view, resting[index].center, resting[index].zoom)
       }
     }

@@ -1,59 +1,10 @@
 // Checks how the camera follows players who teleport.
 
-import /camera { Camera, View }
-import /src/geometry { Bounds, Vec }
-import /src/scene { Scene }
+import ./helpers { Game, are_at, at, cellar, hall, is_at, room }
+import /camera { View }
+import /src/geometry { Vec }
 import /src/seating { Player }
 import /src/settings { Settings }
-
-fn at(x: Int, y: Int) -> Vec { Vec { x: F64(x), y: F64(y) } }
-
-const hall = Bounds { min: at(0, 0), max: at(1920, 1080) }
-const cellar = Bounds { min: at(0, 1080), max: at(1920, 2160) }
-
-// A game whose players stay put until they're moved, with the views of each tick so far.
-type Game { camera: Camera, rooms: List<Bounds>, players: List<Player>, ticks: List<List<View>> }
-
-// Plays tick 0. The players' ids count from 0.
-fn Game.new(starts: [Vec], rooms: [Bounds] = [], settings: Settings = Settings {}) -> Game {
-  players = List.filled_by(starts.size, id => Player { id, position: starts[id] })
-  var game = Game { camera: Camera(settings), rooms, players, ticks: [] }
-  game.tick()
-  game
-}
-
-fn Game.tick(edit self, elapsed: Duration = 10ms) {
-  (players, rooms) = (copy @players, copy @rooms)
-  @ticks.push(@camera.tick(Scene { width: 1920, height: 1080, players, rooms }, elapsed.micros()))
-  for edit player in @players { player.teleported = false }
-}
-
-fn Game.wait(edit self, ticks: Int = 1000) {
-  for _ in 0..ticks { @tick() }
-}
-
-// These two take effect on the next tick.
-fn Game.move(edit self, id: Size, position: Vec, airborne: Bool = false) {
-  @players[id] = Player { id, position, airborne }
-}
-
-fn Game.teleport(edit self, id: Size, position: Vec, airborne: Bool = false) {
-  @players[id] = Player { id, position, airborne, teleported: true }
-}
-
-fn is_at(view: View, center: Vec) -> Bool {
-  view.resting_center.distance_to(center) < 0.01 and view.zoom.is_near(1.5, 1e-6)
-}
-
-// Whether there's just one view on each of these ticks, and it's at the center.
-fn are_at(ticks: [List<View>], center: Vec) -> Bool {
-  not ticks.is_empty() and ticks.all(views => views.size == 1 and is_at(views[0], center))
-}
-
-fn Game.expect_rest(edit self, center: Vec) {
-  @wait()
-  expect are_at(@ticks.last_items(1), center)
-}
 
 test "a lone player's view cuts to them, on a tick of any length" {
   var game = Game([at(0, 0)])
@@ -235,12 +186,12 @@ test "a player who respawns beside a friend waits for the merge" {
 // The lift is too small to fill the view, and so is centered. It rises off the place that the
 // player teleported to.
 test "a player who teleports within a lift, or into one, keeps it as it rises" {
-  lift = Bounds { min: at(800, 400), max: at(1200, 800) }
+  lift = room(800, 400, 1200, 800)
   var game = Game([each(at(900, 800), at(700, 800))], [hall, lift], Settings { ease_time: 0 })
   game.wait(98)
   game.teleport(0, at(1100, 800))
   game.tick()
-  game.rooms[1] = Bounds { min: at(800, 390), max: at(1200, 790) }
+  game.rooms[1] = room(800, 390, 1200, 790)
   game.move(0, at(1100, 790))
   game.tick()
   expect are_at(game.ticks[99..=99], at(1000, 600)) and are_at(game.ticks[100..], at(1000, 590))

@@ -1,0 +1,104 @@
+// What the tests share: places, ways to read a view, and a game to play.
+
+import /camera { Camera, View }
+import /src/geometry { Bounds, Vec }
+import /src/scene { Interest, Scene }
+import /src/seating { Player }
+import /src/settings { Settings }
+
+pub fn at(x: Int, y: Int = 0) -> Vec { Vec { x: F64(x), y: F64(y) } }
+
+pub fn room(left: Int, top: Int, right: Int, bottom: Int) -> Bounds {
+  Bounds { min: at(left, top), max: at(right, bottom) }
+}
+
+pub const hall = room(0, 0, 1920, 1080)
+pub const cellar = room(0, 1080, 1920, 2160)
+
+// Players whose ids count from 0.
+pub fn players_at(positions: [Vec]) -> List<Player> {
+  List.filled_by(positions.size, id => Player { id, position: positions[id] })
+}
+
+// Whether the view has this resting center, to a hundredth of a unit, and this zoom.
+pub fn is_at(view: View, center: Vec, zoom: F64 = 1.5) -> Bool {
+  view.resting_center.distance_to(center) < 0.01 and view.zoom.is_near(zoom, 1e-6)
+}
+
+// Whether there's just one view on each of these ticks, and it's at the center.
+pub fn are_at(ticks: [List<View>], center: Vec) -> Bool {
+  not ticks.is_empty() and ticks.all(views => views.size == 1 and is_at(views[0], center))
+}
+
+// The part of the world that a game would draw.
+pub fn seen(view: View) -> Bounds {
+  half = at(view.rect.width, view.rect.height).times(0.5 / view.zoom)
+  Bounds { min: view.center.minus(half), max: view.center.plus(half) }
+}
+
+// Where on the screen a game would draw the point.
+pub fn pixel_of(view: View, point: Vec) -> Vec {
+  middle = at(2 * view.rect.x + view.rect.width, 2 * view.rect.y + view.rect.height).times(0.5)
+  middle.plus(point.minus(view.center).times(view.zoom))
+}
+
+// A game whose players stay put until they're moved, with the views of each tick so far.
+pub data Game {
+  camera: Camera,
+  width: Int = 1920,
+  height: Int = 1080,
+  players: List<Player> = [],
+  rooms: List<Bounds> = [],
+  interests: List<Interest> = [],
+  ticks: List<List<View>> = [],
+}
+
+// Plays tick 0, with a player at each start.
+pub fn Game.new(starts: [Vec], rooms: [Bounds] = [], settings: Settings = Settings {}) -> Game {
+  var game = Game { camera: Camera(settings), players: players_at(starts), rooms }
+  game.tick()
+  game
+}
+
+pub fn Game.tick(edit self, elapsed: Duration = 10ms) {
+  (players, rooms, interests) = (copy @players, copy @rooms, copy @interests)
+  scene = Scene { width: @width, height: @height, players, rooms, interests }
+  @ticks.push(@camera.tick(scene, elapsed.micros()))
+  for edit player in @players { player.teleported = false }
+}
+
+pub fn Game.wait(edit self, ticks: Int = 1000) {
+  for _ in 0..ticks { @tick() }
+}
+
+// These three take effect on the next tick. A player with the next id joins the game.
+pub fn Game.put(edit self, player: Player) {
+  if player.id == @players.size { @players.push(player) } else { @players[player.id] = player }
+}
+
+pub fn Game.move(edit self, id: Size, position: Vec, airborne: Bool = false) {
+  @put(Player { id, position, airborne })
+}
+
+pub fn Game.teleport(edit self, id: Size, position: Vec, airborne: Bool = false) {
+  @put(Player { id, position, airborne, teleported: true })
+}
+
+// The views of the latest tick, and the first of those.
+pub fn Game.views(self) -> List<View> { @ticks[@ticks.size - 1] }
+pub fn Game.view(self) -> View { @views()[0] }
+
+// Where on the screen each player is drawn, in their own view.
+pub fn Game.pixels(self) -> List<Vec> {
+  views = @views()
+  @players.map(player => {
+    view = views.first_where(each => each.players.has(player.id)) else panic("each has a view")
+    pixel_of(view, player.position)
+  })
+}
+
+// Waits for ten seconds, and expects one view, at the center and exactly at the closest zoom.
+pub fn Game.expect_rest(edit self, center: Vec) {
+  @wait()
+  expect are_at(@ticks.last_items(1), center) and @view().zoom == 1.5
+}
