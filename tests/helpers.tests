@@ -36,6 +36,8 @@ pub fn seen(view: View) -> Bounds {
   Bounds { min: view.center.minus(half), max: view.center.plus(half) }
 }
 
+pub fn is_inside(view: View, outline: Bounds) -> Bool { outline.padded(1e-6).has_all(seen(view)) }
+
 // Where on the screen a game would draw the point.
 pub fn pixel_of(view: View, point: Vec) -> Vec {
   middle = at(2 * view.rect.x + view.rect.width, 2 * view.rect.y + view.rect.height).times(0.5)
@@ -52,6 +54,9 @@ pub data Game {
   interests: List<Interest> = [],
   ticks: List<List<View>> = [],
 }
+
+// A game that has no players, and hasn't had a tick.
+pub fn Game.empty(settings: Settings = Settings {}) -> Game { Game { camera: Camera(settings) } }
 
 // Plays tick 0, with a player at each start.
 pub fn Game.new(starts: [Vec], rooms: [Bounds] = [], settings: Settings = Settings {}) -> Game {
@@ -84,9 +89,23 @@ pub fn Game.teleport(edit self, id: Size, position: Vec, airborne: Bool = false)
   @put(Player { id, position, airborne, teleported: true })
 }
 
+// These two move player 0, on the ground or in the air, and play a tick.
+pub fn Game.stand(edit self, position: Vec, elapsed: Duration = 10ms) {
+  @move(0, position)
+  @tick(elapsed)
+}
+
+pub fn Game.hang(edit self, position: Vec, elapsed: Duration = 10ms) {
+  @move(0, position, airborne: true)
+  @tick(elapsed)
+}
+
 // The views of the latest tick, and the first of those.
 pub fn Game.views(self) -> List<View> { @ticks[@ticks.size - 1] }
 pub fn Game.view(self) -> View { @views()[0] }
+
+// The first view of each tick, which is player 0's.
+pub fn Game.first_views(self) -> List<View> { @ticks.map(views => views[0]) }
 
 // Where on the screen each player is drawn, in their own view.
 pub fn Game.pixels(self) -> List<Vec> {
@@ -97,8 +116,8 @@ pub fn Game.pixels(self) -> List<Vec> {
   })
 }
 
-// Waits for ten seconds, and expects one view, at the center and exactly at the closest zoom.
-pub fn Game.expect_rest(edit self, center: Vec) {
+// Waits for ten seconds, and expects there to be one view, with this center and zoom.
+pub fn Game.expect_rest(edit self, center: Vec, zoom: F64 = 1.5) {
   @wait()
-  expect are_at(@ticks.last_items(1), center) and @view().zoom == 1.5
+  expect @views().size == 1 and is_at(@view(), center, zoom)
 }

@@ -1,113 +1,59 @@
 // Checks how the camera follows players who jump and fall.
 
-import /camera { Camera, View }
-import /src/geometry { Bounds, Vec }
-import /src/scene { Interest, Scene }
-import /src/seating { Player }
+import ./helpers { Game, at, cellar, hall, is_at, is_inside, room, seen }
+import /src/geometry { Vec }
+import /src/scene { Interest }
 import /src/settings { Settings }
 
-fn at(x: Int, y: Int) -> Vec { Vec { x: F64(x), y: F64(y) } }
-
-// A game in which one player moves and any others stand still, with the views of each tick so far.
-type Game {
-  camera: Camera,
-  width: Int = 1920,
-  height: Int = 1080,
-  rooms: List<Bounds> = [],
-  interests: List<Interest> = [],
-  others: List<Vec> = [],
-  player: Player = Player { id: 0, position: at(0, 0) },
-  ticks: List<List<View>> = [],
-}
-
-fn Game.new(settings: Settings = Settings {}) -> Game { Game { camera: Camera(settings) } }
-
-fn Game.tick(edit self, elapsed: Duration = 10ms) {
-  var players: List<Player> = [@player]
-  for position in @others { players.push(Player { id: players.size, position }) }
-
-  (rooms, interests) = (copy @rooms, copy @interests)
-  scene = Scene { width: @width, height: @height, players, rooms, interests }
-  @ticks.push(@camera.tick(scene, elapsed.micros()))
-}
-
-fn Game.stand(edit self, position: Vec, elapsed: Duration = 10ms) {
-  @player = Player { id: 0, position }
-  @tick(elapsed)
-}
-
-fn Game.hang(edit self, position: Vec, elapsed: Duration = 10ms) {
-  @player = Player { id: 0, position, airborne: true }
-  @tick(elapsed)
-}
+fn Game.position(self) -> Vec { @players[0].position }
 
 // Goes up to one height and lands at another, by 10 a tick, and across by `run` a tick.
 fn Game.jump(edit self, top: Int, landing: Int, run: Int = 0) {
-  while @player.position.y > F64(top) { @hang(@player.position.plus(at(run, -10))) }
-  while @player.position.y + 10.0 < F64(landing) { @hang(@player.position.plus(at(run, 10))) }
-  @stand(@player.position.plus(at(run, 10)))
+  while @position().y > F64(top) { @hang(@position().plus(at(run, -10))) }
+  while @position().y + 10.0 < F64(landing) { @hang(@position().plus(at(run, 10))) }
+  @stand(@position().plus(at(run, 10)))
 }
-
-// The moving player's view, on each tick and on the latest.
-fn Game.views(self) -> List<View> { @ticks.map(views => views[0]) }
-fn Game.view(self) -> View { @ticks[@ticks.size - 1][0] }
 
 fn Game.first_move(self) -> Int? { @ticks.find_where(views => views != @ticks[0]) }
 
-fn is_at(view: View, center: Vec) -> Bool { view.resting_center.distance_to(center) < 0.01 }
-
-fn Game.wait(edit self, ticks: Int = 1000) {
-  for _ in 0..ticks { @tick() }
-}
-
-fn Game.expect_rest(edit self, center: Vec, zoom: F64 = 1.5) {
-  @wait()
-  expect is_at(@view(), center) and @view().zoom.is_near(zoom, 1e-6)
-}
-
 test "a jump of jump_height doesn't move the view" {
-  var game = Game()
-  game.stand(at(0, 0))
+  var game = Game([at(0, 0)])
   game.jump(-240, 0)
   game.expect_rest(at(0, 0))
   expect game.first_move() is none
 }
 
 test "a higher one is followed from the tick that it passes that, and back down" {
-  var game = Game()
-  game.stand(at(0, 0))
+  var game = Game([at(0, 0)])
   game.jump(-250, 0)
   game.expect_rest(at(0, 0))
   expect game.first_move() == 25
 }
 
 test "landing on a ledge moves the view to its height" {
-  var game = Game()
-  game.stand(at(0, 0))
+  var game = Game([at(0, 0)])
   game.jump(-200, -150)
   game.expect_rest(at(0, -150))
   expect game.first_move() == 25
-  expect game.views().all(view => view.resting_center.y >= -150.0)
+  expect game.first_views().all(view => view.resting_center.y >= -150.0)
 }
 
 test "landing inside the dead zone changes nothing" {
-  var game = Game()
-  game.stand(at(0, 0))
+  var game = Game([at(0, 0)])
   game.jump(-200, each(-40, 40))
   game.wait()
   expect game.first_move() is none
 }
 
 test "a player who joins airborne is in flight" {
-  var game = Game()
+  var game = Game.empty()
   for tick in 0..=20 { game.hang(at(0, -10 * tick)) }
   game.expect_rest(at(0, -152))
   expect game.first_move() == 5
 }
 
 test "a flight goes on until the landing, though it comes back to the footing" {
-  var game = Game()
-  game.stand(at(0, 0))
+  var game = Game([at(0, 0)])
   game.hang(at(0, each(-241, 49)))
   game.hang(at(0, -100))
   game.hang(at(0, 0))
@@ -117,24 +63,22 @@ test "a flight goes on until the landing, though it comes back to the footing" {
 
 test "a drop is a jump as far as the dead zone's y, and then a flight" {
   (drop, center) = each((48, 0), (49, 49))
-  var game = Game()
-  game.stand(at(0, 0))
+  var game = Game([at(0, 0)])
   game.hang(at(0, drop))
   game.stand(at(0, drop))
   game.expect_rest(at(0, center))
 }
 
 test "a landing from a flight centers the dead zone, on a tick of any length" {
-  var game = Game()
-  game.stand(at(0, 0))
+  var game = Game([at(0, 0)])
   for tick in 1..=40 { game.hang(at(0, -10 * tick)) }
   game.stand(at(0, -390), each(0s, 1us, 1h))
   game.expect_rest(at(0, -390))
-  expect game.views().all(view => view.resting_center.y > -390.01)
+  expect game.first_views().all(view => view.resting_center.y > -390.01)
 }
 
 test "running jumps are followed exactly as a run is, even past a point of interest" {
-  var jumper = Game(), runner = Game()
+  var jumper = Game.empty(), runner = Game.empty()
   jumper.interests = [Interest { position: at(600, -200), radius: 500.0, weight: 0.5 }]
   runner.interests = jumper.interests
   jumper.stand(at(0, 0))
@@ -145,31 +89,23 @@ test "running jumps are followed exactly as a run is, even past a point of inter
 }
 
 test "a landing leaves the look-ahead across as it was" {
-  var jumper = Game(), runner = Game()
+  var jumper = Game.empty(), runner = Game.empty()
   jumper.stand(at(0, 0))
   jumper.jump(-300, -100, run: 5)
   jumper.jump(-300, -200, run: 5)
   for tick in 0..jumper.ticks.size { runner.stand(at(5 * tick, 0)) }
-  expect jumper.views().map(view => view.center.x) == runner.views().map(view => view.center.x)
+  expect jumper.first_views().map(view => view.center.x)
+    == runner.first_views().map(view => view.center.x)
 }
-
-// The part of the world that a game would draw.
-fn seen(view: View) -> Bounds {
-  half = at(view.rect.width, view.rect.height).times(0.5 / view.zoom)
-  Bounds { min: view.center.minus(half), max: view.center.plus(half) }
-}
-
-fn is_inside(view: View, room: Bounds) -> Bool { room.padded(1e-6).has_all(seen(view)) }
 
 test "a long fall shows what's below, and the view doesn't sink far past the landing" {
-  var game = Game()
-  game.stand(at(0, 0))
+  var game = Game([at(0, 0)])
   for tick in 1..=400 { game.hang(at(0, 15 * tick)) }
   expect game.view().zoom.is_near(1.125, 0.001) and seen(game.view()).max.y >= 6400.0
 
   game.stand(at(0, 6000))
   game.expect_rest(at(0, 6000))
-  expect game.views().all(view => view.resting_center.y <= 6050.0)
+  expect game.first_views().all(view => view.resting_center.y <= 6050.0)
 }
 
 // The view's center is the middle of the dead zone plus the limit on looking ahead.
@@ -178,46 +114,36 @@ const at_the_limit = Settings { dead_zone: at(0, 0), look_ahead: 1h.micros(), ea
 test "fall_lead only limits looking down in flight, whether it's more or less than max_lead" {
   fall_lead = each(0, 200)
   (airborne, step, lead) = each((true, 10, fall_lead), (true, -10, -60), (false, 10, 60))
-  var game = Game(Settings { ..at_the_limit, fall_lead: F64(fall_lead), jump_height: 0.0 })
-  game.stand(at(0, 0))
-  game.player = Player { id: 0, position: at(10, step), airborne }
+  settings = Settings { ..at_the_limit, fall_lead: F64(fall_lead), jump_height: 0.0 }
+  var game = Game([at(0, 0)], settings: settings)
+  game.move(0, at(10, step), airborne)
   game.tick()
   expect is_at(game.view(), at(330, step + lead))
 }
 
 test "a flight that starts on a tick of no time has its own limit at once" {
-  var game = Game(Settings { ..at_the_limit, fall_lead: 20.0 })
-  game.stand(at(0, 0))
+  var game = Game([at(0, 0)], settings: Settings { ..at_the_limit, fall_lead: 20.0 })
   game.stand(at(0, 10))
   game.hang(at(0, 20), 0s)
   expect is_at(game.view(), at(0, 40))
 }
 
 test "looking down a fall neither splits the view nor takes it out of its room" {
-  shaft = Bounds { min: at(-650, -1000), max: at(650, 800) }
-  var game = Game(Settings { fall_lead: 1e9, look_ahead: 1h.micros() })
-  (game.rooms, game.others) = ([shaft], [at(100, 300)])
-  game.stand(at(0, 0))
+  shaft = room(-650, -1000, 650, 800)
+  var game =
+    Game([at(0, 0), at(100, 300)], [shaft], Settings { fall_lead: 1e9, look_ahead: 1h.micros() })
   for tick in 1..=150 { game.hang(at(0, 5 * tick)) }
   expect game.ticks.all(views => views.size == 1 and is_inside(views[0], shaft))
 }
 
-const hall = Bounds { min: at(0, 0), max: at(1920, 1080) }
-const cellar = Bounds { min: at(0, 1080), max: at(1920, 2160) }
-
-fn in_cellar(start: Vec) -> Game {
-  var game = Game()
-  game.rooms = [hall, cellar]
-  game.stand(start)
-  game
-}
+fn in_cellar(start: Vec) -> Game { Game([start], [hall, cellar]) }
 
 test "a running jump through the ceiling doesn't change rooms" {
   var game = in_cellar(at(700, 1250))
   game.jump(1050, 1250, run: 5)
-  expect game.player.position == at(900, 1250)
+  expect game.position() == at(900, 1250)
   game.expect_rest(at(876, 1440))
-  expect game.views().all(view => view.resting_center.y >= 1410.0)
+  expect game.first_views().all(view => view.resting_center.y >= 1410.0)
 }
 
 test "landing in the room above does" {
@@ -229,7 +155,7 @@ test "landing in the room above does" {
 test "so does hanging there for a second" {
   var game = in_cellar(at(960, 1250))
   for _ in 1..=101 { game.hang(at(960, 1050)) }
-  expect game.views()[1..=100].all(view => is_at(view, at(960, 1410)))
+  expect game.first_views()[1..=100].all(view => is_at(view, at(960, 1410)))
   expect 1400.0 < game.view().resting_center.y < 1409.99
   game.expect_rest(at(960, 720))
 }
@@ -252,20 +178,16 @@ test "a jump isn't a way of coming straight back" {
 }
 
 test "a jump isn't a way into a room from outdoors" {
-  var game = Game()
-  game.rooms = [hall]
-  game.stand(at(960, 1250))
+  var game = Game([at(960, 1250)], [hall])
   game.jump(1050, 1250)
   game.wait()
   expect game.first_move() is none
 }
 
 test "a jumper who goes through a door with their shadow changes rooms as a runner does" {
-  var jumper = Game(), runner = Game()
+  var jumper = Game.empty(), runner = Game.empty()
   jumper.rooms = [hall]
-  if each(false, true) {
-    jumper.rooms.push(Bounds { min: at(1920, 0), max: at(3840, 1080) })
-  }
+  if each(false, true) { jumper.rooms.push(room(1920, 0, 3840, 1080)) }
 
   runner.rooms = jumper.rooms
   jumper.stand(at(1900, 900))
@@ -283,12 +205,10 @@ test "a jumper keeps a room that moves off the place where they last pushed" {
 }
 
 test "a room that was settled at the top of a jump is framed from where the player lands" {
-  low = Bounds { min: at(0, 0), max: at(3000, 1100) }
-  tall = Bounds { min: at(3000, -3000), max: at(5000, 1100) }
-  pit = Bounds { min: at(3000, 190), max: at(3200, 1100) }
-  var game = Game()
-  (game.rooms, game.others) = ([low, tall, pit], [at(2900, 200)])
-  game.stand(at(3100, 200))
+  low = room(0, 0, 3000, 1100)
+  tall = room(3000, -3000, 5000, 1100)
+  pit = room(3000, 190, 3200, 1100)
+  var game = Game([at(3100, 200), at(2900, 200)], [low, tall, pit])
   game.hang(at(3100, -30))
   game.wait(150)
   game.stand(at(3100, 180))
@@ -298,18 +218,14 @@ test "a room that was settled at the top of a jump is framed from where the play
 fn Game.view_counts(self) -> List<Int> { @ticks.map(views => views.size) }
 
 test "a jump doesn't split a view that can show it" {
-  var game = Game()
-  game.others = [at(0, 0)]
-  game.stand(at(300, -700))
+  var game = Game([at(300, -700), at(0, 0)])
   game.jump(-900, -700)
   game.wait(200)
   expect game.view_counts().all(count => count == 1)
 }
 
 test "one that's too high splits it, until the players have fit in nine tenths for the delay" {
-  var game = Game(Settings { jump_height: 500.0 })
-  game.others = [at(0, 0)]
-  game.stand(at(300, -700))
+  var game = Game([at(300, -700), at(0, 0)], settings: Settings { jump_height: 500.0 })
   game.jump(-1100, -700)
   game.wait(200)
   for tick, count in game.view_counts() {
@@ -318,31 +234,26 @@ test "one that's too high splits it, until the players have fit in nine tenths f
 }
 
 test "a jumper's shadow needs its margin, though they've come nearer to the others" {
-  var game = Game()
-  game.others = [at(0, -840)]
-  game.stand(at(0, 0))
+  var game = Game([at(0, 0), at(0, -840)])
   game.hang(at(0, -200))
-  game.others[0].y -= 1.0
+  game.move(1, at(0, -841))
   game.tick()
   expect game.view_counts() == [1, 1, 2]
 }
 
 test "a newcomer shares a jumper's view if the shadows fit with margins, and the players without" {
   (y, count) = each((580, 1), (581, 2), (-840, 1), (-841, 2))
-  var game = Game(Settings { jump_height: 500.0 })
-  game.stand(at(0, 0))
+  var game = Game([at(0, 0)], settings: Settings { jump_height: 500.0 })
   game.hang(at(0, -500))
-  game.others = [at(0, y)]
+  game.move(1, at(0, y))
   game.tick()
   expect game.view_counts() == [1, 1, count]
 }
 
 test "jumps don't hold up a merge, if they fit in nine tenths of the pane" {
   (top, count) = each((-272, 1), (-273, 2))
-  var game = Game(Settings { jump_height: 500.0 })
-  game.others = [at(0, 5000)]
-  game.stand(at(0, 0))
-  game.others = [at(0, 700)]
+  var game = Game([at(0, 0), at(0, 5000)], settings: Settings { jump_height: 500.0 })
+  game.move(1, at(0, 700))
   for _ in 0..=50 {
     game.hang(at(0, top))
     game.stand(at(0, 0))
@@ -352,13 +263,12 @@ test "jumps don't hold up a merge, if they fit in nine tenths of the pane" {
 }
 
 test "a jump that the whole screen could show doesn't count toward a merge into half of it" {
-  var game = Game(Settings { jump_height: 500.0 })
-  game.others = [at(0, 5000), at(0, 9000)]
-  game.stand(at(0, 0))
-  game.others = [at(0, 100), at(0, 200)]
+  var game = Game([at(0, 0), at(0, 5000), at(0, 9000)], settings: Settings { jump_height: 500.0 })
+  game.move(1, at(0, 100))
+  game.move(2, at(0, 200))
   game.wait(50)
   game.hang(at(0, -400))
-  game.others[1] = at(0, 9000)
+  game.move(2, at(0, 9000))
   game.stand(at(0, 0))
   game.wait(98)
   expect game.view_counts().all(count => count == 3)
@@ -368,7 +278,7 @@ test "a jump that the whole screen could show doesn't count toward a merge into 
 
 // At the closest zoom, this shows 640 by 360 units.
 fn on_small_screen(settings: Settings = Settings {}) -> Game {
-  Game { ..Game(settings), width: 960, height: 540 }
+  Game { ..Game.empty(settings), width: 960, height: 540 }
 }
 
 test "a view moves for headroom, and then zooms out, by the least that will do" {
@@ -384,7 +294,7 @@ test "it eases there" {
   var game = on_small_screen()
   game.stand(at(0, 0))
   for _ in 0..50 { game.hang(at(0, -160)) }
-  expect -1.0 < game.views()[1].center.y < 0.0 and -37.0 < game.view().center.y < -36.0
+  expect -1.0 < game.first_views()[1].center.y < 0.0 and -37.0 < game.view().center.y < -36.0
 }
 
 test "at min_zoom, the margin below gives way to headroom" {
@@ -395,9 +305,7 @@ test "at min_zoom, the margin below gives way to headroom" {
 }
 
 test "but it leaves the lowest player as much space as the jumper" {
-  var game = Game()
-  game.others = [at(0, 840)]
-  game.stand(at(0, 0))
+  var game = Game([at(0, 0), at(0, 840)])
   game.hang(at(0, -200))
   game.expect_rest(at(0, 320), 1.0)
 }
@@ -412,41 +320,33 @@ test "what's nearby stays in view while there's zoom to spare, and then gives wa
 }
 
 test "headroom doesn't zoom a view out past its room's walls" {
-  shaft = Bounds { min: at(-320, -2000), max: at(320, 2000) }
+  shaft = room(-320, -2000, 320, 2000)
   var game = on_small_screen()
   game.rooms = [shaft]
   game.stand(at(0, 0))
   game.hang(at(0, -220))
   game.expect_rest(at(0, -100))
-  expect game.views().all(view => is_inside(view, shaft))
+  expect game.first_views().all(view => is_inside(view, shaft))
 }
 
 test "nor does it move or zoom one for what's above the ceiling" {
   var game = on_small_screen()
-  game.rooms = [Bounds { min: at(-2000, -230), max: at(2000, 2000) }]
+  game.rooms = [room(-2000, -230, 2000, 2000)]
   game.stand(at(0, 0))
   game.hang(at(0, -220))
   game.expect_rest(at(0, -50))
 }
 
 test "nor does it show above the lower ceiling of two rooms" {
-  var game = Game()
-  game.rooms = [
-    Bounds { min: at(0, 0), max: at(3000, 1100) },
-    Bounds { min: at(3000, -3000), max: at(5000, 1100) },
-  ]
-  game.others = [at(2900, 200)]
-  game.stand(at(3100, 200))
+  var game =
+    Game([at(3100, 200), at(2900, 200)], [room(0, 0, 3000, 1100), room(3000, -3000, 5000, 1100)])
   game.hang(at(3100, 10))
   game.expect_rest(at(3000, 360))
 }
 
 test "a jumper who rises out of one arm of an L is framed in the other" {
-  shaft = Bounds { min: at(2000, -3000), max: at(4000, 200) }
-  var game = Game()
-  game.rooms = [Bounds { min: at(0, 0), max: at(4000, 1500) }, shaft]
-  game.others = [at(2200, 250)]
-  game.stand(at(2200, 150))
+  shaft = room(2000, -3000, 4000, 200)
+  var game = Game([at(2200, 150), at(2200, 250)], [room(0, 0, 4000, 1500), shaft])
   expect is_at(game.view(), at(2200, 360))
   game.hang(at(2200, -50))
   game.expect_rest(at(2640, 200))
@@ -461,23 +361,20 @@ test "the margin that a floor cuts off doesn't count against a jump" {
 }
 
 test "a view that's lining up for a merge has headroom too" {
-  var game = Game(Settings { merge_delay: 60s.micros(), ease_time: 30s.micros() })
-  game.others = [at(0, -5000)]
-  game.stand(at(0, 0))
-  game.others = [at(0, -400)]
+  settings = Settings { merge_delay: 60s.micros(), ease_time: 30s.micros() }
+  var game = Game([at(0, 0), at(0, -5000)], settings: settings)
+  game.move(1, at(0, -400))
   game.tick(0s)
   game.hang(at(0, -200), 59s)
   expect game.ticks[2].size == 2 and -260.0 <= seen(game.view()).min.y < -259.0
 }
 
 test "a player who has sunk into the floor can jump without moving the view" {
-  var game = Game()
-  game.rooms = [hall]
-  game.stand(at(960, 1070))
+  var game = Game([at(960, 1070)], [hall])
   game.stand(at(960, 1100))
   game.expect_rest(at(960, 740))
   game.jump(900, 1100)
-  expect game.views()[1..].all(view => is_at(view, at(960, 740)))
+  expect game.first_views()[1..].all(view => is_at(view, at(960, 740)))
 }
 
 test "once a stay has settled the room above, a dip below its floor only shows the player" {
@@ -490,13 +387,16 @@ test "once a stay has settled the room above, a dip below its floor only shows t
 
 // Two merges are due among these six, and wait because the new panes wouldn't hold everyone.
 test "a jump that interrupts one wait doesn't set off a merge that was held up with it" {
-  var game = Game(Settings { margin: 20.0, jump_height: 600.0 })
-  game.others = [at(2200, 1600), at(1700, 450), at(1250, 1700), at(2250, 1150), at(1750, 1550)]
-  game.stand(at(2350, 750))
-  game.others[4] = at(2100, 950)
+  var game = Game(
+    [at(2350, 750), at(2200, 1600), at(1700, 450), at(1250, 1700), at(2250, 1150), at(1750, 1550)],
+    settings: Settings { margin: 20.0, jump_height: 600.0 },
+  )
+  game.move(5, at(2100, 950))
   game.wait()
-  game.ticks = [game.ticks[1000]]
+  resting = game.view()
   game.jump(370, 750)
   game.wait(200)
-  expect game.ticks.all(views => views.size == 5 and is_at(views[0], game.ticks[0][0].center))
+  for views in game.ticks[1000..] {
+    expect views.size == 5 and is_at(views[0], resting.center, resting.zoom)
+  }
 }
