@@ -1,100 +1,84 @@
 // Checks which room the camera goes by, while a player moves about where rooms meet.
 
 import random
+import ./helpers { Game, at, cellar, hall, is_at, room }
 import /camera { Camera, View }
 import /src/geometry { Bounds, Vec }
 import /src/scene { Scene }
 import /src/seating { Player }
 import /src/settings { Settings }
 
-fn at(x: Int, y: Int) -> Vec { Vec { x: F64(x), y: F64(y) } }
+const yard = room(1920, 0, 3840, 1080)
 
-const hall = Bounds { min: at(0, 0), max: at(1920, 1080) }
-const cellar = Bounds { min: at(0, 1080), max: at(1920, 2160) }
-const yard = Bounds { min: at(1920, 0), max: at(3840, 1080) }
-
-// A game for one player, with their view on each tick so far.
-type Game { camera: Camera, rooms: List<Bounds> = [hall, cellar, yard], views: List<View> = [] }
-
-fn Game.new(settings: Settings = Settings {}) -> Game { Game { camera: Camera(settings) } }
-
-fn Game.tick(
-  edit self,
-  position: Vec,
-  elapsed: Duration = 10ms,
-  airborne: Bool = false,
-  teleported: Bool = false,
-) {
-  players = [Player { id: 0, position, airborne, teleported }]
-  rooms = copy @rooms
-  @views.append(@camera.tick(Scene { width: 1920, height: 1080, players, rooms }, elapsed.micros()))
+// The player joins on the first tick that they're moved.
+fn in_three_rooms(settings: Settings = Settings {}) -> Game {
+  Game { ..Game.empty(settings), rooms: [hall, cellar, yard] }
 }
 
 fn Game.stay(edit self, position: Vec, ticks: Int) {
-  for _ in 0..ticks { @tick(position) }
+  for _ in 0..ticks { @stand(position) }
 }
 
 // Ends with a push that takes the player 1 unit into the yard.
 fn Game.walk_into_yard(edit self) {
-  for x in 1001..=1921 by 5 { @tick(at(x, 900)) }
+  for x in 1001..=1921 by 5 { @stand(at(x, 900)) }
 }
 
-fn Game.view(self) -> View { @views[@views.size - 1] }
-fn is_at(view: View, center: Vec) -> Bool { view.resting_center.distance_to(center) < 0.01 }
-
-fn Game.expect_rest(edit self, position: Vec, center: Vec) {
-  @stay(position, 1000)
-  expect is_at(@view(), center) and @view().zoom == 1.5
+// Nothing here zooms a view out, so its zoom has to be exact.
+fn Game.stay_until_rest(edit self, position: Vec, center: Vec) {
+  @move(0, position)
+  @expect_rest(center)
+  expect @view().zoom == 1.5
 }
 
 test "a hard landing doesn't leave the view on the room below" {
-  var game = Game()
-  for y in 601..=1081 by 10 { game.tick(at(960, y)) }
-  game.expect_rest(at(960, 1079), at(960, 720))
-  expect game.views.all(view => view.resting_center.y <= 760.0)
+  var game = in_three_rooms()
+  for y in 601..=1081 by 10 { game.stand(at(960, y)) }
+  game.stay_until_rest(at(960, 1079), at(960, 720))
+  expect game.first_views().all(view => view.resting_center.y <= 760.0)
 }
 
 test "a hop doesn't leave the view on the room above" {
-  var game = Game()
-  for tick in -18..=18 { game.tick(at(960, 1060 + 5 * tick.abs())) }
-  game.expect_rest(at(960, 1150), at(960, 1440))
+  var game = in_three_rooms()
+  for tick in -18..=18 { game.stand(at(960, 1060 + 5 * tick.abs())) }
+  game.stay_until_rest(at(960, 1150), at(960, 1440))
 }
 
 test "a step through a door and back doesn't leave the view on the next room" {
-  var game = Game()
+  var game = in_three_rooms()
   game.walk_into_yard()
-  game.expect_rest(at(1880, 900), at(1280, 720))
+  game.stay_until_rest(at(1880, 900), at(1280, 720))
 }
 
 test "a small step over a threshold changes rooms after exactly a second" {
-  var game = Game()
-  game.tick(at(1910, 900))
+  var game = in_three_rooms()
+  game.stand(at(1910, 900))
   game.stay(at(1930, 900), 101)
-  expect game.views[1..101].all(view => is_at(view, at(1290, 720)))
+  expect game.first_views()[1..101].all(view => is_at(view, at(1290, 720)))
   expect 1290.01 < game.view().resting_center.x < 1300.0
-  game.expect_rest(at(1930, 900), at(2560, 720))
+  game.stay_until_rest(at(1930, 900), at(2560, 720))
 }
 
 test "short stays over a threshold don't add up" {
-  var game = Game()
-  game.tick(at(1910, 900))
+  var game = in_three_rooms()
+  game.stand(at(1910, 900))
   for _ in 0..60 {
     game.stay(at(1930, 900), 90)
-    game.tick(at(1910, 900))
+    game.stand(at(1910, 900))
   }
 
-  expect game.views.all(view => view.resting_center.x <= 1290.0)
+  expect game.first_views().all(view => view.resting_center.x <= 1290.0)
 }
 
 test "coming straight back can't itself be undone" {
-  var game = Game()
+  var game = in_three_rooms()
   game.walk_into_yard()
   for _ in 0..100 {
     game.stay(at(1910, 900), 30)
     game.stay(at(1921, 900), 30)
   }
 
-  expect game.views.all(view => view.resting_center.x <= 1340.0)
+  expect game.first_views().all(view => view.resting_center.x <= 1340.0)
 }
 
 test "a player's time in a room follows their id when the list is reordered" {
@@ -122,48 +106,46 @@ test "a player's time in a room follows their id when the list is reordered" {
 }
 
 test "a stay takes a second in rooms whose outlines change on every tick" {
-  var game = Game()
+  var game = in_three_rooms()
   for tick in 0..=300 {
-    for edit room in game.rooms { room.min.y -= 0.01 }
-    game.tick(at(if tick < 200 { 1910 } else { 1930 }, 900))
+    for edit outline in game.rooms { outline.min.y -= 0.01 }
+    game.stand(at(if tick < 200 { 1910 } else { 1930 }, 900))
   }
 
-  expect game.views[200..300].all(view => is_at(view, at(1290, 720)))
+  expect game.first_views()[200..300].all(view => is_at(view, at(1290, 720)))
   expect game.view().resting_center.x > 1290.01
 }
 
 test "a player can come straight back to a room whose outline has changed" {
-  var game = Game()
+  var game = in_three_rooms()
   game.walk_into_yard()
   game.rooms[0].min.x -= 100.0
-  game.expect_rest(at(1880, 900), at(1280, 720))
-  expect game.views.all(view => view.resting_center.x <= 1340.0)
+  game.stay_until_rest(at(1880, 900), at(1280, 720))
+  expect game.first_views().all(view => view.resting_center.x <= 1340.0)
 }
 
 test "a stay starts from zero in a room that appears around a player" {
-  var game = Game()
+  var game = in_three_rooms()
 
   // Until then they stand outdoors, or in a taller room with the yard's center.
   game.rooms = [hall]
-  if each(false, true) {
-    game.rooms.push(Bounds { min: at(1920, -100), max: at(3840, 1180) })
-  }
+  if each(false, true) { game.rooms.push(room(1920, -100, 3840, 1180)) }
 
-  game.tick(at(1910, 900))
+  game.stand(at(1910, 900))
   game.stay(at(1930, 900), 50)
 
   game.rooms.push(yard)
   game.stay(at(1930, 900), 101)
-  expect game.views[1..151].all(view => is_at(view, at(1290, 720)))
+  expect game.first_views()[1..151].all(view => is_at(view, at(1290, 720)))
   expect game.view().resting_center.x > 1290.01
 }
 
 test "the longest ticks settle a stay, and don't overflow its time" {
-  var game = Game()
-  game.tick(at(1910, 900))
-  for _ in 0..20 { game.tick(at(1930, 900), Int.max_value() * 1us) }
-  expect is_at(game.views[1], at(1290, 720))
-  expect game.views[2..].all(view => is_at(view, at(2560, 720)))
+  var game = in_three_rooms()
+  game.stand(at(1910, 900))
+  for _ in 0..20 { game.stand(at(1930, 900), Int.max_value() * 1us) }
+  expect is_at(game.first_views()[1], at(1290, 720))
+  expect game.first_views()[2..].all(view => is_at(view, at(2560, 720)))
 }
 
 // One tick of a generated game, with the player's room and the view's.
@@ -215,7 +197,7 @@ const tick_times = [0s, 1us, 250ms, 250ms, 500ms - 1us, 500ms]
 
 test "on each tick, the view is on the room that the player's moves call for" (seed: u32) {
   (can_jump, can_teleport) = (each(false, true), each(false, true))
-  var game = Game(Settings { ease_time: 0, look_ahead: 0, jump_height: 80.0 })
+  var game = in_three_rooms(Settings { ease_time: 0, look_ahead: 0, jump_height: 80.0 })
   var rng = random.new(seed)
   var past = List<Frame>(), position = corner, zone_middle = corner, time = 0s
   var airborne = false, is_flying = false, footing = corner.y
@@ -224,7 +206,8 @@ test "on each tick, the view is on the room that the player's moves call for" (s
     time += elapsed
     rng.shuffle(edit game.rooms)
     teleported = can_teleport and rng.below(8) == 0
-    game.tick(position, elapsed, airborne, teleported)
+    game.put(Player { id: 0, position, airborne, teleported })
+    game.tick(elapsed)
     if teleported { (zone_middle, is_flying) = (position, airborne) }
 
     was_airborne = past.last()?.airborne else false
@@ -263,42 +246,36 @@ test "on each tick, the view is on the room that the player's moves call for" (s
 }
 
 // They have the same area, and are in the order that settles a tie.
-fn room_with(point: Vec) -> Bounds? { [hall, cellar, yard].first_where(room => room.has(point)) }
+fn room_with(point: Vec) -> Bounds? { [hall, cellar, yard].first_where(each => each.has(point)) }
 
-const tower = Bounds { min: at(0, 0), max: at(1920, 2160) }
+const tower = room(0, 0, 1920, 2160)
 
 // A lift is too small to fill the view, and so is centered.
 fn lift_at(top: F64) -> Bounds {
   Bounds { min: Vec { x: 1620.0, y: top }, max: Vec { x: 1920.0, y: top + 300.0 } }
 }
 
-// Plays tick 0.
-fn in_tower(position: Vec, lifts: [Bounds]) -> Game {
-  var game = Game()
-  game.rooms = [tower] + lifts
-  game.tick(position)
-  game
-}
+fn in_tower(position: Vec, lifts: [Bounds]) -> Game { Game([position], [tower] + lifts) }
 
 test "a player keeps the lift that they're riding" {
   var game = in_tower(at(1700, 2150), [lift_at(1860.0)])
   for tick in 1..=400 {
     game.rooms[1] = lift_at(1860.0 - 0.5 * F64(tick))
-    game.tick(Vec { x: 1700.0, y: 2150.0 - 0.5 * F64(tick) })
+    game.stand(Vec { x: 1700.0, y: 2150.0 - 0.5 * F64(tick) })
   }
 
-  expect game.views.all(view => view.resting_center.x.is_near(1770.0, 0.01))
+  expect game.first_views().all(view => view.resting_center.x.is_near(1770.0, 0.01))
 }
 
 test "a lift that leaves without a player lets them go at once" {
   var game = in_tower(at(1700, 2150), [lift_at(1860.0)])
   for tick in 1..=300 {
     game.rooms[1] = lift_at(1860.0 - 3.0 * F64(tick))
-    game.tick(at(1700, 2150))
+    game.stand(at(1700, 2150))
   }
 
-  expect game.views.find_where(view => view.resting_center.x < 1769.99) == 4
-  game.expect_rest(at(1700, 2150), at(1280, 1800))
+  expect game.first_views().find_where(view => view.resting_center.x < 1769.99) == 4
+  game.stay_until_rest(at(1700, 2150), at(1280, 1800))
 }
 
 test "a lift that passes over a player doesn't take the view" {
@@ -306,10 +283,10 @@ test "a lift that passes over a player doesn't take the view" {
   game.stay(at(1700, 1500), 500)
   for tick in 1..=140 {
     game.rooms[1] = lift_at(1000.0 + 6.0 * F64(tick))
-    game.tick(at(1700, 1500))
+    game.stand(at(1700, 1500))
   }
 
-  expect game.views.all(view => is_at(view, at(1280, 1500)))
+  expect game.first_views().all(view => is_at(view, at(1280, 1500)))
 }
 
 test "a room that appears over a player takes the view after a second" {
@@ -317,62 +294,62 @@ test "a room that appears over a player takes the view after a second" {
   game.stay(at(1700, 1500), 500)
   game.rooms.push(lift_at(1300.0))
   game.stay(at(1700, 1500), 101)
-  expect game.views[..=600].all(view => is_at(view, at(1280, 1500)))
+  expect game.first_views()[..=600].all(view => is_at(view, at(1280, 1500)))
   expect game.view().resting_center.x > 1280.01
-  game.expect_rest(at(1700, 1500), at(1770, 1450))
+  game.stay_until_rest(at(1700, 1500), at(1770, 1450))
 }
 
 test "a player keeps a small lift that moves by more than half its size in a tick" {
-  var game = in_tower(at(1700, 2150), [Bounds { min: at(1680, 2120), max: at(1720, 2160) }])
+  var game = in_tower(at(1700, 2150), [room(1680, 2120, 1720, 2160)])
   for top in [2090, 2120, 2090] {
-    game.rooms[1] = Bounds { min: at(1680, top), max: at(1720, top + 40) }
-    game.tick(at(1700, top + 30))
+    game.rooms[1] = room(1680, top, 1720, top + 40)
+    game.stand(at(1700, top + 30))
   }
 
-  expect game.views.all(view => view.resting_center.x.is_near(1700.0, 0.01))
+  expect game.first_views().all(view => view.resting_center.x.is_near(1700.0, 0.01))
 }
 
 test "a rider's fidget over the lift's threshold doesn't swing the view" {
   var game = in_tower(at(1625, 2155), [lift_at(1860.0)])
   for tick in 1..=90 {
     game.rooms[1] = lift_at(1860.0 - 0.5 * F64(tick))
-    game.tick(Vec { x: if tick < 80 { 1615.0 } else { 1625.0 }, y: 2155.0 - 0.5 * F64(tick) })
+    game.stand(Vec { x: if tick < 80 { 1615.0 } else { 1625.0 }, y: 2155.0 - 0.5 * F64(tick) })
   }
 
-  expect game.views.all(view => view.resting_center.x.is_near(1770.0, 0.01))
+  expect game.first_views().all(view => view.resting_center.x.is_near(1770.0, 0.01))
 }
 
 test "a lift that catches up with a player who has just pushed out of it takes them straight back" {
   var game = in_tower(at(1700, 1290), [lift_at(1000.0)])
   for tick in 1..=60 {
     game.rooms[1] = lift_at(1000.0 + 6.0 * F64(tick))
-    game.tick(at(1700, 1600))
+    game.stand(at(1700, 1600))
   }
 
-  game.tick(at(1700, 1600), 500ms)
+  game.stand(at(1700, 1600), 500ms)
   expect game.view().resting_center.x > 1700.0
 }
 
 test "a room that goes lets a player go at once, and isn't taken for the tower around it" {
-  closet = Bounds { min: at(900, 1020), max: at(1020, 1140) }
-  var game = in_tower(at(960, 1080), [Bounds { min: at(900, 700), max: at(1300, 1100) }, closet])
+  closet = room(900, 1020, 1020, 1140)
+  var game = in_tower(at(960, 1080), [room(900, 700, 1300, 1100), closet])
   game.rooms.truncate(2)
-  game.tick(at(960, 1080), 900ms)
+  game.stand(at(960, 1080), 900ms)
   expect game.view().resting_center.distance_to(at(1100, 900)) < 2.0
 }
 
 test "a player who counts as in no room enters one that appears over them at once" {
   var game = in_tower(at(-100, 1500), [])
-  game.rooms.push(Bounds { min: at(-400, 1300), max: at(0, 1600) })
-  game.tick(at(-100, 1500), 900ms)
+  game.rooms.push(room(-400, 1300, 0, 1600))
+  game.stand(at(-100, 1500), 900ms)
   expect game.view().resting_center.distance_to(at(-200, 1450)) < 2.0
 }
 
 // A player at the tower's middle shares it with a small lift, which either may move without the
 // other. Here the lift is known by its first outline, wherever it has gone since.
 test "on each tick, the view is on the room that a lift's moves call for" (seed: u32) {
-  var game = Game(Settings { ease_time: 0, look_ahead: 0 }), rng = random.new(seed)
-  first = Bounds { min: at(900, 1020), max: at(1020, 1140) }
+  var game = Game.empty(Settings { ease_time: 0, look_ahead: 0 }), rng = random.new(seed)
+  first = room(900, 1020, 1020, 1140)
   var past = List<Frame>(), time = 0s, lift = first, is_there = true
   var position = at(961, 1081), zone_middle = position
   for _ in 0..200 {
@@ -394,7 +371,7 @@ test "on each tick, the view is on the room that a lift's moves call for" (seed:
 
     game.rooms = if is_there { [tower, lift] } else { [tower] }
     rng.shuffle(edit game.rooms)
-    game.tick(position, elapsed)
+    game.stand(position, elapsed)
 
     pushed_to = zone_middle.kept_near(position, Settings {}.dead_zone)
     stood_in = if is_there and lift.has(position) { first } else { tower }
@@ -424,8 +401,8 @@ test "on each tick, the view is on the room that a lift's moves call for" (seed:
   }
 }
 
-fn distance(point: Vec, room: Bounds) -> F64 {
-  point.distance_to(point.kept_between(room.min, room.max))
+fn distance(point: Vec, outline: Bounds) -> F64 {
+  point.distance_to(point.kept_between(outline.min, outline.max))
 }
 
 fn has_stayed_in_tower(past: [Frame]) -> Bool {
