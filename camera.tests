@@ -353,212 +353,6 @@ fn Camera.step_in(edit self, rooms: [Bounds], positions: [Vec]) -> List<View> {
   @tick(Scene { ..on_hd(players_at(positions)), rooms }, frame_time)
 }
 
-fn first_view_in(rooms: [Bounds], positions: [Vec]) -> View {
-  var camera = Camera(Settings {})
-  camera.step_in(rooms, positions)[0]
-}
-
-test "a view stops at the room's edges" {
-  hall = room(0.0, 0.0, 4000.0, 2000.0)
-  expect first_view_in([hall], [at(10.0, 1990.0)]).seen() == room(0.0, 1280.0, 1280.0, 2000.0)
-}
-
-test "a room that's smaller than the view is centered" {
-  expect first_view_in([room(0.0, 0.0, 400.0, 200.0)], [at(10.0, 10.0)]).center == at(200.0, 100.0)
-}
-
-test "a player is in the smallest room that has them, and outside them all is followed freely" {
-  rooms = [room(0.0, 0.0, 4000.0, 2000.0), room(0.0, 0.0, 400.0, 200.0)]
-  expect first_view_in(rooms, [at(10.0, 10.0)]).center == at(200.0, 100.0)
-  expect first_view_in(rooms, [at(-10.0, 10.0)]).center == at(-10.0, 10.0)
-}
-
-test "where two rooms of one size overlap, the view doesn't follow the order of the list" {
-  rooms = [room(0.0, 0.0, 2000.0, 1000.0), room(1900.0, 0.0, 3900.0, 1000.0)]
-  doorway = at(1950.0, 500.0)
-  expect first_view_in(rooms, [doorway]) == first_view_in(rooms.reversed(), [doorway])
-}
-
-// Few sizes make for many ties.
-type Wall = Int where 0 <= it <= 2
-
-fn room_around_origin(walls: [Wall; 4]) -> Bounds {
-  far = walls[..].map(wall => 100.0 + 1000.0 * F64(wall))
-  room(-far[0], -far[1], far[2], far[3])
-}
-
-test "the order of the rooms never matters" (plan: [[Wall; 4]; 3], spots: [(i8, i8); 2]) {
-  rooms = plan[..].map(room_around_origin)
-  positions = spots[..].map(((x, y)) => at(F64(x), F64(y)).times(5.0))
-  expect first_view_in(rooms, positions) == first_view_in(rooms.reversed(), positions)
-}
-
-test "players on both sides of a door see both rooms" {
-  rooms = [room(0.0, 0.0, 2000.0, 1000.0), room(2000.0, 0.0, 4000.0, 1000.0)]
-  expect first_view_in(rooms, [at(1900.0, 990.0), at(2100.0, 990.0)]).center == at(2000.0, 640.0)
-}
-
-// A low room, with a door at x = 3000 to a tall one.
-const low_and_tall = [room(0.0, 0.0, 3000.0, 1100.0), room(3000.0, -3000.0, 5000.0, 1100.0)]
-
-test "players on both sides of a door don't see above the lower ceiling" {
-  view = first_view_in(low_and_tall, [at(2900.0, 200.0), at(3100.0, 200.0)])
-  expect view.seen() == room(2360.0, 0.0, 3640.0, 720.0)
-}
-
-test "nor do they if the doorway between them is a room of its own" {
-  doorway = room(3000.0, 0.0, 3100.0, 1100.0)
-  rooms = [low_and_tall[0], doorway, room(3100.0, -3000.0, 5000.0, 1100.0)]
-  view = first_view_in(rooms, [at(2900.0, 200.0), at(3200.0, 200.0)])
-  expect view.seen() == room(2410.0, 0.0, 3690.0, 720.0)
-}
-
-test "they see above it only as far as their margins need" {
-  view = first_view_in(low_and_tall, [at(2900.0, 200.0), at(3100.0, 50.0)])
-  expect view.seen() == room(2360.0, -70.0, 3640.0, 650.0)
-}
-
-test "they're framed in the box around their rooms if one of them is above that ceiling" {
-  view = first_view_in(low_and_tall, [at(2900.0, 200.0), at(3100.0, -100.0)])
-  expect view.center == at(3000.0, 50.0)
-}
-
-test "a room that's exactly as high as the view fills it, however the zoom rounds" {
-  height = F64(each(700..1080))
-  rooms = [room(0.0, 0.0, 3000.0, height), room(3000.0, -3000.0, 5000.0, 3000.0)]
-  var camera = Camera(Settings { max_zoom: 1080.0 / height })
-  view = camera.step_in(rooms, [at(2900.0, 200.0), at(3100.0, 200.0)])[0]
-  expect view.is_inside(room(0.0, 0.0, 5000.0, height))
-}
-
-test "in the corner of an L, the view keeps to the arm that moves it less" {
-  // The shaft starts inside the hall, and goes down through its floor.
-  rooms = [room(0.0, 0.0, 4000.0, 1500.0), room(2000.0, 1300.0, 4000.0, 4000.0)]
-  expect first_view_in(rooms, [at(2200.0, 1250.0), at(2200.0, 1350.0)]).center == at(2200.0, 1140.0)
-  expect first_view_in(rooms, [at(2600.0, 1250.0), at(2600.0, 1350.0)]).center == at(2640.0, 1300.0)
-}
-
-const alcoves = [room(400.0, 880.0, 700.0, 1080.0), room(1200.0, 880.0, 1500.0, 1080.0)]
-
-test "players in two alcoves don't see below the floor of the hall between them" {
-  rooms = [room(0.0, 0.0, 1920.0, 1080.0), alcoves[0], alcoves[1]]
-  view = first_view_in(rooms, [at(550.0, 1000.0), at(1350.0, 1000.0)])
-  expect view.center == at(950.0, 720.0) and view.zoom == 1.5
-}
-
-test "nor do they if they stand exactly on it, above a cellar" {
-  halls = [room(0.0, 0.0, 1920.0, 1080.0), room(0.0, 1080.0, 1920.0, 2160.0)]
-  view = first_view_in(halls[..] + alcoves[..], [at(550.0, 1080.0), at(1350.0, 1080.0)])
-  expect view.center == at(950.0, 720.0)
-}
-
-test "a hall between them that's too low to fill the view is centered" {
-  rooms = [room(0.0, 480.0, 1920.0, 1080.0), alcoves[0], alcoves[1]]
-  view = first_view_in(rooms, [at(550.0, 1000.0), at(1350.0, 1000.0)])
-  expect view.center.distance_to(at(950.0, 780.0)) < 1e-6
-}
-
-test "a room whose ceiling the lower player stands on isn't between them" {
-  cellar = room(0.0, 1000.0, 1920.0, 2160.0)
-  view = first_view_in([cellar, alcoves[0], alcoves[1]], [at(550.0, 990.0), at(1350.0, 1000.0)])
-  expect view.center == at(950.0, 980.0)
-}
-
-test "their margins end at the alcoves' walls, if the hall is too low to show more" {
-  hall = room(0.0, 0.0, 9000.0, 720.0)
-  rooms = [hall, room(1000.0, 0.0, 1200.0, 720.0), room(2080.0, 0.0, 2280.0, 720.0)]
-  expect first_view_in(rooms, [at(1010.0, 700.0), at(2270.0, 700.0)]).is_inside(hall)
-}
-
-test "a view whose players are all in one alcove is centered on it" {
-  rooms = [room(0.0, 0.0, 1920.0, 1080.0), alcoves[0], alcoves[1]]
-  positions = [at(550.0, 1000.0), at(690.0, 900.0)]
-  expect first_view_in(rooms, positions[..each(1, 2)]).center == at(550.0, 980.0)
-}
-
-test "a view zooms out past a low room's edges only as far as its players need" {
-  corridor = room(0.0, 0.0, 9000.0, 720.0)
-  expect first_view_in([corridor], [at(0.0, 700.0), at(1160.0, 700.0)]).is_inside(corridor)
-  view = first_view_in([corridor], [at(0.0, 700.0), at(1416.0, 700.0)])
-  expect view.zoom == 1.25 and view.center == at(768.0, 360.0)
-}
-
-test "however a player runs about a room, the view stays in it" (stops: List<(u8, u8)>) {
-  hall = room(0.0, 0.0, 2550.0, 765.0)
-  var camera = Camera(Settings { max_lead: at(2000.0, 2000.0) })
-  for (x, y) in stops {
-    expect camera.step_in([hall], [at(F64(x) * 10.0, F64(y) * 3.0)])[0].is_inside(hall)
-  }
-}
-
-test "the view eases into the next room" {
-  rooms = [room(0.0, 0.0, 2000.0, 1000.0), room(2000.0, 0.0, 4000.0, 1000.0)]
-  var camera = Camera(Settings {}), views = List<View>()
-  for tick in 0..400 {
-    views.append(camera.step_in(rooms, [at(min(1500.0 + 6.0 * F64(tick), 2300.0), 500.0)]))
-  }
-
-  expect views[..84].all(view => view.is_inside(rooms[0])) and views[399].is_inside(rooms[1])
-  for tick in 1..400 {
-    expect 0.0 <= views[tick].center.x - views[tick - 1].center.x < 80.0
-  }
-}
-
-test "each view of a split screen stops at its own room's edges" {
-  rooms = [room(0.0, 0.0, 4000.0, 2000.0), room(6000.0, 0.0, 9000.0, 2000.0)]
-  var camera = Camera(Settings {})
-  expect camera.step_in(rooms, [at(10.0, 1990.0), at(8990.0, 10.0)]).map(view => view.seen())
-    == [room(0.0, 1280.0, 640.0, 2000.0), room(8360.0, 0.0, 9000.0, 720.0)]
-}
-
-test "views that wait to merge stay in the room, though their players have changed sides" {
-  hall = room(0.0, 0.0, 9000.0, 2000.0)
-  var camera = Camera(Settings {})
-  _ = camera.step_in([hall], [at(100.0, 1900.0), at(5000.0, 1900.0)])
-  for _ in 0..50 {
-    views = camera.step_in([hall], [at(1500.0, 1900.0), at(100.0, 1900.0)])
-    expect views.size == 2 and views.all(view => view.is_inside(hall))
-  }
-}
-
-test "views that line up for a pane narrower than theirs stay in the room" {
-  hall = room(9000.0, 0.0, 12_000.0, 2000.0)
-  far_left = at(0.0, 0.0)
-  var camera = Camera(Settings {})
-  _ = camera.step_in([hall], [far_left, at(9100.0, 100.0), at(9100.0, 1900.0)])
-
-  // These two have two thirds of the screen's width, and are about to share half.
-  for _ in 0..50 {
-    views = camera.step_in([hall], [far_left, at(9100.0, 900.0), at(9100.0, 1100.0)])
-    expect views.size == 3 and views[1..].all(view => view.is_inside(hall))
-  }
-}
-
-test "with a margin that's less than the dead zone, zooming out for a fidget keeps to the wall" {
-  hall = room(0.0, 0.0, 9000.0, 2000.0)
-  var camera = Camera(Settings { margin: 0.0 })
-  _ = camera.step_in([hall], [at(10.0, 500.0), at(10.0, 1300.0)])
-  scene = Scene { ..on_hd(players_at([at(10.0, 460.0), at(10.0, 1340.0)])), rooms: [hall] }
-  expect camera.hold(scene)[0].is_inside(hall)
-}
-
-test "a fidget in a doorway doesn't change rooms in less than a second" {
-  rooms = [room(0.0, 0.0, 2000.0, 1000.0), room(2000.0, 0.0, 4000.0, 1000.0)]
-  var camera = Camera(Settings {})
-  for x in [1995.0, 2005.0] {
-    scene = Scene { ..on_hd(players_at([at(x, 500.0)])), rooms }
-    expect camera.hold(scene, 1s)[0].seen().max.x.is_near(max(x, 2000.0), 1e-6)
-  }
-}
-
-test "a player who sinks through the floor for a tick gets the room's edges back" {
-  hall = room(0.0, 0.0, 4000.0, 1000.0)
-  var camera = Camera(Settings {})
-  for y in [500.0, 1001.0] { _ = camera.step_in([hall], [at(2000.0, y)]) }
-  scene = Scene { ..on_hd(players_at([at(2000.0, 990.0)])), rooms: [hall] }
-  expect camera.hold(scene)[0].is_inside(hall)
-}
-
 test "a bad room is refused" {
   var camera = Camera(Settings {})
   bad = each(

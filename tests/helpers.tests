@@ -56,7 +56,9 @@ pub data Game {
 }
 
 // A game that has no players, and hasn't had a tick.
-pub fn Game.empty(settings: Settings = Settings {}) -> Game { Game { camera: Camera(settings) } }
+pub fn Game.empty(settings: Settings = Settings {}, rooms: [Bounds] = []) -> Game {
+  Game { camera: Camera(settings), rooms }
+}
 
 // Plays tick 0, with a player at each start.
 pub fn Game.new(starts: [Vec], rooms: [Bounds] = [], settings: Settings = Settings {}) -> Game {
@@ -98,6 +100,20 @@ pub fn Game.stand(edit self, position: Vec, elapsed: Duration = 10ms) {
 pub fn Game.hang(edit self, position: Vec, elapsed: Duration = 10ms) {
   @move(0, position, airborne: true)
   @tick(elapsed)
+}
+
+pub const frame_time = 20ms
+
+// These two put all the players in place, play frames of 20 ms, and return the last one's views.
+pub fn Game.step(edit self, positions: [Vec], elapsed: Duration = frame_time) -> List<View> {
+  @players = players_at(positions)
+  @tick(elapsed)
+  @views()
+}
+
+pub fn Game.hold(edit self, positions: [Vec], time: Duration = 20s) -> List<View> {
+  for _ in 1..time.micros() / frame_time.micros() { _ = @step(positions) }
+  @step(positions)
 }
 
 // The views of the latest tick, and the first of those.

@@ -1,7 +1,7 @@
 // Checks which room the camera goes by, while a player moves about where rooms meet.
 
 import random
-import ./helpers { Game, at, cellar, hall, is_at, room }
+import ./helpers { Game, at, cellar, hall, is_at, is_inside, room, seen }
 import /camera { Camera, View }
 import /src/geometry { Bounds, Vec }
 import /src/scene { Scene }
@@ -12,7 +12,7 @@ const yard = room(1920, 0, 3840, 1080)
 
 // The player joins on the first tick that they're moved.
 fn in_three_rooms(settings: Settings = Settings {}) -> Game {
-  Game { ..Game.empty(settings), rooms: [hall, cellar, yard] }
+  Game.empty(settings, [hall, cellar, yard])
 }
 
 fn Game.stay(edit self, position: Vec, ticks: Int) {
@@ -57,6 +57,20 @@ test "a small step over a threshold changes rooms after exactly a second" {
   expect game.first_views()[1..101].all(view => is_at(view, at(1290, 720)))
   expect 1290.01 < game.view().resting_center.x < 1300.0
   game.stay_until_rest(at(1930, 900), at(2560, 720))
+}
+
+test "a fidget in a doorway doesn't change rooms in less than a second" {
+  var game = Game.empty(rooms: [room(0, 0, 2000, 1000), room(2000, 0, 4000, 1000)])
+  for x in [1995, 2005] {
+    expect seen(game.hold([at(x, 500)], 1s)[0]).max.x.is_near(F64(max(x, 2000)), 1e-6)
+  }
+}
+
+test "a player who sinks through the floor for a tick gets the room's edges back" {
+  corridor = room(0, 0, 4000, 1000)
+  var game = Game.empty(rooms: [corridor])
+  for y in [500, 1001] { _ = game.step([at(2000, y)]) }
+  expect is_inside(game.hold([at(2000, 990)])[0], corridor)
 }
 
 test "short stays over a threshold don't add up" {
