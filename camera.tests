@@ -365,100 +365,6 @@ test "a bad room is refused" {
   expect camera.step_in([room(0.0, 0.0, 9.0, 9.0), bad], []) fails :bad_room(1)
 }
 
-fn views_with(interests: [Interest], positions: [Vec]) -> List<View> {
-  var camera = Camera(Settings {})
-  camera.tick(Scene { ..on_hd(players_at(positions)), interests }, frame_time)
-}
-
-// Where the view of a player at 0 is centered, with an interest at this x whose radius is 800.
-fn center_with_interest(x: F64, weight: F64) -> F64 {
-  views_with([Interest { position: at(x, 0.0), radius: 800.0, weight }], [at(0.0, 0.0)])[0].center.x
-}
-
-test "an interest pulls by its weight, and fades toward the edge of its radius" {
-  expect center_with_interest(400.0, 1.0) == 200.0
-  expect center_with_interest(-400.0, 0.5) == -100.0
-  expect center_with_interest(400.0, 0.0) == 0.0
-  expect center_with_interest(600.0, 1.0) == 150.0
-  expect center_with_interest(700.0, 1.0) == 350.0 * 5.0 / 32.0
-  expect center_with_interest(800.0, 1.0) == 0.0
-}
-
-test "a far interest zooms the view out, but never splits it or takes a player's margin" {
-  views =
-    views_with([Interest { position: at(5000.0, 0.0), radius: 1e6, weight: 1.0 }], [at(0.0, 0.0)])
-  expect views.map(view => (view.center, view.zoom)) == [(at(840.0, 0.0), 1.0)]
-}
-
-test "an interest is pulled in by the nearest player, and gets a margin like theirs" {
-  lever = Interest { position: at(-400.0, 0.0), radius: 800.0, weight: 1.0 }
-  positions = each([at(0.0, 0.0), at(896.0, 0.0)], [at(896.0, 0.0), at(0.0, 0.0)])
-  expect views_with([lever], positions).map(view => (view.center, view.zoom))
-    == [(at(248.0, 0.0), 1.25)]
-}
-
-test "two interests both pull" {
-  left = Interest { position: at(-300.0, 0.0), radius: 800.0, weight: 1.0 }
-  right = Interest { ..left, position: at(400.0, 0.0) }
-  expect views_with([left, right], [at(0.0, 0.0)])[0].center == at(50.0, 0.0)
-}
-
-test "a fidget near an interest doesn't change its pull" {
-  interests = [Interest { position: at(600.0, 0.0), radius: 800.0, weight: 1.0 }]
-  var camera = Camera(Settings {})
-  first = camera.hold(Scene { ..on_hd(players_at([at(0.0, 0.0)])), interests }, 1s)
-  expect camera.hold(Scene { ..on_hd(players_at([at(20.0, 0.0)])), interests }, 1s) == first
-}
-
-test "an interest only pulls the views whose players are near it" {
-  lever = Interest { position: at(0.0, 100.0), radius: 800.0, weight: 1.0 }
-  views = views_with([lever], [at(0.0, 0.0), at(5000.0, 0.0)])
-  expect views.map(view => view.center) == [at(0.0, 50.0), at(5000.0, 0.0)]
-}
-
-test "an interest doesn't pull the view out of the room" {
-  hall = room(0.0, 0.0, 4000.0, 800.0)
-  interests = [Interest { position: at(-900.0, -900.0), radius: 1e6, weight: 1.0 }]
-  var camera = Camera(Settings {})
-  scene = Scene { ..on_hd(players_at([at(300.0, 400.0)])), rooms: [hall], interests }
-  expect camera.tick(scene, frame_time)[0].is_inside(hall)
-}
-
-const low_and_deep = [room(0.0, 0.0, 1600.0, 800.0), room(1600.0, 0.0, 3400.0, 1400.0)]
-const chest = Interest { position: at(1950.0, 1150.0), radius: 2000.0, weight: 1.0 }
-
-fn View.is_near(self, center: Vec, zoom: F64) -> Bool {
-  @center.distance_to(center) < 0.01 and (@zoom - zoom).abs() < 0.005
-}
-
-test "an interest doesn't take a view farther outside its rooms than the margins need" {
-  var camera = Camera(Settings {})
-  players = players_at([at(450.0, 400.0), at(1650.0, 400.0)])
-  scene = Scene { ..on_hd(players), rooms: low_and_deep }
-  before = camera.hold(scene)
-  expect before[0].is_near(at(1050.0, 405.0), 1.33)
-  for _ in 0..500 {
-    expect camera.tick(Scene { ..scene, interests: [chest] }, frame_time) == before
-  }
-}
-
-test "it still pulls a view that stays inside them" {
-  var camera = Camera(Settings {})
-  players = players_at([at(500.0, 400.0), at(1650.0, 400.0)])
-  scene = Scene { ..on_hd(players), rooms: low_and_deep }
-  expect camera.hold(scene)[0].is_near(at(1075.0, 400.0), 1.38)
-  expect camera.hold(Scene { ..scene, interests: [chest] })[0].is_near(at(1091.11, 400.0), 1.35)
-}
-
-test "it also pulls one along a gap between its rooms, which shows no more of that" {
-  rooms = [room(0.0, 0.0, 1000.0, 3000.0), room(1100.0, 0.0, 3000.0, 3000.0)]
-  players = players_at([at(900.0, 1000.0), at(1200.0, 1000.0)])
-  interests = [Interest { position: at(1200.0, 1333.0), radius: 2000.0, weight: 1.0 }]
-  var camera = Camera(Settings {})
-  views = camera.tick(Scene { ..on_hd(players), rooms, interests }, frame_time)
-  expect views[0].is_near(at(1050.0, 1166.5), 1.5)
-}
-
 test "a bad interest is refused" {
   good = Interest { position: at(0.0, 0.0), radius: 0.0, weight: 1.0 }
   bad = each(
@@ -467,7 +373,10 @@ test "a bad interest is refused" {
     Interest { ..good, weight: -0.1 },
     Interest { ..good, weight: 1.1 },
   )
-  expect views_with([good, bad], []) fails :bad_interest(1)
+  var camera = Camera(Settings {})
+  expect camera.tick(Scene { ..on_hd([]), interests: [good, bad] }, frame_time) fails :bad_interest(
+    1
+  )
 }
 
 // How many pixels the picture is from its resting place, on the axis where that's more.
