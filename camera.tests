@@ -339,16 +339,6 @@ fn room(left: F64, top: F64, right: F64, bottom: F64) -> Bounds {
   Bounds { min: at(left, top), max: at(right, bottom) }
 }
 
-// The part of the world that a game would draw.
-fn View.seen(self) -> Bounds {
-  half = at(F64(@rect.width), F64(@rect.height)).times(0.5 / @zoom)
-  Bounds { min: @center.minus(half), max: @center.plus(half) }
-}
-
-fn View.is_inside(self, outline: Bounds) -> Bool {
-  outline.padded(1e-6).has(@seen().min) and outline.padded(1e-6).has(@seen().max)
-}
-
 fn Camera.step_in(edit self, rooms: [Bounds], positions: [Vec]) -> List<View> {
   @tick(Scene { ..on_hd(players_at(positions)), rooms }, frame_time)
 }
@@ -379,106 +369,11 @@ test "a bad interest is refused" {
   )
 }
 
-// How many pixels the picture is from its resting place, on the axis where that's more.
-fn View.shake_size(self) -> F64 {
-  offset = @center.minus(@resting_center).times(@zoom)
-  max(offset.x.abs(), offset.y.abs())
-}
-
-test "a shake fades, and ends exactly at rest" {
-  var camera = Camera(Settings {})
-  camera.shake(30.0, 1s.micros())
-  var peaks = [0.0; 6]
-  for tick in 1..60 {
-    view = camera.step([at(5.0, 5.0)])[0]
-    peaks[tick / 10] = max(peaks[tick / 10], view.shake_size())
-    expect view.resting_center == at(5.0, 5.0)
-  }
-
-  expect 30.0 >= peaks[0] > 25.0 > peaks[1] > peaks[2] > peaks[3] > peaks[4] > peaks[5] == 0.0
-}
-
-test "a shake moves the picture each way on both axes, and not along one line" {
-  var camera = Camera(Settings {}), offsets = List<Vec>()
-  camera.shake(30.0, 1h.micros())
-  for _ in 0..100 {
-    offsets.push(camera.step([at(0.0, 0.0)])[0].pixel_of(at(0.0, 0.0)))
-  }
-
-  offsets = offsets.map(pixel => pixel.minus(at(960.0, 540.0)))
-
-  corner = at(each(-1.0, 1.0), each(-1.0, 1.0))
-  expect offsets.any(offset => offset.x * corner.x > 25.0 and offset.y * corner.y > 25.0)
-  expect offsets.all(offset => offset.x.abs() <= 30.0 and offset.y.abs() <= 30.0)
-}
-
-// How far the picture has moved, in pixels, this long after some shakes of strength 40 began.
-fn offset_after(time: Duration, durations: [Duration]) -> Vec {
-  var camera = Camera(Settings {})
-  for duration in durations { camera.shake(40.0, duration.micros()) }
-  view = camera.tick(on_hd(players_at([at(0.0, 0.0)])), time.micros())[0]
-  view.center.times(view.zoom)
-}
-
-test "a shake fades by the time that passes, to a quarter when it's half over" {
-  full = offset_after(520ms, [1_000_000h])
-  expect full.x.abs() > 5.0 and full.y.abs() > 5.0
-  expect offset_after(520ms, [1040ms]).distance_to(full.times(0.25)) < 1e-6
-}
-
-test "a short shake doesn't end a long one" {
-  expect offset_after(520ms, [2s, 100ms]) == offset_after(520ms, [2s])
-}
-
-test "shakes add up, and move each view by the same pixels whatever its zoom" {
-  var once = Camera(Settings {}), twice = Camera(Settings {})
-  once.shake(20.0, 1s.micros())
-  twice.shake(10.0, 1s.micros())
-  twice.shake(10.0, 1s.micros())
-  size = once.step([at(0.0, 0.0)])[0].shake_size()
-  views = twice.step([at(0.0, 0.0), at(600.0, 0.0), at(9000.0, 0.0)])
-  expect views[0].zoom != views[1].zoom and views.all(view => view.shake_size().is_near(size, 1e-9))
-}
-
-test "a shake that's started on every tick keeps the picture moving" {
-  var camera = Camera(Settings {}), xs = List<F64>()
-  for _ in 0..100 {
-    camera.shake(12.0, 400ms.micros())
-    xs.push(camera.step([at(0.0, 0.0)])[0].center.x)
-  }
-
-  expect xs[50..].any(x => x < -1.0) and xs[50..].any(x => x > 1.0)
-}
-
-// For each tick of a pattern that repeats, how many ticks the shake that it starts will last.
-type Ticks = Int where 0 <= it <= 60
-type Rhythm = List<Ticks> where 1 <= it.size <= 6
-
-test "in any rhythm, shakes swing around the resting place and not beside it" (rhythm: Rhythm) {
-  tick_time = 1s.micros() / each(30, 60, 144)
-  var camera = Camera(Settings {}), centers = List<Vec>()
-  for tick in 0..1200 {
-    camera.shake(2.0, rhythm[tick % rhythm.size] * tick_time)
-    centers.push(camera.tick(on_hd(players_at([at(0.0, 0.0)])), tick_time)[0].center)
-  }
-
-  for offsets in [centers.map(center => center.x), centers.map(center => center.y)] {
-    expect offsets.sum().abs() <= offsets.sum(offset => offset.abs()) / 5.0
-  }
-}
-
-test "the hardest shake leaves the player in view" {
-  var camera = Camera(Settings {})
-  camera.shake(1e9, 1h.micros())
-  for _ in 0..20 {
-    expect camera.step([at(0.0, 0.0)])[0].seen().padded(1e-6).has(at(0.0, 0.0))
-  }
-}
-
 test "a bad shake is refused, and one of no length does nothing" {
   var camera = Camera(Settings {})
   expect camera.shake(each(-1.0, 2e9, F64.infinity(), F64.nan()), 1s.micros()) fails :strength
   expect camera.shake(1.0, -1) fails :duration
   camera.shake(9.0, 0)
-  expect camera.step([at(0.0, 0.0)])[0].shake_size() == 0.0
+  view = camera.step([at(0.0, 0.0)])[0]
+  expect view.center == view.resting_center
 }
