@@ -32,13 +32,6 @@ test "a view zooms out just enough to keep the margin" {
   expect view.center == at(648.0, 0.0) and view.zoom == 1.25
 }
 
-test "players who are far apart get a view each" {
-  var camera = Camera(Settings {})
-  views = camera.step([at(0.0, 0.0), at(5000.0, 0.0), at(100.0, 0.0)])
-  expect views.map(view => view.players) == [[0, 2], [1]]
-  expect views.map(view => view.center) == [at(50.0, 0.0), at(5000.0, 0.0)]
-}
-
 test "a view lists its players in the scene's order" {
   var camera = Camera(Settings {})
   players = players_at([at(0.0, 0.0), at(1.0, 0.0), at(2.0, 0.0)])
@@ -84,148 +77,6 @@ test "a bad tick is refused" {
 fn Camera.hold(edit self, scene: Scene, time: Duration = 20s) -> List<View> {
   for _ in 1..time.micros() / frame_time { _ = @tick(scene, frame_time) }
   @tick(scene, frame_time)
-}
-
-// Where on the screen a game would draw the point.
-fn View.pixel_of(self, point: Vec) -> Vec {
-  Vec {
-    x: F64(@rect.x) + F64(@rect.width) / 2.0 + (point.x - @center.x) * @zoom,
-    y: F64(@rect.y) + F64(@rect.height) / 2.0 + (point.y - @center.y) * @zoom,
-  }
-}
-
-// Where on the screen each player is drawn, in their own view.
-fn pixels(views: [View], positions: [Vec]) -> List<Vec> {
-  List.filled_by(positions.size, id => {
-    view = views.first_where(each => each.players.has(id)) else panic("every player has a view")
-    view.pixel_of(positions[id])
-  })
-}
-
-test "a pan starts gently, never overshoots, and is nearly over after the ease time" {
-  var camera = Camera(exact)
-  _ = camera.step([at(0.0, 0.0)])
-  var path = List<F64>()
-  for _ in 0..200 { path.push(camera.step([at(300.0, 0.0)])[0].center.x) }
-  expect 0.0 < path[0] < path[1] - path[0]
-  expect path.is_sorted_by(x => x) and path[199].is_near(300.0, 1e-6)
-  expect 270.0 < path[24] < 276.0
-}
-
-test "the frame rate doesn't change a pan" {
-  var slow = Camera(exact), fast = Camera(exact)
-  _ = slow.step([at(0.0, 0.0)])
-  _ = fast.step([at(0.0, 0.0)])
-  players = players_at([at(300.0, 0.0)])
-  x = slow.tick(on_hd(players), 200ms.micros())[0].center.x
-  expect fast.hold(on_hd(players), 200ms)[0].center.x.is_near(x, 1e-9)
-}
-
-test "with no ease time, the view jumps" {
-  var camera = Camera(Settings { ..exact, ease_time: 0 })
-  _ = camera.step([at(0.0, 0.0)])
-  expect camera.step([at(300.0, 0.0)])[0].center == at(300.0, 0.0)
-}
-
-test "a player who outruns the easing stays at the view's edge" {
-  var camera = Camera(Settings {})
-  _ = camera.step([at(0.0, 0.0)])
-  expect camera.step([at(1e6, 0.0)])[0].pixel_of(at(1e6, 0.0)).x.is_near(1920.0, 1e-6)
-}
-
-test "after an unmarked teleport, the view eases in from its edge and not from where it was" {
-  var camera = Camera(exact)
-  _ = camera.step([at(0.0, 0.0)])
-  expect camera.hold(on_hd(players_at([at(1e6, 0.0)])), 1s)[0].center.x.is_near(1e6, 5.0)
-}
-
-// Walks two players along a line, from one distance apart to another. Returns the farthest that
-// either moved on the screen in one tick, and the last views.
-fn Camera.walk(edit self, direction: Vec, from: F64, to: F64) -> (F64, List<View>) {
-  var views = List<View>(), drawn = List<Vec>(), largest_step = 0.0
-  for tick in 0..=500 {
-    half = direction.times((from + (to - from) * F64(tick) / 500.0) / 2.0)
-    positions = [half.times(-1.0), half]
-    views = @step(positions)
-    now = pixels(views, positions)
-    for id, pixel in drawn { largest_step = max(largest_step, pixel.distance_to(now[id])) }
-    drawn = now
-  }
-
-  (largest_step, views)
-}
-
-test "nobody jumps on the screen when it splits" {
-  var camera = Camera(Settings {})
-  (largest_step, views) = camera.walk(each(at(1.0, 0.0), at(0.0, 1.0), at(0.8, -0.6)), 0.0, 3000.0)
-  expect views.size == 2 and largest_step < 40.0
-}
-
-test "nobody jumps on the screen when it merges" {
-  var camera = Camera(Settings {})
-  (largest_step, views) = camera.walk(each(at(1.0, 0.0), at(0.0, 1.0), at(0.8, -0.6)), 3000.0, 0.0)
-  expect views.size == 1 and largest_step < 40.0
-}
-
-test "during a long wait, views stay on their own players until the merge is near" {
-  var camera = Camera(Settings { ..exact, merge_delay: 60s.micros() })
-  _ = camera.step([at(0.0, 0.0), at(5000.0, 0.0)])
-  views = camera.hold(on_hd(players_at([at(0.0, 0.0), at(200.0, 0.0)])))
-  expect views[0].center.x == 0.0 and views[1].center.x.is_near(200.0, 1e-6)
-}
-
-// How many pixels apart two views draw the same point.
-fn misalignment(a: View, b: View, point: Vec) -> F64 {
-  a.pixel_of(point).distance_to(b.pixel_of(point))
-}
-
-test "two views line up for their merge while a third stays on its player" {
-  var camera = Camera(exact)
-  _ = camera.step([at(0.0, 0.0), at(9000.0, 100.0), at(9000.0, 1900.0)])
-  views = camera.hold(on_hd(players_at([at(0.0, 0.0), at(9000.0, 900.0), at(9000.0, 1100.0)])), 1s)
-  expect views.size == 3 and views[0].center == at(0.0, 0.0)
-  expect misalignment(views[1], views[2], at(9000.0, 1000.0)) < 5.0
-}
-
-test "views line up for a merge in a room that's too small for them" {
-  var camera = Camera(exact)
-  _ = camera.step([at(0.0, 0.0), at(5000.0, 0.0)])
-  players = players_at([at(100.0, 0.0), at(300.0, 0.0)])
-  views = camera.hold(Scene { ..on_hd(players), rooms: [room(0.0, -100.0, 400.0, 100.0)] }, 1s)
-  expect views.size == 2 and misalignment(views[0], views[1], at(200.0, 0.0)) < 5.0
-}
-
-test "views whose players have changed sides stay on them, and only match the merged zoom" {
-  var camera = Camera(exact)
-  _ = camera.step([at(0.0, 0.0), at(5000.0, 0.0)])
-  positions = [at(1296.0, 0.0), at(0.0, 0.0)]
-  views = camera.hold(on_hd(players_at(positions)), 1s)
-  expect views.size == 2
-  for id, view in views {
-    expect view.center.distance_to(positions[id]) < 5.0 and view.zoom.is_near(1.25, 0.01)
-  }
-}
-
-test "views that merge before they've lined up meet halfway" {
-  var camera = Camera(Settings { ..exact, max_zoom: 1.0, merge_delay: 0 })
-  _ = camera.step([at(0.0, 0.0), at(1800.0, 0.0)])
-  views = camera.tick(on_hd(players_at([at(400.0, 0.0), at(1300.0, 0.0)])), 0)
-  expect views.map(view => view.center) == [at(900.0, 0.0)]
-}
-
-test "a view whose pane moves off its player cuts to them" {
-  var camera = Camera(exact)
-  _ = camera.step([at(0.0, 0.0), at(5000.0, 0.0)])
-  views = camera.step([at(0.0, 0.0), at(5000.0, 0.0), at(-5000.0, 0.0)])
-  expect views[0].rect.x == 640 and views[0].center == at(0.0, 0.0)
-}
-
-test "a new screen size keeps each view's center" {
-  var camera = Camera(Settings {})
-  players = players_at([at(0.0, 0.0), at(5000.0, 0.0)])
-  _ = camera.hold(on_hd(players), 1s)
-  views = camera.hold(Scene { ..on_hd(players), width: 1600, height: 900 }, 20ms)
-  expect views.map(view => (view.rect.width, view.center.x)) == [(800, 0.0), (800, 5000.0)]
 }
 
 test "fidgets inside the dead zone don't move the view at all" (fidgets: List<(i8, i8)>) {
@@ -327,12 +178,6 @@ test "a player doesn't inherit the look-ahead or dead zone of one who leaves" {
 
   newcomer = Player { id: 7, position: at(9100.0, 0.0) }
   expect camera.tick(on_hd([newcomer]), frame_time)[0].center == newcomer.position
-}
-
-test "a tick of no time leaves the view where it is" {
-  var camera = Camera(Settings {})
-  first = camera.step([at(0.0, 0.0)])
-  expect camera.tick(on_hd(players_at([at(100.0, 0.0)])), 0) == first
 }
 
 fn room(left: F64, top: F64, right: F64, bottom: F64) -> Bounds {

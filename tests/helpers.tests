@@ -15,6 +15,9 @@ pub fn room(left: Int, top: Int, right: Int, bottom: Int) -> Bounds {
 pub const hall = room(0, 0, 1920, 1080)
 pub const cellar = room(0, 1080, 1920, 2160)
 
+// Follows the players' exact positions, so that a test can tell where a view should be.
+pub const exact = Settings { dead_zone: at(0, 0), look_ahead: 0 }
+
 // Players whose ids count from 0.
 pub fn players_at(positions: [Vec]) -> List<Player> {
   List.filled_by(positions.size, id => Player { id, position: positions[id] })
