@@ -1,10 +1,37 @@
-// Checks what fidgets do to split views whose players nearly fit together.
+// Checks what fidgets do to a view, and to split views whose players nearly fit together.
 
 import random
 import ./helpers { Game, at, is_at, room, seen }
 import /camera { View }
 import /src/geometry { Vec }
 import /src/settings { Settings }
+
+test "fidgets inside the dead zone don't move the view at all" (fidgets: List<(i8, i8)>) {
+  var game = Game.empty()
+  first = game.step([at(0, 0), at(1300, 0)])
+  for (x, y) in fidgets {
+    offset = Vec { x: F64(x) / 128.0 * 24.0, y: F64(y) / 128.0 * 48.0 }
+    expect game.step([offset, at(1300, 0).minus(offset)]) == first
+  }
+}
+
+test "a fidget doesn't split and merge the screen over and over" {
+  var game = Game.empty(), counts = List<Int>()
+  _ = game.step([at(600, 1000), at(1200, 200), at(400, 400), at(200, 600)])
+  for y in [400, 412, 400, 412] {
+    positions = [at(1600, 900), at(300, y), at(1100, 1200), at(200, 100)]
+    counts.push(game.hold(positions, 3s).size)
+  }
+
+  expect counts[1..].all(count => count == counts[1])
+}
+
+test "a step out of the dead zone is followed to its edge" {
+  var game = Game.empty()
+  _ = game.step([at(0, 0)])
+  center = game.hold([at(100, -100)])[0].center
+  expect center.distance_to(at(76, -52)) < 1e-6
+}
 
 // These two would fit together if either came 7 units nearer.
 fn just_apart(settings: Settings = Settings {}) -> Game {

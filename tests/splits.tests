@@ -1,5 +1,4 @@
-// Checks what the players see as the screen splits, as views line up and merge, and as panes
-// change.
+// Checks what the players see as views split, line up and merge, and as their panes change.
 
 import ./helpers { Game, at, exact, pixel_of, room }
 import /camera { View }
