@@ -69,6 +69,20 @@ test "a step that goes on letting them fit merges their views, with nobody near 
   expect is_at(game.view(), Vec { x: 759.5, y: 0.0 }, 1920.0 / 1759.0)
 }
 
+test "they stay put until the merge, and then cut to the merged view" {
+  var game = just_apart()
+  game.move(0, at(10))
+  for tick in 1..=1100 {
+    game.tick()
+    if tick <= 100 {
+      expect game.is_just_apart()
+    } else {
+      expect game.views().size == 1
+        and is_at(game.view(), Vec { x: 759.5, y: 0.0 }, 1920.0 / 1759.0)
+    }
+  }
+}
+
 test "views that a fidget merges never show what's outside their room" {
   var game = just_apart()
   game.rooms = [room(-500, -1000, 2000, 80)]
@@ -80,21 +94,6 @@ test "views that a fidget merges never show what's outside their room" {
   }
 
   expect game.views().size == 1
-}
-
-// Plays up to the tick of a merge, and returns the farthest that it moves anyone on the screen.
-fn Game.leap_at_merge(edit self) -> F64 {
-  count = @views().size
-  for _ in 0..1000 {
-    before = @pixels()
-    @tick()
-    if @views().size < count {
-      after = @pixels()
-      return @players.map(player => after[player.id].distance_to(before[player.id])).max() else 0.0
-    }
-  }
-
-  panic("the views never merged")
 }
 
 test "a walk that starts inside the dead zone lines the views up from its first push" {
@@ -148,6 +147,20 @@ test "views line up when a wider screen lets their players fit, though one fidge
   game.move(0, at(-10))
   game.wait(20)
   expect game.leap_at_merge() < 5.0
+}
+
+test "views line up when someone's leaving lets their players fit, though one fidgets on that tick" {
+  var game = Game([at(0), at(1000), at(9000)])
+  game.wait()
+  expect game.views().map(view => view.center) == [at(0), at(1000), at(9000)]
+
+  game.players.truncate(2)
+  game.move(0, at(10))
+  game.wait(100)
+  expect game.ticks[1001..].all(views => views.size == 2)
+  expect game.leap_at_merge() < 5.0
+  game.expect_rest(at(500))
+  expect game.ticks[1101..].all(views => views.size == 1)
 }
 
 test "a jump that restarts the wait doesn't let a fidget move the views" {

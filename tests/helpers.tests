@@ -135,6 +135,21 @@ pub fn Game.pixels(self) -> List<Vec> {
   })
 }
 
+// Plays up to the tick of a merge, and returns the farthest that it moves anyone on the screen.
+pub fn Game.leap_at_merge(edit self) -> F64 {
+  count = @views().size
+  for _ in 0..1000 {
+    before = @pixels()
+    @tick()
+    if @views().size < count {
+      after = @pixels()
+      return @players.map(player => after[player.id].distance_to(before[player.id])).max() else 0.0
+    }
+  }
+
+  panic("the views never merged")
+}
+
 // Waits for ten seconds, and expects there to be one view, with this center and zoom.
 pub fn Game.expect_rest(edit self, center: Vec, zoom: F64 = 1.5) {
   @wait()

@@ -70,6 +70,16 @@ test "an interest doesn't pull the view out of the room" {
   expect is_inside(views_with(interests, [at(300, 400)], [hall])[0], hall)
 }
 
+test "an interest behind a wall still pulls, and can hide one that the view would show" {
+  lever = Interest { position: at(1400, 600), radius: 1500.0, weight: 1.0 }
+  boss = Interest { position: at(-300, 600), radius: 2000.0, weight: 1.0 }
+  var game = Game([at(700, 600)], [room(0, 0, 4000, 720), room(-2000, 0, 0, 720)])
+  game.interests = [lever]
+  game.expect_rest(at(1050, 360))
+  game.interests = [lever, boss]
+  game.expect_rest(at(640, 360))
+}
+
 const low_and_deep = [room(0, 0, 1600, 800), room(1600, 0, 3400, 1400)]
 const chest = Interest { position: at(1950, 1150), radius: 2000.0, weight: 1.0 }
 

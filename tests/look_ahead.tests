@@ -52,6 +52,17 @@ test "a tick of no time doesn't lose the look-ahead" {
   }
 }
 
+test "a move on a tick of no time adds nothing to the look-ahead" {
+  (is_timed, center) = each((true, 5153.5), (false, 4853.5))
+  var game = Game([at(0)])
+  for tick in 1..=1000 {
+    if not is_timed { game.stand(at(5 * tick), 0s) }
+    game.stand(at(5 * tick))
+  }
+
+  expect game.view().resting_center.x.is_near(center, 0.05) and game.view().zoom == 1.5
+}
+
 // A runner, and someone who fidgets far away.
 fn runner_and_fidgeter(tick: Int) -> List<Vec> { [at(6 * tick, 0), at(9000 + tick % 2 * 20, 0)] }
 

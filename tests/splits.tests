@@ -1,9 +1,10 @@
 // Checks what the players see as views split, line up and merge, and as their panes change.
 
-import ./helpers { Game, at, exact, pixel_of, room }
+import ./helpers { Game, at, exact, is_at, pixel_of, room }
 import /camera { View }
 import /src/geometry { Vec }
 import /src/settings { Settings }
+import /src/tiling { Rect }
 
 test "players who are far apart get a view each" {
   var game = Game.empty()
@@ -102,4 +103,37 @@ test "a new screen size keeps each view's center" {
   (game.width, game.height) = (1600, 900)
   views = game.step(positions)
   expect views.map(view => (view.rect.width, view.center.x)) == [(800, 0.0), (800, 5000.0)]
+}
+
+// The left and right halves of a screen.
+fn halves(width: Int, height: Int) -> List<Rect> {
+  [0, width / 2][..].map(x => Rect { x, y: 0, width: width / 2, height })
+}
+
+test "a newcomer who crowds a view may stay with one of its players, and split off the other" {
+  var game = Game([at(0), at(1500)])
+  game.expect_rest(at(750), 1920.0 / 1740.0)
+
+  game.move(2, at(1800))
+  game.tick()
+  expect game.views().map(view => view.rect) == halves(1920, 1080)
+  expect game.views().map(view => view.players) == [[0], [1, 2]]
+
+  game.wait()
+  [left, right] = game.views() else panic("there are still two views")
+  expect is_at(left, at(0)) and is_at(right, at(1650))
+}
+
+test "views that a smaller screen splits don't cut, and start with their players at its edges" {
+  var game = Game([at(0), at(1600)])
+  game.expect_rest(at(800), 1920.0 / 1840.0)
+
+  (game.width, game.height) = (1280, 720)
+  game.tick()
+  expect game.views().map(view => view.rect) == halves(1280, 720)
+  expect game.pixels()[0].x.is_near(0.0, 0.01) and game.pixels()[1].x.is_near(1280.0, 0.01)
+
+  game.wait()
+  [left, right] = game.views() else panic("there are still two views")
+  expect is_at(left, at(0)) and is_at(right, at(1600))
 }

@@ -84,6 +84,13 @@ test "short stays over a threshold don't add up" {
   expect game.first_views().all(view => view.resting_center.x <= 1290.0)
 }
 
+test "a step in from outdoors enters the room at once, and a step back doesn't leave it" {
+  var game = Game([at(-5, 500)], [hall])
+  game.stay_until_rest(at(-5, 500), at(-5, 500))
+  game.stand(at(5, 500))
+  game.stay_until_rest(at(-5, 500), at(635, 500))
+}
+
 test "coming straight back can't itself be undone" {
   var game = in_three_rooms()
   game.walk_into_yard()
@@ -357,6 +364,18 @@ test "a player who counts as in no room enters one that appears over them at onc
   game.rooms.push(room(-400, 1300, 0, 1600))
   game.stand(at(-100, 1500), 900ms)
   expect game.view().resting_center.distance_to(at(-200, 1450)) < 2.0
+}
+
+test "a lift lives on in the nearer of two new outlines, until a stay settles the smaller" {
+  building = room(0, 0, 4000, 4000)
+  (nearer, smaller) = (room(1010, 1900, 1410, 2100), room(1050, 1950, 1250, 2050))
+  var game = Game([at(1100, 2000)], [building, room(1000, 1900, 1400, 2100)])
+  game.stay_until_rest(at(1100, 2000), at(1200, 2000))
+
+  game.rooms = each<List<Bounds>>([building, nearer, smaller], [building, smaller, nearer])
+  game.wait(100)
+  expect is_at(game.view(), Vec { x: 1209.97, y: 2000.0 })
+  game.stay_until_rest(at(1100, 2000), at(1150, 2000))
 }
 
 // A player at the tower's middle shares it with a small lift, which either may move without the
