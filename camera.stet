@@ -10,10 +10,8 @@ import ./src/geometry { Bounds, Vec, is_length }
 import ./src/grouping { Reach }
 import ./src/micros { Micros, duration_of }
 import ./src/rig { Rig }
-import ./src/scene { BadTick, Scene, have_rising_ids, is_valid }
-import ./src/seating {
-  Player, PlayerId, Seating, gaps_are_true, merges_had_room, merges_waited, times_are_true,
-}
+import ./src/scene { BadTick, Player, PlayerId, Scene, have_rising_ids, is_valid }
+import ./src/seating { Seating, gaps_are_true, merges_had_room, merges_waited, times_are_true }
 import ./src/settings { BadSetting, Settings, near_is_drawn }
 import ./src/shake { Shakes }
 import ./src/shot { Shot, box_is_a_pair, panning_shows }

@@ -2,7 +2,8 @@
 // that the next fidget may call off. Views don't line up for them, and cut if they do come.
 
 import ./micros { duration_of }
-import ./seating { PlayerId, Seating }
+import ./scene { PlayerId }
+import ./seating { Seating }
 import ./settings { Settings }
 import ./track { Move }
 

@@ -1,5 +1,5 @@
 import ./geometry { Vec }
-import ./seating { Player }
+import ./scene { Player }
 
 // The panes of one, two and three views.
 table Pane  | x: Int | y: Int | width: Int | height: Int {

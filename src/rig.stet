@@ -7,8 +7,8 @@ import ./glide { Glide, Pace }
 import ./grouping { Grouping }
 import ./level { Level }
 import ./micros { duration_of }
-import ./scene { Scene, is_valid }
-import ./seating { Player, PlayerId, Seating }
+import ./scene { Player, PlayerId, Scene, is_valid }
+import ./seating { Seating }
 import ./settings { Settings }
 import ./shot { Shot }
 import ./tiling { Rect }

@@ -1,8 +1,18 @@
 // What the game sends each tick.
 
 import ./geometry { Bounds, Vec, is_length }
-import ./seating { Player, have_different_ids }
 import ./tiling { Rect, max_pixels }
+
+pub type PlayerId = Int
+
+pub data Player {
+  id: PlayerId,
+  position: Vec,
+  // Whether they're jumping or falling. A ladder, a lift or water counts as ground.
+  airborne: Bool = false,
+  // Set this for the one tick on which the game has put them somewhere new, as at a respawn.
+  teleported: Bool = false,
+}
 
 // Something worth showing, such as a boss or a lever.
 pub data Interest {
@@ -80,6 +90,10 @@ pub fn Scene.players_by_id(self) -> List<Player> {
   claim if have_different_ids(@players) { have_rising_ids(result) }
 
   @players.sorted_by(player => player.id)
+}
+
+pub spec fn have_different_ids(players: [Player]) -> Bool {
+  every a in 0..players.size, b in 0..a { players[a].id != players[b].id }
 }
 
 pub spec fn have_rising_ids(players: [Player]) -> Bool {

@@ -2,23 +2,9 @@
 
 import ./geometry { Vec }
 import ./grouping { Grouping, Reach, arrange, fit_in, fits_across, is_sane, screen_holds_everyone }
+import ./scene { Player, PlayerId, have_different_ids }
 import ./tiling { Rect }
 import ./wait { Gap, Wait, is_gap }
-
-pub type PlayerId = Int
-
-pub data Player {
-  id: PlayerId,
-  position: Vec,
-  // Whether they're jumping or falling. A ladder, a lift or water counts as ground.
-  airborne: Bool = false,
-  // Set this for the one tick on which the game has put them somewhere new, as at a respawn.
-  teleported: Bool = false,
-}
-
-pub spec fn have_different_ids(players: [Player]) -> Bool {
-  every a in 0..players.size, b in 0..a { players[a].id != players[b].id }
-}
 
 // To merge, players have to fit in this much of their pane. Otherwise their next step back would
 // split the view again.

@@ -1,7 +1,7 @@
 // Tells a jump, which the camera sits out, from a flight, which it follows.
 
 import ./geometry { Vec }
-import ./seating { Player }
+import ./scene { Player }
 import ./settings { Settings }
 
 pub type Phase = ground | jump | flight

@@ -5,7 +5,7 @@ import ./glide { Pace }
 import ./level { Level }
 import ./micros { duration_of }
 import ./presence { Presence }
-import ./seating { Player }
+import ./scene { Player }
 import ./settings { Settings }
 import ./stance { Phase, Stance }
 

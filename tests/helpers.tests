@@ -2,8 +2,7 @@
 
 import /camera { Camera, View }
 import /src/geometry { Bounds, Vec }
-import /src/scene { Interest, Scene }
-import /src/seating { Player }
+import /src/scene { Interest, Player, Scene }
 import /src/settings { Settings }
 
 pub fn at(x: Int, y: Int = 0) -> Vec { Vec { x: F64(x), y: F64(y) } }

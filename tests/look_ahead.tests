@@ -2,7 +2,7 @@
 
 import ./helpers { Game, at, exact, frame_time, players_at }
 import /src/geometry { Vec }
-import /src/seating { Player }
+import /src/scene { Player }
 import /src/settings { Settings }
 
 // How far the view's center is ahead of a player who has run at this speed for ten seconds.

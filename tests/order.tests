@@ -2,7 +2,7 @@
 
 import ./helpers { Game, at, is_at, players_at }
 import /camera { View }
-import /src/seating { Player }
+import /src/scene { Player }
 import /src/tiling { Rect }
 
 test "a view lists its players in the scene's order" {

@@ -5,8 +5,7 @@ import random
 import ./edges { expect_inside_rooms }
 import /camera { Camera, View }
 import /src/geometry { Bounds, Vec }
-import /src/scene { Interest, Scene }
-import /src/seating { Player }
+import /src/scene { Interest, Player, Scene }
 import /src/settings { Settings }
 import /src/tiling { Rect }
 

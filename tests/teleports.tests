@@ -3,7 +3,7 @@
 import ./helpers { Game, are_at, at, cellar, hall, is_at, room }
 import /camera { View }
 import /src/geometry { Vec }
-import /src/seating { Player }
+import /src/scene { Player }
 import /src/settings { Settings }
 
 test "a lone player's view cuts to them, on a tick of any length" {

@@ -4,8 +4,7 @@ import random
 import ./helpers { Game, at, cellar, hall, is_at, is_inside, room, seen }
 import /camera { Camera, View }
 import /src/geometry { Bounds, Vec }
-import /src/scene { Scene }
-import /src/seating { Player }
+import /src/scene { Player, Scene }
 import /src/settings { Settings }
 
 const yard = room(1920, 0, 3840, 1080)
