@@ -122,7 +122,7 @@ fn pairs_in_reach(before: Seating, after: Seating, places: [Size?], moves: [Move
     for b in 0..a {
       second = places[b] else continue
       were_apart = before.grouping.view_of[first] != before.grouping.view_of[second]
-      if were_apart and after.shadows_fit(a, b) {
+      if were_apart and after.pairs.shadows_fit(a, b) {
         pairs.push(Pair { now: (a, b), before: (first, second), is_pushed })
       }
     }
@@ -135,7 +135,9 @@ fn is_pushed_near(player: Size, seating: Seating, moves: [Move]) -> Bool {
   require player < moves.size == seating.players.size
 
   for other, move in moves {
-    if move == :push and (other == player or seating.shadows_fit(player, other)) { return true }
+    if move == :push and (other == player or seating.pairs.shadows_fit(player, other)) {
+      return true
+    }
   }
 
   false

@@ -13,7 +13,7 @@ pub spec fn Seating.are_apart(self, a: PlayerId, b: PlayerId) -> Bool {
 // The wait of two players, by their ids. It's none if either isn't playing.
 pub spec fn Seating.fit_time(self, a: PlayerId, b: PlayerId) -> Duration? {
   if @find(a) is some(first) and @find(b) is some(second) {
-    @wait(first, second)?.time
+    @pairs.wait(first, second)?.time
   } else {
     none
   }
@@ -41,7 +41,7 @@ spec fn Seating.had_room(self, later: Grouping, a: Size, b: Size, reach: Reach) 
   if later.view_of[a] != later.view_of[b] { return true }
 
   pane = later.panes[later.view_of[a]]
-  @waits[a][b] is some(wait)
+  @pairs.wait(a, b) is some(wait)
     and gap_fits(pane, less_a_tenth(reach), wait.widest_gap().shadows)
     and gap_fits(pane, less_a_tenth(reach).without_margins(), wait.widest_gap().positions)
 }
@@ -54,11 +54,6 @@ spec fn Seating.all_had_room(self, later: Grouping, reach: Reach) -> Bool {
   later.view_of.size == @players.size and every a in 0..@players.size, b in 0..a {
     if @grouping.view_of[a] != @grouping.view_of[b] { @had_room(later, a, b, reach) }
   }
-}
-
-// To fit at this reach is to fit in a pane that's a tenth smaller, with the same margins.
-pub spec fn less_a_tenth(reach: Reach) -> Reach {
-  Reach { min_zoom: reach.min_zoom / 0.9, margin: reach.margin }
 }
 
 // Two players only have a time while they fit in nine tenths of the screen, their shadows with the
@@ -90,27 +85,9 @@ pub spec fn gaps_are_true(before: Seating, after: Seating, delay: Duration) -> B
       positions: one.position.gap_to(other.position),
     }
 
-    if after.waits[a][b] is some(wait) {
-      before.leads_to(wait, before.find(one.id), before.find(other.id), gap, delay)
+    if after.pairs.wait(a, b) is some(wait) {
+      before.pairs.leads_to(wait, before.find(one.id), before.find(other.id), gap, delay)
     }
-  }
-}
-
-spec fn Seating.leads_to(self, wait: Wait, a: Size?, b: Size?, gap: Gap, delay: Duration) -> Bool {
-  opaque
-  wait.remembers(gap, wait.time, delay)
-    and if @last_wait(a, b) is some(earlier) { wait.remembers_all(earlier, delay) }
-}
-
-spec fn Seating.next_time(self, a: Size?, b: Size?, elapsed: Duration) -> Duration {
-  if @last_wait(a, b) is some(earlier) { earlier.time + elapsed } else { 0s }
-}
-
-spec fn Seating.last_wait(self, a: Size?, b: Size?) -> Wait? {
-  if a is some(first) and b is some(second) and max(first, second) < @players.size {
-    @wait(first, second)
-  } else {
-    none
   }
 }
 
@@ -122,7 +99,22 @@ spec fn Seating.come_together(self, later: Grouping, a: Size, b: Size) -> Bool {
 pub spec fn Seating.may_be_grouped(self, labels: [Size], delay: Duration) -> Bool {
   labels.size == @players.size and every a in 0..labels.size, b in 0..labels.size {
     if labels[a] == labels[b] {
-      @grouping.view_of[a] == @grouping.view_of[b] or @has_waited(a, b, delay)
+      @grouping.view_of[a] == @grouping.view_of[b]
+        or (@pairs.wait(a, b) is some(wait) and wait.time >= delay)
+    }
+  }
+}
+
+// Any two players with the same label already share a view, or are ready to.
+spec fn Seating.only_joins_the_ready(
+  self,
+  labels: [Size],
+  is_ready: pure fn(Pair) -> Bool,
+) -> Bool {
+  labels.size == @players.size and every a in 0..labels.size, b in 0..labels.size {
+    if labels[a] == labels[b] {
+      @grouping.view_of[a] == @grouping.view_of[b]
+        or (@pairs.get(a, b) is some(pair) and is_ready(pair))
     }
   }
 }
