@@ -1,6 +1,7 @@
 // Remembers which merges are in doubt. Those are the ones that only a fidget has brought near, and
 // that the next fidget may call off. Views don't line up for them, and cut if they do come.
 
+import ./merging { merged }
 import ./micros { duration_of }
 import ./scene { PlayerId }
 import ./seating { Seating }
@@ -51,7 +52,7 @@ pub fn Doubts.next(
   if pairs.is_empty() { return next }
 
   // This is how they'd have been grouped in the end, if nobody had moved on this tick.
-  prospect = before.merged(settings.reach(), 0s) else before.grouping
+  prospect = merged(before, settings.reach(), 0s) else before.grouping
   times = Map.of(@all, doubt => (doubt.ids, doubt.since_fidget))
   for pair in pairs {
     (a, b) = pair.now

@@ -6,6 +6,7 @@ import ./geometry { Bounds, Vec }
 import ./glide { Glide, Pace }
 import ./grouping { Grouping }
 import ./level { Level }
+import ./merging { merged }
 import ./micros { duration_of }
 import ./scene { Player, PlayerId, Scene, is_valid }
 import ./seating { Seating }
@@ -129,7 +130,7 @@ pub fn Rig.next(self, screen: Rect, scene: Scene, elapsed: Duration) -> Rig {
   pace = Pace.over(elapsed, ease_time)
 
   // The views that will merge soon, if their players stay together.
-  upcoming = seating.merged(@settings.reach(), merge_delay - ease_time * 2)
+  upcoming = merged(seating, @settings.reach(), merge_delay - ease_time * 2)
   glides = List.filled_by(grouping.panes.size, view => {
     pane = grouping.panes[view]
     goal = @goal(grouping, upcoming, doubts, view, tracks, scene)

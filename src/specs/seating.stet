@@ -32,27 +32,8 @@ pub spec fn merges_waited(before: Seating, after: Seating, delay: Duration) -> B
 pub spec fn merges_had_room(before: Seating, after: Seating, reach: Reach) -> Bool {
   every a in 0..after.players.size, b in 0..a {
     if before.are_apart(after.players[a].id, after.players[b].id) {
-      after.had_room(after.grouping, a, b, reach)
+      had_room(after, after.grouping, a, b, reach)
     }
-  }
-}
-
-spec fn Seating.had_room(self, later: Grouping, a: Size, b: Size, reach: Reach) -> Bool {
-  if later.view_of[a] != later.view_of[b] { return true }
-
-  pane = later.panes[later.view_of[a]]
-  @pairs.wait(a, b) is some(wait)
-    and gap_fits(pane, less_a_tenth(reach), wait.widest_gap().shadows)
-    and gap_fits(pane, less_a_tenth(reach).without_margins(), wait.widest_gap().positions)
-}
-
-spec fn gap_fits(pane: Rect, reach: Reach, gap: Vec) -> Bool {
-  fits_across(pane.width, reach, gap.x) and fits_across(pane.height, reach, gap.y)
-}
-
-spec fn Seating.all_had_room(self, later: Grouping, reach: Reach) -> Bool {
-  later.view_of.size == @players.size and every a in 0..@players.size, b in 0..a {
-    if @grouping.view_of[a] != @grouping.view_of[b] { @had_room(later, a, b, reach) }
   }
 }
 
@@ -87,34 +68,6 @@ pub spec fn gaps_are_true(before: Seating, after: Seating, delay: Duration) -> B
 
     if after.pairs.wait(a, b) is some(wait) {
       before.pairs.leads_to(wait, before.find(one.id), before.find(other.id), gap, delay)
-    }
-  }
-}
-
-spec fn Seating.come_together(self, later: Grouping, a: Size, b: Size) -> Bool {
-  later.view_of[a] == later.view_of[b] and @grouping.view_of[a] != @grouping.view_of[b]
-}
-
-// Any two players with the same label already share a view, or have waited.
-pub spec fn Seating.may_be_grouped(self, labels: [Size], delay: Duration) -> Bool {
-  labels.size == @players.size and every a in 0..labels.size, b in 0..labels.size {
-    if labels[a] == labels[b] {
-      @grouping.view_of[a] == @grouping.view_of[b]
-        or (@pairs.wait(a, b) is some(wait) and wait.time >= delay)
-    }
-  }
-}
-
-// Any two players with the same label already share a view, or are ready to.
-spec fn Seating.only_joins_the_ready(
-  self,
-  labels: [Size],
-  is_ready: pure fn(Pair) -> Bool,
-) -> Bool {
-  labels.size == @players.size and every a in 0..labels.size, b in 0..labels.size {
-    if labels[a] == labels[b] {
-      @grouping.view_of[a] == @grouping.view_of[b]
-        or (@pairs.get(a, b) is some(pair) and is_ready(pair))
     }
   }
 }
