@@ -111,6 +111,9 @@ pub fn Bounds.center(self) -> Vec {
   Vec { x: (@min.x + @max.x) / 2.0, y: (@min.y + @max.y) / 2.0 }
 }
 
+pub fn Bounds.nearest_to(self, point: Vec) -> Vec { point.kept_between(@min, @max) }
+pub fn Bounds.distance_to(self, point: Vec) -> F64 { point.distance_to(@nearest_to(point)) }
+
 // This far out, a float still places a point to well within a pixel at the closest zoom.
 pub const max_distance = 1e9
 

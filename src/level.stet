@@ -27,6 +27,16 @@ pub fn Level.outline_of(self, room: Bounds?) -> Bounds? {
   })
 }
 
+// A room may move too far in a tick to be known by its center. So given the outline that a player
+// who was riding it now stands in, this takes that for the room, if it's new.
+pub fn Level.outline_with_rider(self, room: Bounds, rider_in: Bounds?) -> Bounds? {
+  if @outline_of(room) is some(outline) { return outline }
+  if @is_new(try rider_in) { rider_in } else { none }
+}
+
+// A room that has gone keeps its last outline, in case it comes back.
+pub fn Level.latest_outline(self, room: Bounds?) -> Bounds? { @outline_of(room) else room }
+
 fn Level.may_have_become(self, before: Bounds, now: Bounds) -> Bool {
   now.has(before.center()) and before.has(now.center()) and @is_new(now)
 }

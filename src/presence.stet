@@ -70,8 +70,7 @@ pub fn Presence.next(
   claim identical(result.stands_in, here)
   claim if result.room is some(outline) { level.rooms.has(outline) }
   claim if here is not none and here == @stands_in { result.stood_for == @stood_for + elapsed }
-  claim if is_push and shadow is none { identical(result.room, here) }
-  claim if (is_push or @room is none) and not shadow_is_elsewhere { result.room == here }
+  claim if (is_push or @room is none) and not shadow_is_elsewhere { identical(result.room, here) }
 
   // Stepping over a threshold starts the time again.
   claim if @stands_in is none { result.stood_for == 0s }
@@ -107,80 +106,88 @@ pub fn Presence.next(
     result.room == own
   }
 
-  stands_in = room_at(position, level.rooms)
-  stood_for = @stay_in(stands_in, level, elapsed)
-  has_stayed = stood_for >= settle_time
+  now = Whereabouts.of(position, shadow, level.rooms)
+  stood_for = @stay_in(now.stands_in, level, elapsed)
   since_change = @since_change + elapsed
-  pushed_out_of = if since_change < settle_time { latest(@pushed_out_of, level) } else { none }
-  is_straight_back = pushed_out_of is not none and pushed_out_of == stands_in
-
-  shadow_in = if shadow is some(point) { room_at(point, level.rooms) } else { stands_in }
-  was_pushed = is_push and shadow_in == stands_in
-  (held, stride) = if was_pushed {
-    (none, position)
-  } else {
-    @held(shadow else position, position, stands_in, level)
+  just_left = if since_change < settle_time { level.latest_outline(@pushed_out_of) } else { none }
+  ways = Ways {
+    by_push: is_push and now.is_with_shadow(),
+    by_coming_back: just_left is not none and just_left == now.stands_in and now.is_with_shadow(),
+    by_stay: stood_for >= settle_time,
+    from_no_room: now.is_with_shadow(),
   }
 
-  (room, last_stride) = if shadow_in == stands_in {
-    moves_on = held is none or (held != stands_in and (is_straight_back or has_stayed))
-    if moves_on { (shadow_in, shadow else position) } else { (held, stride) }
-  } else {
-    if held != stands_in and has_stayed { (stands_in, position) } else { (held, stride) }
-  }
-
-  has_left_shadow = shadow is not none and room != shadow_in and (has_stayed or @has_left_shadow)
+  hold = @next_hold(now, ways, level)
+  has_left_shadow =
+    shadow is not none and hold.room != now.shadow_in and (ways.by_stay or @has_left_shadow)
   next = Presence {
-    room,
-    last_stride,
-    stands_in,
+    room: hold.room,
+    last_stride: hold.stride,
+    stands_in: now.stands_in,
     stood_for,
-    pushed_out_of,
+    pushed_out_of: just_left,
     since_change,
     has_left_shadow,
   }
 
-  if level.is_same_room(@room, room) { return next }
+  if level.is_same_room(@room, hold.room) { return next }
 
-  Presence {
-    ..next,
-    pushed_out_of: if was_pushed { latest(@room, level) } else { none },
-    since_change: 0s,
-  }
+  // Only a change that a push made can be undone by coming straight back.
+  pushed_out_of = if ways.by_push { level.latest_outline(@room) } else { none }
+  Presence { ..next, pushed_out_of, since_change: 0s }
 }
 
-// A room that has gone keeps its last outline, in case it comes back.
-fn latest(room: Bounds?, level: Level) -> Bounds? { level.outline_of(room) else room }
+// Where a player and their shadow are on a tick. Those only differ during a jump.
+type Whereabouts { position: Vec, shadow: Vec, stands_in: Bounds?, shadow_in: Bounds? }
 
-// Returns the room that they count as in unless they move on, and their last stride in it. A room
-// that goes, or moves away from them, leaves them in whichever now has that stride.
-fn Presence.held(
-  self,
-  shadow: Vec,
-  position: Vec,
-  stands_in: Bounds?,
-  level: Level,
-) -> (Bounds?, Vec) {
-  before = @room else return (none, @last_stride)
-  if (level.outline_of(before) else @carried_to(stands_in, level)) is some(own) {
-    if own.has(@last_stride) { return (own, @last_stride) }
-    if own.has(shadow) { return (own, shadow) }
-    if own.has(position) { return (own, position) }
+fn Whereabouts.of(position: Vec, jump_shadow: Vec?, rooms: [Bounds]) -> Whereabouts {
+  stands_in = room_at(position, rooms)
+  shadow = jump_shadow
+    else return Whereabouts { position, shadow: position, stands_in, shadow_in: stands_in }
 
-    // They may have fidgeted over the threshold of a room that's going along beside them.
-    nearest = position.kept_between(own.min, own.max)
-    nearest_before = position.kept_between(before.min, before.max)
-    has_moved_away =
-      own != before and position.distance_to(nearest) > position.distance_to(nearest_before)
-    if not has_moved_away { return (own, nearest) }
-  }
-
-  (room_at(@last_stride, level.rooms), @last_stride)
+  Whereabouts { position, shadow, stands_in, shadow_in: room_at(shadow, rooms) }
 }
 
-// A room may move too far in a tick to be known by its center. If they stood in it, it's the new
-// outline that they stand in.
-fn Presence.carried_to(self, stands_in: Bounds?, level: Level) -> Bounds? {
-  now = try stands_in
-  if @stands_in == @room and level.is_new(now) { now } else { none }
+fn Whereabouts.is_with_shadow(self) -> Bool { @shadow_in == @stands_in }
+
+// The four ways of changing to the room that a player stands in, and which are open on this tick.
+// Only a stay is open to a jumper whose shadow is in another room.
+type Ways { by_push: Bool, by_coming_back: Bool, by_stay: Bool, from_no_room: Bool }
+
+// The room that a player counts as in, and their last stride in it.
+type Hold { room: Bounds?, stride: Vec }
+
+fn Presence.next_hold(self, now: Whereabouts, ways: Ways, level: Level) -> Hold {
+  stride = if now.is_with_shadow() { now.shadow } else { now.position }
+  entered = Hold { room: now.stands_in, stride }
+  if ways.by_push { return entered }
+
+  held = @held(now, level)
+  if ways.from_no_room and held.room is none { return entered }
+  if (ways.by_coming_back or ways.by_stay) and held.room != now.stands_in { return entered }
+  held
+}
+
+// What they keep unless they change rooms. A room that goes, or moves away from them, leaves them
+// in whichever now has their last stride.
+fn Presence.held(self, now: Whereabouts, level: Level) -> Hold {
+  before = @room else return Hold { room: none, stride: @last_stride }
+  rider_in = if @stands_in == @room { now.stands_in } else { none }
+  if level.outline_with_rider(before, rider_in) is some(own)
+      and @stride_in(own, before, now) is some(stride) {
+    return Hold { room: own, stride }
+  }
+
+  Hold { room: room_at(@last_stride, level.rooms), stride: @last_stride }
+}
+
+// Finds their stride in a room whose outline was `before`, or none if it has moved away from them.
+fn Presence.stride_in(self, own: Bounds, before: Bounds, now: Whereabouts) -> Vec? {
+  points = [@last_stride, now.shadow, now.position]
+  if points.first_where(point => own.has(point)) is some(point) { return point }
+
+  // They may have fidgeted over the threshold of a room that's going along beside them.
+  has_moved_away =
+    own != before and own.distance_to(now.position) > before.distance_to(now.position)
+  if has_moved_away { none } else { own.nearest_to(now.position) }
 }
