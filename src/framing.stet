@@ -2,10 +2,11 @@
 
 import ./geometry { Axis, Bounds }
 import ./headroom { Headroom }
+import ./interests { worth_seeing }
 import ./rooms { boxes_inside, share_outside }
-import ./scene { Interest, Scene }
+import ./scene { Scene }
 import ./settings { Settings }
-import ./shot { Shot, scale_to_fill, scale_to_show, scale_within }
+import ./shot { Shot, scale_within }
 import ./tiling { Rect }
 import ./track { Track }
 
@@ -14,17 +15,11 @@ import ./track { Track }
 type Subject { players: Bounds, ahead: Bounds, wanted: Bounds, headroom: Headroom? = none }
 
 // A shot, and the edges that it was kept to. There are none if a player is in no room.
-type Framing { shot: Shot, edges: Bounds? }
+pub data Framing { shot: Shot, edges: Bounds? }
 
 // Holding the players matters most, then the room's edges, then headroom, and then what's ahead or
 // nearby.
-pub fn frame(tracks: [Track], pane: Rect, scene: Scene, settings: Settings) -> Shot {
-  require not tracks.is_empty()
-
-  framing(tracks, pane, scene, settings).shot
-}
-
-fn framing(tracks: [Track], pane: Rect, scene: Scene, settings: Settings) -> Framing {
+pub fn frame(tracks: [Track], pane: Rect, scene: Scene, settings: Settings) -> Framing {
   require not tracks.is_empty()
 
   ahead = Bounds.around(tracks.map(track => track.ahead()))
@@ -51,7 +46,7 @@ fn framing(tracks: [Track], pane: Rect, scene: Scene, settings: Settings) -> Fra
   Subject { ..subject, headroom }.framed(tracks, pane, scene, settings)
 }
 
-fn with_margins(tracks: [Track], settings: Settings) -> Bounds {
+pub fn with_margins(tracks: [Track], settings: Settings) -> Bounds {
   require not tracks.is_empty()
 
   // A margin that's less than the dead zone doesn't reach to where a shadow really is.
@@ -97,7 +92,7 @@ fn rooms_of(tracks: [Track]) -> List<Bounds>? {
   rooms
 }
 
-fn shadows_of(tracks: [Track]) -> Bounds {
+pub fn shadows_of(tracks: [Track]) -> Bounds {
   require not tracks.is_empty()
 
   Bounds.around(tracks.map(track => track.stance.shadow))
@@ -237,78 +232,3 @@ fn Subject.best_of(
 }
 
 type Choice { edges: Bounds, is_stretched: Bool, change: F64 }
-
-// Stretches the box around where the players are heading toward each interest, by its pull.
-fn worth_seeing(ahead: Bounds, tracks: [Track], interests: [Interest]) -> Bounds {
-  var stretched = ahead
-  for interest in interests {
-    edge = interest.position.kept_between(ahead.min, ahead.max)
-    reached = edge.plus(interest.position.minus(edge).times(pull(interest, tracks)))
-    stretched = stretched.union(Bounds.at(reached))
-  }
-
-  stretched
-}
-
-// From 0 to the interest's weight. It rises smoothly as the nearest player approaches.
-fn pull(interest: Interest, tracks: [Track]) -> F64 {
-  var distance = F64.infinity()
-  for track in tracks {
-    distance = min(distance, track.anchor.distance_to(interest.position))
-  }
-
-  if distance >= interest.radius { return 0.0 }
-
-  nearness = min(2.0 * (1.0 - distance / interest.radius), 1.0)
-  interest.weight * nearness * nearness * (3.0 - 2.0 * nearness)
-}
-
-// For a view that's about to merge, returns its part of the shot that the merged view will have.
-// The pictures then already line up when the line between them goes. If its own players would be
-// far outside that part, it stays on them, and only matches the zoom.
-pub fn frame_before_merge(
-  own: [Track],
-  pane: Rect,
-  all: [Track],
-  merged_pane: Rect,
-  scene: Scene,
-  settings: Settings,
-) -> Shot {
-  require not own.is_empty(), not all.is_empty()
-
-  merged = framing(all, merged_pane, scene, settings)
-
-  // This pane may reach beyond the merged one, where that shot would go on past the room's edges.
-  edges = merged.edges.map(room => room.union(merged.shot.seen(merged_pane)))
-  players = shadows_of(own)
-  lined_up = kept_to(merged.shot.under(merged_pane, pane), edges, players, pane, settings)
-  shot = lined_up.showing(players, pane)
-  if shot.center.distance_to(lined_up.center) <= settings.margin {
-    return with_headroom(shot, own, edges, pane, settings)
-  }
-
-  zoomed = Shot { ..frame(own, pane, scene, settings), scale: lined_up.scale }
-  kept = if merged.edges is some(room) { zoomed.inside(room, pane) } else { zoomed }
-  with_headroom(kept, own, merged.edges, pane, settings)
-}
-
-fn with_headroom(
-  shot: Shot,
-  tracks: [Track],
-  edges: Bounds?,
-  pane: Rect,
-  settings: Settings,
-) -> Shot {
-  require not tracks.is_empty()
-
-  headroom = Headroom.of(tracks, settings) else return shot
-  headroom.added_to(shot, with_margins(tracks, settings), edges, pane, settings)
-}
-
-// Zooms and moves by the least that leaves the pane inside the edges, and large enough for the
-// players. Zooming out for them afterward would cross the edges again.
-fn kept_to(shot: Shot, edges: Bounds?, players: Bounds, pane: Rect, settings: Settings) -> Shot {
-  room = edges else return shot
-  scale = max(min(shot.scale, scale_to_fill(room, pane)), scale_to_show(players, pane))
-  Shot { ..shot, scale: settings.limit_scale(scale) }.inside(room, pane)
-}

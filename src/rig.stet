@@ -1,11 +1,12 @@
 // Moves the views from one tick to the next.
 
 import ./doubt { Doubts }
-import ./framing { frame, frame_before_merge }
+import ./framing { frame }
 import ./geometry { Bounds, Vec }
 import ./glide { Glide, Pace }
 import ./grouping { Grouping }
 import ./level { Level }
+import ./lining_up { lined_up_shot }
 import ./merging { merged }
 import ./micros { duration_of }
 import ./scene { Player, PlayerId, Scene, is_valid }
@@ -202,11 +203,11 @@ fn Rig.goal(
     }
 
     if all.size > own.size {
-      return frame_before_merge(own, pane, all, later.panes[later_view], scene, @settings)
+      return lined_up_shot(own, pane, all, later.panes[later_view], scene, @settings)
     }
   }
 
-  frame(own, pane, scene, @settings)
+  frame(own, pane, scene, @settings).shot
 }
 
 // Returns where a view starts this tick, given its players' places in the last. When panes change,

@@ -34,8 +34,9 @@ test "a view that's about to merge stays in its room, if it and the merged view 
   })
 
   own = tracks[..each(1, 2)]
-  if not frame(tracks, merged_pane.rect(), scene, Settings {}).is_inside(room, merged_pane.rect())
-      or not frame(own, pane.rect(), scene, Settings {}).is_inside(room, pane.rect()) {
+  merged = frame(tracks, merged_pane.rect(), scene, Settings {}).shot
+  unmerged = frame(own, pane.rect(), scene, Settings {}).shot
+  if not (merged.is_inside(room, merged_pane.rect()) and unmerged.is_inside(room, pane.rect())) {
     return
   }
 
@@ -44,6 +45,6 @@ test "a view that's about to merge stays in its room, if it and the merged view 
   if scale_to_show(players, pane.rect()) > 1.0 { return }
 
   // A glide always ends by showing the view's players, which mustn't take it out of the room.
-  shot = frame_before_merge(own, pane.rect(), tracks, merged_pane.rect(), scene, Settings {})
+  shot = lined_up_shot(own, pane.rect(), tracks, merged_pane.rect(), scene, Settings {})
   expect shot.showing(players, pane.rect()).is_inside(room, pane.rect())
 }
