@@ -2,7 +2,7 @@
 
 import ./geometry { Bounds, Vec }
 import ./settings { Settings }
-import ./shot { Shot, scale_within }
+import ./shot { Shot, rounding_allowance, scale_within }
 import ./tiling { Rect }
 import ./track { Track }
 
@@ -27,9 +27,9 @@ pub fn Headroom.of(tracks: [Track], settings: Settings) -> Headroom? {
   }
 }
 
-// A hundredth of a pixel is allowed for rounding, since a jump may fill the picture exactly.
+// This allows for rounding, since a jump may fill the picture exactly.
 pub fn Headroom.is_shown(self, shot: Shot, pane: Rect) -> Bool {
-  shot.seen(pane).padded(shot.scale / 100.0).has_all(@positions.union(@overhead))
+  shot.seen(pane).padded(rounding_allowance(shot.scale)).has_all(@positions.union(@overhead))
 }
 
 // Moves and zooms out by the least that shows the jumpers and their headroom, and still shows as

@@ -1,11 +1,12 @@
 // Lines views up before they merge, so that nobody leaps across the screen.
 
-import ./framing { frame, shadows_of, with_margins }
+import ./framing { frame }
 import ./geometry { Bounds }
 import ./headroom { Headroom }
 import ./scene { Scene }
 import ./settings { Settings }
 import ./shot { Shot, scale_to_fill, scale_to_show }
+import ./subject { shadows_of, with_margins }
 import ./tiling { Rect }
 import ./track { Track }
 

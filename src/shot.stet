@@ -42,10 +42,13 @@ pub fn Shot.shows(self, bounds: Bounds, pane: Rect) -> Bool {
   @seen(pane).padded(@scale).has_all(bounds)
 }
 
-// Whether the pane shows nothing but the room. A hundredth of a pixel is allowed for rounding,
-// since a room is often exactly the size of the screen.
+// A hundredth of a pixel is allowed for rounding. This is that much, in the units of `pixel_size`.
+pub fn rounding_allowance(pixel_size: F64) -> F64 { pixel_size / 100.0 }
+
+// Whether the pane shows nothing but the room. It allows for rounding, since a room is often
+// exactly the size of the screen.
 pub fn Shot.is_inside(self, room: Bounds, pane: Rect) -> Bool {
-  room.padded(@scale / 100.0).has_all(@seen(pane))
+  room.padded(rounding_allowance(@scale)).has_all(@seen(pane))
 }
 
 // Zooms out and moves by the least that brings all of the bounds into the pane.
