@@ -8,9 +8,14 @@ import ./seating { Seating }
 import ./settings { Settings }
 import ./track { Move }
 
-// Two players who were in separate views, with the lower id first, and the views that they have
-// now.
+// Two players who were in separate views before this tick, with the lower id first, and the views
+// that they have after it.
 type Doubt { ids: (PlayerId, PlayerId), views: (Int, Int), since_fidget: Duration }
+
+// The view that they share, if their merge has come after all. The next tick forgets such a doubt.
+fn Doubt.merged_view(self) -> Int? {
+  if @views.0 == @views.1 { @views.0 } else { none }
+}
 
 pub type Doubts { all: List<Doubt> }
 
@@ -28,8 +33,8 @@ pub fn Doubts.about(self, view: Int) -> Set<Int> {
 }
 
 // Whether the view has just been made by a merge that was in doubt.
-pub fn Doubts.were_within(self, view: Int) -> Bool {
-  @all.any(doubt => doubt.views == (view, view))
+pub fn Doubts.have_merged_into(self, view: Int) -> Bool {
+  @all.any(doubt => doubt.merged_view() == view)
 }
 
 // `places` has each player's place in `before`, and `moves` has what they've just done.
@@ -68,7 +73,8 @@ pub fn Doubts.next(
   next
 }
 
-// How long a merge has been in doubt, if it is.
+// How long a merge has been in doubt, if it is. `earlier` is that time if it was on the last tick,
+// and `was_near` is whether it would have come even if nobody had moved on this one.
 fn next_time(
   earlier: Duration?,
   was_near: Bool,
@@ -87,28 +93,40 @@ fn next_time(
 
   match cause {
     :fidget => 0s
-    :other => none
-    :nothing => earlier
+    :real_change => none
+    :no_change => earlier
   }
 }
 
 // What's to blame if a merge comes near on this tick. Grouping is greedy, so anyone's move may be.
-type Cause = fidget | other | nothing
+type Cause =
+  // Someone fidgeted, so the merge is in doubt from now.
+  | fidget
+  // The screen changed, someone joined or left, or there was a push and no fidget. The merge isn't
+  // in doubt.
+  | real_change
+  // No shadow moved, so the merge is only in doubt if it already was.
+  | no_change
 
 fn cause_of_change(before: Seating, after: Seating, places: [Size?], moves: [Move]) -> Cause {
   is_same_game = after.grouping.screen == before.grouping.screen
     and places.size == before.players.size
     and places.all(place => place is not none)
-  if not is_same_game { return :other }
+  if not is_same_game { return :real_change }
   if moves.has(:fidget) { return :fidget }
-  if moves.has(:push) { :other } else { :nothing }
+  if moves.has(:push) { :real_change } else { :no_change }
 }
 
 // Two players' places, and whether they or anyone who fits together with them has just pushed.
-type Pair { now: (Size, Size), before: (Size, Size), is_pushed: Bool }
+type Candidate { now: (Size, Size), before: (Size, Size), is_pushed: Bool }
 
 // Lists each two players who were in separate views, and whose shadows fit together.
-fn pairs_in_reach(before: Seating, after: Seating, places: [Size?], moves: [Move]) -> List<Pair> {
+fn pairs_in_reach(
+  before: Seating,
+  after: Seating,
+  places: [Size?],
+  moves: [Move],
+) -> List<Candidate> {
   require places.size == moves.size == after.players.size, before.are_places(places)
 
   claim every pair in result {
@@ -116,7 +134,7 @@ fn pairs_in_reach(before: Seating, after: Seating, places: [Size?], moves: [Move
       and max(pair.before.0, pair.before.1) < before.players.size
   }
 
-  var pairs = List<Pair>()
+  var pairs = List<Candidate>()
   for a, place in places {
     first = place else continue
     is_pushed = is_pushed_near(a, after, moves)
@@ -124,7 +142,7 @@ fn pairs_in_reach(before: Seating, after: Seating, places: [Size?], moves: [Move
       second = places[b] else continue
       were_apart = before.grouping.view_of[first] != before.grouping.view_of[second]
       if were_apart and after.pairs.shadows_fit(a, b) {
-        pairs.push(Pair { now: (a, b), before: (first, second), is_pushed })
+        pairs.push(Candidate { now: (a, b), before: (first, second), is_pushed })
       }
     }
   }

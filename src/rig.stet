@@ -136,7 +136,7 @@ pub fn Rig.next(self, screen: Rect, scene: Scene, elapsed: Duration) -> Rig {
     pane = grouping.panes[view]
     goal = @goal(grouping, upcoming, doubts, view, tracks, scene)
     own_places = grouping.select(places, view)
-    cuts = doubts.were_within(view)
+    cuts = doubts.have_merged_into(view)
       or have_all_teleported(grouping.select(scene.players, view), own_places)
     carried = if cuts { none } else { @carried_glide(own_places, screen, pane) }
     start = carried else Glide.resting(goal)
