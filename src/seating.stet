@@ -35,6 +35,13 @@ pub fn Seating.find(self, id: PlayerId) -> Size? {
   @players.find_where(player => player.id == id)
 }
 
+// Returns each player's place in `players`, or none for a newcomer.
+pub fn Seating.places_of(self, players: [Player]) -> List<Size?> {
+  claim result.size == players.size and @are_places(result)
+
+  players.map(player => @find(player.id))
+}
+
 // Whether `find` could have returned this.
 pub fn Seating.is_place(self, place: Size?) -> Bool {
   place is none or (place is some(at) and at < @players.size)
@@ -44,16 +51,19 @@ pub fn Seating.are_places(self, places: [Size?]) -> Bool { places.all(place => @
 
 pub fn Seating.positions(self) -> List<Vec> { @players.map(player => player.position) }
 
+// `places` is what `places_of` returns for these players.
 pub fn Seating.next(
   self,
   screen: Rect,
   players: [Player],
+  places: [Size?],
   shadows: [Vec],
   elapsed: Duration,
   reach: Reach,
   delay: Duration,
 ) -> Seating {
-  require players.size == shadows.size <= screen.most_panes()
+  require places.size == players.size, players.size == shadows.size <= screen.most_panes()
+  proved require every at, player in players { places[at] == @find(player.id) }
   proved require have_different_ids(players), elapsed >= 0s
   proved require is_sane(reach, players.map(player => player.position))
   proved require is_sane(reach, shadows) and reach.min_zoom <= 10_000.0
@@ -67,7 +77,6 @@ pub fn Seating.next(
   claim times_are_true(self, result, elapsed, reach)
 
   positions = players.map(player => player.position)
-  places = players.map(player => @find(player.id))
   kept = @grouping.reseat(screen, @carried_views(places, positions), shadows)
   prove every a in 0..players.size, b in 0..players.size {
     if @are_apart(players[a].id, players[b].id) { kept.view_of[a] != kept.view_of[b] }

@@ -5,7 +5,7 @@ const delay = 1s
 fn player(id: PlayerId, x: F64, y: F64 = 0.0) -> Player { Player { id, position: Vec { x, y } } }
 
 fn Seating.after(self, players: [Player], elapsed: Duration) -> Seating {
-  @next(hd, players, players.map(each => each.position), elapsed, reach, delay)
+  @next(hd, players, @places_of(players), players.map(each => each.position), elapsed, reach, delay)
 }
 
 // Plays some ticks of 100 ms, and returns each player's view.
