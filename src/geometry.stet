@@ -7,12 +7,10 @@ pub fn Vec.minus(self, other: Vec) -> Vec { Vec { x: @x - other.x, y: @y - other
 pub fn Vec.times(self, factor: F64) -> Vec { Vec { x: @x * factor, y: @y * factor } }
 pub fn Vec.distance_to(self, other: Vec) -> F64 { (@x - other.x).hypot(@y - other.y) }
 
-// These two work on each axis by itself.
+// How far apart the points are on each axis.
 pub fn Vec.gap_to(self, other: Vec) -> Vec {
   Vec { x: (@x - other.x).abs(), y: (@y - other.y).abs() }
 }
-
-pub fn Vec.at_least(self, other: Vec) -> Vec { Vec { x: max(@x, other.x), y: max(@y, other.y) } }
 
 // Moves the point by the least that brings it within `limit` of the center, on each axis.
 pub fn Vec.kept_near(self, center: Vec, limit: Vec) -> Vec {

@@ -17,7 +17,13 @@ pub fn Gap.between(shadows: [Vec], positions: [Vec], a: Size, b: Size) -> Gap {
 }
 
 fn Gap.at_least(self, other: Gap) -> Gap {
-  Gap { shadows: @shadows.at_least(other.shadows), positions: @positions.at_least(other.positions) }
+  Gap { shadows: wider(@shadows, other.shadows), positions: wider(@positions, other.positions) }
+}
+
+// This runs for each two players on every tick. A gap is never NaN, and `max` is slower for
+// allowing that.
+fn wider(a: Vec, b: Vec) -> Vec {
+  Vec { x: if a.x > b.x { a.x } else { b.x }, y: if a.y > b.y { a.y } else { b.y } }
 }
 
 // A wait is cut into laps, each as long as the merge delay or a little more. So this lap and the
