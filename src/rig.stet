@@ -162,7 +162,14 @@ fn Rig.next_glides(self, turn: Turn, elapsed: Duration) -> List<Glide> {
   seating = turn.seating
   if seating.players.is_empty() { return [@glides[0]] }
 
+  // Showing this once, and not in the closure for each view, keeps the proof quick.
   positions = seating.positions()
+  prove every place, player in seating.players {
+    identical(positions[place], player.position) and player.position.is_in_world()
+  }
+
+  prove seating.grouping.holds_everyone(positions, @settings.reach().without_margins())
+
   ease_time = duration_of(@settings.ease_time)
   pace = Pace.over(elapsed, ease_time)
 
